@@ -11,6 +11,9 @@ pub table Format | pages: Int | columns: Int | rows: Int | fold_count: Int {
 
 pub fn Format.pages_per_side(self) -> Int { @pages / 2 }
 
+// A leaf is what a reader turns, with a page on each face.
+pub fn Format.leaves(self) -> Int { @pages / 2 }
+
 // The front is the side that ends up on the outside.
 pub type Side = front | back
 
@@ -48,6 +51,9 @@ pub fn Format.packet_after(self, folds: Int) -> Packet {
 // Follows one page through the first `folds` folds. A side's slots are counted row by row, as seen
 // by someone who faces that side. The sheet starts with its front on the table.
 pub fn Format.follow(self, side: Side, slot: Int, folds: Int) -> Place {
+  require 0 <= slot < @pages_per_side() and 0 <= folds <= @fold_count
+  claim never panics
+
   (column, row) = (slot % @columns, slot / @columns)
   var place = match side {
     :back => Place { column, row, depth: 0 }

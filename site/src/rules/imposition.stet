@@ -38,3 +38,18 @@ pub proof fn folds_into_order(format: Format, side: Side, slot: Int) {
     is_turned_around: is_upside_down(format, slot),
   }
 }
+
+// Each of a signature's pages is in just one slot.
+pub fn slot_of(format: Format, wanted: Int) -> (Side, Int) {
+  require 0 <= wanted < format.pages
+  claim 0 <= result.1 < format.pages_per_side() and rank(format, result.0, result.1) == wanted
+  claim every side: Side {
+    every slot in 0..format.pages_per_side() {
+      if rank(format, side, slot) == wanted { result == (side, slot) }
+    }
+  }
+
+  if layout(format, :front).find(wanted + 1) is some(slot) { return (:front, slot) }
+  prove layout(format, :back).has(wanted + 1)
+  (:back, layout(format, :back).find(wanted + 1) else panic("the layout lacks a page"))
+}
