@@ -1,0 +1,30 @@
+// A job is all that the estimator has chosen. Everything else is worked out from it.
+import ./shop { Binding, PageSize, Paper, PressSheet }
+
+pub const fewest_pages = 8
+pub const most_pages = 640
+
+pub type PageCount = Int where fewest_pages <= it <= most_pages, "Enter from 8 to 640 pages."
+pub type Copies = Int where 50 <= it <= 100_000, "Enter from 50 to 100,000 copies."
+
+// What to do with the pages that are left over once the full signatures are filled.
+pub table Leftovers | label: Str {
+  fewest_blanks     | "Fewest blanks"
+  one_sheet         | "All on one sheet"
+}
+
+// Where the signatures for those pages go among the full ones.
+pub type Placement = first | middle | last
+
+pub data Job {
+  pages: PageCount = 54,
+  copies: Copies = 1000,
+  size: PageSize = :square,
+  paper: Paper = :gloss_80,
+  sheet: PressSheet = :standard,
+  binding: Binding = :stapled,
+  leftovers: Leftovers = :fewest_blanks,
+  placement: Placement = :last,
+  // This may go past the last page, so that shortening a book for a moment doesn't forget any.
+  color_pages: List<Int> = [],
+}

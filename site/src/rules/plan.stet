@@ -1,0 +1,88 @@
+// A plan is a way to make a job that the bindery will accept.
+import ./book { Book }
+import ./folding { Format }
+import ./job { Job }
+import ./sections
+import ./shop { Binding }
+
+pub type Plan { pub readonly job: Job, pub readonly book: Book }
+  // No plan is too thin or too thick for its binding, counting its blanks.
+  claim @job.binding.thinnest <= @book.page_count / 2 * @job.paper.caliper <= @job.binding.thickest
+  // It has room for all of the customer's pages, and is put together as its binding needs.
+  claim @book.page_count >= @job.pages and @book.assembly == @job.binding.assembly
+  // Each signature fits on the press sheet, and has no more folds than the paper can take.
+  claim every signature in @book.signatures {
+    @job.sheet.holds(signature.format, @job.size, @job.binding)
+      and signature.format.pages <= @job.paper.largest.pages
+  }
+
+pub type Offer = available(Plan) | too_thin(thickness: Int) | too_thick(thickness: Int)
+
+// The largest signature that both the press sheet and the paper allow.
+pub fn full_format(job: Job) -> Format {
+  capacity = job.sheet.capacity(job.size, job.binding)
+  if capacity.pages <= job.paper.largest.pages { capacity } else { job.paper.largest }
+}
+
+// What the bindery says to this job in the given binding.
+pub fn offer(wanted: Job, binding: Binding) -> Offer {
+  spec bound = Job { ..wanted, binding }
+  spec pages = sections.formats_for(bound, full_format(bound)).sum(format => format.pages)
+  claim match result {
+    :available(plan) => plan.job == bound and plan.book.page_count == pages
+    :too_thin(found) => found == pages / 2 * wanted.paper.caliper and found < binding.thinnest
+    :too_thick(found) => found == pages / 2 * wanted.paper.caliper and found > binding.thickest
+  }
+
+  job = Job { ..wanted, binding }
+  book = Book(sections.formats_for(job, full_format(job)), binding.assembly)
+  thickness = book.page_count / 2 * job.paper.caliper
+  if thickness < binding.thinnest { return :too_thin(thickness) }
+  if thickness > binding.thickest { return :too_thick(thickness) }
+  :available(Plan { job, book })
+}
+
+// Plans the job in the binding that it asks for, or else in the first one that's available.
+pub fn choose(job: Job) -> Plan? {
+  if offer(job, job.binding) is :available(plan) { return plan }
+  for binding in Binding.all {
+    if offer(job, binding) is :available(plan) { return plan }
+  }
+
+  none
+}
+
+// The thickness of the closed book at its spine, without any separate cover.
+pub fn Plan.thickness(self) -> Int { @book.page_count / 2 * @job.paper.caliper }
+
+pub fn Plan.is_blank(self, page: Int) -> Bool { page > @job.pages }
+
+// The blanks that fill out the sheets, which go at the back of the book.
+pub fn Plan.blanks(self) -> List<Int> {
+  claim @job.pages + result.size == @book.page_count
+  claim every index, page in result { page == @job.pages + 1 + index }
+
+  List.filled_by(@book.page_count - @job.pages, index => @job.pages + 1 + index)
+}
+
+// A short signature is printed several times on each press sheet, which is then cut apart.
+pub fn Plan.copies_per_sheet(self, format: Format) -> Int {
+  @job.sheet.capacity(@job.size, @job.binding).pages / format.pages
+}
+
+// How far a page is pushed out from the spine, which is a leaf's thickness for each leaf that's
+// folded around it.
+pub fn Plan.creep(self, page: Int) -> Int {
+  spot = @book.find(page) else panic("the page isn't in the book")
+  signature = @book.signatures[spot.sheet]
+  (first, last) = match @book.assembly {
+    :nested => (1, @book.page_count)
+    :gathered => (signature.first, signature.first + signature.format.pages - 1)
+  }
+
+  min(page - first, last - page) / 2 * @job.paper.caliper
+}
+
+pub fn Plan.worst_creep(self) -> Int {
+  @book.signatures.map(signature => @creep(signature.resume)).max() else panic("the book is empty")
+}

@@ -1,0 +1,44 @@
+pub fn planned(job: Job) -> Plan { choose(job) else panic("no binding fits") }
+
+fn sizes(job: Job) -> List<Int> { planned(job).book.signatures.map(it => it.format.pages) }
+
+test "leftover pages go on short signatures, or on one that's filled with blanks" {
+  expect sizes(Job { pages: 42 }) == [16, 16, 8, 4]
+  expect planned(Job { pages: 42 }).blanks() == [43, 44]
+  expect sizes(Job { pages: 42, leftovers: :one_sheet }) == [16, 16, 16]
+  expect planned(Job { pages: 42, leftovers: :one_sheet }).blanks() == [43, 44, 45, 46, 47, 48]
+  expect sizes(Job { pages: 42, placement: :first }) == [8, 4, 16, 16]
+  expect sizes(Job { pages: 42, placement: :middle }) == [16, 8, 4, 16]
+}
+
+test "the sheet, the paper and the binding each limit a signature" {
+  novel = Job { size: :trade, paper: :uncoated_50, sheet: :large, binding: :sewn }
+  expect full_format(novel) == :thirty_two
+  expect full_format(Job { ..novel, binding: :glued }) == :sixteen
+  expect full_format(Job { ..novel, paper: :card_65 }) == :eight
+  expect full_format(Job { size: :letter, sheet: :standard, binding: :glued }) == :sixteen
+  expect full_format(Job { size: :letter, sheet: :small }) == :four
+}
+
+test "a binding is available right up to its limits, counting blanks" {
+  expect offer(Job { pages: 80 }, :stapled) is :available(_)
+  expect offer(Job { pages: 81 }, :stapled) is :too_thick(4200)
+  expect offer(Job { pages: 56 }, :sewn) is :too_thin(2800)
+  expect offer(Job { pages: 57 }, :sewn) is :available(_)
+}
+
+test "another binding stands in for one that's unavailable, if any can" {
+  expect planned(Job { pages: 100 }).job.binding == :glued
+  expect planned(Job { pages: 100, binding: :sewn }).job.binding == :sewn
+  expect planned(Job { pages: 20, binding: :sewn }).job.binding == :stapled
+  expect choose(Job { pages: 600, paper: :card_65 }) is none
+}
+
+test "creep grows to the center of a stapled book, and starts over in each sewn section" {
+  stapled = planned(Job { pages: 64 })
+  expect [1, 2, 3, 17, 32, 33, 62, 64].map(page => stapled.creep(page))
+    == [0, 0, 100, 800, 1500, 1500, 100, 0]
+  sewn = planned(Job { pages: 64, binding: :sewn })
+  expect [1, 8, 9, 16, 17, 19].map(page => sewn.creep(page)) == [0, 300, 300, 0, 0, 100]
+  expect (stapled.worst_creep(), sewn.worst_creep()) == (1500, 300)
+}

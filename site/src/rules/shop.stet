@@ -1,0 +1,64 @@
+// What the shop stocks, and what it charges. Lengths are in micrometers, and prices in cents.
+import ./book { Assembly }
+import ./folding { Format }
+
+pub const inch = 25_400
+
+// The knife takes this much off each open edge of a page.
+pub const trim = inch / 8
+
+// The press holds a sheet by this much of its long edge, and can't print there.
+pub const gripper = inch * 3 / 8
+
+pub table PageSize | label: Str            | width: Int | height: Int {
+  pocket           | "Pocket, 4¼ × 5½ in"  | 107_950    | 139_700
+  digest           | "Digest, 5½ × 8½ in"  | 139_700    | 215_900
+  trade            | "Trade, 6 × 9 in"     | 152_400    | 228_600
+  square           | "Square, 8 × 8 in"    | 203_200    | 203_200
+  landscape        | "Landscape, 9 × 6 in" | 228_600    | 152_400
+  letter           | "Letter, 8½ × 11 in"  | 215_900    | 279_400
+  a5               | "A5, 148 × 210 mm"    | 148_000    | 210_000
+  a4               | "A4, 210 × 297 mm"    | 210_000    | 297_000
+}
+
+// The caliper is the thickness of one leaf. Heavy paper cracks if it's folded past its `largest`.
+pub table Paper | label: Str       | caliper: Int | largest: Format | per_square_meter: Int {
+  uncoated_50   | "50 lb uncoated" | 95           | :thirty_two     | 14
+  uncoated_70   | "70 lb uncoated" | 130          | :sixteen        | 20
+  gloss_60      | "60 lb gloss"    | 75           | :thirty_two     | 17
+  gloss_80      | "80 lb gloss"    | 100          | :sixteen        | 23
+  matte_100     | "100 lb matte"   | 150          | :sixteen        | 30
+  card_65       | "65 lb card"     | 230          | :eight          | 38
+}
+
+// Each ink on a side takes one plate, whose price includes making the press ready, and one pass.
+pub table PressSheet | label: Str | short: Int | long: Int | per_plate: Int
+    | per_thousand_passes: Int {
+  small    | "13 × 19 in" | 13 * inch | 19 * inch | 1800 | 600
+  half     | "19 × 25 in" | 19 * inch | 25 * inch | 3000 | 900
+  standard | "23 × 35 in" | 23 * inch | 35 * inch | 4500 | 1200
+  large    | "25 × 38 in" | 25 * inch | 38 * inch | 5000 | 1300
+  full     | "28 × 40 in" | 28 * inch | 40 * inch | 5500 | 1400
+}
+
+// `grind` is what's ground off the folds, so that glue reaches every leaf.
+pub table Binding | label: Str | assembly: Assembly | thinnest: Int | thickest: Int | grind: Int {
+  stapled         | "Stapled"  | :nested            | 0             | 4000          | 0
+  glued           | "Glued"    | :gathered          | 2500          | 40_000        | inch / 8
+  sewn            | "Sewn"     | :gathered          | 3000          | 60_000        | 0
+}
+
+pub fn PressSheet.holds(self, format: Format, size: PageSize, binding: Binding) -> Bool {
+  across = format.columns * (size.width + trim + binding.grind)
+  down = format.rows * (size.height + 2 * trim)
+  max(across, down) <= @long and min(across, down) <= @short - gripper
+}
+
+// The largest signature that fits. Every size that the shop offers fits on every sheet.
+pub fn PressSheet.capacity(self, size: PageSize, binding: Binding) -> Format {
+  claim every format: Format {
+    @holds(format, size, binding) == (format.pages <= result.pages)
+  }
+
+  Format.all.last_where(format => @holds(format, size, binding)) else :four
+}
