@@ -1,0 +1,21 @@
+import ./plan
+
+fn planned(job: Job) -> Plan { plan.choose(job) else panic("no binding fits") }
+
+test "the free pages depend on the binding" {
+  job = Job { pages: 64, color_pages: [1] }
+  expect pages_with(planned(job), :free) == [4, 5, 8, 57, 60, 61, 64]
+  expect pages_with(planned(Job { ..job, binding: :sewn }), :free) == [4, 5, 8, 9, 12, 13, 16]
+}
+
+test "a blank is never in color, and never makes its side color" {
+  booklet = planned(Job { pages: 14, color_pages: [1, 15, 99] })
+  expect press_sides(booklet).map(side => side.plates) == [4, 1]
+  expect pages_with(booklet, :free) == [4, 5, 8, 9, 12, 13]
+  expect pages_with(booklet, :blank) == [15, 16]
+}
+
+test "a side that has only blanks takes no plate" {
+  sides = press_sides(planned(Job { pages: 65, binding: :glued }))
+  expect sides[8..].map(side => (side.pages, side.plates)) == [([65, 68], 1), ([66, 67], 0)]
+}
