@@ -22,6 +22,8 @@ pub data Estimate { paper: Int, black: Int, color: Int, folding: Int, binding: I
 
 pub fn Estimate.total(self) -> Int { @paper + @black + @color + @folding + @binding }
 
+pub fn Estimate.per_copy(self, copies: Int) -> Int { (@total() + copies / 2) / copies }
+
 pub fn press_run(plan: Plan, format: Format) -> Int {
   plan.job.copies.ceil_div(plan.copies_per_sheet(format)) + spoiled_sheets
 }

@@ -1,0 +1,101 @@
+import ../desk
+import ../rules/job { Job, Leftovers, Placement, fewest_pages, most_pages }
+import ../rules/book { Assembly }
+import ../rules/plan
+import ../rules/shop { PageSize, Paper, PressSheet }
+import ../rules/words
+import ./binding_choice { BindingChoice }
+
+pub view JobForm() {
+  live chosen = desk.current
+
+  <section class="job-form" aria-label="The job">
+    <div class="pair">
+      <label>
+        "Pages"
+        <input
+          type="number"
+          min={fewest_pages}
+          max={most_pages}
+          value={@chosen.pages}
+          on.change={desk.change(Job { ..@chosen, pages: value })}
+        />
+      </label>
+      <label>
+        "Copies"
+        <input
+          inputmode="numeric"
+          value={@chosen.copies}
+          on.change={desk.change(Job { ..@chosen, copies: value })}
+        />
+      </label>
+    </div>
+    <label>
+      "Page size"
+      <select value={@chosen.size} on.change={desk.change(Job { ..@chosen, size: value })}>
+        for size in PageSize.all { <option value={size.name}>{size.label}</option> }
+      </select>
+    </label>
+    <label>
+      "Paper"
+      <select value={@chosen.paper} on.change={desk.change(Job { ..@chosen, paper: value })}>
+        for paper in Paper.all {
+          <option value={paper.name}>"{paper.label}, {words.millimeters(paper.caliper)}"</option>
+        }
+      </select>
+    </label>
+    <div>
+      <label>
+        "Press sheet"
+        <select value={@chosen.sheet} on.change={desk.change(Job { ..@chosen, sheet: value })}>
+          for sheet in PressSheet.all { <option value={sheet.name}>{sheet.label}</option> }
+        </select>
+      </label>
+      <p class="sheet-hint muted">{sheet_hint(desk.planned?.job else @chosen)}</p>
+    </div>
+    <BindingChoice/>
+    <LeftoverChoice/>
+  </section>
+}
+
+fn sheet_hint(chosen: Job) -> Text {
+  (fits, folds) = (chosen.sheet.capacity(chosen.size, chosen.binding), plan.full_format(chosen))
+  if fits == folds { return "It folds into a signature of {folds.pages} pages." }
+  "It holds {fits.pages} pages, but this paper only folds to {folds.pages}."
+}
+
+view LeftoverChoice() {
+  live chosen = desk.current
+  live assembly = desk.planned?.book.assembly else @chosen.binding.assembly
+
+  <div class="pair leftovers">
+    <label>
+      "Leftover pages"
+      <select
+        value={@chosen.leftovers}
+        on.change={desk.change(Job { ..@chosen, leftovers: value })}
+      >
+        for way in Leftovers.all { <option value={way.name}>{way.label}</option> }
+      </select>
+    </label>
+    <label>
+      "Put them"
+      <select
+        value={@chosen.placement}
+        on.change={desk.change(Job { ..@chosen, placement: value })}
+      >
+        for placement in Placement.all {
+          <option value={placement.name}>{placement_label(placement, @assembly)}</option>
+        }
+      </select>
+    </label>
+  </div>
+}
+
+table placement_label(placement: Placement, assembly: Assembly) -> Str {
+  :first  | :nested   => "Outside"
+  :first  | :gathered => "First"
+  :middle | _         => "Midway"
+  :last   | :nested   => "Center"
+  :last   | :gathered => "Last"
+}
