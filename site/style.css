@@ -13,6 +13,8 @@
   --free: #06707e;
   --free-tint: #c9f0f3;
   --marker: #ffd53d;
+  --thread: #d9482b;
+  --hatching: repeating-linear-gradient(135deg, #0000001c 0 1px, transparent 0 6px);
   --mat: #24383b;
   --on-mat: #e4eeec;
 }
@@ -45,6 +47,31 @@ main { display: grid; grid-template-columns: minmax(0, 1fr); gap: 1.1rem; align-
 .inks i { width: 1.2rem; height: 1.2rem; border-radius: 50%; background: #19b5e6; mix-blend-mode: multiply; }
 .inks i + i { margin-inline-start: -0.5rem; background: #f0439a; }
 .inks i:last-child { background: var(--marker); }
+
+.workbench { display: grid; grid-template-columns: minmax(0, 1fr) 23rem; gap: 1.25rem; align-items: start; }
+.drawings { display: grid; grid-template-columns: minmax(0, 1fr); gap: 0.9rem; }
+
+.panel, .mat { display: grid; grid-template-columns: minmax(0, 1fr); gap: 0.7rem; padding: 1rem; border-radius: 12px; }
+.panel { border: 1px solid var(--border); background: var(--card); }
+.panel h2 { margin: 0; font-size: 1.2rem; }
+.panel p { margin: 0; }
+
+/* The booklet and the sheets lie on a cutting mat. */
+.mat {
+  background:
+    linear-gradient(#ffffff0d 1px, transparent 0) center / 24px 24px,
+    linear-gradient(to right, #ffffff0d 1px, transparent 0) center / 24px 24px,
+    var(--mat);
+  color: var(--on-mat);
+}
+
+.mat-controls { display: flex; gap: 0.6rem; align-items: center; background: none; white-space: nowrap; }
+.mat-controls input[type="range"] { flex: 1; min-width: 0; accent-color: var(--marker); }
+.mat-controls .page-field { width: 3.6rem; text-align: center; }
+
+@media (max-width: 76rem) {
+  .workbench { grid-template-columns: minmax(0, 1fr); }
+}
 
 @media (max-width: 52rem) {
   .app { grid-template-columns: minmax(0, 1fr); padding-inline: 1rem; }

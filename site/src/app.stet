@@ -1,7 +1,9 @@
 import site
 import ./desk
 import ./rules/plan { Plan }
+import ./views/booklet { Booklet }
 import ./views/job_form { JobForm }
+import ./views/page_map { PageMap }
 import ./views/summary { Summary }
 
 const config = site.Config { base: "./" }
@@ -28,4 +30,8 @@ view Page() {
 
 view Workbench(plan: Plan) {
   <Summary plan={plan}/>
+  <div class="workbench">
+    <div class="drawings"><Booklet plan={plan}/></div>
+    <section class="panel" aria-label="Color"><PageMap plan={plan}/></section>
+  </div>
 }

@@ -10,3 +10,16 @@ pub var current = sample
 pub live planned = choose(@current)
 
 pub fn change(take next: Job) { @current = next }
+
+var bookmark = 4
+
+// The page that the booklet is open at. The other drawings follow it too.
+pub live open_page = min(@bookmark, @planned?.book.page_count else 1)
+
+pub fn open_at(page: Int) { @bookmark = page.clamp(1, @planned?.book.page_count else 1) }
+
+pub fn toggle_color(page: Int) {
+  change(@current.with_color(page, not @current.color_pages.has(page)))
+}
+
+pub fn turn_by(spreads: Int) { open_at((@open_page / 2 + spreads) * 2) }

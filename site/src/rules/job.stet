@@ -28,3 +28,9 @@ pub data Job {
   // This may go past the last page, so that shortening a book for a moment doesn't forget any.
   color_pages: List<Int> = [],
 }
+
+pub fn Job.with_color(self, page: Int, is_color: Bool) -> Job {
+  var color_pages = @color_pages.filter(other => other != page)
+  if is_color { color_pages.push(page) }
+  Job { ..self, color_pages: color_pages.sorted() }
+}

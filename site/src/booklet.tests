@@ -1,0 +1,76 @@
+import test_tabs { css, open_tab, wait }
+import ./steps { enter, figures }
+
+with test_tabs
+
+test "the booklet opens to any spread, and says what color costs there" {
+  tab = open_tab("/")
+  expect tab.texts(css(".caption strong")) == ["Page 4 is in color", "Page 5 can have color free"]
+  tab.click("Next spread")
+  expect tab.texts(css(".caption strong"))
+    == ["Color on page 6 adds $176.40", "Color on page 7 adds $176.40"]
+  tab.type("Spread", "4")
+  expect tab.texts(css(".caption small")) == ["Sheet 1, front", "Sheet 2, front"]
+  enter(tab, "Open at page", "55")
+  wait(1s)
+  expect tab.texts(css(".page .folio")) == ["54", "55"]
+  expect tab.is_visible("Page 55 is an added blank") and tab.is_disabled("Color on open page 55")
+}
+
+test "the first and last pages stand alone" {
+  tab = open_tab("/")
+  enter(tab, "Open at page", "-3")
+  wait(1s)
+  expect tab.texts(css(".page .folio")) == ["1"] and tab.is_disabled("Previous spread")
+  enter(tab, "Open at page", "999")
+  wait(1s)
+  expect tab.texts(css(".page .folio")) == ["56"] and tab.is_disabled("Next spread")
+}
+
+test "a turning leaf has the old page on one face and the new one on the other" {
+  tab = open_tab("/")
+  tab.click("Next spread")
+  expect tab.texts(css(".turn .folio")) == ["4", "5", "6"]
+  tab.click("Previous spread")
+  expect tab.texts(css(".turn .folio")) == ["7", "6", "5"]
+  wait(1s)
+  expect tab.count(css(".turn")) == 0
+}
+
+test "the book can shrink while a leaf is in the air" {
+  tab = open_tab("/")
+  enter(tab, "Open at page", "50")
+  enter(tab, "Pages", "8")
+  wait(1s)
+  expect tab.texts(css(".page .folio")) == ["8"]
+}
+
+test "color costs what its caption said" {
+  tab = open_tab("/")
+  tab.click("Color on open page 5")
+  expect tab.is_visible("Page 5 is in color") and figures(tab)[4] == "$1,679.35"
+  tab.click("Page 6: Black only")
+  expect tab.is_visible("Page 6 is in color") and figures(tab)[3..] == ["4 of 8", "$1,855.75"]
+  tab.click("Page 6: Color")
+  expect figures(tab)[4] == "$1,679.35"
+}
+
+test "the map has every page once, and shows the blanks" {
+  tab = open_tab("/")
+  expect tab.texts(css(".tiles .tile")).filter_map(it => it.to_int()).sorted()
+    == List.filled_by(56, i => i + 1)
+  expect tab.texts(css(".signature:last-child .tile"))
+    == ["25", "28", "29", "32", "26", "27", "30", "31"]
+  expect tab.texts(css(".tiles .ink-blank")) == ["56", "55"]  // The front comes first.
+  tab.click("Page 55: Added blank")
+  enter(tab, "Pages", "56")
+  expect tab.is_visible("Page 55: Black only")
+}
+
+test "staples show only at the center" {
+  tab = open_tab("/")
+  enter(tab, "Open at page", "49")
+  expect tab.count(css(".stitches")) == 0
+  enter(tab, "Open at page", "28")
+  expect tab.count(css(".stitches")) == 1
+}

@@ -1,0 +1,146 @@
+// The open booklet. Spread n has the pages 2n and 2n + 1, so the first and the last have only one.
+import icons { Icon }
+import ../desk
+import ../rules/color
+import ../rules/plan { Plan }
+import ../rules/price
+import ../rules/words { dollars }
+import ./page_face { PageFace }
+
+// This matches the animation in booklet.css.
+const turning_time = 450ms
+
+pub view Booklet(plan: Plan) {
+  live spread = desk.open_page / 2
+  live last_spread = plan.book.page_count / 2
+
+  <section class="mat booklet" aria-label="The open booklet">
+    <OpenBook plan={plan} spread={@spread}/>
+    <div class="captions" aria-live="polite">
+      <Caption plan={plan} page={2 * @spread}/>
+      <Caption plan={plan} page={2 * @spread + 1}/>
+    </div>
+    <div class="mat-controls dark">
+      <button
+        class="icon"
+        aria-label="Previous spread"
+        disabled={@spread == 0}
+        on.click={desk.turn_by(-1)}
+      >
+        <Icon name={icons.chevron_left}/>
+      </button>
+      <input
+        type="range"
+        aria-label="Spread"
+        min="0"
+        max={@last_spread}
+        value={@spread}
+        on.input={desk.open_at(2 * value)}
+      />
+      <button
+        class="icon"
+        aria-label="Next spread"
+        disabled={@spread == @last_spread}
+        on.click={desk.turn_by(1)}
+      >
+        <Icon name={icons.chevron_right}/>
+      </button>
+      <input
+        class="page-field"
+        inputmode="numeric"
+        aria-label="Open at page"
+        value={desk.open_page}
+        on.change={desk.open_at(value)}
+      />
+      <span>"of {plan.book.page_count}"</span>
+    </div>
+  </section>
+}
+
+view OpenBook(plan: Plan, spread: Int) {
+  var latest = spread
+  var turning_from: Int? = none
+
+  task turn_the_leaf {
+    restart on spread
+
+    @turning_from = if @latest == spread { none } else { some(@latest) }
+    @latest = spread
+    await sleep(turning_time)
+    @turning_from = none
+  }
+
+  live is_going_forward = (@turning_from else spread) < spread
+  live is_going_back = (@turning_from else spread) > spread
+
+  <div
+    class="book {plan.job.binding.name}"
+    style.--shape="{2.0 * F64(plan.job.size.width) / F64(plan.job.size.height)}"
+  >
+    <PageButton plan={plan} page={2 * spread} is_arriving={@is_going_forward}/>
+    <PageButton plan={plan} page={2 * spread + 1} is_arriving={@is_going_back}/>
+    if shows_stitches(plan, spread) { <div class="stitches"><i></i><i></i></div> }
+    if @turning_from is some(from) {
+      <TurningLeaf key={spread} plan={plan} from={from} to={spread}/>
+    }
+  </div>
+}
+
+// Staples and thread show where a signature's two halves face each other.
+fn shows_stitches(plan: Plan, spread: Int) -> Bool {
+  plan.job.binding != :glued
+    and plan.book.signatures.any(
+      it => it.resume == 2 * spread + 1 and it.resume == it.first + it.format.pages_per_side()
+    )
+}
+
+view PageButton(plan: Plan, page: Int, is_arriving: Bool) {
+  if not (1 <= page <= plan.book.page_count) { return }
+
+  is_left = page % 2 == 0
+  leaves_under = if is_left { page / 2 } else { (plan.book.page_count + 1 - page) / 2 }
+
+  <button
+    class="plain page"
+    class.left={is_left}
+    class.right={not is_left}
+    class.arriving={is_arriving}
+    style.--pile="{min(leaves_under * plan.job.paper.caliper / 400, 10)}px"
+    aria-label="Color on open page {page}"
+    aria-pressed={color.ink(plan, page) == :color}
+    disabled={plan.is_blank(page)}
+    on.click={desk.toggle_color(page)}
+  >
+    <PageFace plan={plan} page={page}/>
+  </button>
+}
+
+// The leaf that's in the air, and the page that it's about to cover.
+view TurningLeaf(plan: Plan, from: Int, to: Int) {
+  (lifted, landing) = if from < to { (1, 0) } else { (0, 1) }
+
+  <div class="turn" class.backward={to < from} aria-hidden="true">
+    <div class="covered"><PageFace plan={plan} page={2 * from + landing}/></div>
+    <div class="leaf">
+      <div><PageFace plan={plan} page={2 * from + lifted}/></div>
+      <div><PageFace plan={plan} page={2 * to + landing}/></div>
+    </div>
+  </div>
+}
+
+view Caption(plan: Plan, page: Int) {
+  <p class="caption">
+    if plan.book.find(page) is some(spot) {
+      charge = price.color_side(plan, plan.book.signatures[spot.sheet].format)
+      <strong>
+        match color.ink(plan, page) {
+          :color => "Page {page} is in color"
+          :free => "Page {page} can have color free"
+          :black => "Color on page {page} adds {dollars(charge)}"
+          :blank => "Page {page} is an added blank"
+        }
+      </strong>
+      <small>"Sheet {spot.sheet + 1}, {spot.side.name}"</small>
+    }
+  </p>
+}

@@ -1,0 +1,33 @@
+.legend, .page-map { margin: 0; padding: 0; list-style: none; }
+.legend { display: flex; flex-wrap: wrap; gap: 0.2rem 0.7rem; font-size: 0.75rem; }
+.legend li { display: flex; gap: 0.3rem; align-items: center; margin: 0; }
+.legend .tile { width: 0.8rem; height: 0.8rem; }
+
+/* The padding leaves room for the ring round an open page. */
+.page-map { display: grid; gap: 0.55rem; max-height: 27rem; margin: -3px; padding: 3px; overflow-y: auto; }
+.signature { display: grid; gap: 4px; margin: 0; }
+h3 { margin: 0; font: 600 0.82rem var(--font-sans); }
+h3 small { color: var(--muted-foreground); font-size: 0.75rem; font-weight: 400; }
+
+.side-row { display: grid; grid-template-columns: 2.5rem 1fr; align-items: center; color: var(--muted-foreground); font-size: 0.75rem; }
+.has-color > span { color: var(--primary-text); font-weight: 600; }
+.tiles { display: grid; grid-template-columns: repeat(8, 1fr); gap: 4px; }
+
+.tile {
+  height: 1.65rem;
+  min-height: 0;
+  padding: 0;
+  border: 1px solid #cfc9bf;
+  border-radius: 3px;
+  background: #eeebe5;
+  color: var(--on-paper);
+  font-size: 0.78rem;
+  font-variant-numeric: tabular-nums;
+  text-align: center;
+}
+
+button.tile:hover { filter: brightness(0.92); }
+.tile.ink-color { border-color: var(--ordered); background: var(--ordered); color: white; font-weight: 700; }
+.tile.ink-free { border-color: var(--free); background: var(--free-tint); color: var(--free); font-weight: 700; }
+.tile.ink-blank { border: 1px dashed #8a8379; background: var(--hatching), var(--paper); font-style: italic; }
+.tile.open { box-shadow: 0 0 0 2.5px var(--marker); }
