@@ -19,7 +19,7 @@
   --on-mat: #e4eeec;
 }
 
-body { background: light-dark(#f7f4ee, #171514); }
+html, body { background: light-dark(#f7f4ee, #171514); }
 
 .app {
   display: grid;
@@ -49,7 +49,7 @@ main { display: grid; grid-template-columns: minmax(0, 1fr); gap: 1.1rem; align-
 .inks i:last-child { background: var(--marker); }
 
 .workbench { display: grid; grid-template-columns: minmax(0, 1fr) 23rem; gap: 1.25rem; align-items: start; }
-.drawings { display: grid; grid-template-columns: minmax(0, 1fr); gap: 0.9rem; }
+.column { display: grid; grid-template-columns: minmax(0, 1fr); gap: 0.9rem; }
 
 .panel, .mat { display: grid; grid-template-columns: minmax(0, 1fr); gap: 0.7rem; padding: 1rem; border-radius: 12px; }
 .panel { border: 1px solid var(--border); background: var(--card); }

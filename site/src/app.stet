@@ -2,8 +2,8 @@ import site
 import ./desk
 import ./rules/plan { Plan }
 import ./views/booklet { Booklet }
+import ./views/color_panel { ColorPanel }
 import ./views/job_form { JobForm }
-import ./views/page_map { PageMap }
 import ./views/summary { Summary }
 
 const config = site.Config { base: "./" }
@@ -31,7 +31,7 @@ view Page() {
 view Workbench(plan: Plan) {
   <Summary plan={plan}/>
   <div class="workbench">
-    <div class="drawings"><Booklet plan={plan}/></div>
-    <section class="panel" aria-label="Color"><PageMap plan={plan}/></section>
+    <div class="column"><Booklet plan={plan}/></div>
+    <div class="column"><ColorPanel plan={plan}/></div>
   </div>
 }

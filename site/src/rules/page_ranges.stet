@@ -1,4 +1,26 @@
 // Lists of pages, written as in "1, 4, 8–9".
+import ./job { most_pages }
+
+pub data BadRange { text: Text }
+
+// Returns the pages in order, each once. Commas or spaces separate the ranges.
+pub fn read(typed: Str) -> List<Int> {
+  plain = typed.replace("–", "-").split('-').list().map(part => part.trim()).join("-")
+  var pages = Set<Int>()
+  for range in plain.replace(",", " ").words() {
+    (first, last) = read_range(range) else fail BadRange { text: range }
+    for page in first..=last { pages.add(page) }
+  }
+
+  pages.keys().sorted()
+}
+
+fn read_range(range: Str) -> (Int, Int)? {
+  (start, end) = range.cut('-')
+  first = try start.parse_digits(10)
+  last = try (end else start).parse_digits(10)
+  if 1 <= first <= last <= most_pages { (first, last) } else { none }
+}
 
 // The pages have to be in order.
 pub fn write(pages: [Int]) -> Text {
@@ -17,6 +39,3 @@ pub fn write(pages: [Int]) -> Text {
 pub fn with_noun(pages: [Int]) -> Text {
   "{if pages.size == 1 { "Page" } else { "Pages" }} {write(pages)}"
 }
-
-expect write([1, 4, 5, 6, 9, 10]) == "1, 4–6, 9–10" and write([]) == ""
-expect with_noun([3]) == "Page 3" and with_noun([3, 4]) == "Pages 3–4"

@@ -1,0 +1,40 @@
+import test_tabs { css, open_tab }
+import ./steps { enter, figures }
+
+with test_tabs
+
+test "typed pages are tidied and ordered in color" {
+  tab = open_tab("/")
+  enter(tab, "Color pages", "30 26-27")
+  expect tab.value("Color pages") == "26–27, 30"
+  expect tab.texts(css(".tiles .ink-color")) == ["26", "27", "30"]
+  expect tab.texts(css(".tiles .ink-free")) == ["31"] and figures(tab)[3] == "1 of 8"
+}
+
+test "a mistake stays to be corrected, until a page is clicked" {
+  tab = open_tab("/")
+  message = "“9-3” isn’t a page or a range from 1 to 640, so nothing has changed."
+  enter(tab, "Color pages", "2, 9-3")
+  expect tab.is_visible(message) and tab.value("Color pages") == "2, 9-3"
+  expect figures(tab)[3] == "3 of 8"
+  tab.click("Page 5: Free color")
+  expect not tab.is_visible(message) and tab.value("Color pages") == "1, 4–5, 11, 28–29"
+}
+
+test "color that's past the end is set aside, and comes back with its pages" {
+  tab = open_tab("/")
+  enter(tab, "Pages", "10")
+  expect tab.is_visible("Past the last page, and not counted: 11, 28–29.")
+  expect figures(tab)[3] == "1 of 4"
+  enter(tab, "Pages", "54")
+  expect figures(tab)[3] == "3 of 8"
+}
+
+test "taking every free page costs nothing, and clearing the color saves all of its price" {
+  tab = open_tab("/")
+  tab.click("Color 14 free pages")
+  expect tab.count(css(".tiles .ink-color")) == 19 and figures(tab)[4] == "$1,679.35"
+  expect tab.is_disabled("No free pages")
+  tab.click("Clear all color")
+  expect figures(tab)[3..] == ["0 of 8", "$1,168.15"]
+}

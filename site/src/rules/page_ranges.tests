@@ -1,0 +1,29 @@
+type PageNumber = Int where 1 <= it <= most_pages
+
+test "neighbors are written as a range" {
+  expect write([1, 4, 5, 6, 9, 10]) == "1, 4–6, 9–10" and write([]) == ""
+  expect with_noun([3]) == "Page 3" and with_noun([3, 4]) == "Pages 3–4"
+}
+
+test "ranges may be loosely typed" {
+  expect read(" 9 - 10,,1 4–5, 4, ") == [1, 4, 5, 9, 10]
+  expect read("").is_empty()
+}
+
+test "the part that isn't a page is named" {
+  for typed in ["0", "641", "9-3", "4-", "two", "1-2-3", "1.5", "1-99999999999999999999"] {
+    found = {
+      _ = read("1, {typed}")
+      ""
+    } catch e {
+      e.text
+    }
+
+    expect found == typed
+  }
+}
+
+test "what's written reads back" (drawn: List<PageNumber>) {
+  pages = List.filled_by(most_pages, i => i + 1).filter(page => drawn.any(it => it == page))
+  expect read(write(pages)) == pages
+}
