@@ -4,6 +4,7 @@ import ./rules/plan { Plan }
 import ./views/booklet { Booklet }
 import ./views/color_panel { ColorPanel }
 import ./views/job_form { JobForm }
+import ./views/spine { Spine }
 import ./views/summary { Summary }
 
 const config = site.Config { base: "./" }
@@ -31,7 +32,7 @@ view Page() {
 view Workbench(plan: Plan) {
   <Summary plan={plan}/>
   <div class="workbench">
-    <div class="column"><Booklet plan={plan}/></div>
+    <div class="column"><Booklet plan={plan}/><Spine plan={plan}/></div>
     <div class="column"><ColorPanel plan={plan}/></div>
   </div>
 }

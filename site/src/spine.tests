@@ -1,0 +1,29 @@
+import test_tabs { BrowserTab, css, open_tab }
+import ./steps { enter }
+
+with test_tabs
+
+// Where a pair of leaves ends, at the right of the drawing.
+fn edge(tab: BrowserTab, section: Int, pair: Int) -> Text? {
+  path = try tab.attribute(css(".section:nth-of-type({section}) .leaf-pair:nth-child({pair})"), "d")
+  path[1..].cut(' ').0
+}
+
+test "the center of a stapled book is drawn furthest out" {
+  tab = open_tab("/")
+  enter(tab, "Pages", "64")
+  expect tab.texts(css(".length")) == ["3.2 mm", "1.5 mm"] and tab.count(css(".leaf-pair")) == 16
+
+  // The book is drawn 108.8 high, which is 3.4 for each of its 32 leaves.
+  expect edge(tab, 1, 1) == "500.00" and edge(tab, 2, 1) == "513.60" and edge(tab, 4, 4) == "551.00"
+  enter(tab, "Open at page", "47")
+  expect tab.texts(css(".page-creep")) == ["Page 47 creeps 0.8 mm"]
+}
+
+test "each sewn section creeps by itself, and has its own thread" {
+  tab = open_tab("/")
+  enter(tab, "Pages", "64")
+  tab.click("Sewn")
+  expect tab.texts(css(".length")) == ["3.2 mm", "0.3 mm"] and tab.count(css(".thread")) == 4
+  expect edge(tab, 2, 1) == "500.00" and edge(tab, 4, 4) == "510.20"
+}
