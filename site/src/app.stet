@@ -1,11 +1,7 @@
 import site
 import ./desk
-import ./rules/plan { Plan }
-import ./views/booklet { Booklet }
-import ./views/color_panel { ColorPanel }
 import ./views/job_form { JobForm }
-import ./views/spine { Spine }
-import ./views/summary { Summary }
+import ./views/workbench { Workbench }
 
 const config = site.Config { base: "./" }
 
@@ -26,13 +22,5 @@ view Page() {
         </div>
       }
     </main>
-  </div>
-}
-
-view Workbench(plan: Plan) {
-  <Summary plan={plan}/>
-  <div class="workbench">
-    <div class="column"><Booklet plan={plan}/><Spine plan={plan}/></div>
-    <div class="column"><ColorPanel plan={plan}/></div>
   </div>
 }

@@ -23,3 +23,18 @@ pub fn toggle_color(page: Int) {
 }
 
 pub fn turn_by(spreads: Int) { open_at((@open_page / 2 + spreads) * 2) }
+
+pub fn move_by_sheets(count: Int) {
+  book = copy (@planned?.book else return)
+  spot = book.find(@open_page) else return
+  if book.signatures.get(spot.sheet + count) is some(signature) { open_at(signature.first) }
+}
+
+pub table Screen | label: Str {
+  booklet        | "Booklet and spine"
+  sheets         | "Sheets and folds"
+}
+
+pub var screen = Screen.booklet
+
+pub fn show(next: Screen) { @screen = next }

@@ -76,6 +76,14 @@ pub data PressSide {
 
 pub fn PressSide.is_color(self) -> Bool { not @ordered.is_empty() }
 
+pub fn PressSide.inks(self) -> Text {
+  match @plates {
+    0 => "Not printed"
+    1 => "Black"
+    else => "Full color"
+  }
+}
+
 pub fn press_side(plan: Plan, sheet: Int, side: Side) -> PressSide {
   signature = plan.book.signatures[sheet]
   pages = signature.pages_on(side).sorted()

@@ -15,7 +15,10 @@ pub fn Format.pages_per_side(self) -> Int { @pages / 2 }
 pub fn Format.leaves(self) -> Int { @pages / 2 }
 
 // The front is the side that ends up on the outside.
-pub type Side = front | back
+pub table Side | label: Str {
+  front        | "Front"
+  back         | "Back"
+}
 
 pub table Fold    | label: Str {
   top_down        | "Fold the top down"

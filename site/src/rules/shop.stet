@@ -21,6 +21,8 @@ pub table PageSize | label: Str            | width: Int | height: Int {
   a4               | "A4, 210 × 297 mm"    | 210_000    | 297_000
 }
 
+pub fn PageSize.shape(self) -> F64 { F64(@width) / F64(@height) }
+
 // The caliper is the thickness of one leaf. Heavy paper cracks if it's folded past its `largest`.
 pub table Paper | label: Str       | caliper: Int | largest: Format | per_square_meter: Int {
   uncoated_50   | "50 lb uncoated" | 95           | :thirty_two     | 14

@@ -73,10 +73,7 @@ view OpenBook(plan: Plan, spread: Int) {
   live is_going_forward = (@turning_from else spread) < spread
   live is_going_back = (@turning_from else spread) > spread
 
-  <div
-    class="book {plan.job.binding.name}"
-    style.--shape="{2.0 * F64(plan.job.size.width) / F64(plan.job.size.height)}"
-  >
+  <div class="book {plan.job.binding.name}" style.--shape="{2.0 * plan.job.size.shape()}">
     <PageButton plan={plan} page={2 * spread} is_arriving={@is_going_forward}/>
     <PageButton plan={plan} page={2 * spread + 1} is_arriving={@is_going_back}/>
     if shows_stitches(plan, spread) { <div class="stitches"><i></i><i></i></div> }

@@ -25,7 +25,7 @@ pub view PageMap(plan: Plan) {
 
 view SideRow(plan: Plan, signature: Signature, side: Side) {
   <div class="side-row" class.has-color={color.needs_color(plan.job, signature, side)}>
-    <span>{side.name}</span>
+    <span>{side.label}</span>
     <div class="tiles">
       for page in signature.pages_on(side).sorted() {
         ink = color.ink(plan, page)

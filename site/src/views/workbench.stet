@@ -1,0 +1,38 @@
+import widgets/tabs
+import ../desk { Screen }
+import ../rules/plan { Plan }
+import ./booklet { Booklet }
+import ./color_panel { ColorPanel }
+import ./sheets { Sheets }
+import ./spine { Spine }
+import ./summary { Summary }
+
+pub view Workbench(plan: Plan) {
+  <Summary plan={plan}/>
+  <div>
+    <tabs.Tabs
+      id="screens"
+      aria-label="Views of the job"
+      items={Screen.all}
+      selected={desk.screen}
+      on.select={desk.show(value)}
+    >
+      view label(screen) { {screen.label} }
+    </tabs.Tabs>
+    <tabs.Panel id="screens">
+      match desk.screen {
+        :booklet => <BesideColor plan={plan}>
+          <Booklet plan={plan}/><Spine plan={plan}/>
+        </BesideColor>
+        :sheets => <BesideColor plan={plan}><Sheets plan={plan}/></BesideColor>
+      }
+    </tabs.Panel>
+  </div>
+}
+
+view BesideColor(plan: Plan, children: view()) {
+  <div class="workbench">
+    <div class="column">children()</div>
+    <div class="column"><ColorPanel plan={plan}/></div>
+  </div>
+}
