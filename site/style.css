@@ -48,6 +48,8 @@ main { display: grid; grid-template-columns: minmax(0, 1fr); gap: 1.1rem; align-
 .inks i + i { margin-inline-start: -0.5rem; background: #f0439a; }
 .inks i:last-child { background: var(--marker); }
 
+[role="tabpanel"] { padding-top: 0.9rem; }
+
 .workbench { display: grid; grid-template-columns: minmax(0, 1fr) 23rem; gap: 1.25rem; align-items: start; }
 .column { display: grid; grid-template-columns: minmax(0, 1fr); gap: 0.9rem; }
 

@@ -1,4 +1,4 @@
-import test_tabs { css, open_tab }
+import test_tabs { css, open_tab, wait }
 
 with test_tabs
 
@@ -22,4 +22,38 @@ test "a short signature shares its press sheet" {
     "It’s printed 2 times on each 23 × 35 in press sheet, which is then cut apart."
   )
   expect tab.is_disabled("Next sheet")
+}
+
+test "each fold shows the pages that real paper would" {
+  tab = open_tab("/")
+  tab.click("Glued")
+  tab.click("Sheets and folds")
+  expect tab.texts(css(".moving .top .folio")) == ["11", "6", "14", "3"]
+  tab.type("Folds made", "1")
+  expect tab.is_visible("Fold the top down (2 of 3)")
+  expect tab.texts(css(".moving .top.upside-down .folio")) == ["5", "12"]
+  expect tab.texts(css(".still .top .folio")) == ["4", "13"]
+  tab.type("Folds made", "2")
+  expect tab.texts(css(".pile .top .folio")) == ["9", "8"]
+    and tab.count(css(".pile .upside-down")) == 0
+  tab.type("Folds made", "3")
+  expect tab.texts(css(".pile .folio")) == ["1", "16"]
+}
+
+test "folding can be paused, and starts over on another sheet" {
+  tab = open_tab("/")
+  tab.set_frame_rate(10)
+  tab.click("Sheets and folds")
+  tab.click("Fold it")
+  wait(2s)
+  tab.click("Pause")
+  wait(5s)
+  expect tab.is_visible("Fold the top down (2 of 3)")
+  tab.click("Fold it")
+  wait(5s)
+  expect tab.is_visible("Folded, with page 1 on top and the rest in order under it")
+  tab.click("Unfold it")
+  tab.type("Press sheet", "13 × 19 in")
+  wait(1s)
+  expect tab.is_visible("Fold left over right (1 of 1)") and tab.value("Folds made") == "0"
 }

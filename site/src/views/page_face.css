@@ -35,7 +35,8 @@ svg * { fill-rule: evenodd; }
 .title { position: absolute; inset: 5cqh 0 auto; font: 600 12cqmin/1 var(--font-heading); text-align: center; }
 .blank-mark { position: absolute; inset: 22% 0 auto; color: #6b655e; font: italic 13cqmin/1 var(--font-heading); text-align: center; }
 
-/* Small drawings of a page set --folio-size, so that its number can still be read. */
+/* Small drawings of a page set --folio-size, so that its number can still be read. Those that
+   turn it around set --folio-line, so that a 6 isn't taken for a 9. */
 .folio {
   position: absolute;
   inset: auto 4cqmin 3.5cqmin auto;
@@ -44,6 +45,7 @@ svg * { fill-rule: evenodd; }
   border-radius: 0.3em;
   background: var(--paper);
   font: 700 var(--folio-size, max(4.5cqmin, 11px)) / 1 var(--font-sans);
+  text-decoration: var(--folio-line, none);
   text-align: center;
 }
 

@@ -6,6 +6,7 @@ import ../rules/folding { Side }
 import ../rules/imposition
 import ../rules/page_ranges
 import ../rules/plan { Plan }
+import ./folder { Folder }
 import ./page_face { PageFace }
 
 pub view Sheets(plan: Plan) {
@@ -44,6 +45,7 @@ pub view Sheets(plan: Plan) {
       </p>
     }
   </section>
+  <Folder key="{sheet} {signature.format.name}" plan={plan} signature={signature}/>
 }
 
 view FlatSide(plan: Plan, sheet: Int, side: Side) {
