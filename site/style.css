@@ -79,3 +79,9 @@ main { display: grid; grid-template-columns: minmax(0, 1fr); gap: 1.1rem; align-
   .app { grid-template-columns: minmax(0, 1fr); padding-inline: 1rem; }
   .masthead h1 { font-size: 1.1rem; }
 }
+
+@media print {
+  html, body { background: none; }
+  .app { display: block; padding: 0; }
+  .app :is(.masthead, .job-form, [role="tablist"]), .app:has(.ticket) .summary { display: none !important; }
+}

@@ -2,7 +2,7 @@
 import ./rules/job { Job }
 import ./rules/plan { choose }
 
-const sample = Job { color_pages: [1, 4, 11, 28, 29] }
+const sample = Job { name: "Kiln & Clay", color_pages: [1, 4, 11, 28, 29] }
 
 pub var current = sample
 
@@ -33,6 +33,7 @@ pub fn move_by_sheets(count: Int) {
 pub table Screen | label: Str {
   booklet        | "Booklet and spine"
   sheets         | "Sheets and folds"
+  ticket         | "Job ticket"
 }
 
 pub var screen = Screen.booklet

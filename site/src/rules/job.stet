@@ -17,6 +17,7 @@ pub table Leftovers | label: Str {
 pub type Placement = first | middle | last
 
 pub data Job {
+  name: Text = "",
   pages: PageCount = 54,
   copies: Copies = 1000,
   size: PageSize = :square,

@@ -10,6 +10,14 @@ pub view JobForm() {
   live chosen = desk.current
 
   <section class="job-form" aria-label="The job">
+    <label>
+      "Job name"
+      <input
+        maxlength="60"
+        value={@chosen.name}
+        on.change={desk.change(Job { ..@chosen, name: value.trim() })}
+      />
+    </label>
     <div class="pair">
       <label>
         "Pages"

@@ -20,7 +20,7 @@ pub view PageFace(plan: Plan, page: Int) {
     if ink == :blank {
       <span class="blank-mark">"Blank"</span>
     } else if page == 1 {
-      <div class="layout bleed"><Picture seed={0}/><span class="title">"Kiln & Clay"</span></div>
+      <div class="layout bleed"><Picture seed={0}/><span class="title">{plan.job.name}</span></div>
     } else if page % 3 == 1 {
       <div class="layout bleed"><Picture seed={page}/></div>
     } else if page % 3 == 2 {

@@ -6,6 +6,7 @@ import ./color_panel { ColorPanel }
 import ./sheets { Sheets }
 import ./spine { Spine }
 import ./summary { Summary }
+import ./ticket { Ticket }
 
 pub view Workbench(plan: Plan) {
   <Summary plan={plan}/>
@@ -25,6 +26,7 @@ pub view Workbench(plan: Plan) {
           <Booklet plan={plan}/><Spine plan={plan}/>
         </BesideColor>
         :sheets => <BesideColor plan={plan}><Sheets plan={plan}/></BesideColor>
+        :ticket => <Ticket plan={plan}/>
       }
     </tabs.Panel>
   </div>

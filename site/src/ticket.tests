@@ -1,0 +1,52 @@
+import test_tabs { css, open_tab }
+import ./steps { enter }
+
+with test_tabs
+
+test "the ticket lists each side, with its free pages and blanks" {
+  tab = open_tab("/")
+  tab.click("Job ticket")
+  expect tab.texts(css("tbody tr span")).chunks(7).map(cells => cells.join(" | ")) == [
+    "Sheet 1 front | 1, 4–5, 8, 49, 52–53, 56 | Full color | 1, 4 | 5, 8, 49, 52–53 | 56 | 1,150, 1-up",
+    "Sheet 1 back | 2–3, 6–7, 50–51, 54–55 | Black | – | – | 55 | 1,150, 1-up",
+    "Sheet 2 front | 9, 12–13, 16, 41, 44–45, 48 | Black | – | – | – | 1,150, 1-up",
+    "Sheet 2 back | 10–11, 14–15, 42–43, 46–47 | Full color | 11 | 10, 14–15, 42–43, 46–47 | – | 1,150, 1-up",
+    "Sheet 3 front | 17, 20–21, 24, 33, 36–37, 40 | Black | – | – | – | 1,150, 1-up",
+    "Sheet 3 back | 18–19, 22–23, 34–35, 38–39 | Black | – | – | – | 1,150, 1-up",
+    "Sheet 4 front | 25, 28–29, 32 | Full color | 28–29 | 25, 32 | – | 650, 2-up",
+    "Sheet 4 back | 26–27, 30–31 | Black | – | – | – | 650, 2-up",
+  ]
+  expect tab.texts(css(".color-facts dd"))
+    == ["Pages 1, 4, 11, 28–29", "Pages 5, 8, 10, 14–15, 25, 32, 42–43, 46–47, 49, 52–53"]
+  expect tab.texts(css(".costs dd"))
+    == ["$489.75", "$458.40", "$511.20", "$120.00", "$100.00", "$1,679.35"]
+}
+
+test "the ticket names the binding that's used, and not the one that didn't fit" {
+  tab = open_tab("/")
+  tab.click("Job ticket")
+  enter(tab, "Job name", "Seeds")
+  enter(tab, "Copies", "2500")
+  enter(tab, "Pages", "99")
+  expect tab.is_visible("Job ticket: Seeds")
+  expect tab.texts(css(".specification dd")) == [
+    "2,500",
+    "99 supplied, 100 bound",
+    "Page 100",
+    "Square, 8 × 8 in",
+    "80 lb gloss, 23 × 35 in",
+    "6 × 16 + 1 × 4 pages",
+    "Glued, gathered with sheet 1 on top",
+    "5.0 mm (0.197 in), plus the cover",
+    "Up to 0.3 mm",
+  ]
+}
+
+test "the longest ticket has all of its sides" {
+  set_time_limit(120s)
+  tab = open_tab("/")
+  tab.click("Job ticket")
+  tab.type("Press sheet", "13 × 19 in")
+  enter(tab, "Pages", "640")
+  expect tab.count(css("tbody tr")) == 320 and tab.is_visible("Sheet 160 back")
+}

@@ -1,0 +1,133 @@
+// The job ticket, which goes to the press room.
+import fields
+import icons { Icon }
+import extra/data_table { Query }
+import ../rules/color { PressSide }
+import ../rules/job { most_pages }
+import ../rules/page_ranges
+import ../rules/plan { Plan }
+import ../rules/price
+import ../rules/words { dollars, inches, millimeters }
+import ./summary { signature_counts }
+
+pub view Ticket(plan: Plan) {
+  <article class="panel ticket">
+    <header class="row">
+      <h2>"Job ticket: {if plan.job.name.is_empty() { "Untitled" } else { plan.job.name }}"</h2>
+      <button class="primary end" on.click={Window.print()}>
+        <Icon name={icons.printer}/>"Print"
+      </button>
+    </header>
+    <div class="facts"><Specification plan={plan}/><Costs plan={plan}/></div>
+    <dl class="color-facts">
+      <Fact name="Color ordered" text={pages_or_none(color.pages_with(plan, :color))}/>
+      <Fact name="Color at no extra cost" text={pages_or_none(color.pages_with(plan, :free))}/>
+    </dl>
+    <SideTable plan={plan}/>
+  </article>
+}
+
+view Fact(name: Str, text: Str) { <div><dt>{name}</dt><dd>{text}</dd></div> }
+
+fn pages_or_none(pages: [Int]) -> Text {
+  if pages.is_empty() { "None" } else { page_ranges.with_noun(pages) }
+}
+
+fn pages_or_dash(pages: [Int]) -> Text {
+  if pages.is_empty() { "–" } else { page_ranges.write(pages) }
+}
+
+view Specification(plan: Plan) {
+  assembly = match plan.book.assembly {
+    :nested => "nested with sheet 1 outside"
+    :gathered => "gathered with sheet 1 on top"
+  }
+
+  cover = if plan.job.binding == :stapled { "" } else { ", plus the cover" }
+
+  <dl class="specification">
+    <Fact name="Copies" text={plan.job.copies.with_commas()}/>
+    <Fact name="Pages" text="{plan.job.pages} supplied, {plan.book.page_count} bound"/>
+    <Fact name="Added blanks" text={pages_or_none(plan.blanks())}/>
+    <Fact name="Page size" text={plan.job.size.label}/>
+    <Fact name="Paper" text="{plan.job.paper.label}, {plan.job.sheet.label}"/>
+    <Fact name="Signatures" text={signature_counts(plan)}/>
+    <Fact name="Binding" text="{plan.job.binding.label}, {assembly}"/>
+    <Fact name="Spine" text="{millimeters(plan.thickness())} ({inches(plan.thickness())}){cover}"/>
+    <Fact name="Creep" text="Up to {millimeters(plan.worst_creep())}"/>
+  </dl>
+}
+
+view Costs(plan: Plan) {
+  cost = price.estimate(plan)
+
+  <div>
+    <dl class="costs">
+      <Fact
+        name="Paper, {price.press_sheets(plan).with_commas()} sheets"
+        text={dollars(cost.paper)}
+      />
+      <Fact name="Printing in black" text={dollars(cost.black)}/>
+      <Fact name="Adding color" text={dollars(cost.color)}/>
+      <Fact name="Folding" text={dollars(cost.folding)}/>
+      <Fact
+        name={if plan.job.binding == :stapled { "Stapling" } else { "Binding and cover" }}
+        text={dollars(cost.binding)}
+      />
+      <Fact name="Estimate" text={dollars(cost.total())}/>
+    </dl>
+    <small class="muted">
+      "At sample rates. Each run includes {price.spoiled_sheets} sheets for setting up."
+    </small>
+  </div>
+}
+
+data Line {
+  side: Text,
+  pages: Text,
+  inks: Text,
+  ordered: Text,
+  free: Text,
+  blanks: Text,
+  run: Text,
+}
+
+pub Line is fields.Fields
+
+fn line_for(plan: Plan, printed: PressSide) -> Line {
+  format = plan.book.signatures[printed.sheet].format
+  Line {
+    side: "Sheet {printed.sheet + 1} {printed.side.name}",
+    pages: page_ranges.write(printed.pages),
+    inks: printed.inks(),
+    ordered: pages_or_dash(printed.ordered),
+    free: pages_or_dash(printed.free),
+    blanks: pages_or_dash(printed.blanks),
+    run: "{price.press_run(plan, format).with_commas()}, {plan.copies_per_sheet(format)}-up",
+  }
+}
+
+view SideTable(plan: Plan) {
+  live columns = [
+    data_table.column("side", "Side", sortable: false),
+    data_table.column("pages", "Pages on it", sortable: false, cell_class: "wrap"),
+    data_table.column("inks", "Inks", sortable: false),
+    data_table.column("ordered", "Color", sortable: false, cell_class: "wrap"),
+    data_table.column("free", "Free color", sortable: false, cell_class: "wrap"),
+    data_table.column("blanks", "Blanks", sortable: false, cell_class: "wrap"),
+    data_table.column("run", "Press run", sortable: false, numeric: true),
+  ]
+  live lines = color.press_sides(plan).map(printed => line_for(plan, printed))
+
+  // The table's one page has room for every side, so that none is left off a printout.
+  live table =
+    data_table.table(@lines, line => line.side, @columns, Query { page_size: most_pages })
+
+  <data_table.Table table={@table} label="Sheet sides">
+    view cell(line, field) {
+      <span class.ordered={field == "ordered"} class.free={field == "free"}>
+        {@table.cell_text(line, field)}
+      </span>
+    }
+  </data_table.Table>
+}
