@@ -50,3 +50,14 @@ test "the longest ticket has all of its sides" {
   enter(tab, "Pages", "640")
   expect tab.count(css("tbody tr")) == 320 and tab.is_visible("Sheet 160 back")
 }
+
+test "a printout has just the ticket, and loses no column" {
+  tab = open_tab("/")
+  tab.click("Job ticket")
+  tab.resize(700, 1000)
+  expect tab.is_visible("Press sheet")
+  tab.set_printing(true)
+  expect not tab.is_visible("Press sheet")
+  box = tab.bounding_box(css("table"))
+  expect box.x + box.width <= 700.0
+}

@@ -1,9 +1,9 @@
-.ticket { gap: 1rem; padding: 1.25rem; }
+.ticket { --background: var(--card); gap: 1rem; padding: 1.25rem; }
 header { padding-bottom: 0.8rem; border-bottom: 2px solid var(--foreground); }
 h2 { overflow-wrap: anywhere; }
 dl, dd { margin: 0; }
 dl { display: grid; grid-template-columns: minmax(0, 1fr); gap: 0.2rem; font-size: 0.9rem; }
-dl > div { display: grid; grid-template-columns: 6.5rem 1fr; gap: 0.6rem; }
+dl > div { display: grid; grid-template-columns: 6.5rem 1fr; gap: 0.6rem; align-items: baseline; }
 dt { color: var(--muted-foreground); font-weight: 400; }
 
 .facts { display: grid; grid-template-columns: repeat(auto-fit, minmax(17rem, 1fr)); gap: 1rem 3rem; }
@@ -14,6 +14,10 @@ dt { color: var(--muted-foreground); font-weight: 400; }
 .color-facts > div { grid-template-columns: minmax(0, 9.5rem) minmax(50%, 1fr); }
 .ordered, .color-facts > :first-child dd { color: var(--primary-text); font-weight: 700; }
 .free, .color-facts > :last-child dd { color: light-dark(var(--free), #6fd6e2); font-weight: 700; }
+
+/* The table has to fit across a sheet of office paper. */
+.ticket :global(.wrap) { min-width: 4rem; }
+.ticket :global(td:not(.wrap)) { white-space: nowrap; }
 
 @media print {
   .ticket { padding: 0; border: 0; }
