@@ -38,3 +38,16 @@ test "taking every free page costs nothing, and clearing the color saves all of 
   tab.click("Clear all color")
   expect figures(tab)[3..] == ["0 of 8", "$1,168.15"]
 }
+
+test "following a tip saves what its button says" {
+  tab = open_tab("/")
+  tab.click("Save $176.40: Move the color on page 11 to page 8")
+  expect figures(tab)[3..] == ["2 of 8", "$1,502.95"] and tab.is_visible("Page 8 is in color")
+  expect tab.value("Color pages") == "1, 4, 8, 28–29"
+}
+
+test "a tip that adds blanks says so" {
+  tab = open_tab("/")
+  enter(tab, "Pages", "44")
+  expect tab.is_visible("Put the leftover pages on one sheet, with 4 blanks")
+}

@@ -7,6 +7,7 @@ import ./sheets { Sheets }
 import ./spine { Spine }
 import ./summary { Summary }
 import ./ticket { Ticket }
+import ./tips { Tips }
 
 pub view Workbench(plan: Plan) {
   <Summary plan={plan}/>
@@ -35,6 +36,6 @@ pub view Workbench(plan: Plan) {
 view BesideColor(plan: Plan, children: view()) {
   <div class="workbench">
     <div class="column">children()</div>
-    <div class="column"><ColorPanel plan={plan}/></div>
+    <div class="column"><ColorPanel plan={plan}/><Tips plan={plan}/></div>
   </div>
 }

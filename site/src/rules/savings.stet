@@ -1,0 +1,72 @@
+// Looks for small changes that make a job cheaper. Each is priced as a job of its own.
+import ./color
+import ./job { Job, Leftovers, Placement }
+import ./plan { Plan, offer }
+import ./price
+import ./shop { PressSheet }
+
+// A customer won't move a picture much further than this many pages.
+const longest_move = 4
+const most_tips = 3
+
+pub type Change =
+  | move_color(from: Int, to: Int)
+  | sheet(PressSheet)
+  | leftovers(Leftovers)
+  | placement(Placement)
+
+// `blank_count` is how many blanks the book would then have.
+pub data Tip { change: Change, saving: Int, blank_count: Int }
+
+pub fn Change.applied_to(self, job: Job) -> Job {
+  match self {
+    :move_color(from, to) => job.with_color(from, false).with_color(to, true)
+    :sheet(sheet) => Job { ..job, sheet }
+    :leftovers(leftovers) => Job { ..job, leftovers }
+    :placement(placement) => Job { ..job, placement }
+  }
+}
+
+// The best tips, with the largest saving first. None changes the binding, the paper or the size.
+pub fn tips(plan: Plan) -> List<Tip> {
+  var changes = color_moves(plan)
+  for sheet in PressSheet.all { changes.push(:sheet(sheet)) }
+  for leftovers in Leftovers.all { changes.push(:leftovers(leftovers)) }
+  for placement in Placement.all { changes.push(:placement(placement)) }
+
+  total = price.estimate(plan).total()
+  var found = List<Tip>()
+  for change in changes {
+    :available(changed) = offer(change.applied_to(plan.job), plan.job.binding) else continue
+    saving = total - price.estimate(changed).total()
+    if saving > 0 {
+      found.push(Tip { change, saving, blank_count: changed.blanks().size })
+    }
+  }
+
+  found.sort_by(tip => -tip.saving)
+  found.truncate(most_tips)
+  found
+}
+
+// A page that's the only color on its side can move to a free page on another side.
+fn color_moves(plan: Plan) -> List<Change> {
+  free = color.pages_with(plan, :free)
+  var moves = List<Change>()
+  for side in color.press_sides(plan) {
+    [from] = side.ordered else continue
+    if not can_move(plan, from) { continue }
+    near = free.filter(page => (page - from).abs() <= longest_move and not side.pages.has(page))
+    to = near.min_by(page => (page - from).abs()) else continue
+    moves.push(:move_color(from, to))
+    if moves.size == most_tips { break }
+  }
+
+  moves
+}
+
+// The outside pages stay where they are, and so do the halves of a color spread.
+fn can_move(plan: Plan, page: Int) -> Bool {
+  facing = if page % 2 == 0 { page + 1 } else { page - 1 }
+  1 < page < plan.book.page_count and color.ink(plan, facing) != :color
+}

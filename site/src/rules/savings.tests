@@ -1,0 +1,27 @@
+import ./plan { choose }
+
+fn planned(job: Job) -> Plan { choose(job) else panic("no binding fits") }
+
+test "a lone color page moves to the nearest free page on another side" {
+  expect color_moves(planned(Job { pages: 16, color_pages: [1, 7] })) == [:move_color(7, 8)]
+}
+
+test "a spread isn't split, and a page isn't moved far" {
+  expect color_moves(planned(Job { pages: 64, color_pages: [8, 9] })).is_empty()
+  expect color_moves(planned(Job { pages: 64, color_pages: [1, 13] })).is_empty()
+}
+
+test "a tip saves what it says, and keeps the binding and the amount of color" (
+  drawn: Job,
+  picks: List<u16>,
+) {
+  job = Job { ..drawn, color_pages: picks.map(pick => Int(pick) % drawn.pages + 1) }
+  before = choose(job) else return
+  for tip in tips(before) {
+    after = planned(tip.change.applied_to(before.job))
+    expect 0 < tip.saving
+      and price.estimate(after).total() == price.estimate(before).total() - tip.saving
+    expect after.job.binding == before.job.binding
+    expect color.pages_with(after, :color).size == color.pages_with(before, :color).size
+  }
+}
