@@ -32,22 +32,6 @@ html, body { background: light-dark(#f7f4ee, #171514); }
 
 main { display: grid; grid-template-columns: minmax(0, 1fr); gap: 1.1rem; align-content: start; }
 
-.masthead {
-  grid-column: 1 / -1;
-  display: flex;
-  gap: 0.7rem;
-  align-items: center;
-  padding: 0.7rem 0;
-  border-bottom: 1px solid var(--border);
-}
-
-.masthead h1 { margin: 0 auto 0 0; font-size: 1.4rem; line-height: 1.1; }
-
-.inks { display: flex; isolation: isolate; }
-.inks i { width: 1.2rem; height: 1.2rem; border-radius: 50%; background: #19b5e6; mix-blend-mode: multiply; }
-.inks i + i { margin-inline-start: -0.5rem; background: #f0439a; }
-.inks i:last-child { background: var(--marker); }
-
 [role="tabpanel"] { padding-top: 0.9rem; }
 
 .workbench { display: grid; grid-template-columns: minmax(0, 1fr) 23rem; gap: 1.25rem; align-items: start; }
@@ -77,7 +61,6 @@ main { display: grid; grid-template-columns: minmax(0, 1fr); gap: 1.1rem; align-
 
 @media (max-width: 52rem) {
   .app { grid-template-columns: minmax(0, 1fr); padding-inline: 1rem; }
-  .masthead h1 { font-size: 1.1rem; }
 }
 
 @media print {

@@ -1,4 +1,4 @@
-import test_tabs { css, open_tab }
+import test_tabs { css, open_tab, role }
 import ./steps { enter, figures }
 
 with test_tabs
@@ -35,7 +35,7 @@ test "another binding stands in until the chosen one fits again" {
   tab = open_tab("/")
   enter(tab, "Pages", "120")
   expect tab.texts(css(".binding[aria-pressed=true] strong")) == ["Glued"]
-  expect tab.texts(css(".stand-in")) == ["This book can’t be stapled, so it’s shown glued."]
+  expect tab.texts(css(".stand-in")) == ["Can’t be stapled, so it’s glued"]
   enter(tab, "Pages", "60")
   expect tab.texts(css(".binding[aria-pressed=true] strong")) == ["Stapled"]
   expect tab.count(css(".stand-in")) == 0
@@ -64,4 +64,71 @@ test "a page count that's out of range changes nothing" {
     enter(tab, "Pages", typed)
     expect figures(tab)[2] == "2.8 mm"
   }
+}
+
+test "every choice outlasts a reload, and travels in a link" {
+  tab = open_tab("/")
+  enter(tab, "Job name", "Nuts & bolts #2, 100%")
+  enter(tab, "Pages", "70")
+  enter(tab, "Copies", "300")
+  enter(tab, "Color pages", "2-3, 9")
+  tab.type("Page size", "A5, 148 × 210 mm")
+  tab.type("Paper", "100 lb matte, 0.15 mm")
+  tab.type("Press sheet", "19 × 25 in")
+  tab.click("Sewn")
+  tab.type("Leftover pages", "All on one sheet")
+  tab.type("Put them", "Midway")
+  before = tab.texts(css("main"))
+  tab.reload()
+  expect tab.texts(css("main")) == before and tab.value("Job name") == "Nuts & bolts #2, 100%"
+  expect tab.value("Leftover pages") == "one_sheet"
+  tab.click("Copy link")
+  expect (tab.copied() else "").ends_with(tab.address())
+}
+
+test "a job with no name and no color outlasts a reload too" {
+  tab = open_tab("/")
+  enter(tab, "Job name", "")
+  tab.click("Clear all color")
+  tab.reload()
+  expect figures(tab)[3] == "0 of 8"
+}
+
+test "a damaged link says so" {
+  tab = open_tab("/?name=Seeds&pages=9000")
+  expect tab.is_visible("That link is damaged, so this is the sample job.")
+    and tab.value("Pages") == "54"
+}
+
+test "changes can be undone and redone, and choosing the same thing again isn't one" {
+  tab = open_tab("/")
+  tab.click("Stapled")
+  expect tab.is_disabled("Undo")
+  tab.click("Clear all color")
+  tab.click("Undo")
+  expect figures(tab)[3] == "3 of 8"
+  tab.click("Redo")
+  expect figures(tab)[3] == "0 of 8"
+  tab.press("ctrl+z")
+  tab.reload()
+  expect figures(tab)[3] == "3 of 8"
+}
+
+test "the arrow keys turn pages, but leave fields and tabs their own keys" {
+  tab = open_tab("/")
+  tab.press("right")
+  expect tab.value("Open at page") == "6"
+  tab.press_in("Color pages", "left")
+  expect tab.value("Open at page") == "6"
+  tab.press_in(role(:tab, "Booklet and spine"), "right")
+  expect tab.is_visible("Sheet 1 of 4")
+  tab.press_in("Folds made", "right")
+  expect tab.is_visible("Sheet 1 of 4")
+  tab.press_in("Fold it", "right")
+  expect tab.is_visible("Sheet 2 of 4")
+}
+
+test "nothing that's clicked or typed makes the page panic" {
+  set_time_limit(120s)
+  open_tab("/").run_random_steps(120)
 }

@@ -1,15 +1,31 @@
 // The job that's on the estimator's desk.
+import extra/undo
+import ./address
 import ./rules/job { Job }
 import ./rules/plan { choose }
 
 const sample = Job { name: "Kiln & Clay", color_pages: [1, 4, 11, 28, 29] }
 
-pub var current = sample
+pub var current = address.read() else sample
+pub var history = undo.History<Job>.new()
 
 // This is none if the book is too thick for every binding.
 pub live planned = choose(@current)
 
-pub fn change(take next: Job) { @current = next }
+pub fn change(take next: Job) {
+  if next == @current { return }
+  @history.record(@current)
+  @current = next
+  address.write(@current)
+}
+
+pub fn undo_change() {
+  if @history.undo(edit @current) { address.write(@current) }
+}
+
+pub fn redo_change() {
+  if @history.redo(edit @current) { address.write(@current) }
+}
 
 var bookmark = 4
 

@@ -1,5 +1,5 @@
 .bindings { display: grid; gap: 0.4rem; }
-#binding-title { font-weight: 500; }
+.heading { display: flex; align-items: center; justify-content: space-between; height: 1.5rem; font-weight: 500; }
 
 .binding {
   display: grid;
@@ -16,4 +16,3 @@
 .binding small { grid-column: 2 / -1; color: var(--muted-foreground); font-size: 0.78rem; }
 .binding[aria-pressed="true"] { border-color: var(--foreground); box-shadow: 0 0 0 1px var(--foreground); }
 .binding:disabled { border-style: dashed; background: none; color: var(--muted-foreground); opacity: 1; }
-.stand-in { margin: 0; font-size: 0.82rem; }

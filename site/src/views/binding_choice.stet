@@ -11,14 +11,16 @@ pub view BindingChoice() {
   live used = desk.planned?.job.binding
 
   <div class="bindings" role="group" aria-labelledby="binding-title">
-    <span id="binding-title">"Binding"</span>
+    <div class="heading">
+      <span id="binding-title">"Binding"</span>
+      if @used is some(used) and used != @wanted {
+        <span class="badge warning stand-in" role="status">
+          "Can’t be {@wanted.name}, so it’s {used.name}"
+        </span>
+      }
+    </div>
     for binding in Binding.all {
       <BindingButton binding={binding} is_used={@used == binding}/>
-    }
-    if @used is some(used) and used != @wanted {
-      <p class="alert warning stand-in" role="status">
-        "This book can’t be {@wanted.name}, so it’s shown {used.name}."
-      </p>
     }
   </div>
 }

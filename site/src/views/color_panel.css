@@ -1,3 +1,5 @@
 .color-field { display: grid; gap: 0.3rem; }
 .color-field input { width: 100%; max-width: none; }
-.color-field small { font-size: 0.8rem; overflow-wrap: anywhere; }
+
+/* The height is fixed, so that a message never moves a page from under the pointer. */
+.color-field small { height: 2.8em; overflow-y: auto; font-size: 0.8rem; line-height: 1.4; overflow-wrap: anywhere; }

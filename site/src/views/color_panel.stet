@@ -86,7 +86,9 @@ view ColorField() {
           "Past the last page, and not counted: {page_ranges.write(@past_the_end)}."
         </span>
       } else {
-        <span class="muted">"Click any page. The rest of its side gets color free."</span>
+        <span class="muted">
+          "Click any page. The press prints a whole side of a sheet at once, so the rest of that side gets color free."
+        </span>
       }
     </small>
   </div>

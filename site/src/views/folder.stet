@@ -3,6 +3,7 @@ import ../rules/folding { Fold, Packet }
 import ../rules/piles { Pile }
 import ../rules/plan { Plan }
 import ../rules/signature { Signature }
+import ./own_arrows { OwnArrows }
 import ./page_face { PageFace }
 
 const milliseconds_per_fold = 1300.0
@@ -55,15 +56,17 @@ pub view Folder(plan: Plan, signature: Signature) {
       >
         if play_to.running { "Pause" } else if @is_folded { "Unfold it" } else { "Fold it" }
       </button>
-      <input
-        type="range"
-        aria-label="Folds made"
-        min="0"
-        max={@fold_count}
-        step="0.01"
-        value={edit @progress}
-        on.input={play_to.stop()}
-      />
+      <OwnArrows>
+        <input
+          type="range"
+          aria-label="Folds made"
+          min="0"
+          max={@fold_count}
+          step="0.01"
+          value={edit @progress}
+          on.input={play_to.stop()}
+        />
+      </OwnArrows>
     </div>
   </section>
 }

@@ -3,6 +3,7 @@ import ../desk { Screen }
 import ../rules/plan { Plan }
 import ./booklet { Booklet }
 import ./color_panel { ColorPanel }
+import ./own_arrows { OwnArrows }
 import ./sheets { Sheets }
 import ./spine { Spine }
 import ./summary { Summary }
@@ -12,15 +13,17 @@ import ./tips { Tips }
 pub view Workbench(plan: Plan) {
   <Summary plan={plan}/>
   <div>
-    <tabs.Tabs
-      id="screens"
-      aria-label="Views of the job"
-      items={Screen.all}
-      selected={desk.screen}
-      on.select={desk.show(value)}
-    >
-      view label(screen) { {screen.label} }
-    </tabs.Tabs>
+    <OwnArrows>
+      <tabs.Tabs
+        id="screens"
+        aria-label="Views of the job"
+        items={Screen.all}
+        selected={desk.screen}
+        on.select={desk.show(value)}
+      >
+        view label(screen) { {screen.label} }
+      </tabs.Tabs>
+    </OwnArrows>
     <tabs.Panel id="screens">
       match desk.screen {
         :booklet => <BesideColor plan={plan}>

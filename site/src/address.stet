@@ -1,0 +1,29 @@
+// The job is kept in the page's address, so it outlasts a reload and can be sent to a customer.
+import router
+import ./rules/job { Copies, Job, Leftovers, PageCount, Placement }
+import ./rules/page_ranges
+import ./rules/shop { Binding, PageSize, Paper, PressSheet }
+
+pub fn write(job: Job) {
+  color = page_ranges.write(job.color_pages).replace("–", "-").replace(" ", "")
+  router.replace(
+    "?name={job.name}&pages={job.pages}&copies={job.copies}&color={color}&size={job.size.name}&paper={job.paper.name}&sheet={job.sheet.name}&binding={job.binding.name}&leftovers={job.leftovers.name}&placement={job.placement.name}"
+  )
+}
+
+pub fn read() -> Job? {
+  Job {
+    name: try router.query("name"),
+    pages: try PageCount.of(try router.query("pages")?.to_int()),
+    copies: try Copies.of(try router.query("copies")?.to_int()),
+    color_pages: page_ranges.read(try router.query("color")) catch _ { return none },
+    size: try PageSize.from_name(try router.query("size")),
+    paper: try Paper.from_name(try router.query("paper")),
+    sheet: try PressSheet.from_name(try router.query("sheet")),
+    binding: try Binding.from_name(try router.query("binding")),
+    leftovers: try Leftovers.from_name(try router.query("leftovers")),
+    placement: try Placement.from_name(try router.query("placement")),
+  }
+}
+
+pub fn is_damaged() -> Bool { router.query("name") is not none and read() is none }
