@@ -132,3 +132,15 @@ test "nothing that's clicked or typed makes the page panic" {
   set_time_limit(120s)
   open_tab("/").run_random_steps(120)
 }
+
+test "each view fits a phone, where the fields are behind a button" {
+  tab = open_tab("/")
+  tab.resize(360, 740)
+  expect not tab.is_visible("Press sheet")
+  tab.click("Pages, paper and binding")
+  expect tab.is_visible("Press sheet")
+  for screen in ["Sheets and folds", "Job ticket", "Booklet and spine"] {
+    tab.click(screen)
+    expect not tab.overflows_horizontally(css("html"))
+  }
+}

@@ -55,9 +55,9 @@ test "a printout has just the ticket, and loses no column" {
   tab = open_tab("/")
   tab.click("Job ticket")
   tab.resize(700, 1000)
-  expect tab.is_visible("Press sheet")
+  expect tab.is_visible(css(".job-form"))
   tab.set_printing(true)
-  expect not tab.is_visible("Press sheet")
+  expect not tab.is_visible(css(".job-form"))
   box = tab.bounding_box(css("table"))
   expect box.x + box.width <= 700.0
 }

@@ -1,6 +1,6 @@
 .book {
   position: relative;
-  width: min(94%, 17.5rem * var(--shape));
+  width: min(94%, max(17.5rem, 100vh - 43rem) * var(--shape));
   aspect-ratio: var(--shape);
   margin: 0.5rem auto 0;
 }
@@ -55,3 +55,8 @@
 .caption { display: grid; align-content: start; margin: 0; font-size: 0.9rem; }
 .caption:first-child { text-align: end; }
 .caption small { color: inherit; opacity: 0.8; }
+
+/* On a phone some captions wrap, which mustn't move the buttons under them. */
+@media (max-width: 34rem) {
+  .caption { min-height: 4.6em; font-size: 0.82rem; }
+}

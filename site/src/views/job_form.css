@@ -1,5 +1,12 @@
-.job-form { display: grid; gap: 0.9rem; align-content: start; }
+.job-form, .fields { display: grid; gap: 0.9rem; align-content: start; }
 .pair { display: grid; grid-template-columns: 1fr 1fr; gap: 0.6rem; }
 .leftovers { grid-template-columns: 3fr 2fr; }
 input, select { width: 100%; min-width: 0; }
 .sheet-hint { margin: 0.3rem 0 0; font-size: 0.8rem; }
+.opener { display: none; }
+
+@media (max-width: 52rem) {
+  .opener { display: flex; justify-content: space-between; width: 100%; }
+  .open .opener :global(svg) { rotate: 180deg; }
+  .job-form:not(.open) .fields { display: none; }
+}

@@ -1,3 +1,4 @@
+import icons { Icon }
 import ../desk
 import ../rules/job { Job, Leftovers, Placement, fewest_pages, most_pages }
 import ../rules/book { Assembly }
@@ -7,9 +8,22 @@ import ../rules/words
 import ./binding_choice { BindingChoice }
 
 pub view JobForm() {
+  // On a phone the fields fold away, so that the booklet is on the first screen.
+  var is_open = false
+
+  <section class="job-form" class.open={@is_open} aria-label="The job">
+    <button class="opener" aria-expanded={@is_open} on.click={@is_open = not @is_open}>
+      "Pages, paper and binding"
+      <Icon name={icons.chevron_down}/>
+    </button>
+    <Fields/>
+  </section>
+}
+
+view Fields() {
   live chosen = desk.current
 
-  <section class="job-form" aria-label="The job">
+  <div class="fields">
     <label>
       "Job name"
       <input
@@ -63,7 +77,7 @@ pub view JobForm() {
     </div>
     <BindingChoice/>
     <LeftoverChoice/>
-  </section>
+  </div>
 }
 
 fn sheet_hint(chosen: Job) -> Text {

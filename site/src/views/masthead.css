@@ -16,5 +16,5 @@
 
 @media (max-width: 52rem) {
   .masthead { gap: 0.2rem; }
-  .masthead h1 { font-size: 1.1rem; }
+  .masthead h1 { margin-inline-start: 0.3rem; font-size: 1.1rem; }
 }

@@ -6,7 +6,7 @@ import ../desk
 
 pub view Masthead() {
   <header class="masthead">
-    <span class="inks wide-only" aria-hidden="true"><i></i><i></i><i></i></span>
+    <span class="inks" aria-hidden="true"><i></i><i></i><i></i></span>
     <h1>"Booklet Binding Chooser"</h1>
     <button
       class="ghost icon"

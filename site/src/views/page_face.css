@@ -32,7 +32,7 @@ svg * { fill-rule: evenodd; }
     repeating-linear-gradient(#d6d2cb 0 1.1cqmin, transparent 0 3.4cqmin);
 }
 
-.title { position: absolute; inset: 5cqh 0 auto; font: 600 12cqmin/1 var(--font-heading); text-align: center; }
+.title { position: absolute; inset: 4cqh 4cqw auto; font: 600 10cqmin/1 var(--font-heading); text-align: center; }
 .blank-mark { position: absolute; inset: 22% 0 auto; color: #6b655e; font: italic 13cqmin/1 var(--font-heading); text-align: center; }
 
 /* Small drawings of a page set --folio-size, so that its number can still be read. Those that

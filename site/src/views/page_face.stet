@@ -35,16 +35,12 @@ pub view PageFace(plan: Plan, page: Int) {
   </div>
 }
 
+// The wall and the shelf run far past the pots, so that they fill a frame of any shape.
 view Picture(seed: Int) {
-  <svg
-    viewBox="0 0 100 100"
-    preserveAspectRatio="xMidYMid slice"
-    aria-hidden="true"
-    style.--hue="{(seed * 47 + 210) % 360}"
-  >
-    <rect class="wall" width="100" height="100"/>
-    <circle class="sun" cx={32 + seed * 13 % 40} cy="42" r="19"/>
-    <rect class="shelf" y="73" width="100" height="27"/>
+  <svg viewBox="14 15 72 72" aria-hidden="true" style.--hue="{(seed * 47 + 210) % 360}">
+    <rect class="wall" x="-200" y="-200" width="500" height="500"/>
+    <circle class="sun" cx={32 + seed * 13 % 40} cy="46" r="17"/>
+    <rect class="shelf" x="-200" y="73" width="500" height="200"/>
     <path class="large" d={pots[seed % pots.size]} transform="translate(42 78) scale(0.72)"/>
     <path class="small" d={pots[(seed + 2) % pots.size]} transform="translate(67 80) scale(0.45)"/>
   </svg>

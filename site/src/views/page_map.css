@@ -17,10 +17,10 @@ h3 small { color: var(--muted-foreground); font-size: 0.75rem; font-weight: 400;
   height: 1.65rem;
   min-height: 0;
   padding: 0;
-  border: 1px solid #cfc9bf;
+  border: 1px solid light-dark(#cfc9bf, #57514a);
   border-radius: 3px;
-  background: #eeebe5;
-  color: var(--on-paper);
+  background: light-dark(#eeebe5, #322e2a);
+  color: var(--foreground);
   font-size: 0.78rem;
   font-variant-numeric: tabular-nums;
   text-align: center;
@@ -29,5 +29,5 @@ h3 small { color: var(--muted-foreground); font-size: 0.75rem; font-weight: 400;
 button.tile:hover { filter: brightness(0.92); }
 .tile.ink-color { border-color: var(--ordered); background: var(--ordered); color: white; font-weight: 700; }
 .tile.ink-free { border-color: var(--free); background: var(--free-tint); color: var(--free); font-weight: 700; }
-.tile.ink-blank { border: 1px dashed #8a8379; background: var(--hatching), var(--paper); font-style: italic; }
+.tile.ink-blank { border: 1px dashed #8a8379; background: var(--hatching), var(--paper); color: var(--on-paper); font-style: italic; }
 .tile.open { box-shadow: 0 0 0 2.5px var(--marker); }

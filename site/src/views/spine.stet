@@ -35,7 +35,7 @@ pub view Spine(plan: Plan) {
       <OpenLeaf plan={plan} page={desk.open_page}/>
       <path class="knife" d="M{knife_x} {@top - 8.0}V{@bottom + 8.0}"/>
       <text x={knife_x} y={@bottom + 20.0} text-anchor="middle">"Trimmed flush here"</text>
-      <text x={spine_x} y={@bottom + 20.0}>"Thickness and creep are enlarged"</text>
+      <text x={spine_x} y={@bottom + 20.0}>"Edge on, and not to scale"</text>
       <path class="measure" d="M74 {@top}h10m-5 0V{@bottom}m-5 0h10"/>
       <Measure x={70.0} anchor="end" name="Spine" length={@thickness}/>
       <Measure x={@creep_x + 10.0} anchor="start" name="Creep" length={@creep}/>
@@ -46,7 +46,7 @@ pub view Spine(plan: Plan) {
 
 view Measure(x: F64, anchor: Literal, name: Str, length: Str) {
   <text x={x} y={middle_y - 5.0} text-anchor={anchor}>{name}</text>
-  <text class="length" x={x} y={middle_y + 11.0} text-anchor={anchor}>{length}</text>
+  <text class="length" x={x} y={middle_y + 13.0} text-anchor={anchor}>{length}</text>
 }
 
 // A thicker book is always drawn thicker, but the thickest still fits.
