@@ -85,6 +85,11 @@ pub fn PressSide.inks(self) -> Text {
 }
 
 pub fn press_side(plan: Plan, sheet: Int, side: Side) -> PressSide {
+  require 0 <= sheet < plan.book.signatures.size
+  claim result.sheet == sheet and result.side == side
+  claim is_permutation(result.pages, plan.book.signatures[sheet].pages_on(side))
+  claim result.blanks == result.pages.filter(page => page > plan.job.pages)
+
   signature = plan.book.signatures[sheet]
   pages = signature.pages_on(side).sorted()
   PressSide {
@@ -94,17 +99,18 @@ pub fn press_side(plan: Plan, sheet: Int, side: Side) -> PressSide {
     pages,
     ordered: pages.filter(page => ink(plan, page) == :color),
     free: pages.filter(page => ink(plan, page) == :free),
-    blanks: pages.filter(page => ink(plan, page) == :blank),
+    blanks: pages.filter(page => plan.is_blank(page)),
   }
 }
 
 pub fn press_sides(plan: Plan) -> List<PressSide> {
-  var sides = List<PressSide>()
-  for sheet in 0..plan.book.signatures.size {
-    for side in Side.all { sides.push(press_side(plan, sheet, side)) }
+  claim result.size == 2 * plan.book.signatures.size
+  claim every sheet in 0..plan.book.signatures.size {
+    (front, back) = (result[2 * sheet], result[2 * sheet + 1])
+    front.sheet == sheet and front.side == :front and back.sheet == sheet and back.side == :back
   }
 
-  sides
+  List.filled_by(2 * plan.book.signatures.size, i => press_side(plan, i / 2, Side.all[i % 2]))
 }
 
 pub fn pages_with(plan: Plan, wanted: Ink) -> List<Int> {

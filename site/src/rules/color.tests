@@ -19,3 +19,11 @@ test "a side that has only blanks takes no plate" {
   sides = press_sides(planned(Job { pages: 65, binding: :glued }))
   expect sides[8..].map(side => (side.pages, side.plates)) == [([65, 68], 1), ([66, 67], 0)]
 }
+
+test "the sides of any job list each of its pages and blanks once" (job: Job) {
+  booklet = plan.choose(job) else return
+  sides = press_sides(booklet)
+  expect sides.flat_map(side => side.pages).sorted()
+    == List.filled_by(job.pages, i => i + 1) + booklet.blanks()
+  expect sides.flat_map(side => side.blanks).sorted() == booklet.blanks()
+}

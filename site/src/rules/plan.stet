@@ -44,6 +44,12 @@ pub fn offer(wanted: Job, binding: Binding) -> Offer {
 
 // Plans the job in the binding that it asks for, or else in the first one that's available.
 pub fn choose(job: Job) -> Plan? {
+  claim if result is some(plan) { plan.job == Job { ..job, binding: plan.job.binding } }
+  claim if offer(job, job.binding) is :available(plan) { result == plan }
+  claim if result is none {
+    every binding: Binding { offer(job, binding) is not :available(_) }
+  }
+
   if offer(job, job.binding) is :available(plan) { return plan }
   for binding in Binding.all {
     if offer(job, binding) is :available(plan) { return plan }
