@@ -50,6 +50,5 @@ pub fn slot_of(format: Format, wanted: Int) -> (Side, Int) {
   }
 
   if layout(format, :front).find(wanted + 1) is some(slot) { return (:front, slot) }
-  prove layout(format, :back).has(wanted + 1)
   (:back, layout(format, :back).find(wanted + 1) else panic("the layout lacks a page"))
 }
