@@ -74,3 +74,23 @@ test "staples show only at the center" {
   enter(tab, "Open at page", "28")
   expect tab.count(css(".stitches")) == 1
 }
+
+test "thread shows at the center of each sewn section, and glue shows nowhere" {
+  tab = open_tab("/")
+  enter(tab, "Pages", "64")
+  enter(tab, "Open at page", "24")
+  tab.click("Sewn")
+  expect tab.count(css(".stitches")) == 1
+  tab.click("Glued")
+  expect tab.count(css(".stitches")) == 0
+}
+
+test "color is cheaper on a short signature, whose run is shorter" {
+  tab = open_tab("/")
+  enter(tab, "Open at page", "26")
+  expect tab.is_visible("Color on page 26 adds $158.40")
+}
+
+test "the map marks the sides that are in color" {
+  expect open_tab("/").texts(css(".side-row.has-color > span")) == ["Front", "Back", "Front"]
+}

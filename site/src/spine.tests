@@ -27,3 +27,12 @@ test "each sewn section creeps by itself, and has its own thread" {
   expect tab.texts(css(".length")) == ["3.2 mm", "0.3 mm"] and tab.count(css(".thread")) == 4
   expect edge(tab, 2, 1) == "500.00" and edge(tab, 4, 4) == "510.20"
 }
+
+test "a pair of leaves wraps around just the leaves inside it" {
+  tab = open_tab("/")
+  enter(tab, "Pages", "16")
+
+  // Eight leaves are drawn 8.5 apart from a top of 54. This pair is the second and the seventh.
+  expect tab.attribute(css(".leaf-pair:nth-child(2)"), "d")
+    == "M508.50 66.75H129.75a21.25 21.25 0 0 0 0 42.5H508.50"
+}

@@ -34,3 +34,8 @@ test "free pages cost nothing, and any other page costs one side" (
   expect total(Job { ..job, color_pages: job.color_pages + [page] })
     == estimate(plan).total() + if color.ink(plan, page) == :black { charge } else { 0 }
 }
+
+test "an odd number of copies rounds a shared sheet's run up" {
+  plan = choose(Job { copies: 101 }) else panic("no binding fits")
+  expect press_run(plan, :eight) == 51 + 150
+}
