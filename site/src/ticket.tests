@@ -22,6 +22,17 @@ test "the ticket lists each side, with its free pages and blanks" {
     == ["$489.75", "$458.40", "$511.20", "$120.00", "$100.00", "$1,679.35"]
 }
 
+test "the ticket says when a side isn't printed, and when there's no color" {
+  tab = open_tab("/")
+  tab.click("Clear all color")
+  enter(tab, "Pages", "65")
+  tab.click("Glued")
+  tab.click("Job ticket")
+  expect tab.texts(css("tbody tr:last-child span"))
+    == ["Sheet 5 back", "66–67", "Not printed", "–", "–", "66–67", "400, 4-up"]
+  expect tab.texts(css(".color-facts dd")) == ["None", "None"]
+}
+
 test "the ticket names the binding that's used, and not the one that didn't fit" {
   tab = open_tab("/")
   tab.click("Job ticket")

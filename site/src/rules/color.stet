@@ -16,6 +16,9 @@ pub table Ink | label: Str {
 fn is_ordered(job: Job, page: Int) -> Bool { page <= job.pages and job.color_pages.has(page) }
 
 pub fn needs_color(job: Job, signature: Signature, side: Side) -> Bool {
+  claim result
+    == any page in signature.pages_on(side) { page <= job.pages and job.color_pages.has(page) }
+
   signature.pages_on(side).any(page => is_ordered(job, page))
 }
 
@@ -43,6 +46,20 @@ pub fn ink(plan: Plan, page: Int) -> Ink {
   if is_ordered(plan.job, page) { :color } else { :free }
 }
 
+// What `ink` says of one page, said of all the pages on a side.
+proof fn inks_follow_the_side(plan: Plan, sheet: Int, side: Side) {
+  require 0 <= sheet < plan.book.signatures.size
+
+  spec signature = plan.book.signatures[sheet]
+  spec has_color = needs_color(plan.job, signature, side)
+  claim every slot, page in signature.pages_on(side) {
+    1 <= page <= plan.book.page_count
+      and (page > plan.job.pages or (ink(plan, page) != :black) == has_color)
+  } by {
+    prove plan.book.find(page) == Spot { sheet, side, slot }
+  }
+}
+
 // Ordering color on any or all of the free pages changes the plates of no side.
 pub proof fn free_color_needs_no_plate(plan: Plan, more: Job, sheet: Int, side: Side) {
   require 0 <= sheet < plan.book.signatures.size and more.pages == plan.job.pages
@@ -55,12 +72,7 @@ pub proof fn free_color_needs_no_plate(plan: Plan, more: Job, sheet: Int, side: 
   spec signature = plan.book.signatures[sheet]
   claim plates(more, signature, side) == plates(plan.job, signature, side)
 
-  prove every slot, page in signature.pages_on(side) {
-    if is_ordered(more, page) { needs_color(plan.job, signature, side) }
-  } by {
-    spec spot = Spot { sheet, side, slot }
-    prove plan.book.has_spot(spot) and plan.book.page_at(spot) == page
-  }
+  inks_follow_the_side(plan, sheet, side)
 }
 
 // One line of the job ticket. Its lists are in reading order.
@@ -84,14 +96,39 @@ pub fn PressSide.inks(self) -> Text {
   }
 }
 
+// All that a line has to say about a side. This goes by the job and the sheet alone, and doesn't
+// ask `ink` or `plates`.
+spec fn PressSide.describes(self, plan: Plan, sheet: Int, side: Side) -> Bool {
+  (last, asked) = (plan.job.pages, plan.job.color_pages)
+  has_color = @ordered.size > 0
+
+  @sheet == sheet
+    and @side == side
+    and is_permutation(@pages, plan.book.signatures[sheet].pages_on(side))
+    and (every i in 1..@pages.size { @pages[i - 1] <= @pages[i] })
+    and @ordered == @pages.filter(page => page <= last and asked.has(page))
+    and @free == @pages.filter(page => has_color and page <= last and not asked.has(page))
+    and @blanks == @pages.filter(page => page > last)
+    and @plates == if has_color { 4 } else if any page in @pages { page <= last } { 1 } else { 0 }
+}
+
 pub fn press_side(plan: Plan, sheet: Int, side: Side) -> PressSide {
   require 0 <= sheet < plan.book.signatures.size
-  claim result.sheet == sheet and result.side == side
-  claim is_permutation(result.pages, plan.book.signatures[sheet].pages_on(side))
-  claim result.blanks == result.pages.filter(page => page > plan.job.pages)
+  claim result.describes(plan, sheet, side)
 
   signature = plan.book.signatures[sheet]
   pages = signature.pages_on(side).sorted()
+  proof inks_follow_the_side(plan, sheet, side)
+  prove every page in pages { signature.pages_on(side).has(page) }
+  prove every page in signature.pages_on(side) { pages.has(page) }
+  spec has_color = needs_color(plan.job, signature, side)
+  prove has_color == any page in pages { is_ordered(plan.job, page) }
+  prove has_color == (pages.filter(page => ink(plan, page) == :color).size > 0)
+  prove every page in pages {
+    (ink(plan, page) == :free)
+      == (has_color and page <= plan.job.pages and not plan.job.color_pages.has(page))
+  }
+
   PressSide {
     sheet,
     side,
@@ -107,12 +144,28 @@ pub fn press_sides(plan: Plan) -> List<PressSide> {
   claim result.size == 2 * plan.book.signatures.size
   claim every sheet in 0..plan.book.signatures.size {
     (front, back) = (result[2 * sheet], result[2 * sheet + 1])
-    front.sheet == sheet and front.side == :front and back.sheet == sheet and back.side == :back
+    front.describes(plan, sheet, :front) and back.describes(plan, sheet, :back)
   }
 
   List.filled_by(2 * plan.book.signatures.size, i => press_side(plan, i / 2, Side.all[i % 2]))
 }
 
+// All the pages that have this ink, each once and in reading order.
 pub fn pages_with(plan: Plan, wanted: Ink) -> List<Int> {
-  List.filled_by(plan.book.page_count, i => i + 1).filter(page => ink(plan, page) == wanted)
+  claim every page in result {
+    1 <= page <= plan.book.page_count and ink(plan, page) == wanted
+  }
+
+  claim every page in 1..=plan.book.page_count {
+    if ink(plan, page) == wanted { result.has(page) }
+  }
+
+  claim every i in 1..result.size { result[i - 1] < result[i] }
+
+  pages = List.filled_by(plan.book.page_count, i => i + 1)
+  prove every page in 1..=plan.book.page_count { pages.has(page) } by {
+    prove pages[page - 1] == page
+  }
+
+  pages.filter(page => ink(plan, page) == wanted)
 }
