@@ -15,11 +15,20 @@ pub type Plan { pub readonly job: Job, pub readonly book: Book }
     @job.sheet.holds(signature.format, @job.size, @job.binding)
       and signature.format.pages <= @job.paper.largest.pages
   }
+  // Its pages are divided as the job asks, so all that `formats_for` claims is true of its book.
+  claim @book.signatures.map(signature => signature.format)
+    == sections.formats_for(@job, full_format(@job))
 
 pub type Offer = available(Plan) | too_thin(thickness: Int) | too_thick(thickness: Int)
 
 // The largest signature that both the press sheet and the paper allow.
 pub fn full_format(job: Job) -> Format {
+  claim every format: Format {
+    (format.pages <= result.pages)
+      == (job.sheet.holds(format, job.size, job.binding)
+        and format.pages <= job.paper.largest.pages)
+  }
+
   capacity = job.sheet.capacity(job.size, job.binding)
   if capacity.pages <= job.paper.largest.pages { capacity } else { job.paper.largest }
 }

@@ -11,6 +11,15 @@ test "leftover pages go on short signatures, or on one that's filled with blanks
   expect sizes(Job { pages: 42, placement: :middle }) == [16, 8, 4, 16]
 }
 
+test "one sheet for the leftover pages is the smallest that will do, and goes where it's asked to" {
+  job = Job { size: :digest, paper: :gloss_60, sheet: :large, leftovers: :one_sheet }
+  expect [64, 65, 69, 73, 80, 81].map(pages => sizes(Job { ..job, pages }))
+    == [[32, 32], [32, 32, 4], [32, 32, 8], [32, 32, 16], [32, 32, 16], [32, 32, 32]]
+  expect sizes(Job { ..job, pages: 101, placement: :first }) == [8, 32, 32, 32]
+  expect sizes(Job { ..job, pages: 101, placement: :middle }) == [32, 8, 32, 32]
+  expect sizes(Job { ..job, pages: 9, placement: :middle }) == [16]
+}
+
 test "the sheet, the paper and the binding each limit a signature" {
   novel = Job { size: :trade, paper: :uncoated_50, sheet: :large, binding: :sewn }
   expect full_format(novel) == :thirty_two
