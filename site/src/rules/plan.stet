@@ -82,6 +82,22 @@ pub fn Plan.blanks(self) -> List<Int> {
 
 // A short signature is printed several times on each press sheet, which is then cut apart.
 pub fn Plan.copies_per_sheet(self, format: Format) -> Int {
+  claim (result >= 1) == @job.sheet.holds(format, @job.size, @job.binding)
+
+  // That many fit on the sheet, one or two abreast.
+  claim result == 0 or any across in 1..=2 {
+    down = result / across
+    across * down == result
+      and @job.sheet.has_room(across * format.columns, down * format.rows, @job.size, @job.binding)
+  }
+
+  // Between them, they use as much of it as any one signature could.
+  claim every other: Format {
+    if result != 0 and @job.sheet.holds(other, @job.size, @job.binding) {
+      result * format.pages >= other.pages
+    }
+  }
+
   @job.sheet.capacity(@job.size, @job.binding).pages / format.pages
 }
 

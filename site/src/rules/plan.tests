@@ -51,3 +51,8 @@ test "creep grows to the center of a stapled book, and starts over in each sewn 
   expect [1, 8, 9, 16, 17, 19].map(page => sewn.creep(page)) == [0, 300, 300, 0, 0, 100]
   expect (stapled.worst_creep(), sewn.worst_creep()) == (1500, 300)
 }
+
+test "a signature repeats to fill the sheet, even when it's the paper that keeps it short" {
+  card = planned(Job { pages: 16, size: :digest, paper: :card_65, sheet: :large })
+  expect Format.all.map(format => card.copies_per_sheet(format)) == [8, 4, 2, 1]
+}

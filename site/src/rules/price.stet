@@ -25,6 +25,11 @@ pub fn Estimate.total(self) -> Int { @paper + @black + @color + @folding + @bind
 pub fn Estimate.per_copy(self, copies: Int) -> Int { (@total() + copies / 2) / copies }
 
 pub fn press_run(plan: Plan, format: Format) -> Int {
+  // The good sheets give every copy, and one sheet fewer wouldn't.
+  spec good_sheets = result - spoiled_sheets
+  claim good_sheets * plan.copies_per_sheet(format) >= plan.job.copies
+  claim (good_sheets - 1) * plan.copies_per_sheet(format) < plan.job.copies
+
   plan.job.copies.ceil_div(plan.copies_per_sheet(format)) + spoiled_sheets
 }
 

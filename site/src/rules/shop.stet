@@ -50,7 +50,22 @@ pub table Binding | label: Str | assembly: Assembly | thinnest: Int | thickest: 
   sewn            | "Sewn"     | :gathered          | 3000          | 60_000        | 0
 }
 
+// Whether a block of untrimmed pages lies on the sheet and clear of the gripper, either way around.
+pub spec fn PressSheet.has_room(
+  self,
+  columns: Int,
+  rows: Int,
+  size: PageSize,
+  binding: Binding,
+) -> Bool {
+  width = columns * (binding.grind + size.width + trim)
+  height = rows * (trim + size.height + trim)
+  (width <= @long and gripper + height <= @short) or (height <= @long and gripper + width <= @short)
+}
+
 pub fn PressSheet.holds(self, format: Format, size: PageSize, binding: Binding) -> Bool {
+  claim result == @has_room(format.columns, format.rows, size, binding)
+
   across = format.columns * (size.width + trim + binding.grind)
   down = format.rows * (size.height + 2 * trim)
   max(across, down) <= @long and min(across, down) <= @short - gripper
