@@ -1,8 +1,10 @@
 // What a plan costs, in cents.
 import ./color
 import ./folding { Format, Side }
+import ./job { Job }
 import ./plan { Plan }
 import ./shop { Binding }
+import ./signature { Signature }
 
 // These sheets are spoiled while the press and the folder are set up for each signature.
 pub const spoiled_sheets = 150
@@ -22,7 +24,12 @@ pub data Estimate { paper: Int, black: Int, color: Int, folding: Int, binding: I
 
 pub fn Estimate.total(self) -> Int { @paper + @black + @color + @folding + @binding }
 
-pub fn Estimate.per_copy(self, copies: Int) -> Int { (@total() + copies / 2) / copies }
+pub fn Estimate.per_copy(self, copies: Int) -> Int {
+  // It's rounded to the nearest cent.
+  claim if copies > 0 and @total() >= 0 { 2 * (result * copies - @total()).abs() <= copies }
+
+  (@total() + copies / 2) / copies
+}
 
 pub fn press_run(plan: Plan, format: Format) -> Int {
   // The good sheets give every copy, and one sheet fewer wouldn't.
@@ -34,23 +41,75 @@ pub fn press_run(plan: Plan, format: Format) -> Int {
 }
 
 pub fn press_sheets(plan: Plan) -> Int {
+  claim result == plan.book.signatures.sum(it => run_for(plan.job, it.format))
+
   plan.book.signatures.sum(it => press_run(plan, it.format))
 }
 
 fn one_ink(plan: Plan, format: Format) -> Int {
+  claim result == plate_price(plan.job, format)
+
   sheet = plan.job.sheet
   sheet.per_plate + (press_run(plan, format) * sheet.per_thousand_passes).ceil_div(1000)
 }
 
 // What it costs to add cyan, magenta and yellow to a black side.
-pub fn color_side(plan: Plan, format: Format) -> Int { 3 * one_ink(plan, format) }
+pub fn color_side(plan: Plan, format: Format) -> Int {
+  claim result == 3 * plate_price(plan.job, format) and result > 0
+
+  3 * one_ink(plan, format)
+}
 
 fn paper(plan: Plan) -> Int {
+  spec sheets = plan.book.signatures.sum(it => run_for(plan.job, it.format))
+  claim result == paper_price(plan.job, sheets)
+
   square_millimeters = plan.job.sheet.short * plan.job.sheet.long / 1_000_000
   (press_sheets(plan) * square_millimeters * plan.job.paper.per_square_meter).ceil_div(1_000_000)
 }
 
+// The price list once more, for the claims. None of these three looks at the color pages.
+pub spec fn run_for(job: Job, format: Format) -> Int {
+  job.copies.ceil_div(job.sheet.capacity(job.size, job.binding).pages / format.pages)
+    + spoiled_sheets
+}
+
+pub spec fn plate_price(job: Job, format: Format) -> Int {
+  job.sheet.per_plate + (run_for(job, format) * job.sheet.per_thousand_passes).ceil_div(1000)
+}
+
+pub spec fn paper_price(job: Job, sheets: Int) -> Int {
+  (sheets * (job.sheet.short * job.sheet.long / 1_000_000) * job.paper.per_square_meter).ceil_div(
+    1_000_000
+  )
+}
+
+// A side's first plate is its black one, and the other three are for color.
+pub spec fn black_price(job: Job, signature: Signature, side: Side) -> Int {
+  if color.plates(job, signature, side) > 0 { plate_price(job, signature.format) } else { 0 }
+}
+
+pub spec fn color_price(job: Job, signature: Signature, side: Side) -> Int {
+  if color.plates(job, signature, side) == 4 { 3 * plate_price(job, signature.format) } else { 0 }
+}
+
+pub spec fn black_total(job: Job, signatures: [Signature]) -> Int {
+  signatures.sum(it => black_price(job, it, :front) + black_price(job, it, :back))
+}
+
+pub spec fn color_total(job: Job, signatures: [Signature]) -> Int {
+  signatures.sum(it => color_price(job, it, :front) + color_price(job, it, :back))
+}
+
 pub fn estimate(plan: Plan) -> Estimate {
+  spec job = plan.job
+  spec signatures = plan.book.signatures
+  claim result.paper == paper_price(job, signatures.sum(it => run_for(job, it.format)))
+  claim result.black == black_total(job, signatures)
+  claim result.color == color_total(job, signatures)
+  claim result.folding == signatures.size * (folder_setup + job.copies * folding_per_copy)
+  claim result.binding == binding_rates(job.binding).0 + job.copies * binding_rates(job.binding).1
+
   (setup, per_copy) = binding_rates(plan.job.binding)
   var cost = Estimate {
     paper: paper(plan),
@@ -60,7 +119,10 @@ pub fn estimate(plan: Plan) -> Estimate {
     binding: setup + plan.job.copies * per_copy,
   }
 
-  for signature in plan.book.signatures {
+  for sheet, signature in plan.book.signatures {
+    invariant cost.black == black_total(job, signatures[..sheet])
+    invariant cost.color == color_total(job, signatures[..sheet])
+
     for side in Side.all {
       plates = color.plates(plan.job, signature, side)
       if plates > 0 { cost.black += one_ink(plan, signature.format) }
