@@ -44,6 +44,24 @@ pub fn Book.new(formats: [Format], assembly: Assembly) -> Book {
   Book { assembly, signatures, page_count }
 }
 
+// There's just one way to number a list of formats.
+pub proof fn formats_decide_the_book(one: Book, other: Book) {
+  require one.assembly == other.assembly
+  require one.signatures.map(it => it.format) == other.signatures.map(it => it.format)
+  claim one == other
+
+  prove every sheet in 0..one.signatures.size {
+    one.signatures[sheet].format == other.signatures[sheet].format
+  }
+
+  prove every count in 0..=one.signatures.size {
+    leaves_in(one.signatures[..count]) == leaves_in(other.signatures[..count])
+  }
+
+  prove one.page_count == other.page_count
+  prove every sheet in 0..one.signatures.size { one.signatures[sheet] == other.signatures[sheet] }
+}
+
 pub fn Book.has_spot(self, spot: Spot) -> Bool {
   0 <= spot.sheet < @signatures.size
     and 0 <= spot.slot < @signatures[spot.sheet].format.pages_per_side()

@@ -19,6 +19,18 @@ pub type Plan { pub readonly job: Job, pub readonly book: Book }
   claim @book.signatures.map(signature => signature.format)
     == sections.formats_for(@job, full_format(@job))
 
+// A plan's numbers are small, so no sum over its signatures can overflow.
+pub proof fn Plan.is_small(self) {
+  claim @book.signatures.size <= 200
+  claim every it in @book.signatures {
+    1 <= it.first <= 800 and 1 <= it.resume <= 800 and @copies_per_sheet(it.format) >= 1
+  }
+
+  prove @book.page_count
+    == sections.formats_for(@job, full_format(@job)).sum(format => format.pages)
+  prove @book.page_count <= 700
+}
+
 pub type Offer = available(Plan) | too_thin(thickness: Int) | too_thick(thickness: Int)
 
 // The largest signature that both the press sheet and the paper allow.
@@ -54,7 +66,14 @@ pub fn offer(wanted: Job, binding: Binding) -> Offer {
 // Plans the job in the binding that it asks for, or else in the first one that's available.
 pub fn choose(job: Job) -> Plan? {
   claim if result is some(plan) { plan.job == Job { ..job, binding: plan.job.binding } }
+  claim if result is some(plan) { offer(job, plan.job.binding) == :available(plan) }
   claim if offer(job, job.binding) is :available(plan) { result == plan }
+  claim if result is some(plan) and plan.job.binding != job.binding {
+    every binding: Binding {
+      if offer(job, binding) is :available(_) { Int(plan.job.binding) <= Int(binding) }
+    }
+  }
+
   claim if result is none {
     every binding: Binding { offer(job, binding) is not :available(_) }
   }

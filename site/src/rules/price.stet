@@ -42,12 +42,16 @@ pub fn press_run(plan: Plan, format: Format) -> Int {
 
 pub fn press_sheets(plan: Plan) -> Int {
   claim result == plan.book.signatures.sum(it => run_for(plan.job, it.format))
+  claim 0 <= result <= 200 * 100_150
+  claim never panics
 
+  proof plan.is_small()
+  prove every it in plan.book.signatures { 0 <= run_for(plan.job, it.format) <= 100_150 }
   plan.book.signatures.sum(it => press_run(plan, it.format))
 }
 
 fn one_ink(plan: Plan, format: Format) -> Int {
-  claim result == plate_price(plan.job, format)
+  claim result == plate_price(plan.job, format) and 0 < result <= 160_000
 
   sheet = plan.job.sheet
   sheet.per_plate + (press_run(plan, format) * sheet.per_thousand_passes).ceil_div(1000)
@@ -109,7 +113,9 @@ pub fn estimate(plan: Plan) -> Estimate {
   claim result.color == color_total(job, signatures)
   claim result.folding == signatures.size * (folder_setup + job.copies * folding_per_copy)
   claim result.binding == binding_rates(job.binding).0 + job.copies * binding_rates(job.binding).1
+  claim never panics
 
+  proof plan.is_small()
   (setup, per_copy) = binding_rates(plan.job.binding)
   var cost = Estimate {
     paper: paper(plan),
@@ -122,8 +128,12 @@ pub fn estimate(plan: Plan) -> Estimate {
   for sheet, signature in plan.book.signatures {
     invariant cost.black == black_total(job, signatures[..sheet])
     invariant cost.color == color_total(job, signatures[..sheet])
+    invariant 0 <= cost.black <= sheet * 1_000_000 and 0 <= cost.color <= sheet * 1_000_000
 
-    for side in Side.all {
+    for done, side in Side.all {
+      invariant cost.black <= (2 * sheet + done) * 500_000
+        and cost.color <= (2 * sheet + done) * 500_000
+
       plates = color.plates(plan.job, signature, side)
       if plates > 0 { cost.black += one_ink(plan, signature.format) }
       if plates > 1 { cost.color += color_side(plan, signature.format) }

@@ -1,0 +1,101 @@
+// What the page tells a customer about the price of color. Each promise compares two whole jobs,
+// which are planned and priced from scratch, just as the page does after a click.
+import ./book { Spot }
+import ./color { ink }
+import ./folding { Side }
+import ./job { Job }
+import ./plan { Plan, choose, full_format }
+import ./price {
+  black_price, black_total, color_price, color_total, estimate, plate_price, run_for,
+}
+import ./sections { formats_for }
+import ./shop { Binding }
+
+// Whether two jobs differ in nothing but their color pages.
+spec fn is_recolored(job: Job, more: Job) -> Bool {
+  more == Job { ..job, color_pages: more.color_pages }
+}
+
+proof fn color_leaves_the_formats_alone(job: Job, more: Job) {
+  require is_recolored(job, more)
+  claim formats_for(job, full_format(job)) == formats_for(more, full_format(more))
+}
+
+// Color never changes the binding, or moves a page to another sheet.
+pub proof fn color_leaves_the_book_alone(job: Job, more: Job, before: Plan) {
+  require is_recolored(job, more) and choose(job) == before
+  claim choose(more) is some(after)
+    and after.book == before.book
+    and after.job == Job { ..before.job, color_pages: more.color_pages }
+
+  prove every binding: Binding {
+    (plan.offer(job, binding) is :available(_)) == (plan.offer(more, binding) is :available(_))
+  } by {
+    color_leaves_the_formats_alone(Job { ..job, binding }, Job { ..more, binding })
+  }
+
+  if choose(more) is some(after) {
+    prove after.job.binding == before.job.binding
+    color_leaves_the_formats_alone(before.job, after.job)
+    book.formats_decide_the_book(before.book, after.book)
+  }
+}
+
+// Color can reach the estimate only through the number of plates.
+proof fn color_leaves_the_rates_alone(before: Plan, after: Plan) {
+  require is_recolored(before.job, after.job) and after.book == before.book
+
+  spec signatures = before.book.signatures
+  claim every it in signatures {
+    plate_price(after.job, it.format) == plate_price(before.job, it.format)
+  }
+
+  claim signatures.sum(it => run_for(after.job, it.format))
+    == signatures.sum(it => run_for(before.job, it.format))
+  claim black_total(after.job, signatures) == black_total(before.job, signatures)
+
+  prove every it in signatures {
+    run_for(after.job, it.format) == run_for(before.job, it.format)
+  }
+
+  prove every it in signatures {
+    plate_price(after.job, it.format) == plate_price(before.job, it.format)
+  }
+
+  prove every it in signatures {
+    every side: Side {
+      black_price(after.job, it, side) == black_price(before.job, it, side)
+    }
+  }
+}
+
+// Ordering color on any or all of the free pages changes no part of the estimate.
+pub proof fn free_color_costs_nothing(job: Job, more: Job, before: Plan) {
+  require is_recolored(job, more) and choose(job) == before
+  require every page in job.color_pages { more.color_pages.has(page) }
+  require every page in more.color_pages {
+    job.color_pages.has(page) or color.pages_with(before, :free).has(page)
+  }
+
+  claim choose(more) is some(after) and estimate(after) == estimate(before)
+
+  color_leaves_the_book_alone(job, more, before)
+  after = choose(more) else return
+  color_leaves_the_rates_alone(before, after)
+  spec signatures = before.book.signatures
+  prove every sheet, it in signatures {
+    every side: Side {
+      color_price(after.job, it, side) == color_price(before.job, it, side)
+    }
+  } by {
+    color.free_color_needs_no_plate(before, after.job, sheet, :front)
+    color.free_color_needs_no_plate(before, after.job, sheet, :back)
+  }
+
+  sum_same(
+    signatures,
+    it => color_price(after.job, it, :front) + color_price(after.job, it, :back),
+    it => color_price(before.job, it, :front) + color_price(before.job, it, :back),
+  )
+  prove color_total(after.job, signatures) == color_total(before.job, signatures)
+}
