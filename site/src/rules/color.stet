@@ -56,7 +56,9 @@ proof fn inks_follow_the_side(plan: Plan, sheet: Int, side: Side) {
     1 <= page <= plan.book.page_count
       and (page > plan.job.pages or (ink(plan, page) != :black) == has_color)
   } by {
-    prove plan.book.find(page) == Spot { sheet, side, slot }
+    spec spot = Spot { sheet, side, slot }
+    prove plan.book.has_spot(spot) and plan.book.page_at(spot) == page
+    prove plan.book.find(page) == spot
   }
 }
 
@@ -73,6 +75,31 @@ pub proof fn free_color_needs_no_plate(plan: Plan, more: Job, sheet: Int, side: 
   claim plates(more, signature, side) == plates(plan.job, signature, side)
 
   inks_follow_the_side(plan, sheet, side)
+}
+
+// Ordering color on one page brings color to its own side, and to no other.
+pub proof fn one_page_colors_one_side(plan: Plan, more: Job, spot: Spot, sheet: Int, side: Side) {
+  require plan.book.has_spot(spot) and 0 <= sheet < plan.book.signatures.size
+
+  spec added = plan.book.page_at(spot)
+
+  require more.pages == plan.job.pages and added <= plan.job.pages
+  require every page: Int {
+    more.color_pages.has(page) == (plan.job.color_pages.has(page) or page == added)
+  }
+
+  spec signature = plan.book.signatures[sheet]
+  spec is_its_side = sheet == spot.sheet and side == spot.side
+  claim needs_color(more, signature, side)
+    == (is_its_side or needs_color(plan.job, signature, side))
+
+  plan.is_small()
+  prove plan.book.find(added) == spot
+  prove if is_its_side { signature.pages_on(side)[spot.slot] == added }
+  prove every slot, page in signature.pages_on(side) { is_its_side or page != added } by {
+    spec here = Spot { sheet, side, slot }
+    prove plan.book.has_spot(here) and plan.book.page_at(here) == page
+  }
 }
 
 // One line of the job ticket. Its lists are in reading order.

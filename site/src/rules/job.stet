@@ -31,6 +31,11 @@ pub data Job {
 }
 
 pub fn Job.with_color(self, page: Int, is_color: Bool) -> Job {
+  claim result == Job { ..self, color_pages: result.color_pages }
+  claim every other: Int {
+    result.color_pages.has(other) == if other == page { is_color } else { @color_pages.has(other) }
+  }
+
   var color_pages = @color_pages.filter(other => other != page)
   if is_color { color_pages.push(page) }
   Job { ..self, color_pages: color_pages.sorted() }

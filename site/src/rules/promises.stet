@@ -99,3 +99,47 @@ pub proof fn free_color_costs_nothing(job: Job, more: Job, before: Plan) {
   )
   prove color_total(after.job, signatures) == color_total(before.job, signatures)
 }
+
+// Ordering color on any other page adds just what its caption says, which is more than nothing. So
+// no page that could have color for free is left off the list.
+pub proof fn other_color_costs_one_side(job: Job, more: Job, before: Plan, spot: Spot) {
+  require is_recolored(job, more) and choose(job) == before and before.book.has_spot(spot)
+
+  spec added = before.book.page_at(spot)
+
+  require ink(before, added) == :black
+  require every page: Int {
+    more.color_pages.has(page) == (job.color_pages.has(page) or page == added)
+  }
+
+  spec signatures = before.book.signatures
+  spec charge = price.color_side(before, signatures[spot.sheet].format)
+  claim choose(more) is some(after) and estimate(after).total() == estimate(before).total() + charge
+
+  color_leaves_the_book_alone(job, more, before)
+  after = choose(more) else return
+  color_leaves_the_rates_alone(before, after)
+  before.is_small()
+  prove before.book.find(added) == spot
+  prove not color.needs_color(before.job, signatures[spot.sheet], spot.side)
+  prove charge == 3 * plate_price(before.job, signatures[spot.sheet].format)
+  prove every sheet, it in signatures {
+    every side: Side {
+      color_price(after.job, it, side)
+        == color_price(before.job, it, side)
+          + if sheet == spot.sheet and side == spot.side { charge } else { 0 }
+    }
+  } by {
+    color.one_page_colors_one_side(before, after.job, spot, sheet, :front)
+    color.one_page_colors_one_side(before, after.job, spot, sheet, :back)
+    prove plate_price(after.job, it.format) == plate_price(before.job, it.format)
+  }
+
+  sum_differs_at(
+    signatures,
+    spot.sheet,
+    it => color_price(after.job, it, :front) + color_price(after.job, it, :back),
+    it => color_price(before.job, it, :front) + color_price(before.job, it, :back),
+  )
+  prove color_total(after.job, signatures) == color_total(before.job, signatures) + charge
+}
