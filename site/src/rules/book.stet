@@ -115,3 +115,28 @@ pub proof fn reads_in_order(book: Book, spot: Spot) {
 
   imposition.folds_into_order(book.signatures[spot.sheet].format, spot.side, spot.slot)
 }
+
+// How many leaves are folded around a spot, counting a pair that's joined at the spine as one. This
+// goes by the paper alone too.
+pub spec fn Book.leaves_around(self, spot: Spot) -> Int {
+  format = @signatures[spot.sheet].format
+  over = format.follow(spot.side, spot.slot, format.fold_count).depth
+  own = min(over, format.pages - 1 - over) / 2
+  if @assembly == :nested { leaves_in(@signatures[..spot.sheet]) / 2 + own } else { own }
+}
+
+// In a nested book, those are the leaves between a page and the nearer cover.
+pub proof fn nests_from_the_covers(book: Book, spot: Spot) {
+  require book.has_spot(spot)
+
+  spec page = book.page_at(spot)
+  claim if book.assembly == :nested {
+    book.leaves_around(spot) == min(page - 1, book.page_count - page) / 2
+  }
+
+  spec format = book.signatures[spot.sheet].format
+  imposition.folds_into_order(format, spot.side, spot.slot)
+  prove every count in 0..=book.signatures.size { leaves_in(book.signatures[..count]) % 2 == 0 }
+  prove leaves_in(book.signatures[..spot.sheet]) % 2 == 0
+  prove 2 * leaves_in(book.signatures[..spot.sheet]) + format.pages <= book.page_count
+}

@@ -1,6 +1,7 @@
 // A plan is a way to make a job that the bindery will accept.
-import ./book { Book }
+import ./book { Book, Spot }
 import ./folding { Format }
+import ./imposition
 import ./job { Job }
 import ./sections
 import ./shop { Binding }
@@ -49,10 +50,12 @@ pub fn full_format(job: Job) -> Format {
 pub fn offer(wanted: Job, binding: Binding) -> Offer {
   spec bound = Job { ..wanted, binding }
   spec pages = sections.formats_for(bound, full_format(bound)).sum(format => format.pages)
+  spec judged = pages / 2 * wanted.paper.caliper
   claim match result {
-    :available(plan) => plan.job == bound and plan.book.page_count == pages
-    :too_thin(found) => found == pages / 2 * wanted.paper.caliper and found < binding.thinnest
-    :too_thick(found) => found == pages / 2 * wanted.paper.caliper and found > binding.thickest
+    :available(plan) =>
+      plan.job == bound and plan.book.page_count == pages and plan.thickness() == judged
+    :too_thin(found) => found == judged and found < binding.thinnest
+    :too_thick(found) => found == judged and found > binding.thickest
   }
 
   job = Job { ..wanted, binding }
@@ -87,7 +90,12 @@ pub fn choose(job: Job) -> Plan? {
 }
 
 // The thickness of the closed book at its spine, without any separate cover.
-pub fn Plan.thickness(self) -> Int { @book.page_count / 2 * @job.paper.caliper }
+pub fn Plan.thickness(self) -> Int {
+  claim result == @book.signatures.sum(it => it.format.leaves()) * @job.paper.caliper
+  claim @job.binding.thinnest <= result <= @job.binding.thickest
+
+  @book.page_count / 2 * @job.paper.caliper
+}
 
 pub fn Plan.is_blank(self, page: Int) -> Bool { page > @job.pages }
 
@@ -123,6 +131,9 @@ pub fn Plan.copies_per_sheet(self, format: Format) -> Int {
 // How far a page is pushed out from the spine, which is a leaf's thickness for each leaf that's
 // folded around it.
 pub fn Plan.creep(self, page: Int) -> Int {
+  claim @book.find(page) is some(found)
+    and result == @book.leaves_around(found) * @job.paper.caliper
+
   spot = @book.find(page) else panic("the page isn't in the book")
   signature = @book.signatures[spot.sheet]
   (first, last) = match @book.assembly {
@@ -130,9 +141,39 @@ pub fn Plan.creep(self, page: Int) -> Int {
     :gathered => (signature.first, signature.first + signature.format.pages - 1)
   }
 
+  proof imposition.folds_into_order(signature.format, spot.side, spot.slot)
+  proof book.nests_from_the_covers(@book, spot)
+  prove min(page - first, last - page) / 2 == @book.leaves_around(spot)
   min(page - first, last - page) / 2 * @job.paper.caliper
 }
 
+// No page creeps further than this, and some page creeps this far.
 pub fn Plan.worst_creep(self) -> Int {
+  claim every page in 1..=@book.page_count { @creep(page) <= result }
+  claim any page in 1..=@book.page_count { @creep(page) == result }
+
+  prove every page in 1..=@book.page_count {
+    @book.find(page) is some(spot) and @creep(page) <= @creep(@book.signatures[spot.sheet].resume)
+  } by {
+    @center_creeps_most(page)
+  }
+
   @book.signatures.map(signature => @creep(signature.resume)).max() else panic("the book is empty")
+}
+
+proof fn Plan.center_creeps_most(self, page: Int) {
+  require 1 <= page <= @book.page_count
+  claim @book.find(page) is some(spot)
+    and @creep(page) <= @creep(@book.signatures[spot.sheet].resume)
+
+  @is_small()
+  found = @book.find(page) else return
+  signature = @book.signatures[found.sheet]
+  (side, slot) = imposition.slot_of(signature.format, signature.format.pages_per_side())
+  center = Spot { sheet: found.sheet, side, slot }
+  prove @book.has_spot(center) and @book.page_at(center) == signature.resume
+  prove @book.find(signature.resume) == center
+  imposition.folds_into_order(signature.format, side, slot)
+  imposition.folds_into_order(signature.format, found.side, found.slot)
+  prove @book.leaves_around(found) <= @book.leaves_around(center)
 }

@@ -56,3 +56,9 @@ test "a signature repeats to fill the sheet, even when it's the paper that keeps
   card = planned(Job { pages: 16, size: :digest, paper: :card_65, sheet: :large })
   expect Format.all.map(format => card.copies_per_sheet(format)) == [8, 4, 2, 1]
 }
+
+test "the worst creep is in the largest sewn section, wherever that is" {
+  for placement in [job.Placement.first, :middle, :last] {
+    expect planned(Job { pages: 68, binding: :sewn, placement }).worst_creep() == 300
+  }
+}
