@@ -40,6 +40,9 @@ pub fn ink(plan: Plan, page: Int) -> Ink {
     }
   }
 
+  claim never panics
+
+  proof plan.is_small()
   if plan.is_blank(page) { return :blank }
   spot = plan.book.find(page) else panic("the page isn't in the book")
   if not needs_color(plan.job, plan.book.signatures[spot.sheet], spot.side) { return :black }
@@ -142,7 +145,9 @@ spec fn PressSide.describes(self, plan: Plan, sheet: Int, side: Side) -> Bool {
 pub fn press_side(plan: Plan, sheet: Int, side: Side) -> PressSide {
   require 0 <= sheet < plan.book.signatures.size
   claim result.describes(plan, sheet, side)
+  claim never panics
 
+  proof plan.is_small()
   signature = plan.book.signatures[sheet]
   pages = signature.pages_on(side).sorted()
   proof inks_follow_the_side(plan, sheet, side)
@@ -174,6 +179,8 @@ pub fn press_sides(plan: Plan) -> List<PressSide> {
     front.describes(plan, sheet, :front) and back.describes(plan, sheet, :back)
   }
 
+  claim never panics
+
   List.filled_by(2 * plan.book.signatures.size, i => press_side(plan, i / 2, Side.all[i % 2]))
 }
 
@@ -188,6 +195,7 @@ pub fn pages_with(plan: Plan, wanted: Ink) -> List<Int> {
   }
 
   claim every i in 1..result.size { result[i - 1] < result[i] }
+  claim never panics
 
   pages = List.filled_by(plan.book.page_count, i => i + 1)
   prove every page in 1..=plan.book.page_count { pages.has(page) } by {

@@ -22,9 +22,9 @@ pub type Plan { pub readonly job: Job, pub readonly book: Book }
 
 // A plan's numbers are small, so no sum over its signatures can overflow.
 pub proof fn Plan.is_small(self) {
-  claim @book.signatures.size <= 200
+  claim @book.page_count <= 700 and @book.signatures.size <= 200
   claim every it in @book.signatures {
-    1 <= it.first <= 800 and 1 <= it.resume <= 800 and @copies_per_sheet(it.format) >= 1
+    1 <= it.first < it.resume <= @book.page_count and @copies_per_sheet(it.format) >= 1
   }
 
   prove @book.page_count
@@ -81,6 +81,8 @@ pub fn choose(job: Job) -> Plan? {
     every binding: Binding { offer(job, binding) is not :available(_) }
   }
 
+  claim never panics
+
   if offer(job, job.binding) is :available(plan) { return plan }
   for binding in Binding.all {
     if offer(job, binding) is :available(plan) { return plan }
@@ -131,9 +133,12 @@ pub fn Plan.copies_per_sheet(self, format: Format) -> Int {
 // How far a page is pushed out from the spine, which is a leaf's thickness for each leaf that's
 // folded around it.
 pub fn Plan.creep(self, page: Int) -> Int {
+  require 1 <= page <= @book.page_count
   claim @book.find(page) is some(found)
     and result == @book.leaves_around(found) * @job.paper.caliper
+  claim never panics
 
+  proof @is_small()
   spot = @book.find(page) else panic("the page isn't in the book")
   signature = @book.signatures[spot.sheet]
   (first, last) = match @book.assembly {
@@ -151,7 +156,9 @@ pub fn Plan.creep(self, page: Int) -> Int {
 pub fn Plan.worst_creep(self) -> Int {
   claim every page in 1..=@book.page_count { @creep(page) <= result }
   claim any page in 1..=@book.page_count { @creep(page) == result }
+  claim never panics
 
+  proof @is_small()
   prove every page in 1..=@book.page_count {
     @book.find(page) is some(spot) and @creep(page) <= @creep(@book.signatures[spot.sheet].resume)
   } by {
