@@ -19,6 +19,10 @@ pub type Change =
 pub data Tip { change: Change, saving: Int, blank_count: Int }
 
 pub fn Change.applied_to(self, job: Job) -> Job {
+  // The customer still gets the book that they asked for.
+  claim result.pages == job.pages and result.copies == job.copies and result.size == job.size
+  claim result.paper == job.paper and result.binding == job.binding
+
   match self {
     :move_color(from, to) => job.with_color(from, false).with_color(to, true)
     :sheet(sheet) => Job { ..job, sheet }
@@ -27,8 +31,19 @@ pub fn Change.applied_to(self, job: Job) -> Job {
   }
 }
 
+// Following the tip gives a job that's cheaper by just what it says, with the blanks that it says.
+spec fn Tip.is_true_of(self, before: Plan) -> Bool {
+  :available(after) = offer(@change.applied_to(before.job), before.job.binding) else return false
+  @saving > 0
+    and price.estimate(after).total() + @saving == price.estimate(before).total()
+    and @blank_count == after.book.page_count - after.job.pages
+}
+
 // The best tips, with the largest saving first. None changes the binding, the paper or the size.
 pub fn tips(plan: Plan) -> List<Tip> {
+  claim every tip in result { tip.is_true_of(plan) }
+  claim every i in 1..result.size { result[i - 1].saving >= result[i].saving }
+
   var changes = color_moves(plan)
   for sheet in PressSheet.all { changes.push(:sheet(sheet)) }
   for leftovers in Leftovers.all { changes.push(:leftovers(leftovers)) }
@@ -37,6 +52,8 @@ pub fn tips(plan: Plan) -> List<Tip> {
   total = price.estimate(plan).total()
   var found = List<Tip>()
   for change in changes {
+    invariant every tip in found { tip.is_true_of(plan) }
+
     :available(changed) = offer(change.applied_to(plan.job), plan.job.binding) else continue
     saving = total - price.estimate(changed).total()
     if saving > 0 {
