@@ -17,6 +17,19 @@ test "the booklet opens to any spread, and says what color costs there" {
   expect tab.is_visible("Page 55 is an added blank") and tab.is_disabled("Color on open page 55")
 }
 
+test "an open page is drawn on its own side, in its own ink, and a blank is marked" {
+  tab = open_tab("/")
+  expect tab.texts(css(".page.left .ink-color .folio")) == ["4"]
+  expect tab.texts(css(".page.right .ink-free .folio")) == ["5"]
+  expect tab.texts(css(".page[aria-pressed=true] .folio")) == ["4"]
+  enter(tab, "Open at page", "55")
+  wait(1s)
+  expect tab.texts(css(".page.left .ink-black .folio")) == ["54"] and tab.is_visible("of 56")
+  expect tab.count(css(".blank-mark")) == 1
+    and tab.texts(css(".page.right .blank-mark")) == ["Blank"]
+  expect tab.texts(css(".caption small")) == ["Sheet 1, back", "Sheet 1, back"]
+}
+
 test "the first and last pages stand alone" {
   tab = open_tab("/")
   enter(tab, "Open at page", "-3")
@@ -93,4 +106,10 @@ test "color is cheaper on a short signature, whose run is shorter" {
 
 test "the map marks the sides that are in color" {
   expect open_tab("/").texts(css(".side-row.has-color > span")) == ["Front", "Back", "Front"]
+}
+
+test "the map gives each signature's size, and marks the open spread" {
+  tab = open_tab("/")
+  expect tab.texts(css(".signature h3 small"))[2..] == ["16-page signature", "8-page signature"]
+  expect tab.texts(css(".tile.open")) == ["4", "5"]
 }

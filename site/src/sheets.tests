@@ -14,6 +14,28 @@ test "a flat sheet has its pages where the press prints them" {
   expect tab.texts(css("figcaption")) == ["Front · Black", "Back · Black"]
 }
 
+test "a flat sheet shows its color and its blanks, which can't be colored" {
+  tab = open_tab("/")
+  tab.click("Sheets and folds")
+  expect tab.texts(css(".slot[aria-pressed=true] .folio")) == ["4", "1"]
+  expect tab.texts(css(".slot .ink-free .folio")) == ["5", "52", "49", "8", "53"]
+  expect tab.texts(css(".slot:disabled .folio")) == ["56", "55"]
+  expect tab.count(css(".slot .blank-mark")) == 2
+  expect tab.count(css(".flat-front .has-color")) == 1
+    and tab.count(css(".flat-back .has-color")) == 0
+  expect not tab.screen().contains("cut apart")
+}
+
+test "a sixteen-page sheet is drawn in two rows of four" {
+  tab = open_tab("/")
+  tab.click("Sheets and folds")
+  boxes = [5, 8, 4, 1].map(page => tab.bounding_box("Color on flat page {page}"))
+  corners = boxes.map(box => (box.x.round(), box.y.round()))
+  ((left, top), (right, bottom)) = (corners[0], corners[3])
+  expect left < right and top < bottom
+  expect corners[1] == (right, top) and corners[2] == (left, bottom)
+}
+
 test "a short signature shares its press sheet" {
   tab = open_tab("/")
   tab.click("Sheets and folds")

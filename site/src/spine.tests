@@ -36,3 +36,16 @@ test "a pair of leaves wraps around just the leaves inside it" {
   expect tab.attribute(css(".leaf-pair:nth-child(2)"), "d")
     == "M508.50 66.75H129.75a21.25 21.25 0 0 0 0 42.5H508.50"
 }
+
+test "only a glued book loses its folds, and only a stapled one has no separate cover" {
+  tab = open_tab("/")
+  enter(tab, "Pages", "64")
+  for (binding, is_folded, covers) in [
+    ("Stapled", true, 0), ("Glued", false, 1), ("Sewn", true, 1),
+  ] {
+    tab.click(binding)
+    path = tab.attribute(css(".section:nth-of-type(1) .leaf-pair:nth-child(1)"), "d")
+    expect path?.has('a') == is_folded  // A fold is drawn as an arc.
+    expect tab.count(css("path.cover")) == covers
+  }
+}

@@ -22,6 +22,37 @@ test "the ticket lists each side, with its free pages and blanks" {
     == ["$489.75", "$458.40", "$511.20", "$120.00", "$100.00", "$1,679.35"]
 }
 
+test "each figure on the ticket is under its own name" {
+  tab = open_tab("/")
+  tab.click("Job ticket")
+  expect tab.texts(css("thead th"))
+    == ["Side", "Pages on it", "Inks", "Color", "Free color", "Blanks", "Press run"]
+  expect tab.texts(css(".color-facts dt")) == ["Color ordered", "Color at no extra cost"]
+  expect tab.texts(css(".costs dt")) == [
+    "Paper, 4,100 sheets",
+    "Printing in black",
+    "Adding color",
+    "Folding",
+    "Stapling",
+    "Estimate",
+  ]
+  expect tab.is_visible("At sample rates. Each run includes 150 sheets for setting up.")
+}
+
+test "the ticket tells the bindery how a stapled or a sewn book goes together" {
+  tab = open_tab("/")
+  tab.click("Job ticket")
+  enter(tab, "Pages", "64")
+  expect tab.texts(css(".specification dd"))[6..]
+    == ["Stapled, nested with sheet 1 outside", "3.2 mm (0.126 in)", "Up to 1.5 mm"]
+  tab.click("Sewn")
+  expect tab.texts(css(".specification dd"))[6..]
+    == ["Sewn, gathered with sheet 1 on top", "3.2 mm (0.126 in), plus the cover", "Up to 0.3 mm"]
+
+  // Sewing is $420 to set up, and 95 cents a copy.
+  expect tab.is_visible("Binding and cover") and tab.texts(css(".costs dd"))[4] == "$1,370.00"
+}
+
 test "the ticket says when a side isn't printed, and when there's no color" {
   tab = open_tab("/")
   tab.click("Clear all color")
