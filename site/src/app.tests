@@ -12,6 +12,14 @@ test "the summary gives the sample's figures" {
     == ["3 × 16 + 1 × 8 pages", "Pages 55–56", "0.110 in", "Color adds $511.20", "$1.68 a copy"]
 }
 
+test "the summary shows a single blank, and says when there's none" {
+  tab = open_tab("/")
+  enter(tab, "Pages", "55")
+  expect figures(tab)[1] == "1" and tab.texts(css(".summary .detail"))[1] == "Page 56"
+  enter(tab, "Pages", "56")
+  expect figures(tab)[1] == "0" and tab.texts(css(".summary .detail"))[1] == "The sheets are full"
+}
+
 test "the size, the paper and the press sheet change the signatures" {
   tab = open_tab("/")
   tab.type("Press sheet", "13 × 19 in")
@@ -41,6 +49,24 @@ test "another binding stands in until the chosen one fits again" {
   expect tab.count(css(".stand-in")) == 0
 }
 
+test "the form's hints are about the binding that stands in" {
+  tab = open_tab("/")
+  tab.type("Page size", "Trade, 6 × 9 in")
+  tab.type("Paper", "50 lb uncoated, 0.095 mm")
+  tab.type("Press sheet", "25 × 38 in")
+  expect tab.is_visible("It folds into a signature of 32 pages.")
+  expect tab.is_visible("For spines up to 4.0 mm")
+    and tab.is_visible("For spines of 2.5 mm to 40.0 mm")
+  tab.type("Put them", "Outside")
+  expect tab.value("Put them") == "first"
+
+  // Glued pages are wider by what's ground off, so 32 no longer fit.
+  enter(tab, "Pages", "120")
+  expect tab.is_visible("It folds into a signature of 16 pages.")
+  tab.type("Put them", "Last")
+  expect tab.value("Put them") == "last"
+}
+
 test "each binding shows the price that choosing it gives" {
   tab = open_tab("/")
 
@@ -63,6 +89,14 @@ test "a page count that's out of range changes nothing" {
   for typed in ["0", "641", "", "12.5"] {
     enter(tab, "Pages", typed)
     expect figures(tab)[2] == "2.8 mm"
+  }
+}
+
+test "a number of copies that's out of range changes nothing" {
+  tab = open_tab("/")
+  for typed in ["0", "49", "100001", ""] {
+    enter(tab, "Copies", typed)
+    expect figures(tab)[4] == "$1,679.35"
   }
 }
 
@@ -100,6 +134,20 @@ test "a damaged link says so" {
     and tab.value("Pages") == "54"
 }
 
+test "a link with any one choice damaged isn't taken for a job" {
+  tab = open_tab("/")
+  enter(tab, "Pages", "70")
+  link = tab.address()
+  for field in [
+    "pages", "copies", "color", "size", "paper", "sheet", "binding", "leftovers", "placement",
+  ] {
+    opened = open_tab(link.replace("&{field}=", "&{field}=x"))
+    expect opened.is_visible("That link is damaged, so this is the sample job.")
+    expect opened.value("Pages") == "54"
+    opened.close()
+  }
+}
+
 test "changes can be undone and redone, and choosing the same thing again isn't one" {
   tab = open_tab("/")
   tab.click("Stapled")
@@ -114,8 +162,20 @@ test "changes can be undone and redone, and choosing the same thing again isn't 
   expect figures(tab)[3] == "3 of 8"
 }
 
+test "a change that's redone from the keyboard outlasts a reload" {
+  tab = open_tab("/")
+  tab.click("Page 6: Black only")
+  tab.press("ctrl+z")
+  tab.press("ctrl+shift+z")
+  tab.reload()
+  expect figures(tab)[3] == "4 of 8"
+}
+
 test "the arrow keys turn pages, but leave fields and tabs their own keys" {
   tab = open_tab("/")
+  tab.press("left")
+  expect tab.value("Open at page") == "2"
+  tab.press("right")
   tab.press("right")
   expect tab.value("Open at page") == "6"
   tab.press_in("Color pages", "left")

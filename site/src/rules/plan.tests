@@ -27,6 +27,9 @@ test "the sheet, the paper and the binding each limit a signature" {
   expect full_format(Job { ..novel, paper: :card_65 }) == :eight
   expect full_format(Job { size: :letter, sheet: :standard, binding: :glued }) == :sixteen
   expect full_format(Job { size: :letter, sheet: :small }) == :four
+
+  // Four rows of 6 in pages take 25 in with their trim, which leaves nothing for the gripper.
+  expect full_format(Job { ..novel, size: :landscape }) == :sixteen
 }
 
 test "a binding is available right up to its limits, counting blanks" {
@@ -34,6 +37,12 @@ test "a binding is available right up to its limits, counting blanks" {
   expect offer(Job { pages: 81 }, :stapled) is :too_thick(4200)
   expect offer(Job { pages: 56 }, :sewn) is :too_thin(2800)
   expect offer(Job { pages: 57 }, :sewn) is :available(_)
+  expect offer(Job { pages: 520, paper: :card_65 }, :sewn) is :available(_)
+  expect offer(Job { pages: 521, paper: :card_65 }, :sewn) is :too_thick(60_260)
+  expect offer(Job { pages: 48 }, :glued) is :too_thin(2400)
+  expect offer(Job { pages: 49 }, :glued) is :available(_)
+  expect offer(Job { pages: 344, paper: :card_65 }, :glued) is :available(_)
+  expect offer(Job { pages: 345, paper: :card_65 }, :glued) is :too_thick(40_020)
 }
 
 test "another binding stands in for one that's unavailable, if any can" {
