@@ -34,9 +34,17 @@ test "taking every free page costs nothing, and clearing the color saves all of 
   tab = open_tab("/")
   tab.click("Color 14 free pages")
   expect tab.count(css(".tiles .ink-color")) == 19 and figures(tab)[4] == "$1,679.35"
-  expect tab.is_disabled("No free pages")
+  expect tab.is_disabled("No free pages") and figures(tab)[3] == "3 of 8"
   tab.click("Clear all color")
   expect figures(tab)[3..] == ["0 of 8", "$1,168.15"]
+}
+
+test "color on the last page counts, and taking the free pages keeps what's set aside" {
+  tab = open_tab("/")
+  enter(tab, "Pages", "11")
+  tab.click("Color 4 free pages")
+  expect tab.value("Color pages") == "1–4, 9–11, 28–29"
+  expect tab.is_visible("Past the last page, and not counted: 28–29.")
 }
 
 test "following a tip saves what its button says" {
@@ -50,4 +58,33 @@ test "a tip that adds blanks says so" {
   tab = open_tab("/")
   enter(tab, "Pages", "44")
   expect tab.is_visible("Put the leftover pages on one sheet, with 4 blanks")
+}
+
+test "a tip names the place or the press sheet that it changes to" {
+  tab = open_tab("/")
+  enter(tab, "Pages", "20")
+  enter(tab, "Color pages", "1, 20")
+
+  // Three inks cost $49.80 each on the four-page sheet, and $58.80 on the full one.
+  tab.click("Save $27.00: Put the leftover pages on the outside")
+  expect tab.value("Put them") == "first"
+
+  // Paper and black come to $115.11 on 23 × 35 in, $45.74 on 13 × 19 in and $75.50 on 19 × 25 in.
+  tab.click("Clear all color")
+  enter(tab, "Pages", "16")
+  enter(tab, "Copies", "50")
+  tab.type("Page size", "Pocket, 4¼ × 5½ in")
+  expect tab.is_visible("Save $69.37: Print on 13 × 19 in sheets")
+  tab.click("Save $39.61: Print on 19 × 25 in sheets")
+  expect tab.value("Press sheet") == "half"
+}
+
+test "a tip keeps the binding that it was priced in, even one that was standing in" {
+  // With 14 blanks this is too thick to staple, and with 2 it wouldn't be.
+  tab = open_tab(
+    "/?name=&pages=82&copies=100000&color=&size=digest&paper=uncoated_50&sheet=large&binding=stapled&leftovers=one_sheet&placement=last"
+  )
+  tab.click(css(".tip button"))
+  expect figures(tab)[1] == "2" and not tab.is_disabled("Stapled")
+  expect tab.texts(css(".binding[aria-pressed=true] strong")) == ["Glued"]
 }

@@ -11,6 +11,17 @@ test "a spread isn't split, and a page isn't moved far" {
   expect color_moves(planned(Job { pages: 64, color_pages: [1, 13] })).is_empty()
 }
 
+test "a page may move by four, but the outside pages stay where they are" {
+  expect color_moves(planned(Job { pages: 64, color_pages: [1, 12] })) == [:move_color(12, 8)]
+  expect color_moves(planned(Job { pages: 16, color_pages: [2, 3, 16] })).is_empty()
+}
+
+test "three tips are offered when there are more" {
+  // Each of the four inner pages is alone on its side, which costs 3 × $58.80.
+  found = tips(planned(Job { pages: 64, color_pages: [1, 7, 12, 14, 20] }))
+  expect found.map(tip => tip.saving) == [17_640, 17_640, 17_640]
+}
+
 test "a tip saves what it says, and keeps the binding and the amount of color" (
   drawn: Job,
   picks: List<u16>,
