@@ -53,13 +53,6 @@ pub proof fn formats_decide_the_book(one: Book, other: Book) {
   prove every sheet in 0..one.signatures.size {
     one.signatures[sheet].format == other.signatures[sheet].format
   }
-
-  prove every count in 0..=one.signatures.size {
-    leaves_in(one.signatures[..count]) == leaves_in(other.signatures[..count])
-  }
-
-  prove one.page_count == other.page_count
-  prove every sheet in 0..one.signatures.size { one.signatures[sheet] == other.signatures[sheet] }
 }
 
 pub fn Book.has_spot(self, spot: Spot) -> Bool {
@@ -137,6 +130,4 @@ pub proof fn nests_from_the_covers(book: Book, spot: Spot) {
   spec format = book.signatures[spot.sheet].format
   imposition.folds_into_order(format, spot.side, spot.slot)
   prove every count in 0..=book.signatures.size { leaves_in(book.signatures[..count]) % 2 == 0 }
-  prove leaves_in(book.signatures[..spot.sheet]) % 2 == 0
-  prove 2 * leaves_in(book.signatures[..spot.sheet]) + format.pages <= book.page_count
 }

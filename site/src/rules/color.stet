@@ -61,7 +61,6 @@ proof fn inks_follow_the_side(plan: Plan, sheet: Int, side: Side) {
   } by {
     spec spot = Spot { sheet, side, slot }
     prove plan.book.has_spot(spot) and plan.book.page_at(spot) == page
-    prove plan.book.find(page) == spot
   }
 }
 
@@ -96,9 +95,7 @@ pub proof fn one_page_colors_one_side(plan: Plan, more: Job, spot: Spot, sheet: 
   claim needs_color(more, signature, side)
     == (is_its_side or needs_color(plan.job, signature, side))
 
-  plan.is_small()
   prove plan.book.find(added) == spot
-  prove if is_its_side { signature.pages_on(side)[spot.slot] == added }
   prove every slot, page in signature.pages_on(side) { is_its_side or page != added } by {
     spec here = Spot { sheet, side, slot }
     prove plan.book.has_spot(here) and plan.book.page_at(here) == page

@@ -29,7 +29,6 @@ pub proof fn Plan.is_small(self) {
 
   prove @book.page_count
     == sections.formats_for(@job, full_format(@job)).sum(format => format.pages)
-  prove @book.page_count <= 700
 }
 
 pub type Offer = available(Plan) | too_thin(thickness: Int) | too_thick(thickness: Int)
@@ -173,14 +172,13 @@ proof fn Plan.center_creeps_most(self, page: Int) {
   claim @book.find(page) is some(spot)
     and @creep(page) <= @creep(@book.signatures[spot.sheet].resume)
 
-  @is_small()
   found = @book.find(page) else return
   signature = @book.signatures[found.sheet]
   (side, slot) = imposition.slot_of(signature.format, signature.format.pages_per_side())
   center = Spot { sheet: found.sheet, side, slot }
   prove @book.has_spot(center) and @book.page_at(center) == signature.resume
-  prove @book.find(signature.resume) == center
   imposition.folds_into_order(signature.format, side, slot)
-  imposition.folds_into_order(signature.format, found.side, found.slot)
+
+  // A signature's second half begins at its center, which all its other leaves are folded around.
   prove @book.leaves_around(found) <= @book.leaves_around(center)
 }

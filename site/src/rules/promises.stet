@@ -30,8 +30,6 @@ pub proof fn color_leaves_the_book_alone(job: Job, more: Job, before: Plan) {
 
   prove every binding: Binding {
     (plan.offer(job, binding) is :available(_)) == (plan.offer(more, binding) is :available(_))
-  } by {
-    color_leaves_the_formats_alone(Job { ..job, binding }, Job { ..more, binding })
   }
 
   if choose(more) is some(after) {
@@ -89,7 +87,7 @@ pub proof fn free_color_costs_nothing(job: Job, more: Job, before: Plan) {
     }
   } by {
     color.free_color_needs_no_plate(before, after.job, sheet, :front)
-    color.free_color_needs_no_plate(before, after.job, sheet, :back)
+    color.free_color_needs_no_plate(before, after.job, sheet, :back)  // Neither side gains a plate.
   }
 
   sum_same(
@@ -97,7 +95,6 @@ pub proof fn free_color_costs_nothing(job: Job, more: Job, before: Plan) {
     it => color_price(after.job, it, :front) + color_price(after.job, it, :back),
     it => color_price(before.job, it, :front) + color_price(before.job, it, :back),
   )
-  prove color_total(after.job, signatures) == color_total(before.job, signatures)
 }
 
 // Ordering color on any other page adds just what its caption says, which is more than nothing. So
