@@ -2,7 +2,7 @@
 import ./book { Book, Spot }
 import ./folding { Format }
 import ./imposition
-import ./job { Job }
+import ./job { Job, most_pages }
 import ./sections
 import ./shop { Binding }
 
@@ -22,7 +22,7 @@ pub type Plan { pub readonly job: Job, pub readonly book: Book }
 
 // A plan's numbers are small, so no sum over its signatures can overflow.
 pub proof fn Plan.is_small(self) {
-  claim @book.page_count <= 700 and @book.signatures.size <= 200
+  claim @book.page_count <= 2 * most_pages and @book.signatures.size <= most_pages
   claim every it in @book.signatures {
     1 <= it.first < it.resume <= @book.page_count and @copies_per_sheet(it.format) >= 1
   }

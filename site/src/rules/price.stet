@@ -1,7 +1,7 @@
 // What a plan costs, in cents.
 import ./color
 import ./folding { Format, Side }
-import ./job { Job }
+import ./job { Job, most_pages }
 import ./plan { Plan }
 import ./shop { Binding }
 import ./signature { Signature }
@@ -11,6 +11,9 @@ pub const spoiled_sheets = 150
 
 const folder_setup = 2000
 const folding_per_copy = 1
+
+// No run's length or plate's price comes near this. It's only here to rule out an overflow.
+const ceiling = 1_000_000
 
 // The setup, and then the price of each copy. Glued and sewn books include a printed cover.
 table binding_rates(binding: Binding) -> (Int, Int) {
@@ -42,16 +45,18 @@ pub fn press_run(plan: Plan, format: Format) -> Int {
 
 pub fn press_sheets(plan: Plan) -> Int {
   claim result == plan.book.signatures.sum(it => run_for(plan.job, it.format))
-  claim 0 <= result <= 200 * 100_150
+  claim 0 <= result <= most_pages * ceiling
   claim never panics
 
   proof plan.is_small()
-  prove every it in plan.book.signatures { 0 <= run_for(plan.job, it.format) <= 100_150 }
+  prove every it in plan.book.signatures { 0 <= run_for(plan.job, it.format) <= ceiling }
   plan.book.signatures.sum(it => press_run(plan, it.format))
 }
 
 fn one_ink(plan: Plan, format: Format) -> Int {
-  claim result == plate_price(plan.job, format) and 0 < result <= 160_000
+  require plan.job.sheet.holds(format, plan.job.size, plan.job.binding)
+  claim result == plate_price(plan.job, format) and 0 < result <= ceiling
+  claim never panics
 
   sheet = plan.job.sheet
   sheet.per_plate + (press_run(plan, format) * sheet.per_thousand_passes).ceil_div(1000)
@@ -59,7 +64,9 @@ fn one_ink(plan: Plan, format: Format) -> Int {
 
 // What it costs to add cyan, magenta and yellow to a black side.
 pub fn color_side(plan: Plan, format: Format) -> Int {
+  require plan.job.sheet.holds(format, plan.job.size, plan.job.binding)
   claim result == 3 * plate_price(plan.job, format) and result > 0
+  claim never panics
 
   3 * one_ink(plan, format)
 }
@@ -83,9 +90,8 @@ pub spec fn plate_price(job: Job, format: Format) -> Int {
 }
 
 pub spec fn paper_price(job: Job, sheets: Int) -> Int {
-  (sheets * (job.sheet.short * job.sheet.long / 1_000_000) * job.paper.per_square_meter).ceil_div(
-    1_000_000
-  )
+  area = job.sheet.short * job.sheet.long / 1_000_000
+  (sheets * area * job.paper.per_square_meter).ceil_div(1_000_000)
 }
 
 // A side's first plate is its black one, and the other three are for color.
@@ -128,11 +134,16 @@ pub fn estimate(plan: Plan) -> Estimate {
   for sheet, signature in plan.book.signatures {
     invariant cost.black == black_total(job, signatures[..sheet])
     invariant cost.color == color_total(job, signatures[..sheet])
-    invariant 0 <= cost.black <= sheet * 1_000_000 and 0 <= cost.color <= sheet * 1_000_000
+    invariant 0 <= cost.black <= sheet * 2 * ceiling and 0 <= cost.color <= sheet * 6 * ceiling
 
+    spec earlier = cost
     for done, side in Side.all {
-      invariant cost.black <= (2 * sheet + done) * 500_000
-        and cost.color <= (2 * sheet + done) * 500_000
+      invariant cost.black
+        == earlier.black + Side.all[..done].sum(it => black_price(job, signature, it))
+      invariant cost.color
+        == earlier.color + Side.all[..done].sum(it => color_price(job, signature, it))
+      invariant cost.black <= (2 * sheet + done) * ceiling
+      invariant cost.color <= (2 * sheet + done) * 3 * ceiling
 
       plates = color.plates(plan.job, signature, side)
       if plates > 0 { cost.black += one_ink(plan, signature.format) }

@@ -118,7 +118,6 @@ pub proof fn other_color_costs_one_side(job: Job, more: Job, before: Plan, spot:
   color_leaves_the_rates_alone(before, after)
   before.is_small()
   prove before.book.find(added) == spot
-  prove not color.needs_color(before.job, signatures[spot.sheet], spot.side)
   prove charge == 3 * plate_price(before.job, signatures[spot.sheet].format)
   prove every sheet, it in signatures {
     every side: Side {
@@ -129,7 +128,6 @@ pub proof fn other_color_costs_one_side(job: Job, more: Job, before: Plan, spot:
   } by {
     color.one_page_colors_one_side(before, after.job, spot, sheet, :front)
     color.one_page_colors_one_side(before, after.job, spot, sheet, :back)
-    prove plate_price(after.job, it.format) == plate_price(before.job, it.format)
   }
 
   sum_differs_at(
