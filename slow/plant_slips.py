@@ -13,8 +13,8 @@ from pathlib import Path
 
 PROJECT = Path(__file__).resolve().parent.parent
 
-# What stet says when a test or a claim fails. Code that doesn't compile has caught nothing.
-SIGNS_OF_A_CATCH = {"test": ": failed", "prove": "it compiles, but"}
+# How `stet prove` exits when the code compiles, but a claim is false or can't be proved.
+CLAIM_REFUSED = (3, 7)
 
 Slip = namedtuple("Slip", "title file old new check")
 
@@ -33,6 +33,13 @@ def stet(check, folder):
     )
 
 
+def is_a_catch(check, run):
+    """A slip that doesn't compile hasn't been caught by its check."""
+    if check.startswith("prove"):
+        return run.returncode in CLAIM_REFUSED
+    return ": failed" in run.stdout
+
+
 def plant(slip, folder):
     path = folder / "site/src" / slip.file
     source = path.read_text()
@@ -46,7 +53,7 @@ def plant(slip, folder):
     path.write_text(source)
     if run.returncode == 0:
         return "GOT THROUGH"
-    return "caught" if SIGNS_OF_A_CATCH[slip.check.split()[0]] in run.stdout else "DIDN'T RUN"
+    return "caught" if is_a_catch(slip.check, run) else "DIDN'T RUN"
 
 
 def main():

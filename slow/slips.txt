@@ -33,3 +33,103 @@ views/spine.stet
 - signature.format.pages - 1 - 2 * leaf
 + signature.format.pages - 1 - leaf
 test site/src/spine.tests --only "a pair of leaves"
+
+# These change what a page shows, which no claim covers. Each once got past all the tests.
+
+A blank page isn't marked as one
+views/page_face.stet
+- if ink == :blank {
++ if ink == :blank and page < 0 {
+test site/src/booklet.tests
+
+The summary hides a single blank
+views/summary.stet
+- if @blanks.is_empty()
++ if @blanks.size < 2
+test site/src/app.tests --only "a single blank"
+
+Left and right pages are swapped
+views/booklet.stet
+- is_left = page % 2 == 0
++ is_left = page % 2 == 1
+test site/src/booklet.tests
+
+A flat sheet is drawn with its rows for columns
+views/sheets.stet
+- "{signature.format.columns}"
++ "{signature.format.rows}"
+test site/src/sheets.tests
+
+The ticket orders one sheet of paper for each copy
+views/ticket.stet
+- price.press_sheets(plan)
++ plan.job.copies
+test site/src/ticket.tests
+
+A tip is followed in another binding than it was priced in
+views/tips.stet
+- applied_to(plan.job)
++ applied_to(desk.current)
+test site/src/color_panel.tests
+
+# These show that the claims say enough.
+
+The list of free pages leaves out the last page
+rules/color.stet
+- pages.filter(page => ink(plan, page) == wanted)
++ pages.filter(page => ink(plan, page) == wanted and page < plan.book.page_count)
+prove pages_with
+
+A line of the ticket calls black pages free
+rules/color.stet
+- free: pages.filter(page => ink(plan, page) == :free)
++ free: pages.filter(page => ink(plan, page) == :black)
+prove press_side
+
+"All on one sheet" is ignored
+rules/sections.stet
+- short_formats(needed % full.pages, job.leftovers)
++ short_formats(needed % full.pages, :fewest_blanks)
+prove formats_for
+
+Midway is a third of the way
+rules/sections.stet
+- full_count / 2
++ full_count / 3
+prove formats_for
+
+Every sheet is taken to hold 32 pages
+rules/plan.stet
+- @job.sheet.capacity(@job.size, @job.binding).pages / format.pages
++ if @job.sheet.holds(format, @job.size, @job.binding) { 32 / format.pages } else { 0 }
+prove Plan.copies_per_sheet
+
+A run is a copy short
+rules/price.stet
+- plan.job.copies.ceil_div(plan.copies_per_sheet(format))
++ plan.job.copies / plan.copies_per_sheet(format)
+prove press_run
+
+Each color page adds a cent, even a free one
+rules/price.stet
+- paper: paper(plan),
++ paper: paper(plan) + plan.job.color_pages.size,
+prove estimate
+
+The price list itself charges for each color page
+rules/price.stet
+- { 3 * plate_price(job, signature.format) }
++ { 3 * plate_price(job, signature.format) + job.color_pages.size }
+prove free_color_costs_nothing
+
+The worst creep is that of the last signature
+rules/plan.stet
+- @creep(signature.resume)).max()
++ @creep(signature.resume)).last()
+prove Plan.worst_creep
+
+The spine that's shown leaves out the blanks
+rules/plan.stet
+-   @book.page_count / 2 * @job.paper.caliper
++   @job.pages / 2 * @job.paper.caliper
+prove Plan.thickness
