@@ -20,30 +20,59 @@ The left and right arrows turn pages or sheets, and Ctrl+Z undoes. The job is ke
 
 ## The rules that it keeps
 
-These are proved, for calls that return, in site/src/rules:
+These are proved for every job, in site/src/rules.
+
+**The book**
 
 - **Every page is on the sheets exactly once,** and no other number is (`Book.find`).
 - **The pages read in order, the right way up,** once the sheets are folded and then nested or gathered. The layouts are proved against a model of folding that knows no page numbers (`folds_into_order`, `reads_in_order`).
 - **Every added blank is accounted for.** The list of blanks is just the pages after the customer's last. With "Fewest blanks" there are at most three (`Plan.blanks`, `ink`, `formats_for`).
-- **A binding is unavailable exactly when the book is too thick or too thin for it,** counting its blanks, and the chosen one is used whenever it's available (`Plan`, `offer`, `choose`).
-- **Free color needs no more plates.** Ordering any or all of the free pages changes the plates of no side (`free_color_needs_no_plate`).
-- **The ticket's list has both sides of every sheet,** and a side's line has its own pages and blanks (`press_sides`, `press_side`).
+- **No signature is wasted.** Full ones are as large as the sheet and the paper allow, and no other way to make a book of that length has fewer. Leftover pages go where they were asked to, and "All on one sheet" gives them one signature, the smallest that will do (`full_format`, `formats_for`, `has_fewest_signatures`, `Plan`).
+- **A binding is unavailable exactly when the book is too thick or too thin for it,** counting its blanks, and the spine's figure is the one that it was judged by. The chosen binding is used whenever it's available, and otherwise the first that is (`offer`, `Plan.thickness`, `choose`).
+- **A page creeps by the leaves that are folded around it,** and the book's creep is the most that any page's is (`Plan.creep`, `Plan.worst_creep`).
 
-These are only tested:
+**The ticket**
 
-- All that the page draws, including that it shows the blanks and disables a binding. Page tests compare its figures, lists and drawings with answers that were worked out by hand.
-- Prices, including that free color leaves the total alone, and that a tip saves what it says.
-- Creep, the measuring of what fits on a press sheet, typed page ranges, links and undo.
-- That the layouts also fold correctly in a second model, which moves piles of paper. No real sheet has been folded.
+- **It has a line for both sides of every sheet,** with just that side's pages, color, free pages, blanks and plates (`press_sides`, `press_side`).
+- **Its lists of color and free pages are exact.** A page is free just when it's the customer's, isn't ordered in color, and shares a side with one that is (`pages_with`, `ink`, `needs_color`).
+- **Each press run gives enough copies** after its spoiled sheets, and one sheet fewer wouldn't. A signature fits on the sheet as many times as its line says, with its trim and clear of the gripper (`press_run`, `Plan.copies_per_sheet`).
+
+**The price**
+
+- **Free color is free.** Ordering any or all of the free pages changes no plate and no part of the estimate (`free_color_needs_no_plate`, `free_color_costs_nothing`).
+- **Color on a black page adds just the price that's quoted for it,** which is more than nothing. No color changes the binding or moves a page (`other_color_costs_one_side`, `color_side`, `color_leaves_the_book_alone`).
+- **The estimate charges once** for each sheet, printed side and color side (`estimate`).
+- **A tip saves what it says,** and keeps the page count, copies, size, paper and binding (`tips`, `Change.applied_to`).
+
+### Where the proofs stop
+
+- They end at the figures and lists that the rules return. No claim says what the page draws.
+- A claim is about calls that return. Planning a job, and working out its creep, ticket lines, page lists and the parts of its estimate, are also proved never to panic. Finding tips isn't.
+- The claims share the shop's tables and rates with the code, so they can't tell that one is wrong. The price of a plate and of paper is the same formula written twice.
+- A signature is printed 1, 2, 4 or 8 to a sheet. That isn't always the most that would fit.
+- No real sheet has been folded.
+
+### What's only tested
+
+- All that the page draws, including that it shows the blanks and disables a binding, and that each control makes the change that it names. Page tests compare its figures, lists and drawings with answers that were worked out by hand.
+- The price formulas and the adding up of the total, against an estimate that was worked out by hand. Each binding's limits are tested at both ends, but not every paper's or sheet's figures are.
+- Which tips are offered.
+- Reading and writing page ranges such as `4–5`, the wording of money and lengths, links and undo.
+- That the layouts also fold correctly in a second model, which moves piles of paper.
+
+The page count and the copies are checked against their ranges at run time, as they're typed or read from a link.
+
+slow/plant_slips.py checks the checks. It plants each mistake of slow/slips.txt in a copy of the project, and fails unless the test or the claim that's named there catches it. It takes a few minutes, so the gate doesn't run it.
 
 ## What was decided
 
 - The papers, binding limits and prices are samples, and not a real shop's. They're in rules/shop.stet and rules/price.stet.
 - A job has 8 to 640 pages, and blanks go at the back.
+- "Midway" puts the leftover pages after half of the full signatures, rounded down. So with only one, they come first.
 - A stapled book is its own cover. Glued and sewn books get a separate one, which is in the binding's price, but not in the page count or the spine.
 - The spine is the number of leaves times the paper's thickness. A page creeps by one leaf's thickness for each leaf that's folded around it.
 - Each side is printed from its own plates. Work-and-turn and the paper's grain aren't considered.
-- If the chosen binding stops fitting, the first one that fits stands in, and the page says so. If none fits, there's no estimate.
+- If the chosen binding stops fitting, the first one that fits stands in, and the page says so. If none fits, there's no estimate. Following a tip makes the stand-in the chosen binding, since the saving was priced in it.
 - Color that's ordered past the last page is flagged and not counted, and comes back if the book grows.
 
 ## The code
