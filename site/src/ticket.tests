@@ -84,6 +84,17 @@ test "the ticket names the binding that's used, and not the one that didn't fit"
   ]
 }
 
+test "the ticket orders no more paper than the signatures need" {
+  tab = open_tab("/")
+  tab.click("Job ticket")
+  tab.type("Page size", "Landscape, 9 × 6 in")
+  enter(tab, "Copies", "10000")
+
+  // Seven signatures of eight pages are each printed two to a sheet.
+  expect tab.texts(css("tbody tr:last-child span")).last() == "5,150, 2-up"
+  expect tab.is_visible("Paper, 36,050 sheets")
+}
+
 test "the longest ticket has all of its sides" {
   set_time_limit(120s)
   tab = open_tab("/")

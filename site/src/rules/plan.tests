@@ -66,6 +66,17 @@ test "a signature repeats to fill the sheet, even when it's the paper that keeps
   expect Format.all.map(format => card.copies_per_sheet(format)) == [8, 4, 2, 1]
 }
 
+test "a signature is printed as many times as it fits, even where a larger one wouldn't" {
+  // With its trim this is 18¼ × 12½ in, so two stand side by side on 23 × 35 in.
+  expect planned(Job { size: :landscape }).copies_per_sheet(:eight) == 2
+
+  // This is 16¼ × 8¼ in, and three take 24¾ in of a 19 × 25 in sheet.
+  expect planned(Job { sheet: :half }).copies_per_sheet(:four) == 3
+
+  // This is 17½ × 23 in, and there's no larger signature.
+  expect planned(Job { size: :pocket, sheet: :large }).copies_per_sheet(:thirty_two) == 2
+}
+
 test "the worst creep is in the largest sewn section, wherever that is" {
   for placement in [job.Placement.first, :middle, :last] {
     expect planned(Job { pages: 68, binding: :sewn, placement }).worst_creep() == 300
