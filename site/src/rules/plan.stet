@@ -126,6 +126,15 @@ pub fn Plan.copies_per_sheet(self, format: Format) -> Int {
     }
   }
 
+  // No paper is wasted: there are no rows and columns that would fit more.
+  claim every across: Size {
+    every down: Size {
+      if @job.sheet.has_room(across * format.columns, down * format.rows, @job.size, @job.binding) {
+        across * down <= result
+      }
+    }
+  }
+
   @job.sheet.capacity(@job.size, @job.binding).pages / format.pages
 }
 
