@@ -35,7 +35,7 @@ These are proved for every job, in site/src/rules.
 
 - **It has a line for both sides of every sheet,** with just that side's pages, color, free pages, blanks and plates (`press_sides`, `press_side`).
 - **Its lists of color and free pages are exact.** A page is free just when it's the customer's, isn't ordered in color, and shares a side with one that is (`pages_with`, `ink`, `needs_color`).
-- **Each press run gives enough copies** after its spoiled sheets, and one sheet fewer wouldn't. A signature fits on the sheet as many times as its line says, with its trim and clear of the gripper (`press_run`, `Plan.copies_per_sheet`).
+- **Each press run gives enough copies** after its spoiled sheets, and one sheet fewer wouldn't. A signature fits on the sheet as many times as its line says, with its trim and clear of the gripper, and no other rows and columns would fit more (`press_run`, `PressSheet.copies_of`).
 
 **The price**
 
@@ -49,7 +49,7 @@ These are proved for every job, in site/src/rules.
 - They end at the figures and lists that the rules return. No claim says what the page draws.
 - A claim is about calls that return. Planning a job, and working out its creep, ticket lines, page lists and the parts of its estimate, are also proved never to panic. Finding tips isn't.
 - The claims share the shop's tables and rates with the code, so they can't tell that one is wrong. The price of a plate and of paper is the same formula written twice.
-- A signature is printed 1, 2, 4 or 8 to a sheet. That isn't always the most that would fit.
+- The copies of a signature all lie the same way around on their sheet. Turning only some of them might fit more.
 - No real sheet has been folded.
 
 ### What's only tested

@@ -98,11 +98,17 @@ rules/sections.stet
 + full_count / 3
 prove formats_for
 
-Every sheet is taken to hold 32 pages
-rules/plan.stet
-- @job.sheet.capacity(@job.size, @job.binding).pages / format.pages
-+ if @job.sheet.holds(format, @job.size, @job.binding) { 32 / format.pages } else { 0 }
-prove Plan.copies_per_sheet
+Copies are laid where the gripper holds the sheet
+rules/shop.stet
+- printable = @short - gripper
++ printable = @short
+prove PressSheet.copies_of
+
+No sheet takes more than eight copies
+rules/shop.stet
+- max(upright.0 * upright.1, turned.0 * turned.1)
++ min(8, max(upright.0 * upright.1, turned.0 * turned.1))
+prove PressSheet.copies_of
 
 A run is a copy short
 rules/price.stet

@@ -69,13 +69,13 @@ test "a tip names the place or the press sheet that it changes to" {
   tab.click("Save $27.00: Put the leftover pages on the outside")
   expect tab.value("Put them") == "first"
 
-  // Paper and black come to $115.11 on 23 × 35 in, $45.74 on 13 × 19 in and $75.50 on 19 × 25 in.
+  // Paper and black come to $113.97 on 23 × 35 in, $45.74 on 13 × 19 in and $75.50 on 19 × 25 in.
   tab.click("Clear all color")
   enter(tab, "Pages", "16")
   enter(tab, "Copies", "50")
   tab.type("Page size", "Pocket, 4¼ × 5½ in")
-  expect tab.is_visible("Save $69.37: Print on 13 × 19 in sheets")
-  tab.click("Save $39.61: Print on 19 × 25 in sheets")
+  expect tab.is_visible("Save $68.23: Print on 13 × 19 in sheets")
+  tab.click("Save $38.47: Print on 19 × 25 in sheets")
   expect tab.value("Press sheet") == "half"
 }
 

@@ -108,34 +108,11 @@ pub fn Plan.blanks(self) -> List<Int> {
   List.filled_by(@book.page_count - @job.pages, index => @job.pages + 1 + index)
 }
 
-// A short signature is printed several times on each press sheet, which is then cut apart.
+// A signature is printed as many times as it fits on the press sheet, which is then cut apart.
 pub fn Plan.copies_per_sheet(self, format: Format) -> Int {
   claim (result >= 1) == @job.sheet.holds(format, @job.size, @job.binding)
 
-  // That many fit on the sheet, one or two abreast.
-  claim result == 0 or any across in 1..=2 {
-    down = result / across
-    across * down == result
-      and @job.sheet.has_room(across * format.columns, down * format.rows, @job.size, @job.binding)
-  }
-
-  // Between them, they use as much of it as any one signature could.
-  claim every other: Format {
-    if result != 0 and @job.sheet.holds(other, @job.size, @job.binding) {
-      result * format.pages >= other.pages
-    }
-  }
-
-  // No paper is wasted: there are no rows and columns that would fit more.
-  claim every across: Size {
-    every down: Size {
-      if @job.sheet.has_room(across * format.columns, down * format.rows, @job.size, @job.binding) {
-        across * down <= result
-      }
-    }
-  }
-
-  @job.sheet.capacity(@job.size, @job.binding).pages / format.pages
+  @job.sheet.copies_of(format, @job.size, @job.binding)
 }
 
 // How far a page is pushed out from the spine, which is a leaf's thickness for each leaf that's

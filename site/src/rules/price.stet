@@ -81,8 +81,7 @@ fn paper(plan: Plan) -> Int {
 
 // The price list once more, for the claims. None of these three looks at the color pages.
 pub spec fn run_for(job: Job, format: Format) -> Int {
-  job.copies.ceil_div(job.sheet.capacity(job.size, job.binding).pages / format.pages)
-    + spoiled_sheets
+  job.copies.ceil_div(job.sheet.copies_of(format, job.size, job.binding)) + spoiled_sheets
 }
 
 pub spec fn plate_price(job: Job, format: Format) -> Int {

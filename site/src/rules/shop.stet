@@ -50,25 +50,58 @@ pub table Binding | label: Str | assembly: Assembly | thinnest: Int | thickest: 
   sewn            | "Sewn"     | :gathered          | 3000          | 60_000        | 0
 }
 
-// Whether a block of untrimmed pages lies on the sheet and clear of the gripper, either way around.
-pub spec fn PressSheet.has_room(
+// Whether a block of untrimmed signatures lies on the sheet and clear of the gripper, either way
+// around.
+spec fn PressSheet.has_room(
   self,
-  columns: Int,
-  rows: Int,
+  across: Int,
+  down: Int,
+  format: Format,
   size: PageSize,
   binding: Binding,
 ) -> Bool {
-  width = columns * (binding.grind + size.width + trim)
-  height = rows * (trim + size.height + trim)
+  width = across * (format.columns * (binding.grind + size.width + trim))
+  height = down * (format.rows * (trim + size.height + trim))
   (width <= @long and gripper + height <= @short) or (height <= @long and gripper + width <= @short)
 }
 
 pub fn PressSheet.holds(self, format: Format, size: PageSize, binding: Binding) -> Bool {
-  claim result == @has_room(format.columns, format.rows, size, binding)
+  claim result == @has_room(1, 1, format, size, binding)
 
-  across = format.columns * (size.width + trim + binding.grind)
-  down = format.rows * (size.height + 2 * trim)
-  max(across, down) <= @long and min(across, down) <= @short - gripper
+  (width, height) = flat_size(format, size, binding)
+  max(width, height) <= @long and min(width, height) <= @short - gripper
+}
+
+// How many copies of a signature fit, if they all lie the same way around.
+pub fn PressSheet.copies_of(self, format: Format, size: PageSize, binding: Binding) -> Int {
+  claim (result >= 1) == @holds(format, size, binding)
+
+  // That many fit on the sheet, in rows and columns.
+  claim result == 0 or any across: Size {
+    any down: Size {
+      @has_room(across, down, format, size, binding) and across * down == result
+    }
+  }
+
+  // No paper is wasted: there are no rows and columns that would fit more.
+  claim every across: Size {
+    every down: Size {
+      if @has_room(across, down, format, size, binding) { across * down <= result }
+    }
+  }
+
+  (width, height) = flat_size(format, size, binding)
+  printable = @short - gripper
+  upright = (@long / width, printable / height)
+  turned = (printable / width, @long / height)
+  prove @has_room(upright.0, upright.1, format, size, binding)
+  prove @has_room(turned.0, turned.1, format, size, binding)
+  max(upright.0 * upright.1, turned.0 * turned.1)
+}
+
+// The width and height of a signature before it's folded and trimmed.
+fn flat_size(format: Format, size: PageSize, binding: Binding) -> (Int, Int) {
+  (format.columns * (size.width + trim + binding.grind), format.rows * (size.height + 2 * trim))
 }
 
 // The largest signature that fits. Every size that the shop offers fits on every sheet.
