@@ -79,12 +79,25 @@ test "a tip names the place or the press sheet that it changes to" {
   expect tab.value("Press sheet") == "half"
 }
 
-test "a tip keeps the binding that it was priced in, even one that was standing in" {
-  // With 14 blanks this is too thick to staple, and with 2 it wouldn't be.
+test "the chosen binding still comes back after a tip is followed" {
+  tab = open_tab("/")
+  enter(tab, "Color pages", "1")
+  enter(tab, "Pages", "120")
+  tab.click("Save $18.00: Put the leftover pages first")
+  expect tab.texts(css(".stand-in")) == ["Can’t be stapled, so it’s glued"]
+  enter(tab, "Pages", "60")
+  expect tab.texts(css(".binding[aria-pressed=true] strong")) == ["Stapled"]
+}
+
+test "a tip that lets the chosen binding fit again says so, and is priced in it" {
+  // With 14 blanks this is too thick to staple, and with 2 it isn't.
   tab = open_tab(
     "/?name=&pages=82&copies=100000&color=&size=digest&paper=uncoated_50&sheet=large&binding=stapled&leftovers=one_sheet&placement=last"
   )
-  tab.click(css(".tip button"))
-  expect figures(tab)[1] == "2" and not tab.is_disabled("Stapled")
-  expect tab.texts(css(".binding[aria-pressed=true] strong")) == ["Glued"]
+  expect figures(tab)[4] == "$82,272.20"
+  tab.click(
+    "Save $42,335.96: Split the leftover pages over smaller sheets, with 2 blanks, and have it stapled"
+  )
+  expect figures(tab)[1] == "2" and figures(tab)[4] == "$39,936.24"
+  expect tab.texts(css(".binding[aria-pressed=true] strong")) == ["Stapled"]
 }
