@@ -1,4 +1,5 @@
 import test_tabs { css, open_tab }
+import ./rules/job { Job }
 import ./steps { enter, figures }
 
 with test_tabs
@@ -100,4 +101,34 @@ test "a tip that lets the chosen binding fit again says so, and is priced in it"
   )
   expect figures(tab)[1] == "2" and figures(tab)[4] == "$39,936.24"
   expect tab.texts(css(".binding[aria-pressed=true] strong")) == ["Stapled"]
+}
+
+// Short books are quick to draw, and these reach past the limit for staples on every paper.
+type ShortBook = Int where 8 <= it <= 120
+
+fn cents(amount: Str) -> Int {
+  digits = (amount.cut('$').1 else "").replace(",", "").replace(".", "")
+  digits.to_int() else panic("that isn't an amount")
+}
+
+test "any job's best tip saves what its button says, and keeps the customer's choices" (
+  drawn: Job,
+  pages: ShortBook,
+) {
+  kept = [
+    "pages={pages}",
+    "copies={drawn.copies}",
+    "size={drawn.size.name}",
+    "paper={drawn.paper.name}",
+    "binding={drawn.binding.name}",
+  ]
+  tab = open_tab(
+    "/?name=&color=3-4&sheet={drawn.sheet.name}&leftovers={drawn.leftovers.name}&placement={drawn.placement.name}&{kept.join("&")}"
+  )
+  button = css(".tip:nth-of-type(1) button")
+  [label] = tab.texts(button) else return
+  before = cents(figures(tab)[4])
+  tab.click(button)
+  expect cents(figures(tab)[4]) == before - cents(label)
+  for choice in kept { expect tab.address().contains("&{choice}&") }
 }
