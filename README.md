@@ -42,7 +42,7 @@ These are proved for every job, in site/src/rules.
 - **Free color is free.** Ordering any or all of the free pages changes no plate and no part of the estimate (`free_color_needs_no_plate`, `free_color_costs_nothing`).
 - **Color on a black page adds just the price that's quoted for it,** which is more than nothing. No color changes the binding or moves a page (`other_color_costs_one_side`, `color_side`, `color_leaves_the_book_alone`).
 - **The estimate charges once** for each sheet, printed side and color side (`estimate`).
-- **A tip saves what it says,** and keeps the page count, copies, size, paper and binding (`tips`, `Change.applied_to`).
+- **A tip saves what it says,** and keeps the page count, copies, size, paper and chosen binding. It never makes that binding stop fitting (`tips`, `Change.applied_to`).
 
 ### Where the proofs stop
 
@@ -72,7 +72,7 @@ slow/plant_slips.py checks the checks. It plants each mistake of slow/slips.txt 
 - A stapled book is its own cover. Glued and sewn books get a separate one, which is in the binding's price, but not in the page count or the spine.
 - The spine is the number of leaves times the paper's thickness. A page creeps by one leaf's thickness for each leaf that's folded around it.
 - Each side is printed from its own plates. Work-and-turn and the paper's grain aren't considered.
-- If the chosen binding stops fitting, the first one that fits stands in, and the page says so. If none fits, there's no estimate. Following a tip makes the stand-in the chosen binding, since the saving was priced in it.
+- If the chosen binding stops fitting, the first one that fits stands in, and the page says so. If none fits, there's no estimate. The choice is kept, and comes back when it fits again. If a tip would change the binding that stands in, it says so, and counts that in its saving.
 - Color that's ordered past the last page is flagged and not counted, and comes back if the book grows.
 
 ## The code

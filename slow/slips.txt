@@ -66,10 +66,10 @@ views/ticket.stet
 + plan.job.copies
 test site/src/ticket.tests
 
-A tip is followed in another binding than it was priced in
+Following a tip makes the stand-in the chosen binding
 views/tips.stet
-- applied_to(plan.job)
-+ applied_to(desk.current)
+- applied_to(desk.current)
++ applied_to(desk.planned?.job else desk.current)
 test site/src/color_panel.tests
 
 # These show that the claims say enough.

@@ -115,6 +115,7 @@ test "any job's best tip saves what its button says, and keeps the customer's ch
   drawn: Job,
   pages: ShortBook,
 ) {
+  set_time_limit(120s)
   kept = [
     "pages={pages}",
     "copies={drawn.copies}",

@@ -1,9 +1,9 @@
 // Looks for small changes that make a job cheaper. Each is priced as a job of its own.
 import ./color
 import ./job { Job, Leftovers, Placement }
-import ./plan { Plan, offer }
+import ./plan { Plan, choose }
 import ./price
-import ./shop { PressSheet }
+import ./shop { Binding, PressSheet }
 
 // A customer won't move a picture much further than this many pages.
 const longest_move = 4
@@ -15,8 +15,8 @@ pub type Change =
   | leftovers(Leftovers)
   | placement(Placement)
 
-// `blank_count` is how many blanks the book would then have.
-pub data Tip { change: Change, saving: Int, blank_count: Int }
+// `blank_count` and `binding` are what the book would then have.
+pub data Tip { change: Change, saving: Int, blank_count: Int, binding: Binding }
 
 pub fn Change.applied_to(self, job: Job) -> Job {
   // The customer still gets the book that they asked for.
@@ -31,19 +31,25 @@ pub fn Change.applied_to(self, job: Job) -> Job {
   }
 }
 
-// Following the tip gives a job that's cheaper by just what it says, with the blanks that it says.
-spec fn Tip.is_true_of(self, before: Plan) -> Bool {
-  :available(after) = offer(@change.applied_to(before.job), before.job.binding) else return false
+// Following the tip gives a job that's cheaper by just what it says, with the blanks and the
+// binding that it says. Only a binding that was standing in can change.
+spec fn Tip.is_true_of(self, job: Job) -> Bool {
+  before = choose(job) else return false
+  after = choose(@change.applied_to(job)) else return false
   @saving > 0
     and price.estimate(after).total() + @saving == price.estimate(before).total()
     and @blank_count == after.book.page_count - after.job.pages
+    and @binding == after.job.binding
+    and (@binding == job.binding or before.job.binding != job.binding)
 }
 
-// The best tips, with the largest saving first. None changes the binding, the paper or the size.
-pub fn tips(plan: Plan) -> List<Tip> {
-  claim every tip in result { tip.is_true_of(plan) }
+// The best tips, with the largest saving first. Pass the job as it was chosen, and not a plan's,
+// whose binding may be a stand-in.
+pub fn tips(job: Job) -> List<Tip> {
+  claim every tip in result { tip.is_true_of(job) }
   claim every i in 1..result.size { result[i - 1].saving >= result[i].saving }
 
+  plan = choose(job) else return []
   var changes = color_moves(plan)
   for sheet in PressSheet.all { changes.push(:sheet(sheet)) }
   for leftovers in Leftovers.all { changes.push(:leftovers(leftovers)) }
@@ -52,12 +58,14 @@ pub fn tips(plan: Plan) -> List<Tip> {
   total = price.estimate(plan).total()
   var found = List<Tip>()
   for change in changes {
-    invariant every tip in found { tip.is_true_of(plan) }
+    invariant every tip in found { tip.is_true_of(job) }
 
-    :available(changed) = offer(change.applied_to(plan.job), plan.job.binding) else continue
+    changed = choose(change.applied_to(job)) else continue
+    binding = changed.job.binding
+    if plan.job.binding == job.binding and binding != job.binding { continue }
     saving = total - price.estimate(changed).total()
     if saving > 0 {
-      found.push(Tip { change, saving, blank_count: changed.blanks().size })
+      found.push(Tip { change, saving, blank_count: changed.blanks().size, binding })
     }
   }
 

@@ -1,5 +1,3 @@
-import ./plan { choose }
-
 fn planned(job: Job) -> Plan { choose(job) else panic("no binding fits") }
 
 test "a lone color page moves to the nearest free page on another side" {
@@ -18,21 +16,22 @@ test "a page may move by four, but the outside pages stay where they are" {
 
 test "three tips are offered when there are more" {
   // Each of the four inner pages is alone on its side, which costs 3 × $58.80.
-  found = tips(planned(Job { pages: 64, color_pages: [1, 7, 12, 14, 20] }))
+  found = tips(Job { pages: 64, color_pages: [1, 7, 12, 14, 20] })
   expect found.map(tip => tip.saving) == [17_640, 17_640, 17_640]
 }
 
-test "a tip saves what it says, and keeps the binding and the amount of color" (
+test "a tip saves what it says, and keeps the chosen binding and the amount of color" (
   drawn: Job,
   picks: List<u16>,
 ) {
   job = Job { ..drawn, color_pages: picks.map(pick => Int(pick) % drawn.pages + 1) }
   before = choose(job) else return
-  for tip in tips(before) {
-    after = planned(tip.change.applied_to(before.job))
+  for tip in tips(job) {
+    after = planned(tip.change.applied_to(job))
     expect 0 < tip.saving
       and price.estimate(after).total() == price.estimate(before).total() - tip.saving
-    expect after.job.binding == before.job.binding
+    expect after.job.binding == tip.binding
+    if before.job.binding == job.binding { expect after.job.binding == job.binding }
     expect color.pages_with(after, :color).size == color.pages_with(before, :color).size
   }
 }

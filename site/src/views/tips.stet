@@ -6,7 +6,7 @@ import ../rules/savings { Tip }
 import ../rules/words { dollars }
 
 pub view Tips(plan: Plan) {
-  live tips = savings.tips(plan)
+  live tips = savings.tips(desk.current)
 
   <section class="panel" aria-labelledby="tips-title" tabindex="-1">
     <h2 id="tips-title">"Ways to save"</h2>
@@ -16,7 +16,7 @@ pub view Tips(plan: Plan) {
         <button
           class="small"
           aria-label="Save {dollars(tip.saving)}: {describe(plan, tip)}"
-          on.click={follow(plan, tip)}
+          on.click={follow(tip)}
         >
           "Save {dollars(tip.saving)}"
         </button>
@@ -28,13 +28,13 @@ pub view Tips(plan: Plan) {
   </section>
 }
 
-fn follow(plan: Plan, tip: Tip) {
-  desk.change(tip.change.applied_to(plan.job))
+fn follow(tip: Tip) {
+  desk.change(tip.change.applied_to(desk.current))
   if tip.change is :move_color(_, to) { desk.open_at(to) }
 }
 
 fn describe(plan: Plan, tip: Tip) -> Text {
-  advice = match tip.change {
+  var advice = match tip.change {
     :move_color(from, to) => "Move the color on page {from} to page {to}"
     :sheet(sheet) => "Print on {sheet.label} sheets"
     :leftovers(:one_sheet) => "Put the leftover pages on one sheet"
@@ -42,8 +42,12 @@ fn describe(plan: Plan, tip: Tip) -> Text {
     :placement(placement) => "Put the leftover pages {place(placement, plan.book.assembly)}"
   }
 
-  if tip.blank_count == plan.blanks().size { return advice }
-  "{advice}, with {tip.blank_count.with_noun("blank", "blanks")}"
+  if tip.blank_count != plan.blanks().size {
+    advice.add(", with {tip.blank_count.with_noun("blank", "blanks")}")
+  }
+
+  if tip.binding != plan.job.binding { advice.add(", and have it {tip.binding.name}") }
+  advice
 }
 
 table place(placement: Placement, assembly: Assembly) -> Str {
