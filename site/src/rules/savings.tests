@@ -20,6 +20,11 @@ test "three tips are offered when there are more" {
   expect found.map(tip => tip.saving) == [17_640, 17_640, 17_640]
 }
 
+test "midway isn't offered as well as first, when they're the same place" {
+  expect tips(Job { pages: 20, color_pages: [1, 20] }).map(tip => tip.change)
+    == [:placement(:first), :sheet(:half)]
+}
+
 test "a tip saves what it says, and keeps the chosen binding and the amount of color" (
   drawn: Job,
   picks: List<u16>,
