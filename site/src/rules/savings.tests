@@ -40,3 +40,20 @@ test "a tip saves what it says, and keeps the chosen binding and the amount of c
     expect color.pages_with(after, :color).size == color.pages_with(before, :color).size
   }
 }
+
+// A short book has few enough sides that its color pages often fall near each other.
+type ShortBook = Int where 8 <= it <= 80
+
+fn short_job(drawn: Job, pages: ShortBook, picks: [u16]) -> Job {
+  Job { ..drawn, pages, color_pages: picks.map(pick => Int(pick) % pages + 1) }
+}
+
+test "no two tips lead to the same ticket" (drawn: Job, pages: ShortBook, picks: List<u16>) {
+  job = short_job(drawn, pages, picks)
+  tickets = tips(job).map(tip => {
+    after = planned(tip.change.applied_to(job))
+    (after.job.sheet, color.press_sides(after))
+  })
+
+  for i, ticket in tickets { expect not tickets[..i].has(ticket) }
+}
