@@ -1,8 +1,10 @@
 // Looks for small changes that make a job cheaper. Each is priced as a job of its own.
 import ./color
+import ./folding { Format }
 import ./job { Job, Leftovers, Placement }
-import ./plan { Plan, choose }
+import ./plan { Plan, choose, full_format }
 import ./price
+import ./sections
 import ./shop { Binding, PressSheet }
 
 // A customer won't move a picture much further than this many pages.
@@ -53,7 +55,7 @@ pub fn tips(job: Job) -> List<Tip> {
   var changes = color_moves(plan)
   for sheet in PressSheet.all { changes.push(:sheet(sheet)) }
   for leftovers in Leftovers.all { changes.push(:leftovers(leftovers)) }
-  for placement in Placement.all { changes.push(:placement(placement)) }
+  for placement in distinct_placements(plan.job) { changes.push(:placement(placement)) }
 
   total = price.estimate(plan).total()
   var found = List<Tip>()
@@ -72,6 +74,18 @@ pub fn tips(job: Job) -> List<Tip> {
   found.sort_by(tip => -tip.saving)
   found.truncate(most_tips)
   found
+}
+
+// Two placements can give the same book, as first and midway do when there's one full signature.
+fn distinct_placements(take job: Job) -> List<Placement> {
+  var by_order = Map<List<Format>, Placement>()
+  for placement in Placement.all {
+    job.placement = placement
+    order = sections.formats_for(job, full_format(job))
+    if not by_order.has(order) { by_order[order] = placement }
+  }
+
+  by_order.values()
 }
 
 // A page that's the only color on its side can move to a free page on another side.
