@@ -20,6 +20,12 @@ test "three tips are offered when there are more" {
   expect found.map(tip => tip.saving) == [17_640, 17_640, 17_640]
 }
 
+test "the three tips are the largest, and not the first that were found" {
+  // Page 2 is on the four-page sheet, where color costs $149.40. The others each cost $176.40.
+  found = tips(Job { pages: 68, placement: :first, color_pages: [2, 6, 8, 14, 16] })
+  expect found.map(tip => tip.saving) == [17_640, 17_640, 17_640]
+}
+
 test "midway isn't offered as well as first, when they're the same place" {
   expect tips(Job { pages: 20, color_pages: [1, 20] }).map(tip => tip.change)
     == [:placement(:first), :sheet(:half)]
