@@ -63,3 +63,45 @@ test "no two tips lead to the same ticket" (drawn: Job, pages: ShortBook, picks:
 
   for i, ticket in tickets { expect not tickets[..i].has(ticket) }
 }
+
+// What each change that may be offered would save, found by pricing every one of them.
+fn every_saving(job: Job) -> List<Int> {
+  before = planned(job)
+  var others = PressSheet.all.map(sheet => Job { ..job, sheet })
+    + Leftovers.all.map(leftovers => Job { ..job, leftovers })
+    + Placement.all.map(placement => Job { ..job, placement })
+  for from in color.pages_with(before, :color) {
+    is_half_a_spread = job.color_pages.any(page => page != from and page / 2 == from / 2)
+    if from == 1 or from == before.book.page_count or is_half_a_spread { continue }
+    near = color.pages_with(before, :free).filter(to => from - 4 <= to <= from + 4)
+    moved = near.map(to => job.with_color(from, false).with_color(to, true))
+    if moved.min_by(other => price.estimate(planned(other)).total()) is some(best) {
+      others.push(best)
+    }
+  }
+
+  var tickets = List<(PressSheet, List<color.PressSide>)>(), savings = List<Int>()
+  for other in others {
+    after = choose(other) else continue
+    ticket = (other.sheet, color.press_sides(after))
+    loses_binding = before.job.binding == job.binding and after.job.binding != job.binding
+    if loses_binding or tickets.has(ticket) { continue }
+    tickets.push(ticket)
+    savings.push(price.estimate(before).total() - price.estimate(after).total())
+  }
+
+  savings.filter(saving => saving > 0)
+}
+
+test "the tips are the three largest savings of all that may be offered" (
+  drawn: Job,
+  pages: ShortBook,
+) {
+  // Evenly spaced color leaves many pages alone on their sides, with free pages near them.
+  for spacing in 3..=7 {
+    job = Job { ..drawn, pages, color_pages: List.filled_by(pages / spacing, i => 2 + i * spacing) }
+    var largest = every_saving(job).sorted_by(saving => -saving)
+    largest.truncate(3)
+    expect tips(job).map(tip => tip.saving) == largest
+  }
+}
