@@ -88,11 +88,14 @@ fn distinct_placements(take job: Job) -> List<Placement> {
   by_order.values()
 }
 
-// A page that's the only color on its side can move to a free page on another side.
+// A page that's the only color on its side can move to a free page on another side. That saves the
+// price of its side's color, so only the dearest sides need to be tried.
 fn color_moves(plan: Plan) -> List<Change> {
   free = color.pages_with(plan, :free)
+  dearest_first = color.press_sides(plan)
+    .sorted_by(side => -price.color_side(plan, plan.book.signatures[side.sheet].format))
   var moves = List<Change>()
-  for side in color.press_sides(plan) {
+  for side in dearest_first {
     [from] = side.ordered else continue
     if not can_move(plan, from) { continue }
     near = free.filter(page => (page - from).abs() <= longest_move and not side.pages.has(page))
