@@ -14,6 +14,12 @@ test "a page may move by four, but the outside pages stay where they are" {
   expect color_moves(planned(Job { pages: 16, color_pages: [2, 3, 16] })).is_empty()
 }
 
+test "color isn't moved onto an outside page either" {
+  // Pages 1 and 16 are the nearest that are free.
+  expect color_moves(planned(Job { pages: 16, color_pages: [2, 8, 9] })) == [:move_color(2, 4)]
+  expect color_moves(planned(Job { pages: 16, color_pages: [1, 15] })) == [:move_color(15, 13)]
+}
+
 test "three tips are offered when there are more" {
   // Each of the four inner pages is alone on its side, which costs 3 × $58.80.
   found = tips(Job { pages: 64, color_pages: [1, 7, 12, 14, 20] })
