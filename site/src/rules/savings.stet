@@ -25,6 +25,14 @@ pub fn Change.applied_to(self, job: Job) -> Job {
   claim result.pages == job.pages and result.copies == job.copies and result.size == job.size
   claim result.paper == job.paper and result.binding == job.binding
 
+  // No color is added or dropped, apart from the page that's moved.
+  claim match self {
+    :move_color(from, to) => every page: Int {
+      result.color_pages.has(page) == (page == to or (page != from and job.color_pages.has(page)))
+    }
+    else => result.color_pages == job.color_pages
+  }
+
   match self {
     :move_color(from, to) => job.with_color(from, false).with_color(to, true)
     :sheet(sheet) => Job { ..job, sheet }
@@ -45,10 +53,24 @@ spec fn Tip.is_true_of(self, job: Job) -> Bool {
     and (@binding == job.binding or before.job.binding != job.binding)
 }
 
+// Color only moves from a page that has it to a free page that doesn't, so no tip saves by leaving
+// a picture gray. Neither page is on the outside of the book.
+spec fn Change.is_fair_to(self, plan: Plan) -> Bool {
+  :move_color(from, to) = self else return true
+  1 < from < plan.book.page_count
+    and 1 < to < plan.book.page_count
+    and color.ink(plan, from) == :color
+    and color.ink(plan, to) == :free
+}
+
 // The best tips, with the largest saving first. Pass the job as it was chosen, and not a plan's,
 // whose binding may be a stand-in.
 pub fn tips(job: Job) -> List<Tip> {
   claim every tip in result { tip.is_true_of(job) }
+  claim every tip in result {
+    choose(job) is some(before) and tip.change.is_fair_to(before)
+  }
+
   claim every i in 1..result.size { result[i - 1].saving >= result[i].saving }
 
   plan = choose(job) else return []
@@ -91,6 +113,8 @@ fn distinct_placements(take job: Job) -> List<Placement> {
 // A page that's the only color on its side can move to a free page on another side. That saves the
 // price of its side's color, so only the dearest sides need to be tried.
 fn color_moves(plan: Plan) -> List<Change> {
+  claim every move in result { move.is_fair_to(plan) }
+
   free = color.pages_with(plan, :free)
   dearest_first = color.press_sides(plan)
     .sorted_by(side => -price.color_side(plan, plan.book.signatures[side.sheet].format))
