@@ -43,6 +43,7 @@ These are proved for every job, in site/src/rules.
 - **Color on a black page adds just the price that's quoted for it,** which is more than nothing. No color changes the binding or moves a page (`other_color_costs_one_side`, `color_side`, `color_leaves_the_book_alone`).
 - **The estimate charges once** for each sheet, printed side and color side (`estimate`).
 - **A tip saves what it says,** and keeps the page count, copies, size, paper and chosen binding. It never makes that binding stop fitting (`tips`, `Change.applied_to`).
+- **No tip drops any color.** It moves one page's at most, to a free page, and never from or to the outside of the book (`tips`, `Change.applied_to`).
 
 ### Where the proofs stop
 

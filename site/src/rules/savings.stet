@@ -59,7 +59,8 @@ spec fn Change.is_fair_to(self, plan: Plan) -> Bool {
   :move_color(from, to) = self else return true
   1 < from < plan.book.page_count
     and 1 < to < plan.book.page_count
-    and color.ink(plan, from) == :color
+    and from <= plan.job.pages
+    and plan.job.color_pages.has(from)
     and color.ink(plan, to) == :free
 }
 
@@ -74,15 +75,10 @@ pub fn tips(job: Job) -> List<Tip> {
   claim every i in 1..result.size { result[i - 1].saving >= result[i].saving }
 
   plan = choose(job) else return []
-  var changes = color_moves(plan)
-  for sheet in PressSheet.all { changes.push(:sheet(sheet)) }
-  for leftovers in Leftovers.all { changes.push(:leftovers(leftovers)) }
-  for placement in distinct_placements(plan.job) { changes.push(:placement(placement)) }
-
   total = price.estimate(plan).total()
   var found = List<Tip>()
-  for change in changes {
-    invariant every tip in found { tip.is_true_of(job) }
+  for change in changes_to_try(plan) {
+    invariant every tip in found { tip.is_true_of(job) and tip.change.is_fair_to(plan) }
 
     changed = choose(change.applied_to(job)) else continue
     binding = changed.job.binding
@@ -96,6 +92,15 @@ pub fn tips(job: Job) -> List<Tip> {
   found.sort_by(tip => -tip.saving)
   found.truncate(most_tips)
   found
+}
+
+fn changes_to_try(plan: Plan) -> List<Change> {
+  claim every change in result { change.is_fair_to(plan) }
+
+  color_moves(plan)
+    + PressSheet.all.map(sheet => Change.sheet(sheet))
+    + Leftovers.all.map(leftovers => Change.leftovers(leftovers))
+    + distinct_placements(plan.job).map(placement => Change.placement(placement))
 }
 
 // Two placements can give the same book, as first and midway do when there's one full signature.
@@ -115,11 +120,20 @@ fn distinct_placements(take job: Job) -> List<Placement> {
 fn color_moves(plan: Plan) -> List<Change> {
   claim every move in result { move.is_fair_to(plan) }
 
-  free = color.pages_with(plan, :free)
-  dearest_first = color.press_sides(plan)
-    .sorted_by(side => -price.color_side(plan, plan.book.signatures[side.sheet].format))
+  free = color.pages_with(plan, :free).filter(page => is_inside(plan, page))
+  sides = color.press_sides(plan)
+  prove every i, side in sides {
+    every page in side.ordered { page <= plan.job.pages and plan.job.color_pages.has(page) }
+  } by {
+    prove side == sides[2 * (i / 2)] or side == sides[2 * (i / 2) + 1]
+  }
+
+  dearest_first =
+    sides.sorted_by(side => -price.color_side(plan, plan.book.signatures[side.sheet].format))
   var moves = List<Change>()
   for side in dearest_first {
+    invariant every move in moves { move.is_fair_to(plan) }
+
     [from] = side.ordered else continue
     if not can_move(plan, from) { continue }
     near = free.filter(page => (page - from).abs() <= longest_move and not side.pages.has(page))
@@ -134,5 +148,7 @@ fn color_moves(plan: Plan) -> List<Change> {
 // The outside pages stay where they are, and so do the halves of a color spread.
 fn can_move(plan: Plan, page: Int) -> Bool {
   facing = if page % 2 == 0 { page + 1 } else { page - 1 }
-  1 < page < plan.book.page_count and color.ink(plan, facing) != :color
+  is_inside(plan, page) and color.ink(plan, facing) != :color
 }
+
+fn is_inside(plan: Plan, page: Int) -> Bool { 1 < page < plan.book.page_count }

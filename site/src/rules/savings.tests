@@ -79,7 +79,8 @@ fn every_saving(job: Job) -> List<Int> {
   for from in color.pages_with(before, :color) {
     is_half_a_spread = job.color_pages.any(page => page != from and page / 2 == from / 2)
     if from == 1 or from == before.book.page_count or is_half_a_spread { continue }
-    near = color.pages_with(before, :free).filter(to => from - 4 <= to <= from + 4)
+    near = color.pages_with(before, :free)
+      .filter(to => from - 4 <= to <= from + 4 and to != 1 and to != before.book.page_count)
     moved = near.map(to => job.with_color(from, false).with_color(to, true))
     if moved.min_by(other => price.estimate(planned(other)).total()) is some(best) {
       others.push(best)
