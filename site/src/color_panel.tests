@@ -22,6 +22,19 @@ test "a mistake stays to be corrected, until a page is clicked" {
   expect not tab.is_visible(message) and tab.value("Color pages") == "1, 4–5, 11, 28–29"
 }
 
+test "a mistyped list outlasts a look at the ticket, which says that it wasn't ordered" {
+  tab = open_tab("/")
+  warning = "Color wasn’t ordered on “2, 6-7, 4o”, since “4o” can’t be read."
+  tab.type("Color pages", "2, 6-7, 4o")
+  tab.click("Job ticket")
+  expect tab.is_visible(warning)
+  tab.click("Booklet and spine")
+  expect tab.value("Color pages") == "2, 6-7, 4o"
+  tab.type("Color pages", "2, 6-7, 40")
+  tab.click("Job ticket")
+  expect not tab.is_visible(warning) and tab.is_visible("Pages 2, 6–7, 40")
+}
+
 test "color that's past the end is set aside, and comes back with its pages" {
   tab = open_tab("/")
   enter(tab, "Pages", "10")
