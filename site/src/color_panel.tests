@@ -35,6 +35,23 @@ test "a mistyped list outlasts a look at the ticket, which says that it wasn't o
   expect not tab.is_visible(warning) and tab.is_visible("Pages 2, 6–7, 40")
 }
 
+test "whichever button is pressed next, a mistyped list can still be read" {
+  set_time_limit(120s)
+  typed = "2, 6-7, 4o"
+  for button in [
+    "Booklet and spine", "Sheets and folds", "Job ticket", "Undo", "Glued", "Next spread",
+    "Color on open page 7", "Page 5: Free color", "Color 20 free pages", "Clear all color",
+    css(".tip:nth-of-type(1) button"),
+  ] {
+    tab = open_tab("/")
+    tab.click("Page 6: Black only")  // This gives Undo something to do.
+    tab.type("Color pages", typed)
+    tab.click(button)
+    expect tab.screen().contains(typed) or tab.value("Color pages") == typed
+    tab.close()
+  }
+}
+
 test "color that's past the end is set aside, and comes back with its pages" {
   tab = open_tab("/")
   enter(tab, "Pages", "10")
