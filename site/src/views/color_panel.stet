@@ -1,3 +1,4 @@
+import widgets/toasts
 import ../desk
 import ../rules/color
 import ../rules/job { Job, most_pages }
@@ -38,31 +39,40 @@ fn order_color(pages: [Int]) {
   desk.change(Job { ..desk.current, color_pages: pages.sorted() })
 }
 
-view ColorField() {
-  // Text that can't be read stays in the field, so that it can be corrected.
-  var draft: Text? = none
-  var bad_range: Text? = none
+// Text that can't be read stays in the field, so that it can be corrected. It's kept out here,
+// since the field goes whenever the screen changes.
+var draft: Text? = none
+var bad_range: Text? = none
 
+pub live mistake = if @draft is some(draft) and @bad_range is some(bad_range) {
+  some("Color wasn’t ordered on “{draft}”, since “{bad_range}” can’t be read.")
+} else {
+  none
+}
+
+fn drop_draft() { (@draft, @bad_range) = (none, none) }
+
+fn keep(typed: Str) {
+  ordered = page_ranges.read(typed) catch e {
+    @bad_range = e.text
+    return
+  }
+
+  drop_draft()
+  order_color(ordered)
+}
+
+// If the color is changed in another way, the field shows that, and a toast keeps what was typed.
+task follow_the_job {
+  restart on desk.current.color_pages
+
+  if @mistake is some(mistake) { toasts.show(mistake, kind: :warning, duration: 0s) }
+  drop_draft()
+}
+
+view ColorField() {
   live pages = desk.current.color_pages
   live past_the_end = @pages.filter(page => page > desk.current.pages)
-
-  fn drop_draft() { (@draft, @bad_range) = (none, none) }
-
-  fn keep(typed: Str) {
-    ordered = page_ranges.read(typed) catch e {
-      @bad_range = e.text
-      return
-    }
-
-    order_color(ordered)
-    drop_draft()
-  }
-
-  task follow_the_job {
-    restart on @pages
-
-    drop_draft()
-  }
 
   <div class="color-field">
     <label>

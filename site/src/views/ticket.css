@@ -1,6 +1,6 @@
 .ticket { --background: var(--card); gap: 1rem; padding: 1.25rem; }
 header { padding-bottom: 0.8rem; border-bottom: 2px solid var(--foreground); }
-h2 { overflow-wrap: anywhere; }
+h2, p { overflow-wrap: anywhere; }
 dl, dd { margin: 0; }
 dl { display: grid; grid-template-columns: minmax(0, 1fr); gap: 0.2rem; font-size: 0.9rem; }
 dl > div { display: grid; grid-template-columns: 6.5rem 1fr; gap: 0.6rem; align-items: baseline; }

@@ -8,6 +8,7 @@ import ../rules/page_ranges
 import ../rules/plan { Plan }
 import ../rules/price
 import ../rules/words { dollars, inches, millimeters }
+import ./color_panel
 import ./summary { signature_counts }
 
 pub view Ticket(plan: Plan) {
@@ -23,6 +24,7 @@ pub view Ticket(plan: Plan) {
       <Fact name="Color ordered" text={pages_or_none(color.pages_with(plan, :color))}/>
       <Fact name="Color at no extra cost" text={pages_or_none(color.pages_with(plan, :free))}/>
     </dl>
+    if color_panel.mistake is some(mistake) { <p class="danger" role="alert">{mistake}</p> }
     <SideTable plan={plan}/>
   </article>
 }
