@@ -134,6 +134,12 @@ test "a damaged link says so" {
     and tab.value("Pages") == "54"
 }
 
+test "a link that has lost its start is damaged too, but one that never had a job isn't" {
+  warning = "That link is damaged, so this is the sample job."
+  expect open_tab("/?pages=70&copies=300").is_visible(warning)
+  expect not open_tab("/").is_visible(warning) and not open_tab("/?from=mail").is_visible(warning)
+}
+
 test "a link with any one choice damaged isn't taken for a job" {
   tab = open_tab("/")
   enter(tab, "Pages", "70")
