@@ -154,6 +154,20 @@ test "a link with any one choice damaged isn't taken for a job" {
   }
 }
 
+test "a link is reported if any one part of it is missing, or is all that's left" {
+  tab = open_tab("/")
+  enter(tab, "Pages", "70")
+  link = tab.address()
+  parts = link[2..].split('&').list()
+  for part in parts {
+    for query in [parts.filter(other => other != part).join("&"), part] {
+      opened = open_tab("/?{query}")
+      expect opened.is_visible("That link is damaged, so this is the sample job.")
+      opened.close()
+    }
+  }
+}
+
 test "changes can be undone and redone, and choosing the same thing again isn't one" {
   tab = open_tab("/")
   tab.click("Stapled")
