@@ -26,4 +26,11 @@ pub fn read() -> Job? {
   }
 }
 
-pub fn is_damaged() -> Bool { router.query("name") is not none and read() is none }
+const parts: List<Text> = [
+  "name", "pages", "copies", "color", "size", "paper", "sheet", "binding", "leftovers", "placement",
+]
+
+// Whether the address has some of a job, but not one that can be read.
+pub fn is_damaged() -> Bool {
+  parts.any(part => router.query(part) is not none) and read() is none
+}
