@@ -122,32 +122,46 @@ pub fn estimate(plan: Plan) -> Estimate {
 
   proof plan.is_small()
   (setup, per_copy) = binding_rates(plan.job.binding)
-  var cost = Estimate {
+  Estimate {
     paper: paper(plan),
-    black: 0,
-    color: 0,
+    black: black_ink(plan),
+    color: color_ink(plan),
     folding: plan.book.signatures.size * (folder_setup + plan.job.copies * folding_per_copy),
     binding: setup + plan.job.copies * per_copy,
   }
+}
 
+fn black_ink(plan: Plan) -> Int {
+  claim result == black_total(plan.job, plan.book.signatures)
+  claim never panics
+
+  proof plan.is_small()
+  var cost = 0
   for sheet, signature in plan.book.signatures {
-    invariant cost.black == black_total(job, signatures[..sheet])
-    invariant cost.color == color_total(job, signatures[..sheet])
-    invariant 0 <= cost.black <= sheet * 2 * ceiling and 0 <= cost.color <= sheet * 6 * ceiling
+    invariant cost == black_total(plan.job, plan.book.signatures[..sheet])
+    invariant 0 <= cost <= sheet * 2 * ceiling
 
-    spec earlier = cost
-    for done, side in Side.all {
-      invariant cost.black
-        == earlier.black + Side.all[..done].sum(it => black_price(job, signature, it))
-      invariant cost.color
-        == earlier.color + Side.all[..done].sum(it => color_price(job, signature, it))
-      invariant cost.black <= (2 * sheet + done) * ceiling
-      invariant cost.color <= (2 * sheet + done) * 3 * ceiling
+    charge = one_ink(plan, signature.format)
+    if color.plates(plan.job, signature, :front) > 0 { cost += charge }
+    if color.plates(plan.job, signature, :back) > 0 { cost += charge }
+  }
 
-      plates = color.plates(plan.job, signature, side)
-      if plates > 0 { cost.black += one_ink(plan, signature.format) }
-      if plates > 1 { cost.color += color_side(plan, signature.format) }
-    }
+  cost
+}
+
+fn color_ink(plan: Plan) -> Int {
+  claim result == color_total(plan.job, plan.book.signatures)
+  claim never panics
+
+  proof plan.is_small()
+  var cost = 0
+  for sheet, signature in plan.book.signatures {
+    invariant cost == color_total(plan.job, plan.book.signatures[..sheet])
+    invariant 0 <= cost <= sheet * 6 * ceiling
+
+    charge = color_side(plan, signature.format)
+    if color.plates(plan.job, signature, :front) > 1 { cost += charge }
+    if color.plates(plan.job, signature, :back) > 1 { cost += charge }
   }
 
   cost
