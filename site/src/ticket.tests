@@ -64,6 +64,14 @@ test "the ticket says when a side isn't printed, and when there's no color" {
   expect tab.texts(css(".color-facts dd")) == ["None", "None"]
 }
 
+test "the ticket flags color that's past the last page" {
+  tab = open_tab("/")
+  tab.click("Job ticket")
+  expect not tab.screen().contains("Past the last page")
+  enter(tab, "Pages", "11")
+  expect tab.is_visible("Past the last page, and not counted: 28–29.")
+}
+
 test "the ticket names the binding that's used, and not the one that didn't fit" {
   tab = open_tab("/")
   tab.click("Job ticket")
