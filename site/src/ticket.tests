@@ -72,6 +72,17 @@ test "the ticket flags color that's past the last page" {
   expect tab.is_visible("Past the last page, and not counted: 28–29.")
 }
 
+test "any page that's typed is either ordered on the ticket or flagged there" {
+  tab = open_tab("/")
+  for page in [1, 53, 54, 55, 56, 57, 640] {
+    tab.type("Color pages", "{page}")
+    tab.click("Job ticket")
+    expect (tab.texts(css(".color-facts dd"))[0] == "Page {page}") == (page <= 54)
+    expect tab.is_visible("Past the last page, and not counted: {page}.") == (page > 54)
+    tab.click("Booklet and spine")
+  }
+}
+
 test "the ticket names the binding that's used, and not the one that didn't fit" {
   tab = open_tab("/")
   tab.click("Job ticket")
