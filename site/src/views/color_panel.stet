@@ -39,6 +39,12 @@ fn order_color(pages: [Int]) {
   desk.change(Job { ..desk.current, color_pages: pages.sorted() })
 }
 
+pub fn past_the_end(job: Job) -> Text? {
+  pages = job.color_pages.filter(page => page > job.pages)
+  if pages.is_empty() { return none }
+  "Past the last page, and not counted: {page_ranges.write(pages)}."
+}
+
 // Text that can't be read stays in the field, so that it can be corrected. It's kept out here,
 // since the field goes whenever the screen changes.
 var draft: Text? = none
@@ -72,7 +78,6 @@ task follow_the_job {
 
 view ColorField() {
   live pages = desk.current.color_pages
-  live past_the_end = @pages.filter(page => page > desk.current.pages)
 
   <div class="color-field">
     <label>
@@ -91,10 +96,8 @@ view ColorField() {
         <span class="danger">
           "“{bad_range}” isn’t a page or a range from 1 to {most_pages}, so nothing has changed."
         </span>
-      } else if not @past_the_end.is_empty() {
-        <span class="warning">
-          "Past the last page, and not counted: {page_ranges.write(@past_the_end)}."
-        </span>
+      } else if past_the_end(desk.current) is some(warning) {
+        <span class="warning">{warning}</span>
       } else {
         <span class="muted">
           "Click any page. The press prints a whole side of a sheet at once, so the rest of that side gets color free."
