@@ -153,7 +153,6 @@ fn color_ink(plan: Plan) -> Int {
   claim result == color_total(plan.job, plan.book.signatures)
   claim never panics
 
-  proof plan.is_small()
   var cost = 0
   for sheet, signature in plan.book.signatures {
     invariant cost == color_total(plan.job, plan.book.signatures[..sheet])
