@@ -50,6 +50,10 @@ pub fn press_sheets(plan: Plan) -> Int {
 
   proof plan.is_small()
   prove every it in plan.book.signatures { 0 <= run_for(plan.job, it.format) <= ceiling }
+  prove every it in plan.book.signatures {
+    press_run(plan, it.format) == run_for(plan.job, it.format)
+  }
+
   plan.book.signatures.sum(it => press_run(plan, it.format))
 }
 
