@@ -139,3 +139,9 @@ rules/plan.stet
 -   @book.page_count / 2 * @job.paper.caliper
 +   @job.pages / 2 * @job.paper.caliper
 prove Plan.thickness
+
+A tip saves by leaving a picture gray
+rules/savings.stet
+- .with_color(to, true)
++ .with_color(to, false)
+prove Change.applied_to
