@@ -7,6 +7,14 @@ A print shop's configurator for a catalog that has only a few pages in color. It
     stet prove          # proves the claims
     stet release        # writes the site to site/dist
 
+## Questions for the owner
+
+- **Should a stapled book's last page stay its back cover?** Blanks go at the very back, so a 54-page catalog has a blank back cover. Its page 54 is inside, and a tip may move that page's color. The blanks could go before the last page instead.
+- **Will the shop run a signature as many times to a sheet as it fits?** That's what is priced, up to 18-up, with only the trim between the copies and whichever way the grain runs. A limit would raise those estimates.
+- **Should "Midway" put the leftover pages last when there's only one full signature?** It puts them first, which makes them the cover of a stapled book.
+- **Should a damaged link keep the parts that can be read?** It opens the sample job, and says so.
+- **What are the shop's own papers, limits and prices?** All of them are samples.
+
 ## Using it
 
 Choose the page count, size, paper, press sheet and binding. Then click pages, or type ranges such as `1, 8-9`, to order them in color. A list that has a mistake in it orders nothing. It stays to be corrected, and the ticket warns of it.
@@ -16,7 +24,7 @@ Choose the page count, size, paper, press sheet and binding. Then click pages, o
 - **Job ticket** lists each sheet side, the free color pages and the estimate, ready to print.
 - **Ways to save** offers to move a lone color page, change the press sheet or rearrange the leftover pages. It tries one change at a time, so it may miss the cheapest job.
 
-The left and right arrows turn pages or sheets, and Ctrl+Z undoes. The job is kept in the address, so a bookmark or a link brings it back.
+The left and right arrows turn pages or sheets, and Ctrl+Z undoes. The job is kept in the address, so a bookmark or a link brings it back. Text that's still being typed, or that has a mistake, isn't kept there.
 
 ## The rules that it keeps
 
@@ -57,7 +65,7 @@ These are proved for every job, in site/src/rules.
 
 - All that the page draws, including that it shows the blanks and disables a binding, and that each control makes the change that it names. Page tests compare its figures, lists and drawings with answers that were worked out by hand.
 - The price formulas and the adding up of the total, against an estimate that was worked out by hand. Each binding's limits are tested at both ends, but not every paper's or sheet's figures are.
-- Which tips are offered.
+- Which tips are offered. They're compared with a slow search for the three largest savings, and no two may lead to the same ticket.
 - Reading and writing page ranges such as `4–5`, the wording of money and lengths, links and undo.
 - That the layouts also fold correctly in a second model, which moves piles of paper.
 
@@ -68,13 +76,13 @@ slow/plant_slips.py checks the checks. It plants each mistake of slow/slips.txt 
 ## What was decided
 
 - The papers, binding limits and prices are samples, and not a real shop's. They're in rules/shop.stet and rules/price.stet.
-- A job has 8 to 640 pages, and blanks go at the back.
+- A job has 8 to 640 pages and 50 to 100,000 copies, and blanks go at the back.
 - "Midway" puts the leftover pages after half of the full signatures, rounded down. So with only one, they come first.
 - A stapled book is its own cover. Glued and sewn books get a separate one, which is in the binding's price, but not in the page count or the spine.
 - The spine is the number of leaves times the paper's thickness. A page creeps by one leaf's thickness for each leaf that's folded around it.
 - Each side is printed from its own plates. Work-and-turn and the paper's grain aren't considered.
 - If the chosen binding stops fitting, the first one that fits stands in, and the page says so. If none fits, there's no estimate. The choice is kept, and comes back when it fits again. If a tip would change the binding that stands in, it says so, and counts that in its saving.
-- Color that's ordered past the last page is flagged and not counted, and comes back if the book grows.
+- Color that's ordered past the last page isn't counted, and comes back if the book grows. It's flagged under its field and on the ticket.
 
 ## The code
 
