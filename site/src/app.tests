@@ -100,6 +100,16 @@ test "a number of copies that's out of range changes nothing" {
   }
 }
 
+const copies_range = "Enter from 50 to 100,000 copies."
+
+test "too few copies or too many are answered with the range" {
+  tab = open_tab("/")
+  for typed in ["25", "100001"] {
+    enter(tab, "Copies", typed)
+    expect tab.is_visible(copies_range) and figures(tab)[4] == "$1,679.35"
+  }
+}
+
 test "every choice outlasts a reload, and travels in a link" {
   tab = open_tab("/")
   enter(tab, "Job name", "Nuts & bolts #2, 100%")
