@@ -110,6 +110,24 @@ test "too few copies or too many are answered with the range" {
   }
 }
 
+test "whatever is typed for copies is either ordered, or refused with the range" {
+  set_time_limit(120s)
+  entries: List<(Text, Int?)> = [
+    ("49", none), ("50", 50), ("100000", 100_000), ("100,001", none), ("2,000", 2000),
+    (" 300 ", 300), ("0", none), ("-500", none), ("75.5", none), ("1,50", none), ("many", none),
+    ("99999999999999999999", none), ("", none),
+  ]
+  for (typed, ordered) in entries {
+    tab = open_tab("/")
+    tab.type("Copies", typed)
+    tab.click("Job ticket")
+    expect tab.texts(css(".specification dd"))[0] == (ordered else 1000).with_commas()
+    expect tab.is_visible(copies_range) == (ordered is none)
+    expect tab.is_disabled("Undo") == (ordered is none)
+    tab.close()
+  }
+}
+
 test "every choice outlasts a reload, and travels in a link" {
   tab = open_tab("/")
   enter(tab, "Job name", "Nuts & bolts #2, 100%")
