@@ -17,7 +17,7 @@ A print shop's configurator for a catalog that has only a few pages in color. It
 
 ## Using it
 
-Choose the page count, size, paper, press sheet and binding. Then click pages, or type ranges such as `1, 8-9`, to order them in color. A list that has a mistake in it orders nothing. It stays to be corrected, and the ticket warns of it.
+Choose the page count, size, paper, press sheet and binding. Then click pages, or type ranges such as `1, 8-9`, to order them in color. A list that has a mistake in it orders nothing. It stays to be corrected, and the ticket warns of it. A number of copies that's refused changes nothing either, and stays with the range under it.
 
 - **Booklet and spine** opens the booklet to any spread, and draws it edge on, with its inner pages creeping outward.
 - **Sheets and folds** shows both sides of each *signature*, the large sheet that's folded into a section, and folds it up.

@@ -88,7 +88,7 @@ test "a page count that's out of range changes nothing" {
   tab = open_tab("/")
   for typed in ["0", "641", "", "12.5"] {
     enter(tab, "Pages", typed)
-    expect figures(tab)[2] == "2.8 mm"
+    expect figures(tab)[2] == "2.8 mm" and not tab.is_visible(copies_range)
   }
 }
 
@@ -126,6 +126,18 @@ test "whatever is typed for copies is either ordered, or refused with the range"
     expect tab.is_disabled("Undo") == (ordered is none)
     tab.close()
   }
+}
+
+test "corrected copies end the refusal, and their field follows an undo" {
+  tab = open_tab("/")
+  enter(tab, "Copies", "25")
+  enter(tab, "Copies", "250")
+  expect not tab.is_visible(copies_range) and tab.is_focused("Copies")
+  tab.click("Undo")
+  expect tab.value("Copies") == "1000" and tab.is_disabled("Undo")
+  enter(tab, "Copies", "25")
+  tab.click("Redo")
+  expect tab.value("Copies") == "250" and not tab.is_visible(copies_range)
 }
 
 test "every choice outlasts a reload, and travels in a link" {

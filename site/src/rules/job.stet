@@ -3,9 +3,11 @@ import ./shop { Binding, PageSize, Paper, PressSheet }
 
 pub const fewest_pages = 8
 pub const most_pages = 640
+pub const fewest_copies = 50
+pub const most_copies = 100_000
 
 pub type PageCount = Int where fewest_pages <= it <= most_pages, "Enter from 8 to 640 pages."
-pub type Copies = Int where 50 <= it <= 100_000, "Enter from 50 to 100,000 copies."
+pub type Copies = Int where fewest_copies <= it <= most_copies
 
 // What to do with the pages that are left over once the full signatures are filled.
 pub table Leftovers | label: Str {

@@ -5,6 +5,10 @@ input, select { width: 100%; min-width: 0; }
 .sheet-hint { margin: 0.3rem 0 0; font-size: 0.8rem; }
 .opener { display: none; }
 
+/* A refusal comes as the field is left, so it mustn't move the control that's being pressed. */
+form { position: relative; margin: 0; }
+.refusal { position: absolute; top: 100%; right: 0; margin: 0.15rem 0 0; font-size: 0.75rem; white-space: nowrap; }
+
 @media (max-width: 52rem) {
   .opener { display: flex; justify-content: space-between; width: 100%; }
   .open .opener :global(svg) { rotate: 180deg; }

@@ -1,6 +1,9 @@
 import icons { Icon }
+import notices { Notices }
 import ../desk
-import ../rules/job { Job, Leftovers, Placement, fewest_pages, most_pages }
+import ../rules/job {
+  Copies, Job, Leftovers, Placement, fewest_copies, fewest_pages, most_copies, most_pages,
+}
 import ../rules/book { Assembly }
 import ../rules/plan
 import ../rules/shop { PageSize, Paper, PressSheet }
@@ -43,14 +46,7 @@ view Fields() {
           on.change={desk.change(Job { ..@chosen, pages: value })}
         />
       </label>
-      <label>
-        "Copies"
-        <input
-          inputmode="numeric"
-          value={@chosen.copies}
-          on.change={desk.change(Job { ..@chosen, copies: value })}
-        />
-      </label>
+      <CopiesField/>
     </div>
     <label>
       "Page size"
@@ -78,6 +74,31 @@ view Fields() {
     <BindingChoice/>
     <LeftoverChoice/>
   </div>
+}
+
+// The form is here so that the field's notices can be reworded. Each refusal gives the range.
+view CopiesField() {
+  var typed = "{desk.current.copies}"
+
+  task follow_the_job {
+    restart on desk.current.copies
+
+    @typed = "{desk.current.copies}"
+  }
+
+  fn order(copies: Copies) { desk.change(Job { ..desk.current, copies }) }
+
+  <form on.submit={order(form)}>
+    <label>
+      "Copies"
+      <input name="copies" inputmode="numeric" value={edit @typed} on.change={form.submit()}/>
+    </label>
+    <Notices field="copies" class="refusal danger">
+      view show(_) {
+        "Enter from {fewest_copies} to {most_copies.with_commas()} copies."
+      }
+    </Notices>
+  </form>
 }
 
 fn sheet_hint(chosen: Job) -> Text {
