@@ -103,6 +103,17 @@ test "the ticket names the binding that's used, and not the one that didn't fit"
   ]
 }
 
+test "midway puts the leftover pages inside the only full signature" {
+  tab = open_tab("/")
+  enter(tab, "Pages", "20")
+  enter(tab, "Color pages", "1, 20")
+  tab.type("Put them", "Midway")
+  tab.click("Job ticket")
+  expect tab.texts(css("tbody tr span")).chunks(7).map(cells => cells[1])
+    == ["1, 4–5, 8, 13, 16–17, 20", "2–3, 6–7, 14–15, 18–19", "9, 12", "10–11"]
+  expect tab.texts(css(".costs dd")).last() == "$738.75"
+}
+
 test "the ticket orders no more paper than the signatures need" {
   tab = open_tab("/")
   tab.click("Job ticket")
