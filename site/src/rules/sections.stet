@@ -22,6 +22,9 @@ pub fn formats_for(job: Job, full: Format) -> List<Format> {
   claim if left > 0 { extra > 0 } else { extra == 0 }
   claim every i, format in result { format == full or start <= i < start + extra }
 
+  // "Midway" never makes them the cover of a book that has a full signature.
+  claim if job.placement == :middle and filled > 0 { result[0] == full }
+
   // "All on one sheet" gives them one signature, the smallest that will do.
   claim if job.leftovers == :one_sheet and left > 0 {
     extra == 1 and every format: Format {
