@@ -11,7 +11,6 @@ A print shop's configurator for a catalog that has only a few pages in color. It
 
 - **Should a stapled book's last page stay its back cover?** Blanks go at the very back, so a 54-page catalog has a blank back cover. Its page 54 is inside, and a tip may move that page's color. The blanks could go before the last page instead.
 - **Will the shop run a signature as many times to a sheet as it fits?** That's what is priced, up to 18-up, with only the trim between the copies and whichever way the grain runs. A limit would raise those estimates.
-- **Should "Midway" put the leftover pages last when there's only one full signature?** It puts them first, which makes them the cover of a stapled book.
 - **Should a damaged link keep the parts that can be read?** It opens the sample job, and says so.
 - **What are the shop's own papers, limits and prices?** All of them are samples.
 
@@ -77,7 +76,7 @@ slow/plant_slips.py checks the checks. It plants each mistake of slow/slips.txt 
 
 - The papers, binding limits and prices are samples, and not a real shop's. They're in rules/shop.stet and rules/price.stet.
 - A job has 8 to 640 pages and 50 to 100,000 copies, and blanks go at the back.
-- "Midway" puts the leftover pages after half of the full signatures, rounded down. So with only one, they come first.
+- "Midway" puts the leftover pages after half of the full signatures, rounded down. With just one, they go after it, since nobody who picks Midway wants them as the cover.
 - A stapled book is its own cover. Glued and sewn books get a separate one, which is in the binding's price, but not in the page count or the spine.
 - The spine is the number of leaves times the paper's thickness. A page creeps by one leaf's thickness for each leaf that's folded around it.
 - Each side is printed from its own plates. Work-and-turn and the paper's grain aren't considered.

@@ -103,13 +103,13 @@ fn changes_to_try(plan: Plan) -> List<Change> {
     + distinct_placements(plan.job).map(placement => Change.placement(placement))
 }
 
-// Two placements can give the same book, as first and midway do when there's one full signature.
+// Two placements can give the same book, as midway and last do when there's one full signature.
+// The later one is offered.
 fn distinct_placements(take job: Job) -> List<Placement> {
   var by_order = Map<List<Format>, Placement>()
   for placement in Placement.all {
     job.placement = placement
-    order = sections.formats_for(job, full_format(job))
-    if not by_order.has(order) { by_order[order] = placement }
+    by_order[sections.formats_for(job, full_format(job))] = placement
   }
 
   by_order.values()

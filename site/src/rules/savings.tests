@@ -32,9 +32,11 @@ test "the three tips are the largest, and not the first that were found" {
   expect found.map(tip => tip.saving) == [17_640, 17_640, 17_640]
 }
 
-test "midway isn't offered as well as first, when they're the same place" {
+test "midway isn't offered as well as first or last, when they're the same place" {
   expect tips(Job { pages: 20, color_pages: [1, 20] }).map(tip => tip.change)
     == [:placement(:first), :sheet(:half)]
+  changes = tips(Job { pages: 20, placement: :first, color_pages: [10, 11] }).map(tip => tip.change)
+  expect changes.filter(change => change is :placement(_)) == [:placement(:last)]
 }
 
 test "a tip saves what it says, and keeps the chosen binding and the amount of color" (

@@ -15,6 +15,7 @@ pub fn formats_for(job: Job, full: Format) -> List<Format> {
   spec extra = result.size - filled
   spec start = match job.placement {
     :first => 0
+    :middle if filled == 1 => 1
     :middle => filled / 2
     :last => result.size - extra
   }
@@ -43,6 +44,7 @@ pub fn formats_for(job: Job, full: Format) -> List<Format> {
   full_count = needed / full.pages
   before = match job.placement {
     :first => 0
+    :middle if full_count == 1 => 1
     :middle => full_count / 2
     :last => full_count
   }
