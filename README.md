@@ -63,7 +63,8 @@ These are proved for every job, in site/src/rules.
 ### What's only tested
 
 - All that the page draws, including that it shows the blanks and disables a binding, and that each control makes the change that it names. Page tests compare its figures, lists and drawings with answers that were worked out by hand.
-- The price formulas and the adding up of the total, against an estimate that was worked out by hand. Each binding's limits are tested at both ends, but not every paper's or sheet's figures are.
+- The price formulas and the adding up of the total, against an estimate that was worked out by hand. Each binding's limits are tested at both ends.
+- Every figure of each paper, page size, press sheet and binding, against a second copy in rules/shop.tests. To change a figure, change it in both.
 - Which tips are offered. They're compared with a slow search for the three largest savings, and no two may lead to the same ticket.
 - Reading and writing page ranges such as `4–5`, the wording of money and lengths, links and undo.
 - That the layouts also fold correctly in a second model, which moves piles of paper.

@@ -72,6 +72,14 @@ views/tips.stet
 + applied_to(desk.planned?.job else desk.current)
 test site/src/color_panel.tests
 
+# No claim can judge the shop's figures, so a test has to.
+
+100 lb matte costs 3 cents a square meter
+rules/shop.stet
+- :sixteen        | 30
++ :sixteen        | 3
+test site/src/rules/shop.tests
+
 # These show that the claims say enough.
 
 The list of free pages leaves out the last page

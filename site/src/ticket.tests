@@ -103,6 +103,17 @@ test "the ticket names the binding that's used, and not the one that didn't fit"
   ]
 }
 
+test "on 100 lb matte the sample is glued, and priced at that paper's rate" {
+  tab = open_tab("/")
+  tab.click("Job ticket")
+  tab.type("Paper", "100 lb matte, 0.15 mm")
+  expect tab.is_visible("Too thick: 4.2 mm, limit 4.0 mm")
+  facts = tab.texts(css(".specification dd"))
+  expect facts[2] == "Pages 55–56" and facts[6] == "Glued, gathered with sheet 1 on top"
+  costs = tab.texts(css(".costs dd"))
+  expect tab.is_visible("Paper, 4,100 sheets") and costs[0] == "$638.81" and costs[5] == "$2,516.41"
+}
+
 test "midway puts the leftover pages inside the only full signature" {
   tab = open_tab("/")
   enter(tab, "Pages", "20")
