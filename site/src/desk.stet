@@ -30,19 +30,21 @@ pub fn redo_change() {
 var bookmark = 4
 
 // The page that the booklet is open at. The other drawings follow it too.
-pub live open_page = min(@bookmark, @planned?.book.page_count else 1)
+pub live open_position = min(@bookmark, @planned?.book.page_count else 1)
 
-pub fn open_at(page: Int) { @bookmark = page.clamp(1, @planned?.book.page_count else 1) }
-
-pub fn toggle_color(page: Int) {
-  change(@current.with_color(page, not @current.color_pages.has(page)))
+pub fn open_at(position: Int) {
+  @bookmark = position.clamp(1, @planned?.book.page_count else 1)
 }
 
-pub fn turn_by(spreads: Int) { open_at((@open_page / 2 + spreads) * 2) }
+pub fn toggle_color(position: Int) {
+  change(@current.with_color(position, not @current.color_pages.has(position)))
+}
+
+pub fn turn_by(spreads: Int) { open_at((@open_position / 2 + spreads) * 2) }
 
 pub fn move_by_sheets(count: Int) {
   book = copy (@planned?.book else return)
-  spot = book.find(@open_page) else return
+  spot = book.find(@open_position) else return
   if book.signatures.get(spot.sheet + count) is some(signature) { open_at(signature.first) }
 }
 

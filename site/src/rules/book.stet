@@ -1,4 +1,5 @@
-// A book is its signatures, numbered so that they read in order once they're put together.
+// A book is its signatures, numbered so that they read in order once they're put together. Here
+// and in a signature, a page goes by its position, which counts every bound page from 1.
 import ./folding { Format, Side }
 import ./imposition
 import ./signature { Signature }

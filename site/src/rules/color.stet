@@ -13,29 +13,34 @@ pub table Ink | label: Str {
   blank       | "Added blank"
 }
 
-fn is_ordered(job: Job, page: Int) -> Bool { page <= job.pages and job.color_pages.has(page) }
+fn is_ordered(job: Job, position: Int) -> Bool {
+  position <= job.pages and job.color_pages.has(position)
+}
 
 pub fn needs_color(job: Job, signature: Signature, side: Side) -> Bool {
-  claim result
-    == any page in signature.pages_on(side) { page <= job.pages and job.color_pages.has(page) }
+  claim result == any position in signature.pages_on(side) {
+    position <= job.pages and job.color_pages.has(position)
+  }
 
-  signature.pages_on(side).any(page => is_ordered(job, page))
+  signature.pages_on(side).any(position => is_ordered(job, position))
 }
 
 // Color takes four plates, and a side that has only blanks takes none.
 pub fn plates(job: Job, signature: Signature, side: Side) -> Int {
   if needs_color(job, signature, side) { return 4 }
-  if signature.pages_on(side).any(page => page <= job.pages) { 1 } else { 0 }
+  if signature.pages_on(side).any(position => position <= job.pages) { 1 } else { 0 }
 }
 
-pub fn ink(plan: Plan, page: Int) -> Ink {
-  require 1 <= page <= plan.book.page_count
-  claim (result == :blank) == (page > plan.job.pages)
-  claim (result == :color) == (page <= plan.job.pages and plan.job.color_pages.has(page))
+pub fn ink(plan: Plan, position: Int) -> Ink {
+  require 1 <= position <= plan.book.page_count
+  claim (result == :blank) == (position > plan.job.pages)
+  claim (result == :color) == (position <= plan.job.pages and plan.job.color_pages.has(position))
 
   // The customer's pages can have color just when the side that they're printed on does.
   claim every spot: Spot {
-    if page <= plan.job.pages and plan.book.has_spot(spot) and plan.book.page_at(spot) == page {
+    if position <= plan.job.pages
+        and plan.book.has_spot(spot)
+        and plan.book.page_at(spot) == position {
       (result != :black) == needs_color(plan.job, plan.book.signatures[spot.sheet], spot.side)
     }
   }
@@ -43,10 +48,10 @@ pub fn ink(plan: Plan, page: Int) -> Ink {
   claim never panics
 
   proof plan.is_small()
-  if plan.is_blank(page) { return :blank }
-  spot = plan.book.find(page) else panic("the page isn't in the book")
+  if plan.is_blank(position) { return :blank }
+  spot = plan.book.find(position) else panic("the page isn't in the book")
   if not needs_color(plan.job, plan.book.signatures[spot.sheet], spot.side) { return :black }
-  if is_ordered(plan.job, page) { :color } else { :free }
+  if is_ordered(plan.job, position) { :color } else { :free }
 }
 
 // What `ink` says of one page, said of all the pages on a side.
@@ -55,22 +60,22 @@ proof fn inks_follow_the_side(plan: Plan, sheet: Int, side: Side) {
 
   spec signature = plan.book.signatures[sheet]
   spec has_color = needs_color(plan.job, signature, side)
-  claim every slot, page in signature.pages_on(side) {
-    1 <= page <= plan.book.page_count
-      and (page > plan.job.pages or (ink(plan, page) != :black) == has_color)
+  claim every slot, position in signature.pages_on(side) {
+    1 <= position <= plan.book.page_count
+      and (position > plan.job.pages or (ink(plan, position) != :black) == has_color)
   } by {
     spec spot = Spot { sheet, side, slot }
-    prove plan.book.has_spot(spot) and plan.book.page_at(spot) == page
+    prove plan.book.has_spot(spot) and plan.book.page_at(spot) == position
   }
 }
 
 // Ordering color on any or all of the free pages changes the plates of no side.
 pub proof fn free_color_needs_no_plate(plan: Plan, more: Job, sheet: Int, side: Side) {
   require 0 <= sheet < plan.book.signatures.size and more.pages == plan.job.pages
-  require every page in plan.job.color_pages { more.color_pages.has(page) }
-  require every page in more.color_pages {
-    plan.job.color_pages.has(page)
-      or (1 <= page <= plan.book.page_count and ink(plan, page) == :free)
+  require every position in plan.job.color_pages { more.color_pages.has(position) }
+  require every position in more.color_pages {
+    plan.job.color_pages.has(position)
+      or (1 <= position <= plan.book.page_count and ink(plan, position) == :free)
   }
 
   spec signature = plan.book.signatures[sheet]
@@ -86,8 +91,8 @@ pub proof fn one_page_colors_one_side(plan: Plan, more: Job, spot: Spot, sheet: 
   spec added = plan.book.page_at(spot)
 
   require more.pages == plan.job.pages and added <= plan.job.pages
-  require every page: Int {
-    more.color_pages.has(page) == (plan.job.color_pages.has(page) or page == added)
+  require every position: Int {
+    more.color_pages.has(position) == (plan.job.color_pages.has(position) or position == added)
   }
 
   spec signature = plan.book.signatures[sheet]
@@ -96,9 +101,9 @@ pub proof fn one_page_colors_one_side(plan: Plan, more: Job, spot: Spot, sheet: 
     == (is_its_side or needs_color(plan.job, signature, side))
 
   prove plan.book.find(added) == spot
-  prove every slot, page in signature.pages_on(side) { is_its_side or page != added } by {
+  prove every slot, position in signature.pages_on(side) { is_its_side or position != added } by {
     spec here = Spot { sheet, side, slot }
-    prove plan.book.has_spot(here) and plan.book.page_at(here) == page
+    prove plan.book.has_spot(here) and plan.book.page_at(here) == position
   }
 }
 
@@ -133,10 +138,12 @@ spec fn PressSide.describes(self, plan: Plan, sheet: Int, side: Side) -> Bool {
     and @side == side
     and is_permutation(@pages, plan.book.signatures[sheet].pages_on(side))
     and (every i in 1..@pages.size { @pages[i - 1] <= @pages[i] })
-    and @ordered == @pages.filter(page => page <= last and asked.has(page))
-    and @free == @pages.filter(page => has_color and page <= last and not asked.has(page))
-    and @blanks == @pages.filter(page => page > last)
-    and @plates == if has_color { 4 } else if any page in @pages { page <= last } { 1 } else { 0 }
+    and @ordered == @pages.filter(position => position <= last and asked.has(position))
+    and @free
+      == @pages.filter(position => has_color and position <= last and not asked.has(position))
+    and @blanks == @pages.filter(position => position > last)
+    and @plates
+      == if has_color { 4 } else if any position in @pages { position <= last } { 1 } else { 0 }
 }
 
 pub fn press_side(plan: Plan, sheet: Int, side: Side) -> PressSide {
@@ -148,14 +155,14 @@ pub fn press_side(plan: Plan, sheet: Int, side: Side) -> PressSide {
   signature = plan.book.signatures[sheet]
   pages = signature.pages_on(side).sorted()
   proof inks_follow_the_side(plan, sheet, side)
-  prove every page in pages { signature.pages_on(side).has(page) }
-  prove every page in signature.pages_on(side) { pages.has(page) }
+  prove every position in pages { signature.pages_on(side).has(position) }
+  prove every position in signature.pages_on(side) { pages.has(position) }
   spec has_color = needs_color(plan.job, signature, side)
-  prove has_color == any page in pages { is_ordered(plan.job, page) }
-  prove has_color == (pages.filter(page => ink(plan, page) == :color).size > 0)
-  prove every page in pages {
-    (ink(plan, page) == :free)
-      == (has_color and page <= plan.job.pages and not plan.job.color_pages.has(page))
+  prove has_color == any position in pages { is_ordered(plan.job, position) }
+  prove has_color == (pages.filter(position => ink(plan, position) == :color).size > 0)
+  prove every position in pages {
+    (ink(plan, position) == :free)
+      == (has_color and position <= plan.job.pages and not plan.job.color_pages.has(position))
   }
 
   PressSide {
@@ -163,9 +170,9 @@ pub fn press_side(plan: Plan, sheet: Int, side: Side) -> PressSide {
     side,
     plates: plates(plan.job, signature, side),
     pages,
-    ordered: pages.filter(page => ink(plan, page) == :color),
-    free: pages.filter(page => ink(plan, page) == :free),
-    blanks: pages.filter(page => plan.is_blank(page)),
+    ordered: pages.filter(position => ink(plan, position) == :color),
+    free: pages.filter(position => ink(plan, position) == :free),
+    blanks: pages.filter(position => plan.is_blank(position)),
   }
 }
 
@@ -183,21 +190,21 @@ pub fn press_sides(plan: Plan) -> List<PressSide> {
 
 // All the pages that have this ink, each once and in reading order.
 pub fn pages_with(plan: Plan, wanted: Ink) -> List<Int> {
-  claim every page in result {
-    1 <= page <= plan.book.page_count and ink(plan, page) == wanted
+  claim every position in result {
+    1 <= position <= plan.book.page_count and ink(plan, position) == wanted
   }
 
-  claim every page in 1..=plan.book.page_count {
-    if ink(plan, page) == wanted { result.has(page) }
+  claim every position in 1..=plan.book.page_count {
+    if ink(plan, position) == wanted { result.has(position) }
   }
 
   claim every i in 1..result.size { result[i - 1] < result[i] }
   claim never panics
 
   pages = List.filled_by(plan.book.page_count, i => i + 1)
-  prove every page in 1..=plan.book.page_count { pages.has(page) } by {
-    prove pages[page - 1] == page
+  prove every position in 1..=plan.book.page_count { pages.has(position) } by {
+    prove pages[position - 1] == position
   }
 
-  pages.filter(page => ink(plan, page) == wanted)
+  pages.filter(position => ink(plan, position) == wanted)
 }

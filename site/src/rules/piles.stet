@@ -3,7 +3,7 @@ import ./folding { Fold, Packet, Side }
 import ./imposition
 import ./signature { Signature }
 
-pub data Face { page: Int = 0, is_upside_down: Bool = false }
+pub data Face { position: Int = 0, is_upside_down: Bool = false }
 
 // The pages that lie on each other at one place, of which only the top and the bottom can show.
 pub data Pile { column: Int, row: Int, top: Face = Face {}, bottom: Face = Face {} }
@@ -17,10 +17,10 @@ pub fn after(signature: Signature, folds: Int) -> List<Pile> {
   })
 
   for side in Side.all {
-    for slot, page in signature.pages_on(side) {
+    for slot, position in signature.pages_on(side) {
       place = format.follow(side, slot, folds)
       face = Face {
-        page,
+        position,
         is_upside_down: imposition.is_upside_down(format, slot) != place.is_turned_around,
       }
 

@@ -98,12 +98,12 @@ pub fn Plan.thickness(self) -> Int {
   @book.page_count / 2 * @job.paper.caliper
 }
 
-pub fn Plan.is_blank(self, page: Int) -> Bool { page > @job.pages }
+pub fn Plan.is_blank(self, position: Int) -> Bool { position > @job.pages }
 
 // The blanks that fill out the sheets, which go at the back of the book.
 pub fn Plan.blanks(self) -> List<Int> {
   claim @job.pages + result.size == @book.page_count
-  claim every index, page in result { page == @job.pages + 1 + index }
+  claim every index, position in result { position == @job.pages + 1 + index }
 
   List.filled_by(@book.page_count - @job.pages, index => @job.pages + 1 + index)
 }
@@ -117,14 +117,14 @@ pub fn Plan.copies_per_sheet(self, format: Format) -> Int {
 
 // How far a page is pushed out from the spine, which is a leaf's thickness for each leaf that's
 // folded around it.
-pub fn Plan.creep(self, page: Int) -> Int {
-  require 1 <= page <= @book.page_count
-  claim @book.find(page) is some(found)
+pub fn Plan.creep(self, position: Int) -> Int {
+  require 1 <= position <= @book.page_count
+  claim @book.find(position) is some(found)
     and result == @book.leaves_around(found) * @job.paper.caliper
   claim never panics
 
   proof @is_small()
-  spot = @book.find(page) else panic("the page isn't in the book")
+  spot = @book.find(position) else panic("the page isn't in the book")
   signature = @book.signatures[spot.sheet]
   (first, last) = match @book.assembly {
     :nested => (1, @book.page_count)
@@ -133,32 +133,33 @@ pub fn Plan.creep(self, page: Int) -> Int {
 
   proof imposition.folds_into_order(signature.format, spot.side, spot.slot)
   proof book.nests_from_the_covers(@book, spot)
-  prove min(page - first, last - page) / 2 == @book.leaves_around(spot)
-  min(page - first, last - page) / 2 * @job.paper.caliper
+  prove min(position - first, last - position) / 2 == @book.leaves_around(spot)
+  min(position - first, last - position) / 2 * @job.paper.caliper
 }
 
 // No page creeps further than this, and some page creeps this far.
 pub fn Plan.worst_creep(self) -> Int {
-  claim every page in 1..=@book.page_count { @creep(page) <= result }
-  claim any page in 1..=@book.page_count { @creep(page) == result }
+  claim every position in 1..=@book.page_count { @creep(position) <= result }
+  claim any position in 1..=@book.page_count { @creep(position) == result }
   claim never panics
 
   proof @is_small()
-  prove every page in 1..=@book.page_count {
-    @book.find(page) is some(spot) and @creep(page) <= @creep(@book.signatures[spot.sheet].resume)
+  prove every position in 1..=@book.page_count {
+    @book.find(position) is some(spot)
+      and @creep(position) <= @creep(@book.signatures[spot.sheet].resume)
   } by {
-    @center_creeps_most(page)
+    @center_creeps_most(position)
   }
 
   @book.signatures.map(signature => @creep(signature.resume)).max() else panic("the book is empty")
 }
 
-proof fn Plan.center_creeps_most(self, page: Int) {
-  require 1 <= page <= @book.page_count
-  claim @book.find(page) is some(spot)
-    and @creep(page) <= @creep(@book.signatures[spot.sheet].resume)
+proof fn Plan.center_creeps_most(self, position: Int) {
+  require 1 <= position <= @book.page_count
+  claim @book.find(position) is some(spot)
+    and @creep(position) <= @creep(@book.signatures[spot.sheet].resume)
 
-  found = @book.find(page) else return
+  found = @book.find(position) else return
   signature = @book.signatures[found.sheet]
   (side, slot) = imposition.slot_of(signature.format, signature.format.pages_per_side())
   center = Spot { sheet: found.sheet, side, slot }

@@ -11,14 +11,14 @@ import ./page_face { PageFace }
 const turning_time = 450ms
 
 pub view Booklet(plan: Plan) {
-  live spread = desk.open_page / 2
+  live spread = desk.open_position / 2
   live last_spread = plan.book.page_count / 2
 
   <section class="mat booklet" aria-label="The open booklet">
     <OpenBook plan={plan} spread={@spread}/>
     <div class="captions" aria-live="polite">
-      <Caption plan={plan} page={2 * @spread}/>
-      <Caption plan={plan} page={2 * @spread + 1}/>
+      <Caption plan={plan} position={2 * @spread}/>
+      <Caption plan={plan} position={2 * @spread + 1}/>
     </div>
     <div class="mat-controls dark">
       <button
@@ -49,7 +49,7 @@ pub view Booklet(plan: Plan) {
         class="page-field"
         inputmode="numeric"
         aria-label="Open at page"
-        value={desk.open_page}
+        value={desk.open_position}
         on.change={desk.open_at(value)}
       />
       <span>"of {plan.book.page_count}"</span>
@@ -74,8 +74,8 @@ view OpenBook(plan: Plan, spread: Int) {
   live is_going_back = (@turning_from else spread) > spread
 
   <div class="book {plan.job.binding.name}" style.--shape="{2.0 * plan.job.size.shape()}">
-    <PageButton plan={plan} page={2 * spread} is_arriving={@is_going_forward}/>
-    <PageButton plan={plan} page={2 * spread + 1} is_arriving={@is_going_back}/>
+    <PageButton plan={plan} position={2 * spread} is_arriving={@is_going_forward}/>
+    <PageButton plan={plan} position={2 * spread + 1} is_arriving={@is_going_back}/>
     if shows_stitches(plan, spread) { <div class="stitches"><i></i><i></i></div> }
     if @turning_from is some(from) {
       <TurningLeaf key={spread} plan={plan} from={from} to={spread}/>
@@ -91,11 +91,11 @@ fn shows_stitches(plan: Plan, spread: Int) -> Bool {
     )
 }
 
-view PageButton(plan: Plan, page: Int, is_arriving: Bool) {
-  if not (1 <= page <= plan.book.page_count) { return }
+view PageButton(plan: Plan, position: Int, is_arriving: Bool) {
+  if not (1 <= position <= plan.book.page_count) { return }
 
-  is_left = page % 2 == 0
-  leaves_under = if is_left { page / 2 } else { (plan.book.page_count + 1 - page) / 2 }
+  is_left = position % 2 == 0
+  leaves_under = if is_left { position / 2 } else { (plan.book.page_count + 1 - position) / 2 }
 
   <button
     class="plain page"
@@ -103,12 +103,12 @@ view PageButton(plan: Plan, page: Int, is_arriving: Bool) {
     class.right={not is_left}
     class.arriving={is_arriving}
     style.--pile="{min(leaves_under * plan.job.paper.caliper / 400, 10)}px"
-    aria-label="Color on open page {page}"
-    aria-pressed={color.ink(plan, page) == :color}
-    disabled={plan.is_blank(page)}
-    on.click={desk.toggle_color(page)}
+    aria-label="Color on open page {position}"
+    aria-pressed={color.ink(plan, position) == :color}
+    disabled={plan.is_blank(position)}
+    on.click={desk.toggle_color(position)}
   >
-    <PageFace plan={plan} page={page}/>
+    <PageFace plan={plan} position={position}/>
   </button>
 }
 
@@ -117,24 +117,24 @@ view TurningLeaf(plan: Plan, from: Int, to: Int) {
   (lifted, landing) = if from < to { (1, 0) } else { (0, 1) }
 
   <div class="turn" class.backward={to < from} aria-hidden="true">
-    <div class="covered"><PageFace plan={plan} page={2 * from + landing}/></div>
+    <div class="covered"><PageFace plan={plan} position={2 * from + landing}/></div>
     <div class="leaf">
-      <div><PageFace plan={plan} page={2 * from + lifted}/></div>
-      <div><PageFace plan={plan} page={2 * to + landing}/></div>
+      <div><PageFace plan={plan} position={2 * from + lifted}/></div>
+      <div><PageFace plan={plan} position={2 * to + landing}/></div>
     </div>
   </div>
 }
 
-view Caption(plan: Plan, page: Int) {
+view Caption(plan: Plan, position: Int) {
   <p class="caption">
-    if plan.book.find(page) is some(spot) {
+    if plan.book.find(position) is some(spot) {
       charge = price.color_side(plan, plan.book.signatures[spot.sheet].format)
       <strong>
-        match color.ink(plan, page) {
-          :color => "Page {page} is in color"
-          :free => "Page {page} can have color free"
-          :black => "Color on page {page} adds {dollars(charge)}"
-          :blank => "Page {page} is an added blank"
+        match color.ink(plan, position) {
+          :color => "Page {position} is in color"
+          :free => "Page {position} can have color free"
+          :black => "Color on page {position} adds {dollars(charge)}"
+          :blank => "Page {position} is an added blank"
         }
       </strong>
       <small>"Sheet {spot.sheet + 1}, {spot.side.name}"</small>

@@ -107,13 +107,13 @@ fn page_width(packet: Packet, shape: F64) -> F64 {
 }
 
 view Piles(plan: Plan, showing: [Pile]) {
-  for pile in showing key pile.top.page {
+  for pile in showing key pile.top.position {
     <div class="pile" style.grid-column="{pile.column + 1}" style.grid-row="{pile.row + 1}">
       <div class="top" class.upside-down={pile.top.is_upside_down}>
-        <PageFace plan={plan} page={pile.top.page}/>
+        <PageFace plan={plan} position={pile.top.position}/>
       </div>
       <div class="bottom" class.upside-down={pile.bottom.is_upside_down}>
-        <PageFace plan={plan} page={pile.bottom.page}/>
+        <PageFace plan={plan} position={pile.bottom.position}/>
       </div>
     </div>
   }

@@ -11,27 +11,27 @@ const pots: List<Literal> = [
   "M-11 0C-25-10-25-32-11-39L-14-45H14L11-39C25-32 25-10 11 0Z",
 ]
 
-pub view PageFace(plan: Plan, page: Int) {
-  if not (1 <= page <= plan.book.page_count) { return }
+pub view PageFace(plan: Plan, position: Int) {
+  if not (1 <= position <= plan.book.page_count) { return }
 
-  ink = color.ink(plan, page)
+  ink = color.ink(plan, position)
 
-  <div class="face ink-{ink.name}" class.verso={page % 2 == 0}>
+  <div class="face ink-{ink.name}" class.verso={position % 2 == 0}>
     if ink == :blank {
       <span class="blank-mark">"Blank"</span>
-    } else if page == 1 {
+    } else if position == 1 {
       <div class="layout bleed"><Picture seed={0}/><span class="title">{plan.job.name}</span></div>
-    } else if page % 3 == 1 {
-      <div class="layout bleed"><Picture seed={page}/></div>
-    } else if page % 3 == 2 {
-      <div class="layout feature"><Picture seed={page}/><div class="lines"></div></div>
+    } else if position % 3 == 1 {
+      <div class="layout bleed"><Picture seed={position}/></div>
+    } else if position % 3 == 2 {
+      <div class="layout feature"><Picture seed={position}/><div class="lines"></div></div>
     } else {
       <div class="layout listing">
-        <Picture seed={page}/><div class="lines"></div>
-        <div class="lines"></div><Picture seed={page + 2}/>
+        <Picture seed={position}/><div class="lines"></div>
+        <div class="lines"></div><Picture seed={position + 2}/>
       </div>
     }
-    <span class="folio">"{page}"</span>
+    <span class="folio">"{position}"</span>
   </div>
 }
 

@@ -27,18 +27,18 @@ view SideRow(plan: Plan, signature: Signature, side: Side) {
   <div class="side-row" class.has-color={color.needs_color(plan.job, signature, side)}>
     <span>{side.label}</span>
     <div class="tiles">
-      for page in signature.pages_on(side).sorted() {
-        ink = color.ink(plan, page)
+      for position in signature.pages_on(side).sorted() {
+        ink = color.ink(plan, position)
         <button
           class="plain tile ink-{ink.name}"
-          class.open={page / 2 == desk.open_page / 2}
-          aria-label="Page {page}: {ink.label}"
+          class.open={position / 2 == desk.open_position / 2}
+          aria-label="Page {position}: {ink.label}"
           on.click={
-            desk.open_at(page)
-            if ink != :blank { desk.toggle_color(page) }
+            desk.open_at(position)
+            if ink != :blank { desk.toggle_color(position) }
           }
         >
-          "{page}"
+          "{position}"
         </button>
       }
     </div>

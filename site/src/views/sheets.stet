@@ -10,7 +10,7 @@ import ./folder { Folder }
 import ./page_face { PageFace }
 
 pub view Sheets(plan: Plan) {
-  sheet = plan.book.find(desk.open_page)?.sheet else return
+  sheet = plan.book.find(desk.open_position)?.sheet else return
   signature = plan.book.signatures[sheet]
   count = plan.book.signatures.size
   copies = plan.copies_per_sheet(signature.format)
@@ -60,16 +60,16 @@ view FlatSide(plan: Plan, sheet: Int, side: Side) {
       style.--shape="{plan.job.size.shape()}"
       style.--rows="{signature.format.rows}"
     >
-      for slot, page in signature.pages_on(side) key slot {
+      for slot, position in signature.pages_on(side) key slot {
         <button
           class="plain slot"
           class.upside-down={imposition.is_upside_down(signature.format, slot)}
-          aria-label="Color on flat page {page}"
-          aria-pressed={printed.ordered.has(page)}
-          disabled={plan.is_blank(page)}
-          on.click={desk.toggle_color(page)}
+          aria-label="Color on flat page {position}"
+          aria-pressed={printed.ordered.has(position)}
+          disabled={plan.is_blank(position)}
+          on.click={desk.toggle_color(position)}
         >
-          <PageFace plan={plan} page={page}/>
+          <PageFace plan={plan} position={position}/>
         </button>
       }
     </div>

@@ -32,7 +32,7 @@ pub view Spine(plan: Plan) {
         </g>
       }
       <Fastening plan={plan} top={@top} height={@height}/>
-      <OpenLeaf plan={plan} page={desk.open_page}/>
+      <OpenLeaf plan={plan} position={desk.open_position}/>
       <path class="knife" d="M{knife_x} {@top - 8.0}V{@bottom + 8.0}"/>
       <text x={knife_x} y={@bottom + 20.0} text-anchor="middle">"Trimmed flush here"</text>
       <text x={spine_x} y={@bottom + 20.0}>"Edge on, and not to scale"</text>
@@ -57,8 +57,8 @@ fn drawn(plan: Plan, micrometers: Int) -> F64 {
 }
 
 // The middle of the leaf that a page is on.
-fn leaf_y(plan: Plan, page: Int) -> F64 {
-  leaves_above = F64((page - 1) / 2) + 0.5
+fn leaf_y(plan: Plan, position: Int) -> F64 {
+  leaves_above = F64((position - 1) / 2) + 0.5
   middle_y - drawn_height(plan) / 2.0 + leaves_above * drawn(plan, plan.job.paper.caliper)
 }
 
@@ -94,15 +94,15 @@ view Fastening(plan: Plan, top: F64, height: F64) {
   }
 }
 
-view OpenLeaf(plan: Plan, page: Int) {
-  if plan.book.find(page) is none { return }
+view OpenLeaf(plan: Plan, position: Int) {
+  if plan.book.find(position) is none { return }
 
-  (x, y) = (knife_x + drawn(plan, plan.creep(page)), leaf_y(plan, page))
+  (x, y) = (knife_x + drawn(plan, plan.creep(position)), leaf_y(plan, position))
 
   <path class="measure" d="M{x} {y}V8h-6"/>
   <circle class="bookmark" cx={x} cy={y} r="4"/>
   <text class="page-creep" x={x - 10.0} y="12" text-anchor="end">
-    "Page {page} creeps {millimeters(plan.creep(page))}"
+    "Page {position} creeps {millimeters(plan.creep(position))}"
   </text>
 }
 
