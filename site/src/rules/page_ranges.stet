@@ -1,4 +1,5 @@
 // Lists of pages, written as in "1, 4, 8–9".
+import ./folio { Folio }
 import ./job { most_pages }
 
 pub data BadRange { text: Text }
@@ -23,10 +24,12 @@ fn read_range(range: Str) -> (Int, Int)? {
 }
 
 // The pages have to be in order.
-pub fn write(pages: [Int]) -> Text {
-  var runs = List<(Int, Int)>()
+pub fn write(pages: [Int]) -> Text { write_folios(folio.numbered(pages)) }
+
+pub fn write_folios(pages: [Folio]) -> Text {
+  var runs = List<(Folio, Folio)>()
   for page in pages {
-    if runs.last() is some((_, last)) and last + 1 == page {
+    if runs.last() is some((_, last)) and page == next_in_range(last) {
       runs[runs.size - 1].1 = page
     } else {
       runs.push((page, page))
@@ -36,6 +39,12 @@ pub fn write(pages: [Int]) -> Text {
   runs.map(((first, last)) => if first == last { "{first}" } else { "{first}–{last}" }).join(", ")
 }
 
-pub fn with_noun(pages: [Int]) -> Text {
-  "{if pages.size == 1 { "Page" } else { "Pages" }} {write(pages)}"
+// A range has only numbered pages, or only lettered ones.
+fn next_in_range(last: Folio) -> Folio {
+  if last.letter == 0 { return Folio { number: last.number + 1 } }
+  Folio { ..last, letter: last.letter + 1 }
+}
+
+pub fn with_noun(pages: [Folio]) -> Text {
+  "{if pages.size == 1 { "Page" } else { "Pages" }} {write_folios(pages)}"
 }

@@ -2,7 +2,18 @@ type PageNumber = Int where 1 <= it <= most_pages
 
 test "neighbors are written as a range" {
   expect write([1, 4, 5, 6, 9, 10]) == "1, 4–6, 9–10" and write([]) == ""
-  expect with_noun([3]) == "Page 3" and with_noun([3, 4]) == "Pages 3–4"
+  expect with_noun(folio.numbered([3])) == "Page 3"
+  expect with_noun(folio.numbered([3, 4])) == "Pages 3–4"
+}
+
+fn written(pages: [(Int, Int)]) -> Text {
+  write_folios(pages.map(((number, letter)) => Folio { number, letter }))
+}
+
+test "lettered pages are listed in their place, and apart from a range of numbers" {
+  expect written([(52, 0), (53, 0), (53, 1), (53, 2), (54, 0)]) == "52–53, 53a–53b, 54"
+  expect written([(8, 0), (40, 1), (40, 4), (40, 5), (41, 0)]) == "8, 40a, 40d–40e, 41"
+  expect written([(15, 0), (16, 1), (16, 15)]) == "15, 16a, 16o"
 }
 
 test "ranges may be loosely typed" {

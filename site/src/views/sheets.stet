@@ -3,6 +3,7 @@ import icons { Icon }
 import ../desk
 import ../rules/color
 import ../rules/folding { Side }
+import ../rules/folio
 import ../rules/imposition
 import ../rules/page_ranges
 import ../rules/plan { Plan }
@@ -18,7 +19,7 @@ pub view Sheets(plan: Plan) {
   <section class="panel" aria-label="The flat sheet">
     <header class="row">
       <h2>"Sheet {sheet + 1} of {count}"</h2>
-      <span class="muted sheet-pages">{page_ranges.with_noun(signature.pages())}</span>
+      <span class="muted sheet-pages">{page_ranges.with_noun(folio.numbered(signature.pages()))}</span>
       <button
         class="icon end"
         aria-label="Previous sheet"

@@ -1,5 +1,6 @@
 import ../rules/color
 import ../rules/folding { Format }
+import ../rules/folio
 import ../rules/page_ranges
 import ../rules/plan { Plan }
 import ../rules/price
@@ -16,7 +17,7 @@ pub view Summary(plan: Plan) {
       name="Added blanks"
       figure="{@blanks.size}"
       detail={
-        if @blanks.is_empty() { "The sheets are full" } else { page_ranges.with_noun(@blanks) }
+        if @blanks.is_empty() { "The sheets are full" } else { page_ranges.with_noun(folio.numbered(@blanks)) }
       }
     />
     <Figure name="Spine" figure={millimeters(plan.thickness())} detail={inches(plan.thickness())}/>

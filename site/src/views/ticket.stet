@@ -3,6 +3,7 @@ import fields
 import icons { Icon }
 import extra/data_table { Query }
 import ../rules/color { PressSide }
+import ../rules/folio
 import ../rules/job { most_pages }
 import ../rules/page_ranges
 import ../rules/plan { Plan }
@@ -33,7 +34,7 @@ pub view Ticket(plan: Plan) {
 view Fact(name: Str, text: Str) { <div><dt>{name}</dt><dd>{text}</dd></div> }
 
 fn pages_or_none(pages: [Int]) -> Text {
-  if pages.is_empty() { "None" } else { page_ranges.with_noun(pages) }
+  if pages.is_empty() { "None" } else { page_ranges.with_noun(folio.numbered(pages)) }
 }
 
 fn pages_or_dash(pages: [Int]) -> Text {

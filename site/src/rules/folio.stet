@@ -1,0 +1,12 @@
+// A folio is the printer's word for what a page is called, such as 53 or 53a.
+
+// `letter` counts from 1 for "a", and is 0 for a page that has only a number.
+pub data Folio { number: Int, letter: Int = 0 }
+
+pub Folio is Shown {
+  fn text(self) -> Text {
+    if @letter == 0 { "{@number}" } else { "{@number}{Char('a' + u8(@letter - 1))}" }
+  }
+}
+
+pub fn numbered(pages: [Int]) -> List<Folio> { pages.map(number => Folio { number }) }
