@@ -1,6 +1,7 @@
 // The job that's on the estimator's desk.
 import extra/undo
 import ./address
+import ./rules/folio { Folio }
 import ./rules/job { Job }
 import ./rules/plan { choose }
 
@@ -27,17 +28,21 @@ pub fn redo_change() {
   if @history.redo(edit @current) { address.write(@current) }
 }
 
-var bookmark = 4
+// This is a folio, so that the same page stays open if another binding moves it.
+var bookmark = Folio { number: 4 }
 
 // The page that the booklet is open at. The other drawings follow it too.
-pub live open_position = min(@bookmark, @planned?.book.page_count else 1)
+pub live open_position = @planned?.position_of(@bookmark.number) else 1
 
 pub fn open_at(position: Int) {
-  @bookmark = position.clamp(1, @planned?.book.page_count else 1)
+  if @planned is some(planned) {
+    @bookmark = planned.folio_at(position.clamp(1, planned.book.page_count))
+  }
 }
 
 pub fn toggle_color(position: Int) {
-  change(@current.with_color(position, not @current.color_pages.has(position)))
+  page = @planned?.folio_at(position).number else return
+  change(@current.with_color(page, not @current.color_pages.has(page)))
 }
 
 pub fn turn_by(spreads: Int) { open_at((@open_position / 2 + spreads) * 2) }

@@ -13,35 +13,40 @@ pub table Ink | label: Str {
   blank       | "Added blank"
 }
 
-fn is_ordered(job: Job, position: Int) -> Bool {
-  position <= job.pages and job.color_pages.has(position)
-}
-
-pub fn needs_color(job: Job, signature: Signature, side: Side) -> Bool {
-  claim result == any position in signature.pages_on(side) {
-    position <= job.pages and job.color_pages.has(position)
+fn is_ordered(plan: Plan, position: Int) -> Bool {
+  // Color goes wherever the customer's page is bound, and nowhere else.
+  claim if 1 <= position <= plan.book.page_count {
+    result == any page in plan.job.color_pages {
+      page <= plan.job.pages and plan.position_of(page) == position
+    }
   }
 
-  signature.pages_on(side).any(position => is_ordered(job, position))
+  not plan.is_blank(position) and plan.job.color_pages.has(plan.folio_at(position).number)
+}
+
+pub fn needs_color(plan: Plan, signature: Signature, side: Side) -> Bool {
+  claim result == any position in signature.pages_on(side) { is_ordered(plan, position) }
+
+  signature.pages_on(side).any(position => is_ordered(plan, position))
 }
 
 // Color takes four plates, and a side that has only blanks takes none.
-pub fn plates(job: Job, signature: Signature, side: Side) -> Int {
-  if needs_color(job, signature, side) { return 4 }
-  if signature.pages_on(side).any(position => position <= job.pages) { 1 } else { 0 }
+pub fn plates(plan: Plan, signature: Signature, side: Side) -> Int {
+  if needs_color(plan, signature, side) { return 4 }
+  if signature.pages_on(side).any(position => not plan.is_blank(position)) { 1 } else { 0 }
 }
 
 pub fn ink(plan: Plan, position: Int) -> Ink {
   require 1 <= position <= plan.book.page_count
-  claim (result == :blank) == (position > plan.job.pages)
-  claim (result == :color) == (position <= plan.job.pages and plan.job.color_pages.has(position))
+  claim (result == :blank) == plan.is_blank(position)
+  claim (result == :color) == is_ordered(plan, position)
 
   // The customer's pages can have color just when the side that they're printed on does.
   claim every spot: Spot {
-    if position <= plan.job.pages
+    if not plan.is_blank(position)
         and plan.book.has_spot(spot)
         and plan.book.page_at(spot) == position {
-      (result != :black) == needs_color(plan.job, plan.book.signatures[spot.sheet], spot.side)
+      (result != :black) == needs_color(plan, plan.book.signatures[spot.sheet], spot.side)
     }
   }
 
@@ -50,8 +55,8 @@ pub fn ink(plan: Plan, position: Int) -> Ink {
   proof plan.is_small()
   if plan.is_blank(position) { return :blank }
   spot = plan.book.find(position) else panic("the page isn't in the book")
-  if not needs_color(plan.job, plan.book.signatures[spot.sheet], spot.side) { return :black }
-  if is_ordered(plan.job, position) { :color } else { :free }
+  if not needs_color(plan, plan.book.signatures[spot.sheet], spot.side) { return :black }
+  if is_ordered(plan, position) { :color } else { :free }
 }
 
 // What `ink` says of one page, said of all the pages on a side.
@@ -59,46 +64,51 @@ proof fn inks_follow_the_side(plan: Plan, sheet: Int, side: Side) {
   require 0 <= sheet < plan.book.signatures.size
 
   spec signature = plan.book.signatures[sheet]
-  spec has_color = needs_color(plan.job, signature, side)
+  spec has_color = needs_color(plan, signature, side)
   claim every slot, position in signature.pages_on(side) {
     1 <= position <= plan.book.page_count
-      and (position > plan.job.pages or (ink(plan, position) != :black) == has_color)
+      and (plan.is_blank(position) or (ink(plan, position) != :black) == has_color)
   } by {
     spec spot = Spot { sheet, side, slot }
     prove plan.book.has_spot(spot) and plan.book.page_at(spot) == position
   }
 }
 
+// Whether two plans differ in nothing but their color pages.
+pub spec fn is_same_book(plan: Plan, more: Plan) -> Bool {
+  more.book == plan.book and more.job == Job { ..plan.job, color_pages: more.job.color_pages }
+}
+
 // Ordering color on any or all of the free pages changes the plates of no side.
-pub proof fn free_color_needs_no_plate(plan: Plan, more: Job, sheet: Int, side: Side) {
-  require 0 <= sheet < plan.book.signatures.size and more.pages == plan.job.pages
-  require every position in plan.job.color_pages { more.color_pages.has(position) }
-  require every position in more.color_pages {
-    plan.job.color_pages.has(position)
-      or (1 <= position <= plan.book.page_count and ink(plan, position) == :free)
+pub proof fn free_color_needs_no_plate(plan: Plan, more: Plan, sheet: Int, side: Side) {
+  require 0 <= sheet < plan.book.signatures.size and is_same_book(plan, more)
+  require every page in plan.job.color_pages { more.job.color_pages.has(page) }
+  require every page in more.job.color_pages {
+    plan.job.color_pages.has(page)
+      or (1 <= page <= plan.job.pages and ink(plan, plan.position_of(page)) == :free)
   }
 
   spec signature = plan.book.signatures[sheet]
-  claim plates(more, signature, side) == plates(plan.job, signature, side)
+  claim plates(more, signature, side) == plates(plan, signature, side)
 
   inks_follow_the_side(plan, sheet, side)
 }
 
 // Ordering color on one page brings color to its own side, and to no other.
-pub proof fn one_page_colors_one_side(plan: Plan, more: Job, spot: Spot, sheet: Int, side: Side) {
+pub proof fn one_page_colors_one_side(plan: Plan, more: Plan, spot: Spot, sheet: Int, side: Side) {
   require plan.book.has_spot(spot) and 0 <= sheet < plan.book.signatures.size
 
   spec added = plan.book.page_at(spot)
 
-  require more.pages == plan.job.pages and added <= plan.job.pages
-  require every position: Int {
-    more.color_pages.has(position) == (plan.job.color_pages.has(position) or position == added)
+  require is_same_book(plan, more) and not plan.is_blank(added)
+  require every page: Int {
+    more.job.color_pages.has(page)
+      == (plan.job.color_pages.has(page) or page == plan.folio_at(added).number)
   }
 
   spec signature = plan.book.signatures[sheet]
   spec is_its_side = sheet == spot.sheet and side == spot.side
-  claim needs_color(more, signature, side)
-    == (is_its_side or needs_color(plan.job, signature, side))
+  claim needs_color(more, signature, side) == (is_its_side or needs_color(plan, signature, side))
 
   prove plan.book.find(added) == spot
   prove every slot, position in signature.pages_on(side) { is_its_side or position != added } by {
@@ -107,7 +117,7 @@ pub proof fn one_page_colors_one_side(plan: Plan, more: Job, spot: Spot, sheet: 
   }
 }
 
-// One line of the job ticket. Its lists are in reading order.
+// One line of the job ticket. Its lists are of positions, in reading order.
 pub data PressSide {
   sheet: Int,
   side: Side,
@@ -131,19 +141,25 @@ pub fn PressSide.inks(self) -> Text {
 // All that a line has to say about a side. This goes by the job and the sheet alone, and doesn't
 // ask `ink` or `plates`.
 spec fn PressSide.describes(self, plan: Plan, sheet: Int, side: Side) -> Bool {
-  (last, asked) = (plan.job.pages, plan.job.color_pages)
   has_color = @ordered.size > 0
 
   @sheet == sheet
     and @side == side
     and is_permutation(@pages, plan.book.signatures[sheet].pages_on(side))
     and (every i in 1..@pages.size { @pages[i - 1] <= @pages[i] })
-    and @ordered == @pages.filter(position => position <= last and asked.has(position))
-    and @free
-      == @pages.filter(position => has_color and position <= last and not asked.has(position))
-    and @blanks == @pages.filter(position => position > last)
+    and @ordered == @pages.filter(position => is_ordered(plan, position))
+    and @free == @pages.filter(
+      position => has_color and not plan.is_blank(position) and not is_ordered(plan, position)
+    )
+    and @blanks == @pages.filter(position => plan.is_blank(position))
     and @plates
-      == if has_color { 4 } else if any position in @pages { position <= last } { 1 } else { 0 }
+      == if has_color {
+        4
+      } else if any position in @pages { not plan.is_blank(position) } {
+        1
+      } else {
+        0
+      }
 }
 
 pub fn press_side(plan: Plan, sheet: Int, side: Side) -> PressSide {
@@ -157,18 +173,18 @@ pub fn press_side(plan: Plan, sheet: Int, side: Side) -> PressSide {
   proof inks_follow_the_side(plan, sheet, side)
   prove every position in pages { signature.pages_on(side).has(position) }
   prove every position in signature.pages_on(side) { pages.has(position) }
-  spec has_color = needs_color(plan.job, signature, side)
-  prove has_color == any position in pages { is_ordered(plan.job, position) }
+  spec has_color = needs_color(plan, signature, side)
+  prove has_color == any position in pages { is_ordered(plan, position) }
   prove has_color == (pages.filter(position => ink(plan, position) == :color).size > 0)
   prove every position in pages {
     (ink(plan, position) == :free)
-      == (has_color and position <= plan.job.pages and not plan.job.color_pages.has(position))
+      == (has_color and not plan.is_blank(position) and not is_ordered(plan, position))
   }
 
   PressSide {
     sheet,
     side,
-    plates: plates(plan.job, signature, side),
+    plates: plates(plan, signature, side),
     pages,
     ordered: pages.filter(position => ink(plan, position) == :color),
     free: pages.filter(position => ink(plan, position) == :free),
@@ -188,23 +204,21 @@ pub fn press_sides(plan: Plan) -> List<PressSide> {
   List.filled_by(2 * plan.book.signatures.size, i => press_side(plan, i / 2, Side.all[i % 2]))
 }
 
-// All the pages that have this ink, each once and in reading order.
+// All of the customer's pages that have this ink, by their own numbers, each once and in order.
 pub fn pages_with(plan: Plan, wanted: Ink) -> List<Int> {
-  claim every position in result {
-    1 <= position <= plan.book.page_count and ink(plan, position) == wanted
+  claim every page in result {
+    1 <= page <= plan.job.pages and ink(plan, plan.position_of(page)) == wanted
   }
 
-  claim every position in 1..=plan.book.page_count {
-    if ink(plan, position) == wanted { result.has(position) }
+  claim every page in 1..=plan.job.pages {
+    if ink(plan, plan.position_of(page)) == wanted { result.has(page) }
   }
 
   claim every i in 1..result.size { result[i - 1] < result[i] }
   claim never panics
 
-  pages = List.filled_by(plan.book.page_count, i => i + 1)
-  prove every position in 1..=plan.book.page_count { pages.has(position) } by {
-    prove pages[position - 1] == position
-  }
+  pages = List.filled_by(plan.job.pages, i => i + 1)
+  prove every page in 1..=plan.job.pages { pages.has(page) } by { prove pages[page - 1] == page }
 
-  pages.filter(position => ink(plan, position) == wanted)
+  pages.filter(page => ink(plan, plan.position_of(page)) == wanted)
 }

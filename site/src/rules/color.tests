@@ -12,7 +12,8 @@ test "a blank is never in color, and never makes its side color" {
   booklet = planned(Job { pages: 14, color_pages: [1, 15, 99] })
   expect press_sides(booklet).map(side => side.plates) == [4, 1]
   expect pages_with(booklet, :free) == [4, 5, 8, 9, 12, 13]
-  expect pages_with(booklet, :blank) == [15, 16]
+  expect List.filled_by(16, i => i + 1).filter(position => ink(booklet, position) == :blank)
+    == [15, 16]
 }
 
 test "a side that has only blanks takes no plate" {

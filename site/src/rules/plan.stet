@@ -1,6 +1,7 @@
 // A plan is a way to make a job that the bindery will accept.
 import ./book { Book, Spot }
 import ./folding { Format }
+import ./folio { Folio }
 import ./imposition
 import ./job { Job, most_pages }
 import ./sections
@@ -97,6 +98,16 @@ pub fn Plan.thickness(self) -> Int {
 
   @book.page_count / 2 * @job.paper.caliper
 }
+
+// What the page at a position is called.
+pub fn Plan.folio_at(self, position: Int) -> Folio { Folio { number: position } }
+
+pub fn Plan.folios(self, positions: [Int]) -> List<Folio> {
+  positions.map(position => @folio_at(position))
+}
+
+// Where the page with this number is bound. Any number past the end gives the last position.
+pub fn Plan.position_of(self, page: Int) -> Int { min(page, @book.page_count) }
 
 pub fn Plan.is_blank(self, position: Int) -> Bool { position > @job.pages }
 

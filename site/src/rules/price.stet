@@ -98,28 +98,32 @@ pub spec fn paper_price(job: Job, sheets: Int) -> Int {
 }
 
 // A side's first plate is its black one, and the other three are for color.
-pub spec fn black_price(job: Job, signature: Signature, side: Side) -> Int {
-  if color.plates(job, signature, side) > 0 { plate_price(job, signature.format) } else { 0 }
+pub spec fn black_price(plan: Plan, signature: Signature, side: Side) -> Int {
+  if color.plates(plan, signature, side) > 0 { plate_price(plan.job, signature.format) } else { 0 }
 }
 
-pub spec fn color_price(job: Job, signature: Signature, side: Side) -> Int {
-  if color.plates(job, signature, side) == 4 { 3 * plate_price(job, signature.format) } else { 0 }
+pub spec fn color_price(plan: Plan, signature: Signature, side: Side) -> Int {
+  if color.plates(plan, signature, side) == 4 {
+    3 * plate_price(plan.job, signature.format)
+  } else {
+    0
+  }
 }
 
-pub spec fn black_total(job: Job, signatures: [Signature]) -> Int {
-  signatures.sum(it => black_price(job, it, :front) + black_price(job, it, :back))
+pub spec fn black_total(plan: Plan, signatures: [Signature]) -> Int {
+  signatures.sum(it => black_price(plan, it, :front) + black_price(plan, it, :back))
 }
 
-pub spec fn color_total(job: Job, signatures: [Signature]) -> Int {
-  signatures.sum(it => color_price(job, it, :front) + color_price(job, it, :back))
+pub spec fn color_total(plan: Plan, signatures: [Signature]) -> Int {
+  signatures.sum(it => color_price(plan, it, :front) + color_price(plan, it, :back))
 }
 
 pub fn estimate(plan: Plan) -> Estimate {
   spec job = plan.job
   spec signatures = plan.book.signatures
   claim result.paper == paper_price(job, signatures.sum(it => run_for(job, it.format)))
-  claim result.black == black_total(job, signatures)
-  claim result.color == color_total(job, signatures)
+  claim result.black == black_total(plan, signatures)
+  claim result.color == color_total(plan, signatures)
   claim result.folding == signatures.size * (folder_setup + job.copies * folding_per_copy)
   claim result.binding == binding_rates(job.binding).0 + job.copies * binding_rates(job.binding).1
   claim never panics
@@ -136,35 +140,35 @@ pub fn estimate(plan: Plan) -> Estimate {
 }
 
 fn black_ink(plan: Plan) -> Int {
-  claim result == black_total(plan.job, plan.book.signatures)
+  claim result == black_total(plan, plan.book.signatures)
   claim never panics
 
   proof plan.is_small()
   var cost = 0
   for sheet, signature in plan.book.signatures {
-    invariant cost == black_total(plan.job, plan.book.signatures[..sheet])
+    invariant cost == black_total(plan, plan.book.signatures[..sheet])
     invariant 0 <= cost <= sheet * 2 * ceiling
 
     charge = one_ink(plan, signature.format)
-    if color.plates(plan.job, signature, :front) > 0 { cost += charge }
-    if color.plates(plan.job, signature, :back) > 0 { cost += charge }
+    if color.plates(plan, signature, :front) > 0 { cost += charge }
+    if color.plates(plan, signature, :back) > 0 { cost += charge }
   }
 
   cost
 }
 
 fn color_ink(plan: Plan) -> Int {
-  claim result == color_total(plan.job, plan.book.signatures)
+  claim result == color_total(plan, plan.book.signatures)
   claim never panics
 
   var cost = 0
   for sheet, signature in plan.book.signatures {
-    invariant cost == color_total(plan.job, plan.book.signatures[..sheet])
+    invariant cost == color_total(plan, plan.book.signatures[..sheet])
     invariant 0 <= cost <= sheet * 6 * ceiling
 
     charge = color_side(plan, signature.format)
-    if color.plates(plan.job, signature, :front) > 1 { cost += charge }
-    if color.plates(plan.job, signature, :back) > 1 { cost += charge }
+    if color.plates(plan, signature, :front) > 1 { cost += charge }
+    if color.plates(plan, signature, :back) > 1 { cost += charge }
   }
 
   cost

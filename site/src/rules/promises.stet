@@ -41,7 +41,7 @@ pub proof fn color_leaves_the_book_alone(job: Job, more: Job, before: Plan) {
 
 // Color can reach the estimate only through the number of plates.
 proof fn color_leaves_the_rates_alone(before: Plan, after: Plan) {
-  require is_recolored(before.job, after.job) and after.book == before.book
+  require color.is_same_book(before, after)
 
   spec signatures = before.book.signatures
   claim every it in signatures {
@@ -50,7 +50,7 @@ proof fn color_leaves_the_rates_alone(before: Plan, after: Plan) {
 
   claim signatures.sum(it => run_for(after.job, it.format))
     == signatures.sum(it => run_for(before.job, it.format))
-  claim black_total(after.job, signatures) == black_total(before.job, signatures)
+  claim black_total(after, signatures) == black_total(before, signatures)
 
   prove every it in signatures {
     run_for(after.job, it.format) == run_for(before.job, it.format)
@@ -62,7 +62,7 @@ proof fn color_leaves_the_rates_alone(before: Plan, after: Plan) {
 
   prove every it in signatures {
     every side: Side {
-      black_price(after.job, it, side) == black_price(before.job, it, side)
+      black_price(after, it, side) == black_price(before, it, side)
     }
   }
 }
@@ -83,17 +83,17 @@ pub proof fn free_color_costs_nothing(job: Job, more: Job, before: Plan) {
   spec signatures = before.book.signatures
   prove every sheet, it in signatures {
     every side: Side {
-      color_price(after.job, it, side) == color_price(before.job, it, side)
+      color_price(after, it, side) == color_price(before, it, side)
     }
   } by {
-    color.free_color_needs_no_plate(before, after.job, sheet, :front)
-    color.free_color_needs_no_plate(before, after.job, sheet, :back)  // Neither side gains a plate.
+    color.free_color_needs_no_plate(before, after, sheet, :front)
+    color.free_color_needs_no_plate(before, after, sheet, :back)  // Neither side gains a plate.
   }
 
   sum_same(
     signatures,
-    it => color_price(after.job, it, :front) + color_price(after.job, it, :back),
-    it => color_price(before.job, it, :front) + color_price(before.job, it, :back),
+    it => color_price(after, it, :front) + color_price(after, it, :back),
+    it => color_price(before, it, :front) + color_price(before, it, :back),
   )
 }
 
@@ -106,7 +106,8 @@ pub proof fn other_color_costs_one_side(job: Job, more: Job, before: Plan, spot:
 
   require ink(before, added) == :black
   require every page: Int {
-    more.color_pages.has(page) == (job.color_pages.has(page) or page == added)
+    more.color_pages.has(page)
+      == (job.color_pages.has(page) or page == before.folio_at(added).number)
   }
 
   spec signatures = before.book.signatures
@@ -121,20 +122,20 @@ pub proof fn other_color_costs_one_side(job: Job, more: Job, before: Plan, spot:
   prove charge == 3 * plate_price(before.job, signatures[spot.sheet].format)
   prove every sheet, it in signatures {
     every side: Side {
-      color_price(after.job, it, side)
-        == color_price(before.job, it, side)
+      color_price(after, it, side)
+        == color_price(before, it, side)
           + if sheet == spot.sheet and side == spot.side { charge } else { 0 }
     }
   } by {
-    color.one_page_colors_one_side(before, after.job, spot, sheet, :front)
-    color.one_page_colors_one_side(before, after.job, spot, sheet, :back)
+    color.one_page_colors_one_side(before, after, spot, sheet, :front)
+    color.one_page_colors_one_side(before, after, spot, sheet, :back)
   }
 
   sum_differs_at(
     signatures,
     spot.sheet,
-    it => color_price(after.job, it, :front) + color_price(after.job, it, :back),
-    it => color_price(before.job, it, :front) + color_price(before.job, it, :back),
+    it => color_price(after, it, :front) + color_price(after, it, :back),
+    it => color_price(before, it, :front) + color_price(before, it, :back),
   )
-  prove color_total(after.job, signatures) == color_total(before.job, signatures) + charge
+  prove color_total(after, signatures) == color_total(before, signatures) + charge
 }

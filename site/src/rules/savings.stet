@@ -57,11 +57,11 @@ spec fn Tip.is_true_of(self, job: Job) -> Bool {
 // a picture gray. Neither page is on the outside of the book.
 spec fn Change.is_fair_to(self, plan: Plan) -> Bool {
   :move_color(from, to) = self else return true
-  1 < from < plan.book.page_count
-    and 1 < to < plan.book.page_count
+  1 < plan.position_of(from) < plan.book.page_count
+    and 1 < plan.position_of(to) < plan.book.page_count
     and from <= plan.job.pages
     and plan.job.color_pages.has(from)
-    and color.ink(plan, to) == :free
+    and color.ink(plan, plan.position_of(to)) == :free
 }
 
 // The best tips, with the largest saving first. Pass the job as it was chosen, and not a plan's,
@@ -120,10 +120,12 @@ fn distinct_placements(take job: Job) -> List<Placement> {
 fn color_moves(plan: Plan) -> List<Change> {
   claim every move in result { move.is_fair_to(plan) }
 
-  free = color.pages_with(plan, :free).filter(page => is_inside(plan, page))
+  free = color.pages_with(plan, :free).filter(page => is_inside(plan, plan.position_of(page)))
   sides = color.press_sides(plan)
   prove every i, side in sides {
-    every page in side.ordered { page <= plan.job.pages and plan.job.color_pages.has(page) }
+    every position in side.ordered {
+      not plan.is_blank(position) and plan.job.color_pages.has(plan.folio_at(position).number)
+    }
   } by {
     prove side == sides[2 * (i / 2)] or side == sides[2 * (i / 2) + 1]
   }
@@ -134,9 +136,12 @@ fn color_moves(plan: Plan) -> List<Change> {
   for side in dearest_first {
     invariant every move in moves { move.is_fair_to(plan) }
 
-    [from] = side.ordered else continue
-    if not can_move(plan, from) { continue }
-    near = free.filter(page => (page - from).abs() <= longest_move and not side.pages.has(page))
+    [position] = side.ordered else continue
+    if not can_move(plan, position) { continue }
+    from = plan.folio_at(position).number
+    near = free.filter(
+      page => (page - from).abs() <= longest_move and not side.pages.has(plan.position_of(page))
+    )
     to = near.min_by(page => (page - from).abs()) else continue
     moves.push(:move_color(from, to))
     if moves.size == most_tips { break }
@@ -146,9 +151,9 @@ fn color_moves(plan: Plan) -> List<Change> {
 }
 
 // The outside pages stay where they are, and so do the halves of a color spread.
-fn can_move(plan: Plan, page: Int) -> Bool {
-  facing = if page % 2 == 0 { page + 1 } else { page - 1 }
-  is_inside(plan, page) and color.ink(plan, facing) != :color
+fn can_move(plan: Plan, position: Int) -> Bool {
+  facing = if position % 2 == 0 { position + 1 } else { position - 1 }
+  is_inside(plan, position) and color.ink(plan, facing) != :color
 }
 
-fn is_inside(plan: Plan, page: Int) -> Bool { 1 < page < plan.book.page_count }
+fn is_inside(plan: Plan, position: Int) -> Bool { 1 < position < plan.book.page_count }

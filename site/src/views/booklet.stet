@@ -1,4 +1,4 @@
-// The open booklet. Spread n has the pages 2n and 2n + 1, so the first and the last have only one.
+// The open booklet. Spread n has positions 2n and 2n + 1, so the first and the last have only one.
 import icons { Icon }
 import ../desk
 import ../rules/color
@@ -49,10 +49,10 @@ pub view Booklet(plan: Plan) {
         class="page-field"
         inputmode="numeric"
         aria-label="Open at page"
-        value={desk.open_position}
-        on.change={desk.open_at(value)}
+        value={plan.folio_at(desk.open_position).number}
+        on.change={desk.open_at(plan.position_of(value))}
       />
-      <span>"of {plan.book.page_count}"</span>
+      <span>"of {plan.folio_at(plan.book.page_count)}"</span>
     </div>
   </section>
 }
@@ -103,7 +103,7 @@ view PageButton(plan: Plan, position: Int, is_arriving: Bool) {
     class.right={not is_left}
     class.arriving={is_arriving}
     style.--pile="{min(leaves_under * plan.job.paper.caliper / 400, 10)}px"
-    aria-label="Color on open page {position}"
+    aria-label="Color on open page {plan.folio_at(position)}"
     aria-pressed={color.ink(plan, position) == :color}
     disabled={plan.is_blank(position)}
     on.click={desk.toggle_color(position)}
@@ -128,13 +128,14 @@ view TurningLeaf(plan: Plan, from: Int, to: Int) {
 view Caption(plan: Plan, position: Int) {
   <p class="caption">
     if plan.book.find(position) is some(spot) {
+      folio = plan.folio_at(position)
       charge = price.color_side(plan, plan.book.signatures[spot.sheet].format)
       <strong>
         match color.ink(plan, position) {
-          :color => "Page {position} is in color"
-          :free => "Page {position} can have color free"
-          :black => "Color on page {position} adds {dollars(charge)}"
-          :blank => "Page {position} is an added blank"
+          :color => "Page {folio} is in color"
+          :free => "Page {folio} can have color free"
+          :black => "Color on page {folio} adds {dollars(charge)}"
+          :blank => "Page {folio} is an added blank"
         }
       </strong>
       <small>"Sheet {spot.sheet + 1}, {spot.side.name}"</small>

@@ -38,7 +38,7 @@ pub view Folder(plan: Plan, signature: Signature) {
     />
     <p class="instruction" role="status">
       if @is_folded {
-        "Folded, with page {signature.first} on top and the rest in order under it"
+        "Folded, with page {plan.folio_at(signature.first)} on top and the rest in order under it"
       } else {
         "{signature.format.fold(@folds_made).label} ({@folds_made + 1} of {@fold_count})"
       }

@@ -15,23 +15,25 @@ pub view PageFace(plan: Plan, position: Int) {
   if not (1 <= position <= plan.book.page_count) { return }
 
   ink = color.ink(plan, position)
+  folio = plan.folio_at(position)
+  page = folio.number
 
   <div class="face ink-{ink.name}" class.verso={position % 2 == 0}>
     if ink == :blank {
       <span class="blank-mark">"Blank"</span>
-    } else if position == 1 {
+    } else if page == 1 {
       <div class="layout bleed"><Picture seed={0}/><span class="title">{plan.job.name}</span></div>
-    } else if position % 3 == 1 {
-      <div class="layout bleed"><Picture seed={position}/></div>
-    } else if position % 3 == 2 {
-      <div class="layout feature"><Picture seed={position}/><div class="lines"></div></div>
+    } else if page % 3 == 1 {
+      <div class="layout bleed"><Picture seed={page}/></div>
+    } else if page % 3 == 2 {
+      <div class="layout feature"><Picture seed={page}/><div class="lines"></div></div>
     } else {
       <div class="layout listing">
-        <Picture seed={position}/><div class="lines"></div>
-        <div class="lines"></div><Picture seed={position + 2}/>
+        <Picture seed={page}/><div class="lines"></div>
+        <div class="lines"></div><Picture seed={page + 2}/>
       </div>
     }
-    <span class="folio">"{position}"</span>
+    <span class="folio">"{folio}"</span>
   </div>
 }
 

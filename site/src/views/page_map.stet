@@ -24,21 +24,22 @@ pub view PageMap(plan: Plan) {
 }
 
 view SideRow(plan: Plan, signature: Signature, side: Side) {
-  <div class="side-row" class.has-color={color.needs_color(plan.job, signature, side)}>
+  <div class="side-row" class.has-color={color.needs_color(plan, signature, side)}>
     <span>{side.label}</span>
     <div class="tiles">
       for position in signature.pages_on(side).sorted() {
         ink = color.ink(plan, position)
+        folio = plan.folio_at(position)
         <button
           class="plain tile ink-{ink.name}"
           class.open={position / 2 == desk.open_position / 2}
-          aria-label="Page {position}: {ink.label}"
+          aria-label="Page {folio}: {ink.label}"
           on.click={
             desk.open_at(position)
             if ink != :blank { desk.toggle_color(position) }
           }
         >
-          "{position}"
+          "{folio}"
         </button>
       }
     </div>

@@ -3,7 +3,6 @@ import icons { Icon }
 import ../desk
 import ../rules/color
 import ../rules/folding { Side }
-import ../rules/folio
 import ../rules/imposition
 import ../rules/page_ranges
 import ../rules/plan { Plan }
@@ -19,7 +18,7 @@ pub view Sheets(plan: Plan) {
   <section class="panel" aria-label="The flat sheet">
     <header class="row">
       <h2>"Sheet {sheet + 1} of {count}"</h2>
-      <span class="muted sheet-pages">{page_ranges.with_noun(folio.numbered(signature.pages()))}</span>
+      <span class="muted sheet-pages">{page_ranges.with_noun(plan.folios(signature.pages()))}</span>
       <button
         class="icon end"
         aria-label="Previous sheet"
@@ -65,7 +64,7 @@ view FlatSide(plan: Plan, sheet: Int, side: Side) {
         <button
           class="plain slot"
           class.upside-down={imposition.is_upside_down(signature.format, slot)}
-          aria-label="Color on flat page {position}"
+          aria-label="Color on flat page {plan.folio_at(position)}"
           aria-pressed={printed.ordered.has(position)}
           disabled={plan.is_blank(position)}
           on.click={desk.toggle_color(position)}

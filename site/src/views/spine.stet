@@ -102,7 +102,7 @@ view OpenLeaf(plan: Plan, position: Int) {
   <path class="measure" d="M{x} {y}V8h-6"/>
   <circle class="bookmark" cx={x} cy={y} r="4"/>
   <text class="page-creep" x={x - 10.0} y="12" text-anchor="end">
-    "Page {position} creeps {millimeters(plan.creep(position))}"
+    "Page {plan.folio_at(position)} creeps {millimeters(plan.creep(position))}"
   </text>
 }
 

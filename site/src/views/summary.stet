@@ -1,6 +1,5 @@
 import ../rules/color
 import ../rules/folding { Format }
-import ../rules/folio
 import ../rules/page_ranges
 import ../rules/plan { Plan }
 import ../rules/price
@@ -9,7 +8,7 @@ import ../rules/words { dollars, inches, millimeters }
 pub view Summary(plan: Plan) {
   live cost = price.estimate(plan)
   live sides = color.press_sides(plan)
-  live blanks = plan.blanks()
+  live blanks = plan.folios(plan.blanks())
 
   <dl class="summary">
     <Figure name="Signatures" figure="{plan.book.signatures.size}" detail={signature_counts(plan)}/>
@@ -17,7 +16,7 @@ pub view Summary(plan: Plan) {
       name="Added blanks"
       figure="{@blanks.size}"
       detail={
-        if @blanks.is_empty() { "The sheets are full" } else { page_ranges.with_noun(folio.numbered(@blanks)) }
+        if @blanks.is_empty() { "The sheets are full" } else { page_ranges.with_noun(@blanks) }
       }
     />
     <Figure name="Spine" figure={millimeters(plan.thickness())} detail={inches(plan.thickness())}/>

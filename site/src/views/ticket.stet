@@ -3,7 +3,7 @@ import fields
 import icons { Icon }
 import extra/data_table { Query }
 import ../rules/color { PressSide }
-import ../rules/folio
+import ../rules/folio { Folio }
 import ../rules/job { most_pages }
 import ../rules/page_ranges
 import ../rules/plan { Plan }
@@ -22,8 +22,14 @@ pub view Ticket(plan: Plan) {
     </header>
     <div class="facts"><Specification plan={plan}/><Costs plan={plan}/></div>
     <dl class="color-facts">
-      <Fact name="Color ordered" text={pages_or_none(color.pages_with(plan, :color))}/>
-      <Fact name="Color at no extra cost" text={pages_or_none(color.pages_with(plan, :free))}/>
+      <Fact
+        name="Color ordered"
+        text={pages_or_none(folio.numbered(color.pages_with(plan, :color)))}
+      />
+      <Fact
+        name="Color at no extra cost"
+        text={pages_or_none(folio.numbered(color.pages_with(plan, :free)))}
+      />
     </dl>
     if color_panel.mistake is some(mistake) { <p class="danger" role="alert">{mistake}</p> }
     if color_panel.past_the_end(plan.job) is some(warning) { <p class="warning">{warning}</p> }
@@ -33,12 +39,12 @@ pub view Ticket(plan: Plan) {
 
 view Fact(name: Str, text: Str) { <div><dt>{name}</dt><dd>{text}</dd></div> }
 
-fn pages_or_none(pages: [Int]) -> Text {
-  if pages.is_empty() { "None" } else { page_ranges.with_noun(folio.numbered(pages)) }
+fn pages_or_none(pages: [Folio]) -> Text {
+  if pages.is_empty() { "None" } else { page_ranges.with_noun(pages) }
 }
 
-fn pages_or_dash(pages: [Int]) -> Text {
-  if pages.is_empty() { "–" } else { page_ranges.write(pages) }
+fn pages_or_dash(pages: [Folio]) -> Text {
+  if pages.is_empty() { "–" } else { page_ranges.write_folios(pages) }
 }
 
 view Specification(plan: Plan) {
@@ -52,7 +58,7 @@ view Specification(plan: Plan) {
   <dl class="specification">
     <Fact name="Copies" text={plan.job.copies.with_commas()}/>
     <Fact name="Pages" text="{plan.job.pages} supplied, {plan.book.page_count} bound"/>
-    <Fact name="Added blanks" text={pages_or_none(plan.blanks())}/>
+    <Fact name="Added blanks" text={pages_or_none(plan.folios(plan.blanks()))}/>
     <Fact name="Page size" text={plan.job.size.label}/>
     <Fact name="Paper" text="{plan.job.paper.label}, {plan.job.sheet.label}"/>
     <Fact name="Signatures" text={signature_counts(plan)}/>
@@ -102,11 +108,11 @@ fn line_for(plan: Plan, printed: PressSide) -> Line {
   format = plan.book.signatures[printed.sheet].format
   Line {
     side: "Sheet {printed.sheet + 1} {printed.side.name}",
-    pages: page_ranges.write(printed.pages),
+    pages: page_ranges.write_folios(plan.folios(printed.pages)),
     inks: printed.inks(),
-    ordered: pages_or_dash(printed.ordered),
-    free: pages_or_dash(printed.free),
-    blanks: pages_or_dash(printed.blanks),
+    ordered: pages_or_dash(plan.folios(printed.ordered)),
+    free: pages_or_dash(plan.folios(printed.free)),
+    blanks: pages_or_dash(plan.folios(printed.blanks)),
     run: "{price.press_run(plan, format).with_commas()}, {plan.copies_per_sheet(format)}-up",
   }
 }

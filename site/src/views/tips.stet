@@ -16,7 +16,7 @@ pub view Tips(plan: Plan) {
         <button
           class="small"
           aria-label="Save {dollars(tip.saving)}: {describe(plan, tip)}"
-          on.click={follow(tip)}
+          on.click={follow(plan, tip)}
         >
           "Save {dollars(tip.saving)}"
         </button>
@@ -28,9 +28,9 @@ pub view Tips(plan: Plan) {
   </section>
 }
 
-fn follow(tip: Tip) {
+fn follow(plan: Plan, tip: Tip) {
   desk.change(tip.change.applied_to(desk.current))
-  if tip.change is :move_color(_, to) { desk.open_at(to) }
+  if tip.change is :move_color(_, to) { desk.open_at(plan.position_of(to)) }
 }
 
 fn describe(plan: Plan, tip: Tip) -> Text {
