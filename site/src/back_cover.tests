@@ -1,0 +1,92 @@
+// A stapled book is its own cover, so its blanks go just before the customer's last page.
+import test_tabs { BrowserTab, css, open_tab, wait }
+import ./steps { enter, figures }
+
+with test_tabs
+
+fn first_sheet(tab: BrowserTab) -> List<Text> {
+  tiles = tab.texts(css(".signature:first-child .tile"))
+  tiles.chunks(tiles.size / 2).map(side => side.join(" "))
+}
+
+fn offers_to_move_color(tab: BrowserTab) -> Bool { tab.screen().contains("Move the color") }
+
+test "the sample ends with two blanks that face each other, and then page 54 alone" {
+  tab = open_tab("/")
+  expect first_sheet(tab) == ["1 4 5 8 49 52 53 54", "2 3 6 7 50 51 53a 53b"]
+  expect tab.is_visible("Page 54: Free color") and figures(tab)[4] == "$1,679.35"
+  tab.type("Spread", "27")
+  wait(1s)
+  expect tab.texts(css(".page:disabled .ink-blank .folio")) == ["53a", "53b"]
+  tab.click("Next spread")
+  wait(1s)
+  expect tab.texts(css(".page .folio")) == ["54"] and tab.is_disabled("Next spread")
+  tab.click("Job ticket")
+  expect tab.texts(css(".specification dd"))[1..3] == ["54 supplied, 56 bound", "Pages 53a–53b"]
+}
+
+test "both covers share a color side, and a glued book keeps its blanks at the back" {
+  tab = open_tab("/")
+  expect offers_to_move_color(tab)
+  enter(tab, "Color pages", "1, 54")
+  expect figures(tab)[3..] == ["1 of 8", "$1,344.55"] and not offers_to_move_color(tab)
+  expect tab.texts(css(".binding .price")) == ["$1,344.55", "$2,172.95"]
+  tab.click("Glued")
+  expect tab.texts(css(".binding .price")) == ["$1,344.55", "$2,172.95"]
+  expect tab.is_visible("Pages 55–56") and tab.texts(css(".tiles .ink-color")) == ["1", "54"]
+}
+
+test "an old link's color on a blank's former number is still past the last page" {
+  tab = open_tab(
+    "/?name=&pages=30&copies=2000&color=1,30-31&size=letter&paper=gloss_80&sheet=standard&binding=stapled&leftovers=fewest_blanks&placement=last"
+  )
+  tab.click("Job ticket")
+  expect figures(tab)[4] == "$1,249.25"
+  expect tab.texts(css(".specification dd"))[2] == "Pages 29a–29b"
+  expect tab.texts(css(".color-facts dd")) == ["Pages 1, 30", "Pages 4–5, 8, 25, 28–29"]
+  expect tab.is_visible("Past the last page, and not counted: 31.")
+}
+
+test "seven blanks all go before the back cover, and none of them is free" {
+  tab = open_tab("/")
+  enter(tab, "Pages", "41")
+  enter(tab, "Color pages", "1, 41")
+  tab.type("Leftover pages", "All on one sheet")
+  expect figures(tab)[1] == "7" and tab.is_visible("Pages 40a–40g")
+  expect first_sheet(tab)[0] == "1 4 5 8 40a 40d 40e 41" and figures(tab)[4] == "$1,131.31"
+  tab.click("Job ticket")
+  expect tab.texts(css("tbody tr:first-child span"))[1..6]
+    == ["1, 4–5, 8, 40a, 40d–40e, 41", "Full color", "1, 41", "4–5, 8", "40a, 40d–40e"]
+}
+
+test "no tip moves a picture onto the back cover" {
+  tab = open_tab("/")
+  enter(tab, "Pages", "53")
+  enter(tab, "Color pages", "1, 49, 51-52")
+  expect not offers_to_move_color(tab)
+}
+
+test "the blanks go by the binding that stands in" {
+  tab = open_tab("/")
+  tab.click("Glued")
+  enter(tab, "Pages", "22")
+  expect tab.is_visible("Can’t be glued, so it’s stapled") and tab.is_visible("Pages 21a–21b")
+}
+
+test "a click on the back cover orders color by its own number, wherever it's drawn" {
+  tab = open_tab("/")
+  enter(tab, "Color pages", "1")
+  tab.click("Page 54: Free color")
+  expect tab.value("Color pages") == "1, 54"
+  expect tab.texts(css(".page-creep")) == ["Page 54 creeps 0.0 mm"]
+  tab.click("Color on open page 54")
+  expect tab.value("Color pages") == "1"
+  tab.click("Sheets and folds")
+  expect tab.is_visible("Pages 1–8, 49–53, 53a–53b, 54")
+  tab.click("Color on flat page 54")
+  expect tab.value("Color pages") == "1, 54"
+  tab.click("Undo")
+  tab.click("Color 7 free pages")
+  tab.reload()
+  expect tab.value("Color pages") == "1, 4–5, 8, 49, 52–54" and figures(tab)[4] == "$1,344.55"
+}
