@@ -119,6 +119,13 @@ pub fn Plan.blanks(self) -> List<Int> {
   List.filled_by(@book.page_count - @job.pages, index => @job.pages + 1 + index)
 }
 
+// A stapled book is its own cover, so its two outside pages are the customer's first and last.
+pub proof fn Plan.keeps_its_covers(self) {
+  require @job.binding == :stapled
+  claim @folio_at(1) == Folio { number: 1 } and not @is_blank(1)
+  claim @folio_at(@book.page_count) == Folio { number: @job.pages } and not @is_blank(@book.page_count)
+}
+
 // A signature is printed as many times as it fits on the press sheet, which is then cut apart.
 pub fn Plan.copies_per_sheet(self, format: Format) -> Int {
   claim (result >= 1) == @job.sheet.holds(format, @job.size, @job.binding)

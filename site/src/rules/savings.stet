@@ -54,12 +54,14 @@ spec fn Tip.is_true_of(self, job: Job) -> Bool {
 }
 
 // Color only moves from a page that has it to a free page that doesn't, so no tip saves by leaving
-// a picture gray. Neither page is on the outside of the book.
+// a picture gray. Neither page is on the outside of the book, where a stapled one has the
+// customer's first and last.
 spec fn Change.is_fair_to(self, plan: Plan) -> Bool {
   :move_color(from, to) = self else return true
   1 < plan.position_of(from) < plan.book.page_count
     and 1 < plan.position_of(to) < plan.book.page_count
     and from <= plan.job.pages
+    and (plan.job.binding != :stapled or (1 < from < plan.job.pages and 1 < to < plan.job.pages))
     and plan.job.color_pages.has(from)
     and color.ink(plan, plan.position_of(to)) == :free
 }
