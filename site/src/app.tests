@@ -9,13 +9,13 @@ test "the summary gives the sample's figures" {
   // Paper is $489.75, black $458.40, color $511.20, folding $120 and staples $100.
   expect figures(tab) == ["4", "2", "2.8 mm", "3 of 8", "$1,679.35"]
   expect tab.texts(css(".summary .detail"))
-    == ["3 × 16 + 1 × 8 pages", "Pages 55–56", "0.110 in", "Color adds $511.20", "$1.68 a copy"]
+    == ["3 × 16 + 1 × 8 pages", "Pages 53a–53b", "0.110 in", "Color adds $511.20", "$1.68 a copy"]
 }
 
 test "the summary shows a single blank, and says when there's none" {
   tab = open_tab("/")
   enter(tab, "Pages", "55")
-  expect figures(tab)[1] == "1" and tab.texts(css(".summary .detail"))[1] == "Page 56"
+  expect figures(tab)[1] == "1" and tab.texts(css(".summary .detail"))[1] == "Page 54a"
   enter(tab, "Pages", "56")
   expect figures(tab)[1] == "0" and tab.texts(css(".summary .detail"))[1] == "The sheets are full"
 }

@@ -11,6 +11,7 @@ test "the booklet opens to any spread, and says what color costs there" {
     == ["Color on page 6 adds $176.40", "Color on page 7 adds $176.40"]
   tab.type("Spread", "4")
   expect tab.texts(css(".caption small")) == ["Sheet 1, front", "Sheet 2, front"]
+  tab.click("Glued")
   enter(tab, "Open at page", "55")
   wait(1s)
   expect tab.texts(css(".page .folio")) == ["54", "55"]
@@ -22,9 +23,10 @@ test "an open page is drawn on its own side, in its own ink, and a blank is mark
   expect tab.texts(css(".page.left .ink-color .folio")) == ["4"]
   expect tab.texts(css(".page.right .ink-free .folio")) == ["5"]
   expect tab.texts(css(".page[aria-pressed=true] .folio")) == ["4"]
-  enter(tab, "Open at page", "55")
+  enter(tab, "Pages", "55")
+  enter(tab, "Open at page", "54")
   wait(1s)
-  expect tab.texts(css(".page.left .ink-black .folio")) == ["54"] and tab.is_visible("of 56")
+  expect tab.texts(css(".page.left .ink-black .folio")) == ["54"] and tab.is_visible("of 55")
   expect tab.count(css(".blank-mark")) == 1
     and tab.texts(css(".page.right .blank-mark")) == ["Blank"]
   expect tab.texts(css(".caption small")) == ["Sheet 1, back", "Sheet 1, back"]
@@ -37,7 +39,7 @@ test "the first and last pages stand alone" {
   expect tab.texts(css(".page .folio")) == ["1"] and tab.is_disabled("Previous spread")
   enter(tab, "Open at page", "999")
   wait(1s)
-  expect tab.texts(css(".page .folio")) == ["56"] and tab.is_disabled("Next spread")
+  expect tab.texts(css(".page .folio")) == ["54"] and tab.is_disabled("Next spread")
 }
 
 test "a turning leaf has the old page on one face and the new one on the other" {
@@ -70,12 +72,13 @@ test "color costs what its caption said" {
 
 test "the map has every page once, and shows the blanks" {
   tab = open_tab("/")
-  expect tab.texts(css(".tiles .tile")).filter_map(it => it.to_int()).sorted()
-    == List.filled_by(56, i => i + 1)
+  expect tab.texts(css(".tiles .tile")).sorted()
+    == (List.filled_by(54, i => "{i + 1}") + ["53a", "53b"]).sorted()
   expect tab.texts(css(".signature:last-child .tile"))
     == ["25", "28", "29", "32", "26", "27", "30", "31"]
-  expect tab.texts(css(".tiles .ink-blank")) == ["56", "55"]  // The front comes first.
-  tab.click("Page 55: Added blank")
+  expect tab.texts(css(".tiles .ink-blank")) == ["53a", "53b"]
+  tab.click("Page 53b: Added blank")
+  expect tab.is_visible("Page 53b is an added blank") and tab.is_disabled("Undo")
   enter(tab, "Pages", "56")
   expect tab.is_visible("Page 55: Black only")
 }

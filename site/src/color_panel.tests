@@ -63,8 +63,8 @@ test "color that's past the end is set aside, and comes back with its pages" {
 
 test "taking every free page costs nothing, and clearing the color saves all of its price" {
   tab = open_tab("/")
-  tab.click("Color 14 free pages")
-  expect tab.count(css(".tiles .ink-color")) == 19 and figures(tab)[4] == "$1,679.35"
+  tab.click("Color 15 free pages")
+  expect tab.count(css(".tiles .ink-color")) == 20 and figures(tab)[4] == "$1,679.35"
   expect tab.is_disabled("No free pages") and figures(tab)[3] == "3 of 8"
   tab.click("Clear all color")
   expect figures(tab)[3..] == ["0 of 8", "$1,168.15"]
@@ -73,8 +73,8 @@ test "taking every free page costs nothing, and clearing the color saves all of 
 test "color on the last page counts, and taking the free pages keeps what's set aside" {
   tab = open_tab("/")
   enter(tab, "Pages", "11")
-  tab.click("Color 4 free pages")
-  expect tab.value("Color pages") == "1–4, 9–11, 28–29"
+  tab.click("Color 1 free page")
+  expect tab.value("Color pages") == "1, 4, 9, 11, 28–29"
   expect tab.is_visible("Past the last page, and not counted: 28–29.")
 }
 

@@ -32,7 +32,7 @@ pub fn redo_change() {
 var bookmark = Folio { number: 4 }
 
 // The page that the booklet is open at. The other drawings follow it too.
-pub live open_position = @planned?.position_of(@bookmark.number) else 1
+pub live open_position = @planned?.nearest(@bookmark) else 1
 
 pub fn open_at(position: Int) {
   if @planned is some(planned) {

@@ -18,8 +18,8 @@ test "a flat sheet shows its color and its blanks, which can't be colored" {
   tab = open_tab("/")
   tab.click("Sheets and folds")
   expect tab.texts(css(".slot[aria-pressed=true] .folio")) == ["4", "1"]
-  expect tab.texts(css(".slot .ink-free .folio")) == ["5", "52", "49", "8", "53"]
-  expect tab.texts(css(".slot:disabled .folio")) == ["56", "55"]
+  expect tab.texts(css(".slot .ink-free .folio")) == ["5", "52", "49", "8", "53", "54"]
+  expect tab.texts(css(".slot:disabled .folio")) == ["53b", "53a"]
   expect tab.count(css(".slot .blank-mark")) == 2
   expect tab.count(css(".flat-front .has-color")) == 1
     and tab.count(css(".flat-back .has-color")) == 0

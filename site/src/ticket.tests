@@ -7,8 +7,8 @@ test "the ticket lists each side, with its free pages and blanks" {
   tab = open_tab("/")
   tab.click("Job ticket")
   expect tab.texts(css("tbody tr span")).chunks(7).map(cells => cells.join(" | ")) == [
-    "Sheet 1 front | 1, 4–5, 8, 49, 52–53, 56 | Full color | 1, 4 | 5, 8, 49, 52–53 | 56 | 1,150, 1-up",
-    "Sheet 1 back | 2–3, 6–7, 50–51, 54–55 | Black | – | – | 55 | 1,150, 1-up",
+    "Sheet 1 front | 1, 4–5, 8, 49, 52–54 | Full color | 1, 4 | 5, 8, 49, 52–54 | – | 1,150, 1-up",
+    "Sheet 1 back | 2–3, 6–7, 50–51, 53a–53b | Black | – | – | 53a–53b | 1,150, 1-up",
     "Sheet 2 front | 9, 12–13, 16, 41, 44–45, 48 | Black | – | – | – | 1,150, 1-up",
     "Sheet 2 back | 10–11, 14–15, 42–43, 46–47 | Full color | 11 | 10, 14–15, 42–43, 46–47 | – | 1,150, 1-up",
     "Sheet 3 front | 17, 20–21, 24, 33, 36–37, 40 | Black | – | – | – | 1,150, 1-up",
@@ -17,7 +17,7 @@ test "the ticket lists each side, with its free pages and blanks" {
     "Sheet 4 back | 26–27, 30–31 | Black | – | – | – | 650, 2-up",
   ]
   expect tab.texts(css(".color-facts dd"))
-    == ["Pages 1, 4, 11, 28–29", "Pages 5, 8, 10, 14–15, 25, 32, 42–43, 46–47, 49, 52–53"]
+    == ["Pages 1, 4, 11, 28–29", "Pages 5, 8, 10, 14–15, 25, 32, 42–43, 46–47, 49, 52–54"]
   expect tab.texts(css(".costs dd"))
     == ["$489.75", "$458.40", "$511.20", "$120.00", "$100.00", "$1,679.35"]
 }

@@ -11,9 +11,9 @@ test "the free pages depend on the binding" {
 test "a blank is never in color, and never makes its side color" {
   booklet = planned(Job { pages: 14, color_pages: [1, 15, 99] })
   expect press_sides(booklet).map(side => side.plates) == [4, 1]
-  expect pages_with(booklet, :free) == [4, 5, 8, 9, 12, 13]
+  expect pages_with(booklet, :free) == [4, 5, 8, 9, 12, 13, 14]
   expect List.filled_by(16, i => i + 1).filter(position => ink(booklet, position) == :blank)
-    == [15, 16]
+    == [14, 15]
 }
 
 test "a side that has only blanks takes no plate" {
@@ -21,10 +21,24 @@ test "a side that has only blanks takes no plate" {
   expect sides[8..].map(side => (side.pages, side.plates)) == [([65, 68], 1), ([66, 67], 0)]
 }
 
+// What a reader finds on leafing through the book, worked out from the job alone.
+fn leafed_through(job: Job, blank_count: Int) -> List<Text> {
+  var names = List.filled_by(job.pages, i => "{i + 1}")
+  for i in 0..blank_count {
+    if job.binding == :stapled {
+      names.insert(names.size - 1, "{job.pages - 1}{"abcdefghijklmnopqrstuvwxyz"[i..i + 1]}")
+    } else {
+      names.push("{names.size + 1}")
+    }
+  }
+
+  names
+}
+
 test "the sides of any job list each of its pages and blanks once" (job: Job) {
   booklet = plan.choose(job) else return
   sides = press_sides(booklet)
-  expect sides.flat_map(side => side.pages).sorted()
-    == List.filled_by(job.pages, i => i + 1) + booklet.blanks()
+  expect booklet.folios(sides.flat_map(side => side.pages).sorted()).map(folio => "{folio}")
+    == leafed_through(booklet.job, booklet.blanks().size)
   expect sides.flat_map(side => side.blanks).sorted() == booklet.blanks()
 }

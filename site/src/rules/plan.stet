@@ -99,31 +99,88 @@ pub fn Plan.thickness(self) -> Int {
   @book.page_count / 2 * @job.paper.caliper
 }
 
+// The blanks go at the back, but a stapled book is its own cover, so they go inside that.
+fn Plan.pages_before_blanks(self) -> Int {
+  if @job.binding == :stapled { @job.pages - 1 } else { @job.pages }
+}
+
+fn Plan.blank_count(self) -> Int { @book.page_count - @job.pages }
+
+pub fn Plan.is_blank(self, position: Int) -> Bool {
+  @pages_before_blanks() < position <= @pages_before_blanks() + @blank_count()
+}
+
 // What the page at a position is called.
-pub fn Plan.folio_at(self, position: Int) -> Folio { Folio { number: position } }
+pub fn Plan.folio_at(self, position: Int) -> Folio {
+  before = @pages_before_blanks()
+  if @job.binding != :stapled or position <= before { return Folio { number: position } }
+  if @is_blank(position) { return Folio { number: before, letter: position - before } }
+  Folio { number: @job.pages }
+}
 
 pub fn Plan.folios(self, positions: [Int]) -> List<Folio> {
   positions.map(position => @folio_at(position))
 }
 
 // Where the page with this number is bound. Any number past the end gives the last position.
-pub fn Plan.position_of(self, page: Int) -> Int { min(page, @book.page_count) }
-
-pub fn Plan.is_blank(self, position: Int) -> Bool { position > @job.pages }
-
-// The blanks that fill out the sheets, which go at the back of the book.
-pub fn Plan.blanks(self) -> List<Int> {
-  claim @job.pages + result.size == @book.page_count
-  claim every index, position in result { position == @job.pages + 1 + index }
-
-  List.filled_by(@book.page_count - @job.pages, index => @job.pages + 1 + index)
+pub fn Plan.position_of(self, page: Int) -> Int {
+  if page < @folio_at(@book.page_count).number { page } else { @book.page_count }
 }
 
-// A stapled book is its own cover, so its two outside pages are the customer's first and last.
+// Where a folio is bound. If the book has no such blank, this goes by its number alone.
+pub fn Plan.nearest(self, folio: Folio) -> Int {
+  claim if folio.number >= 1 { 1 <= result <= @book.page_count }
+  claim every position in 1..=@book.page_count {
+    if @folio_at(position) == folio { result == position }
+  }
+
+  @blanks().first_where(position => @folio_at(position) == folio) else @position_of(folio.number)
+}
+
+// The positions of the blanks that fill out the sheets.
+pub fn Plan.blanks(self) -> List<Int> {
+  claim @job.pages + result.size == @book.page_count
+  claim every position in 1..=@book.page_count { result.has(position) == @is_blank(position) }
+
+  // In a stapled book they're just before the last page, and are lettered after the one that they
+  // follow. In any other they're at the very back, and are numbered on.
+  claim every index, position in result {
+    if @job.binding == :stapled {
+      position == @job.pages + index
+        and @folio_at(position) == Folio { number: @job.pages - 1, letter: index + 1 }
+    } else {
+      position == @job.pages + 1 + index and @folio_at(position) == Folio { number: position }
+    }
+  }
+
+  // There are letters enough for them.
+  claim result.size <= 26
+
+  List.filled_by(@blank_count(), index => @pages_before_blanks() + 1 + index)
+}
+
+// The customer's pages are bound in order and under their own numbers, and all the rest are blanks.
+pub proof fn Plan.binds_each_page_once(self) {
+  claim every page in 1..=@job.pages {
+    position = @position_of(page)
+    1 <= position <= @book.page_count
+      and not @is_blank(position)
+      and @folio_at(position) == Folio { number: page }
+  }
+
+  claim every page in 1..@job.pages { @position_of(page) < @position_of(page + 1) }
+  claim every position in 1..=@book.page_count {
+    page = @folio_at(position).number
+    @is_blank(position) or (1 <= page <= @job.pages and @position_of(page) == position)
+  }
+}
+
+// A stapled book's two outside pages are the customer's first and last.
 pub proof fn Plan.keeps_its_covers(self) {
   require @job.binding == :stapled
   claim @folio_at(1) == Folio { number: 1 } and not @is_blank(1)
-  claim @folio_at(@book.page_count) == Folio { number: @job.pages } and not @is_blank(@book.page_count)
+  claim @folio_at(@book.page_count) == Folio { number: @job.pages }
+    and not @is_blank(@book.page_count)
 }
 
 // A signature is printed as many times as it fits on the press sheet, which is then cut apart.

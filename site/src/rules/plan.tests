@@ -4,9 +4,9 @@ fn sizes(job: Job) -> List<Int> { planned(job).book.signatures.map(it => it.form
 
 test "leftover pages go on short signatures, or on one that's filled with blanks" {
   expect sizes(Job { pages: 42 }) == [16, 16, 8, 4]
-  expect planned(Job { pages: 42 }).blanks() == [43, 44]
+  expect planned(Job { pages: 42 }).blanks() == [42, 43]
   expect sizes(Job { pages: 42, leftovers: :one_sheet }) == [16, 16, 16]
-  expect planned(Job { pages: 42, leftovers: :one_sheet }).blanks() == [43, 44, 45, 46, 47, 48]
+  expect planned(Job { pages: 42, leftovers: :one_sheet }).blanks() == [42, 43, 44, 45, 46, 47]
   expect sizes(Job { pages: 42, placement: :first }) == [8, 4, 16, 16]
   expect sizes(Job { pages: 42, placement: :middle }) == [16, 8, 4, 16]
 }

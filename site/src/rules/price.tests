@@ -28,11 +28,12 @@ test "free pages cost nothing, and any other page costs one side" (
     == total(job)
 
   page = Int(extra) % job.pages + 1
-  spot = plan.book.find(page) else panic("the page is missing")
+  spot = plan.book.find(plan.position_of(page)) else panic("the page is missing")
   charge = color_side(plan, plan.book.signatures[spot.sheet].format)
   expect charge > 0
   expect total(Job { ..job, color_pages: job.color_pages + [page] })
-    == estimate(plan).total() + if color.ink(plan, page) == :black { charge } else { 0 }
+    == estimate(plan).total()
+      + if color.ink(plan, plan.position_of(page)) == :black { charge } else { 0 }
 }
 
 test "an odd number of copies rounds a shared sheet's run up" {

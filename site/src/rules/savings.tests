@@ -20,6 +20,12 @@ test "color isn't moved onto an outside page either" {
   expect color_moves(planned(Job { pages: 16, color_pages: [1, 15] })) == [:move_color(15, 13)]
 }
 
+test "the back cover makes no spread with the page before it" {
+  // Page 14 faces the blank 14a.
+  job = Job { pages: 15, color_pages: [14, 15] }
+  expect color_moves(planned(job)) == [:move_color(14, 13)]
+}
+
 test "three tips are offered when there are more" {
   // Each of the four inner pages is alone on its side, which costs 3 × $58.80.
   found = tips(Job { pages: 64, color_pages: [1, 7, 12, 14, 20] })
@@ -78,11 +84,13 @@ fn every_saving(job: Job) -> List<Int> {
   var others = PressSheet.all.map(sheet => Job { ..job, sheet })
     + Leftovers.all.map(leftovers => Job { ..job, leftovers })
     + Placement.all.map(placement => Job { ..job, placement })
+  back = if before.job.binding == :stapled { job.pages } else { before.book.page_count }
   for from in color.pages_with(before, :color) {
-    is_half_a_spread = job.color_pages.any(page => page != from and page / 2 == from / 2)
-    if from == 1 or from == before.book.page_count or is_half_a_spread { continue }
+    is_half_a_spread =
+      job.color_pages.any(page => page != from and page != back and page / 2 == from / 2)
+    if from == 1 or from == back or is_half_a_spread { continue }
     near = color.pages_with(before, :free)
-      .filter(to => from - 4 <= to <= from + 4 and to != 1 and to != before.book.page_count)
+      .filter(to => from - 4 <= to <= from + 4 and to != 1 and to != back)
     moved = near.map(to => job.with_color(from, false).with_color(to, true))
     if moved.min_by(other => price.estimate(planned(other)).total()) is some(best) {
       others.push(best)
