@@ -90,3 +90,30 @@ test "a click on the back cover orders color by its own number, wherever it's dr
   tab.reload()
   expect tab.value("Color pages") == "1, 4–5, 8, 49, 52–54" and figures(tab)[4] == "$1,344.55"
 }
+
+test "the booklet opens at a page or a blank by its name" {
+  tab = open_tab("/")
+  expect tab.is_visible("of 54")
+  for (typed, spread) in [
+    ("54", "54"), ("53", "52 53"), ("53b", "53a 53b"), ("55", "54"), ("12a", "12 13"),
+  ] {
+    enter(tab, "Open at page", typed)
+    wait(1s)
+    expect tab.texts(css(".page .folio")).join(" ") == spread
+  }
+
+  tab.type("Spread", "27")
+  expect tab.value("Open at page") == "53a"
+  expect tab.texts(css(".page-creep")) == ["Page 53a creeps 0.1 mm"]
+}
+
+test "the last page stays open when a binding or a page count moves it" {
+  tab = open_tab("/")
+  enter(tab, "Open at page", "54")
+  tab.click("Glued")
+  expect tab.texts(css(".tile.open")) == ["54", "55"]
+  tab.click("Stapled")
+  expect tab.texts(css(".tile.open")) == ["54"]
+  enter(tab, "Pages", "60")
+  expect tab.texts(css(".tile.open")) == ["54", "55"]
+}

@@ -9,4 +9,13 @@ pub Folio is Shown {
   }
 }
 
+pub Folio is FromText {
+  fn read(text: Str) -> Folio? {
+    if text.to_int() is some(number) { return Folio { number } }
+    last = try text.lower_ascii().bytes.last()
+    if last is not 'a'..='z' { return none }
+    Folio { number: try text[..text.size - 1].to_int(), letter: Int(last - 'a') + 1 }
+  }
+}
+
 pub fn numbered(pages: [Int]) -> List<Folio> { pages.map(number => Folio { number }) }

@@ -49,8 +49,8 @@ pub view Booklet(plan: Plan) {
         class="page-field"
         inputmode="numeric"
         aria-label="Open at page"
-        value={plan.folio_at(desk.open_position).number}
-        on.change={desk.open_at(plan.position_of(value))}
+        value={plan.folio_at(desk.open_position)}
+        on.change={desk.open_at(plan.nearest(value))}
       />
       <span>"of {plan.folio_at(plan.book.page_count)}"</span>
     </div>
