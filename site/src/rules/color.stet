@@ -111,6 +111,11 @@ pub proof fn one_page_colors_one_side(plan: Plan, more: Plan, spot: Spot, sheet:
   claim needs_color(more, signature, side) == (is_its_side or needs_color(plan, signature, side))
 
   prove plan.book.find(added) == spot
+  prove every position in 1..=plan.book.page_count {
+    is_ordered(more, position) == (is_ordered(plan, position) or position == added)
+  }
+
+  inks_follow_the_side(plan, sheet, side)
   prove every slot, position in signature.pages_on(side) { is_its_side or position != added } by {
     spec here = Spot { sheet, side, slot }
     prove plan.book.has_spot(here) and plan.book.page_at(here) == position
@@ -162,6 +167,40 @@ spec fn PressSide.describes(self, plan: Plan, sheet: Int, side: Side) -> Bool {
       }
 }
 
+// A side's inks and plates, in the terms of `describes`, whatever order its pages are listed in.
+proof fn inks_of_a_line(plan: Plan, sheet: Int, side: Side, pages: [Int]) {
+  require 0 <= sheet < plan.book.signatures.size
+
+  spec signature = plan.book.signatures[sheet]
+
+  require is_permutation(pages, signature.pages_on(side))
+
+  spec has_color = needs_color(plan, signature, side)
+  claim every position in pages { 1 <= position <= plan.book.page_count }
+  claim has_color == any position in pages { is_ordered(plan, position) }
+  claim every position in pages {
+    (ink(plan, position) == :color) == is_ordered(plan, position)
+  }
+
+  claim every position in pages {
+    (ink(plan, position) == :free)
+      == (has_color and not plan.is_blank(position) and not is_ordered(plan, position))
+  }
+
+  claim plates(plan, signature, side)
+    == if has_color {
+      4
+    } else if any position in pages { not plan.is_blank(position) } {
+      1
+    } else {
+      0
+    }
+
+  inks_follow_the_side(plan, sheet, side)
+  prove every position in pages { signature.pages_on(side).has(position) }
+  prove every position in signature.pages_on(side) { pages.has(position) }
+}
+
 pub fn press_side(plan: Plan, sheet: Int, side: Side) -> PressSide {
   require 0 <= sheet < plan.book.signatures.size
   claim result.describes(plan, sheet, side)
@@ -170,24 +209,28 @@ pub fn press_side(plan: Plan, sheet: Int, side: Side) -> PressSide {
   proof plan.is_small()
   signature = plan.book.signatures[sheet]
   pages = signature.pages_on(side).sorted()
-  proof inks_follow_the_side(plan, sheet, side)
-  prove every position in pages { signature.pages_on(side).has(position) }
-  prove every position in signature.pages_on(side) { pages.has(position) }
-  spec has_color = needs_color(plan, signature, side)
-  prove has_color == any position in pages { is_ordered(plan, position) }
-  prove has_color == (pages.filter(position => ink(plan, position) == :color).size > 0)
+  proof inks_of_a_line(plan, sheet, side, pages)
+  prove every position in pages { 1 <= position <= plan.book.page_count }
+  ordered = pages.filter(position => ink(plan, position) == :color)
+  free = pages.filter(position => ink(plan, position) == :free)
+  spec has_color = ordered.size > 0
+  prove has_color == needs_color(plan, signature, side)
   prove every position in pages {
     (ink(plan, position) == :free)
       == (has_color and not plan.is_blank(position) and not is_ordered(plan, position))
   }
+
+  prove free == pages.filter(
+    position => has_color and not plan.is_blank(position) and not is_ordered(plan, position)
+  )
 
   PressSide {
     sheet,
     side,
     plates: plates(plan, signature, side),
     pages,
-    ordered: pages.filter(position => ink(plan, position) == :color),
-    free: pages.filter(position => ink(plan, position) == :free),
+    ordered,
+    free,
     blanks: pages.filter(position => plan.is_blank(position)),
   }
 }

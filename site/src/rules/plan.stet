@@ -156,7 +156,13 @@ pub fn Plan.blanks(self) -> List<Int> {
   // There are letters enough for them.
   claim result.size <= 26
 
-  List.filled_by(@blank_count(), index => @pages_before_blanks() + 1 + index)
+  first = @pages_before_blanks() + 1
+  positions = List.filled_by(@blank_count(), index => first + index)
+  prove every position in first..first + @blank_count() { positions.has(position) } by {
+    prove positions[position - first] == position
+  }
+
+  positions
 }
 
 // The customer's pages are bound in order and under their own numbers, and all the rest are blanks.
