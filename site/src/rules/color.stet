@@ -111,10 +111,6 @@ pub proof fn one_page_colors_one_side(plan: Plan, more: Plan, spot: Spot, sheet:
   claim needs_color(more, signature, side) == (is_its_side or needs_color(plan, signature, side))
 
   prove plan.book.find(added) == spot
-  prove every position in 1..=plan.book.page_count {
-    is_ordered(more, position) == (is_ordered(plan, position) or position == added)
-  }
-
   inks_follow_the_side(plan, sheet, side)
   prove every slot, position in signature.pages_on(side) { is_its_side or position != added } by {
     spec here = Spot { sheet, side, slot }
@@ -198,7 +194,6 @@ proof fn inks_of_a_line(plan: Plan, sheet: Int, side: Side, pages: [Int]) {
 
   inks_follow_the_side(plan, sheet, side)
   prove every position in pages { signature.pages_on(side).has(position) }
-  prove every position in signature.pages_on(side) { pages.has(position) }
 }
 
 pub fn press_side(plan: Plan, sheet: Int, side: Side) -> PressSide {
