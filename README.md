@@ -7,13 +7,6 @@ A print shop's configurator for a catalog that has only a few pages in color. It
     stet prove          # proves the claims
     stet release        # writes the site to site/dist
 
-## Questions for the owner
-
-- **Should a stapled book's last page stay its back cover?** Blanks go at the very back, so a 54-page catalog has a blank back cover. Its page 54 is inside, and a tip may move that page's color. The blanks could go before the last page instead.
-- **Will the shop run a signature as many times to a sheet as it fits?** That's what is priced, up to 18-up, with only the trim between the copies and whichever way the grain runs. A limit would raise those estimates.
-- **Should a damaged link keep the parts that can be read?** It opens the sample job, and says so.
-- **What are the shop's own papers, limits and prices?** All of them are samples.
-
 ## Using it
 
 Choose the page count, size, paper, press sheet and binding. Then click pages, or type ranges such as `1, 8-9`, to order them in color. A list that has a mistake in it orders nothing. It stays to be corrected, and the ticket warns of it. A number of copies that's refused changes nothing either, and stays with the range under it.
@@ -31,10 +24,11 @@ These are proved for every job, in site/src/rules.
 
 **The book**
 
-- **Every page is on the sheets exactly once,** and no other number is (`Book.find`).
+- **Every page is on the sheets exactly once,** whether it's the customer's or a blank, and nothing else is. The customer's pages keep their numbers and their order (`Book.find`, `Plan.binds_each_page_once`).
 - **The pages read in order, the right way up,** once the sheets are folded and then nested or gathered. The layouts are proved against a model of folding that knows no page numbers (`folds_into_order`, `reads_in_order`).
-- **Every added blank is accounted for.** The list of blanks is just the pages after the customer's last. With "Fewest blanks" there are at most three (`Plan.blanks`, `ink`, `formats_for`).
-- **No signature is wasted.** Full ones are as large as the sheet and the paper allow, and no other way to make a book of that length has fewer. Leftover pages go where they were asked to, and "All on one sheet" gives them one signature, the smallest that will do (`full_format`, `formats_for`, `has_fewest_signatures`, `Plan`).
+- **A stapled book's two outside pages are the customer's first and last** (`Plan.keeps_its_covers`).
+- **Every added blank is accounted for.** The list of blanks is just the pages that aren't the customer's. They come just before the last page of a stapled book, and after that of any other. With "Fewest blanks" there are at most three (`Plan.blanks`, `ink`, `formats_for`).
+- **No signature is wasted.** Full ones are as large as the sheet and the paper allow, and no other way to make a book of that length has fewer. Leftover pages go where they were asked to, and "Midway" puts a full signature before them if there is one. "All on one sheet" gives them one signature, the smallest that will do (`full_format`, `formats_for`, `has_fewest_signatures`, `Plan`).
 - **A binding is unavailable exactly when the book is too thick or too thin for it,** counting its blanks, and the spine's figure is the one that it was judged by. The chosen binding is used whenever it's available, and otherwise the first that is (`offer`, `Plan.thickness`, `choose`).
 - **A page creeps by the leaves that are folded around it,** and the book's creep is the most that any page's is (`Plan.creep`, `Plan.worst_creep`).
 
@@ -50,7 +44,7 @@ These are proved for every job, in site/src/rules.
 - **Color on a black page adds just the price that's quoted for it,** which is more than nothing. No color changes the binding or moves a page (`other_color_costs_one_side`, `color_side`, `color_leaves_the_book_alone`).
 - **The estimate charges once** for each sheet, printed side and color side (`estimate`).
 - **A tip saves what it says,** and keeps the page count, copies, size, paper and chosen binding. It never makes that binding stop fitting (`tips`, `Change.applied_to`).
-- **No tip drops any color.** It moves one page's at most, to a free page, and never from or to the outside of the book (`tips`, `Change.applied_to`).
+- **No tip drops any color.** It moves one page's at most, to a free page, and never from or to the outside of the book, such as a stapled one's back cover (`tips`, `Change.applied_to`).
 
 ### Where the proofs stop
 
@@ -66,7 +60,7 @@ These are proved for every job, in site/src/rules.
 - The price formulas and the adding up of the total, against an estimate that was worked out by hand. Each binding's limits are tested at both ends.
 - Every figure of each paper, page size, press sheet and binding, against a second copy in rules/shop.tests. To change a figure, change it in both.
 - Which tips are offered. They're compared with a slow search for the three largest savings, and no two may lead to the same ticket.
-- Reading and writing page ranges such as `4–5`, the wording of money and lengths, links and undo.
+- Reading and writing page ranges such as `4–5` and names such as `53a`, putting those names on the ticket's lines, the wording of money and lengths, links and undo.
 - That the layouts also fold correctly in a second model, which moves piles of paper.
 
 The page count and the copies are checked against their ranges at run time, as they're typed or read from a link.
@@ -75,17 +69,23 @@ slow/plant_slips.py checks the checks. It plants each mistake of slow/slips.txt 
 
 ## What was decided
 
-- The papers, binding limits and prices are samples, and not a real shop's. They're in rules/shop.stet and rules/price.stet.
-- A job has 8 to 640 pages and 50 to 100,000 copies, and blanks go at the back.
+- The papers, binding limits and prices stay samples, and aren't a real shop's. They're in rules/shop.stet and rules/price.stet.
+- A job has 8 to 640 pages and 50 to 100,000 copies.
+- In a stapled book the customer's last page is the back cover, and all the blanks go just before it. They're named after the page that they follow, as 53a and 53b are. Glued and sewn books have numbered blanks at the very back. This goes by the binding that's used, even a stand-in.
+- The customer's pages keep their numbers everywhere. A range such as 52–54 means only the numbered pages, so lettered blanks are listed apart and in their place, as in "49–53, 53a–53b, 54". A blank can't have color.
+- "Open at page" also takes a blank's name, and the "of 54" beside it is the last page's number. The same page stays open when the binding changes.
 - "Midway" puts the leftover pages after half of the full signatures, rounded down. With just one, they go after it, since nobody who picks Midway wants them as the cover.
 - A stapled book is its own cover. Glued and sewn books get a separate one, which is in the binding's price, but not in the page count or the spine.
 - The spine is the number of leaves times the paper's thickness. A page creeps by one leaf's thickness for each leaf that's folded around it.
-- Each side is printed from its own plates. Work-and-turn and the paper's grain aren't considered.
-- If the chosen binding stops fitting, the first one that fits stands in, and the page says so. If none fits, there's no estimate. The choice is kept, and comes back when it fits again. If a tip would change the binding that stands in, it says so, and counts that in its saving.
+- The shop runs a signature as many times as it fits on the sheet, whatever the grain. Each side is printed from its own plates, so work-and-turn isn't considered.
+- If the chosen binding stops fitting, the first one that fits stands in, and the page says so. If none fits, there's no estimate. The choice is kept, even when a tip is followed, and comes back when it fits again. If a tip would change the binding that stands in, it says so, and counts that in its saving.
 - Color that's ordered past the last page isn't counted, and comes back if the book grows. It's flagged under its field and on the ticket.
+- A link holds only the choices, so an old one is priced by today's rules. A damaged link opens the sample job, and says so.
 
 ## The code
 
 site/src/rules has the rules, with no vars or views. site/src/desk.stet has the job that's being worked on, and site/src/views draws it.
 
-It uses Stet's look, tabs, data table, toasts, tooltips, shortcuts, icons and undo. Three parts that might fit were left out. MultiSelect would need a chip for each color page, where estimators write ranges. Zoomable isn't needed, since the artwork is only a stand-in and each drawing fits its frame. No dialog asks before a change, since each can be undone.
+A page's *position* counts every bound page from 1, and its *folio* is what it's called. Sheets and drawings go by position, and all that a person reads or types goes by folio. A `Plan` turns one into the other.
+
+It uses Stet's look, tabs, data table, toasts, notices, tooltips, shortcuts, icons and undo. Three parts that might fit were left out. MultiSelect would need a chip for each color page, where estimators write ranges. Zoomable isn't needed, since the artwork is only a stand-in and each drawing fits its frame. No dialog asks before a change, since each can be undone.
