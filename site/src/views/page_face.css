@@ -38,13 +38,14 @@ svg * { fill-rule: evenodd; }
 /* Small drawings of a page set --folio-size, so that its number can still be read. Those that
    turn it around set --folio-line, so that a 6 isn't taken for a 9. */
 .folio {
+  --size: var(--folio-size, max(4.5cqmin, 11px));
   position: absolute;
   inset: auto 4cqmin 3.5cqmin auto;
   min-width: 1.6em;
   padding: 0.2em 0.3em;
   border-radius: 0.3em;
   background: var(--paper);
-  font: 700 var(--folio-size, max(4.5cqmin, 11px)) / 1 var(--font-sans);
+  font: 700 var(--size) / 1 var(--font-sans);
   text-decoration: var(--folio-line, none);
   text-align: center;
 }
@@ -52,3 +53,6 @@ svg * { fill-rule: evenodd; }
 .verso .folio { inset: auto auto 3.5cqmin 4cqmin; }
 .ink-color .folio { background: var(--ordered); color: white; }
 .ink-free .folio { background: var(--free-tint); color: var(--free); }
+
+/* A name such as 80m has to fit on the narrowest page. */
+.ink-blank .folio { padding-inline: 0.1em; font-size: min(var(--size), 38cqw); }
