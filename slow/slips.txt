@@ -18,8 +18,8 @@ test site/src/booklet.tests --only "color is cheaper"
 
 The map marks a side by its sheet's front
 views/page_map.stet
-- needs_color(plan.job, signature, side)
-+ needs_color(plan.job, signature, :front)
+- needs_color(plan, signature, side)
++ needs_color(plan, signature, :front)
 test site/src/booklet.tests --only "the map marks"
 
 A shared sheet's run is rounded down
@@ -39,7 +39,7 @@ test site/src/spine.tests --only "a pair of leaves"
 A blank page isn't marked as one
 views/page_face.stet
 - if ink == :blank {
-+ if ink == :blank and page < 0 {
++ if ink == :blank and position < 0 {
 test site/src/booklet.tests
 
 The summary hides a single blank
@@ -50,8 +50,8 @@ test site/src/app.tests --only "a single blank"
 
 Left and right pages are swapped
 views/booklet.stet
-- is_left = page % 2 == 0
-+ is_left = page % 2 == 1
+- is_left = position % 2 == 0
++ is_left = position % 2 == 1
 test site/src/booklet.tests
 
 A flat sheet is drawn with its rows for columns
@@ -84,14 +84,14 @@ test site/src/rules/shop.tests
 
 The list of free pages leaves out the last page
 rules/color.stet
-- pages.filter(page => ink(plan, page) == wanted)
-+ pages.filter(page => ink(plan, page) == wanted and page < plan.book.page_count)
+- pages.filter(page => ink(plan, plan.position_of(page)) == wanted)
++ pages.filter(page => ink(plan, plan.position_of(page)) == wanted and page < plan.job.pages)
 prove pages_with
 
 A line of the ticket calls black pages free
 rules/color.stet
-- free: pages.filter(page => ink(plan, page) == :free)
-+ free: pages.filter(page => ink(plan, page) == :black)
+- free = pages.filter(position => ink(plan, position) == :free)
++ free = pages.filter(position => ink(plan, position) == :black)
 prove press_side
 
 "All on one sheet" is ignored
@@ -132,8 +132,8 @@ prove estimate
 
 The price list itself charges for each color page
 rules/price.stet
-- { 3 * plate_price(job, signature.format) }
-+ { 3 * plate_price(job, signature.format) + job.color_pages.size }
+- 3 * plate_price(plan.job, signature.format)
++ 3 * plate_price(plan.job, signature.format) + plan.job.color_pages.size
 prove free_color_costs_nothing
 
 The worst creep is that of the last signature
