@@ -71,16 +71,29 @@ slow/plant_slips.py checks the checks. It plants each mistake of slow/slips.txt 
 
 - The papers, binding limits and prices stay samples, and aren't a real shop's. They're in rules/shop.stet and rules/price.stet.
 - A job has 8 to 640 pages and 50 to 100,000 copies.
-- In a stapled book the customer's last page is the back cover, and all the blanks go just before it. They're named after the page that they follow, as 53a and 53b are. Glued and sewn books have numbered blanks at the very back. This goes by the binding that's used, even a stand-in.
+- In a stapled book with the Basic cover, the customer's last page is the back cover, and all the blanks go just before it. They're named after the page that they follow, as 53a and 53b are, with the whole alphabet. Every other book has numbered blanks after its last inside page. This goes by the binding that's used, even a stand-in.
 - The customer's pages keep their numbers everywhere. A range such as 52–54 means only the numbered pages, so lettered blanks are listed apart and in their place, as in "49–53, 53a–53b, 54". A blank can't have color.
 - "Open at page" also takes a blank's name, and the "of 54" beside it is the last page's number. The same page stays open when the binding changes.
 - "Midway" puts the leftover pages after half of the full signatures, rounded down. With just one, they go after it, since nobody who picks Midway wants them as the cover.
-- A stapled book is its own cover. Glued and sewn books get a separate one, which is in the binding's price, but not in the page count or the spine.
+- With the Basic cover, a stapled book is its own cover. Glued and sewn books get a plain one, which is in the binding's price, but not in the page count or the spine.
 - The spine is the number of leaves times the paper's thickness. A page creeps by one leaf's thickness for each leaf that's folded around it.
 - The shop runs a signature as many times as it fits on the sheet, whatever the grain. Each side is printed from its own plates, so work-and-turn isn't considered.
 - If the chosen binding stops fitting, the first one that fits stands in, and the page says so. If none fits, there's no estimate. The choice is kept, even when a tip is followed, and comes back when it fits again. If a tip would change the binding that stands in, it says so, and counts that in its saving.
 - Color that's ordered past the last page isn't counted, and comes back if the book grows. It's flagged under its field and on the ticket.
 - A link holds only the choices, so an old one is priced by today's rules. A damaged link opens the sample job, and says so.
+
+### A separate cover
+
+- It adds four printed pages beyond "Pages". The book reads C1, C2, the inside pages, C3, C4. C1 and C4 share the outside of the cover, and C2 and C3 the inside.
+- A stapled book's spine counts the cover's two leaves, also for its limit, and each inside page creeps by one cover thickness more. A glued or sewn spine doesn't count it, and the cover itself never creeps.
+- The flat cover is one page high and two wide. A glued or sewn one adds a spine panel, which is the spine plus two cover thicknesses.
+- It's run and charged like one signature, with ⅛ in of trim all around and nothing ground off. It runs on the press sheet that makes it cheapest, the smaller in a tie, whichever sheet was chosen for the inside. So color can move it to another sheet, and the quote for that color allows for it.
+- Glued and sewn binding then costs $200, and 10 cents a copy, less.
+- Color lists take C1 to C4 in either case. A range such as C1–C4 means only the cover's pages, and one that mixes them with numbers is a mistake. Lists keep reading order, as in "C1–C2, 1, 4, C3–C4".
+- With Basic, color on the cover is kept, flagged and not counted.
+- "Color sides" and "Color adds" count the cover, and "Signatures" doesn't. "Color adds" is what clearing all color would save. On the ticket the cover's whole cost is one line, so the lines for paper, black, color and folding are the inside's alone.
+- No tip changes the cover, or moves color from or to a cover page, page 1 or the last bound inside page.
+- A link that names no cover opens as Basic, and one that names an unknown cover is damaged.
 
 ## The code
 
