@@ -1,15 +1,37 @@
-.legend, .page-map { margin: 0; padding: 0; list-style: none; }
+.legend, ol { margin: 0; padding: 0; list-style: none; }
 .legend { display: flex; flex-wrap: wrap; gap: 0.2rem 0.7rem; font-size: 0.75rem; }
 .legend li { display: flex; gap: 0.3rem; align-items: center; margin: 0; }
 .legend .tile { width: 0.8rem; height: 0.8rem; }
 
 /* The padding leaves room for the ring round an open page. */
-.page-map { display: grid; gap: 0.55rem; max-height: 27rem; margin: -3px; padding: 3px; overflow-y: auto; }
+.page-map { --sign: 1.65rem; max-height: 30rem; margin: -3px; overflow-y: auto; scroll-padding-bottom: var(--sign); }
+ol { display: grid; gap: 0.55rem; padding: 3px; }
 .signature { display: grid; gap: 4px; margin: 0; }
 h3 { margin: 0; font: 600 0.82rem var(--font-sans); }
 h3 small { color: var(--muted-foreground); font-size: 0.75rem; font-weight: 400; }
 
+/* The sign stays at the foot of the box until the end of the map arrives, and covers it. */
+.more-below {
+  position: sticky;
+  bottom: 0;
+  display: flex;
+  gap: 0.3rem;
+  align-items: center;
+  justify-content: center;
+  height: var(--sign);
+  border: solid transparent;
+  border-width: 2px 3px 1px;
+  border-radius: 6px;
+  background: var(--mat) padding-box;
+  color: var(--on-mat);
+  font-size: 0.78rem;
+  font-weight: 600;
+}
+
+.map-end { position: relative; height: var(--sign); margin-top: calc(-1 * var(--sign)); background: var(--card); }
+
 .side-row { display: grid; grid-template-columns: 2.5rem 1fr; align-items: center; color: var(--muted-foreground); font-size: 0.75rem; }
+.two-rows .side-row + .side-row { margin-block: 3px 0.4rem; padding-top: 7px; border-top: 1px dotted var(--muted-foreground); }
 .has-color > span { color: var(--primary-text); font-weight: 600; }
 .tiles { display: grid; grid-template-columns: repeat(8, 1fr); gap: 4px; }
 

@@ -1,4 +1,5 @@
 // Every page of the book, grouped by signature and by the side that it's printed on.
+import icons { Icon }
 import ../desk
 import ../rules/color { Ink }
 import ../rules/folding { Side }
@@ -11,16 +12,26 @@ pub view PageMap(plan: Plan) {
       <li><span class="tile ink-{ink.name}"></span>{ink.label}</li>
     }
   </ul>
-  <ol class="page-map" aria-label="Pages by signature">
-    for sheet, signature in plan.book.signatures key sheet {
-      <li class="signature">
-        <h3>"Sheet {sheet + 1} " <small>"{signature.format.pages}-page signature"</small></h3>
-        for side in Side.all {
-          <SideRow plan={plan} signature={signature} side={side}/>
-        }
-      </li>
-    }
-  </ol>
+  <div class="page-map">
+    <ol aria-label="Pages by signature">
+      for sheet, signature in plan.book.signatures key sheet {
+        <li class="signature" class.two-rows={signature.format == :thirty_two}>
+          <h3>"Sheet {sheet + 1} " <small>"{signature.format.pages}-page signature"</small></h3>
+          for side in Side.all {
+            <SideRow plan={plan} signature={signature} side={side}/>
+          }
+        </li>
+      }
+    </ol>
+    <p class="more-below" aria-hidden="true"><Icon name={icons.arrow_down}/>{more_below(plan)}</p>
+    <div class="map-end"></div>
+  </div>
+}
+
+fn more_below(plan: Plan) -> Text {
+  (sheets, blanks) = (plan.book.signatures.size, plan.blanks().size)
+  sign = "More below: {sheets.with_noun("sheet", "sheets")} in all"
+  if blanks == 0 { sign } else { "{sign}, with {blanks.with_noun("blank", "blanks")}" }
 }
 
 view SideRow(plan: Plan, signature: Signature, side: Side) {
