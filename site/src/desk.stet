@@ -5,7 +5,7 @@ import ./rules/folio { Folio }
 import ./rules/job { Job }
 import ./rules/plan { choose }
 
-const sample = Job { name: "Kiln & Clay", color_pages: [1, 4, 11, 28, 29] }
+const sample = Job { name: "Kiln & Clay", color_pages: folio.numbered([1, 4, 11, 28, 29]) }
 
 pub var current = address.read() else sample
 pub var history = undo.History<Job>.new()
@@ -41,7 +41,7 @@ pub fn open_at(position: Int) {
 }
 
 pub fn toggle_color(position: Int) {
-  page = @planned?.folio_at(position).number else return
+  page = @planned?.folio_at(position) else return
   change(@current.with_color(page, not @current.color_pages.has(page)))
 }
 

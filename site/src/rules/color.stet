@@ -2,6 +2,7 @@
 // other pages there can have color for nothing.
 import ./book { Spot }
 import ./folding { Side }
+import ./folio { Folio }
 import ./job { Job }
 import ./plan { Plan }
 import ./signature { Signature }
@@ -16,12 +17,11 @@ pub table Ink | label: Str {
 fn is_ordered(plan: Plan, position: Int) -> Bool {
   // Color goes wherever the customer's page is bound, and nowhere else.
   claim if 1 <= position <= plan.book.page_count {
-    result == any page in plan.job.color_pages {
-      page <= plan.job.pages and plan.position_of(page) == position
-    }
+    result
+      == any page in plan.job.color_pages { plan.has_page(page) and plan.nearest(page) == position }
   }
 
-  not plan.is_blank(position) and plan.job.color_pages.has(plan.folio_at(position).number)
+  not plan.is_blank(position) and plan.job.color_pages.has(plan.folio_at(position))
 }
 
 pub fn needs_color(plan: Plan, signature: Signature, side: Side) -> Bool {
@@ -85,7 +85,7 @@ pub proof fn free_color_needs_no_plate(plan: Plan, more: Plan, sheet: Int, side:
   require every page in plan.job.color_pages { more.job.color_pages.has(page) }
   require every page in more.job.color_pages {
     plan.job.color_pages.has(page)
-      or (1 <= page <= plan.job.pages and ink(plan, plan.position_of(page)) == :free)
+      or (plan.has_page(page) and ink(plan, plan.nearest(page)) == :free)
   }
 
   spec signature = plan.book.signatures[sheet]
@@ -101,9 +101,9 @@ pub proof fn one_page_colors_one_side(plan: Plan, more: Plan, spot: Spot, sheet:
   spec added = plan.book.page_at(spot)
 
   require is_same_book(plan, more) and not plan.is_blank(added)
-  require every page: Int {
+  require every page: Folio {
     more.job.color_pages.has(page)
-      == (plan.job.color_pages.has(page) or page == plan.folio_at(added).number)
+      == (plan.job.color_pages.has(page) or page == plan.folio_at(added))
   }
 
   spec signature = plan.book.signatures[sheet]
@@ -242,21 +242,19 @@ pub fn press_sides(plan: Plan) -> List<PressSide> {
   List.filled_by(2 * plan.book.signatures.size, i => press_side(plan, i / 2, Side.all[i % 2]))
 }
 
-// All of the customer's pages that have this ink, by their own numbers, each once and in order.
-pub fn pages_with(plan: Plan, wanted: Ink) -> List<Int> {
+// All of the customer's pages that have this ink, by their own names, each once and in order.
+pub fn pages_with(plan: Plan, wanted: Ink) -> List<Folio> {
   claim every page in result {
-    1 <= page <= plan.job.pages and ink(plan, plan.position_of(page)) == wanted
+    plan.has_page(page) and ink(plan, plan.nearest(page)) == wanted
   }
 
-  claim every page in 1..=plan.job.pages {
-    if ink(plan, plan.position_of(page)) == wanted { result.has(page) }
+  claim every page: Folio {
+    if plan.has_page(page) and ink(plan, plan.nearest(page)) == wanted { result.has(page) }
   }
 
-  claim every i in 1..result.size { result[i - 1] < result[i] }
+  claim every i in 1..result.size { plan.nearest(result[i - 1]) < plan.nearest(result[i]) }
   claim never panics
 
-  pages = List.filled_by(plan.job.pages, i => i + 1)
-  prove every page in 1..=plan.job.pages { pages.has(page) } by { prove pages[page - 1] == page }
-
-  pages.filter(page => ink(plan, plan.position_of(page)) == wanted)
+  positions = List.filled_by(plan.book.page_count, i => i + 1)
+  plan.folios(positions.filter(it => not plan.is_blank(it) and ink(plan, it) == wanted))
 }

@@ -1,17 +1,19 @@
+import ./folio { numbered }
 import ./plan
 
 fn planned(job: Job) -> Plan { plan.choose(job) else panic("no binding fits") }
 
 test "the free pages depend on the binding" {
-  job = Job { pages: 64, color_pages: [1] }
-  expect pages_with(planned(job), :free) == [4, 5, 8, 57, 60, 61, 64]
-  expect pages_with(planned(Job { ..job, binding: :sewn }), :free) == [4, 5, 8, 9, 12, 13, 16]
+  job = Job { pages: 64, color_pages: numbered([1]) }
+  expect pages_with(planned(job), :free) == numbered([4, 5, 8, 57, 60, 61, 64])
+  expect pages_with(planned(Job { ..job, binding: :sewn }), :free)
+    == numbered([4, 5, 8, 9, 12, 13, 16])
 }
 
 test "a blank is never in color, and never makes its side color" {
-  booklet = planned(Job { pages: 14, color_pages: [1, 15, 99] })
+  booklet = planned(Job { pages: 14, color_pages: numbered([1, 15, 99]) })
   expect press_sides(booklet).map(side => side.plates) == [4, 1]
-  expect pages_with(booklet, :free) == [4, 5, 8, 9, 12, 13, 14]
+  expect pages_with(booklet, :free) == numbered([4, 5, 8, 9, 12, 13, 14])
   expect List.filled_by(16, i => i + 1).filter(position => ink(booklet, position) == :blank)
     == [14, 15]
 }

@@ -19,3 +19,7 @@ pub Folio is FromText {
 }
 
 pub fn numbered(pages: [Int]) -> List<Folio> { pages.map(number => Folio { number }) }
+
+pub fn in_reading_order(pages: [Folio]) -> List<Folio> {
+  pages.sorted_by(page => (page.number, page.letter))
+}

@@ -1,4 +1,5 @@
 // A job is all that the estimator has chosen. Everything else is worked out from it.
+import ./folio { Folio }
 import ./shop { Binding, PageSize, Paper, PressSheet }
 
 pub const fewest_pages = 8
@@ -29,16 +30,16 @@ pub data Job {
   leftovers: Leftovers = :fewest_blanks,
   placement: Placement = :last,
   // This may go past the last page, so that shortening a book for a moment doesn't forget any.
-  color_pages: List<Int> = [],
+  color_pages: List<Folio> = [],
 }
 
-pub fn Job.with_color(self, page: Int, is_color: Bool) -> Job {
+pub fn Job.with_color(self, page: Folio, is_color: Bool) -> Job {
   claim result == Job { ..self, color_pages: result.color_pages }
-  claim every other: Int {
+  claim every other: Folio {
     result.color_pages.has(other) == if other == page { is_color } else { @color_pages.has(other) }
   }
 
   var color_pages = @color_pages.filter(other => other != page)
   if is_color { color_pages.push(page) }
-  Job { ..self, color_pages: color_pages.sorted() }
+  Job { ..self, color_pages: folio.in_reading_order(color_pages) }
 }

@@ -5,7 +5,7 @@ import ./job { most_pages }
 pub data BadRange { text: Text }
 
 // Returns the pages in order, each once. Commas or spaces separate the ranges.
-pub fn read(typed: Str) -> List<Int> {
+pub fn read(typed: Str) -> List<Folio> {
   plain = typed.replace("–", "-").split('-').list().map(part => part.trim()).join("-")
   var pages = Set<Int>()
   for range in plain.replace(",", " ").words() {
@@ -13,7 +13,7 @@ pub fn read(typed: Str) -> List<Int> {
     for page in first..=last { pages.add(page) }
   }
 
-  pages.keys().sorted()
+  folio.numbered(pages.keys().sorted())
 }
 
 fn read_range(range: Str) -> (Int, Int)? {
@@ -24,9 +24,7 @@ fn read_range(range: Str) -> (Int, Int)? {
 }
 
 // The pages have to be in order.
-pub fn write(pages: [Int]) -> Text { write_folios(folio.numbered(pages)) }
-
-pub fn write_folios(pages: [Folio]) -> Text {
+pub fn write(pages: [Folio]) -> Text {
   var runs = List<(Folio, Folio)>()
   for page in pages {
     if runs.last() is some((_, last)) and page == next_in_range(last) {
@@ -46,5 +44,5 @@ fn next_in_range(last: Folio) -> Folio {
 }
 
 pub fn with_noun(pages: [Folio]) -> Text {
-  "{if pages.size == 1 { "Page" } else { "Pages" }} {write_folios(pages)}"
+  "{if pages.size == 1 { "Page" } else { "Pages" }} {write(pages)}"
 }

@@ -1,13 +1,13 @@
 type PageNumber = Int where 1 <= it <= most_pages
 
 test "neighbors are written as a range" {
-  expect write([1, 4, 5, 6, 9, 10]) == "1, 4–6, 9–10" and write([]) == ""
+  expect write(folio.numbered([1, 4, 5, 6, 9, 10])) == "1, 4–6, 9–10" and write([]) == ""
   expect with_noun(folio.numbered([3])) == "Page 3"
   expect with_noun(folio.numbered([3, 4])) == "Pages 3–4"
 }
 
 fn written(pages: [(Int, Int)]) -> Text {
-  write_folios(pages.map(((number, letter)) => Folio { number, letter }))
+  write(pages.map(((number, letter)) => Folio { number, letter }))
 }
 
 test "lettered pages are listed in their place, and apart from a range of numbers" {
@@ -17,7 +17,7 @@ test "lettered pages are listed in their place, and apart from a range of number
 }
 
 test "ranges may be loosely typed" {
-  expect read(" 9 - 10,,1 4–5, 4, ") == [1, 4, 5, 9, 10]
+  expect read(" 9 - 10,,1 4–5, 4, ") == folio.numbered([1, 4, 5, 9, 10])
   expect read("").is_empty()
 }
 
@@ -36,5 +36,5 @@ test "the part that isn't a page is named" {
 
 test "what's written reads back" (drawn: List<PageNumber>) {
   pages = List.filled_by(most_pages, i => i + 1).filter(page => drawn.any(it => it == page))
-  expect read(write(pages)) == pages
+  expect read(write(folio.numbered(pages))) == folio.numbered(pages)
 }

@@ -122,6 +122,11 @@ pub fn Plan.folios(self, positions: [Int]) -> List<Folio> {
   positions.map(position => @folio_at(position))
 }
 
+// Whether the customer supplies a page of this name.
+pub fn Plan.has_page(self, page: Folio) -> Bool {
+  page.letter == 0 and 1 <= page.number <= @job.pages
+}
+
 // Where the page with this number is bound. Any number past the end gives the last position.
 pub fn Plan.position_of(self, page: Int) -> Int {
   if page < @folio_at(@book.page_count).number { page } else { @book.page_count }
@@ -134,6 +139,7 @@ pub fn Plan.nearest(self, folio: Folio) -> Int {
     if @folio_at(position) == folio { result == position }
   }
 
+  if folio.letter == 0 { return @position_of(folio.number) }
   @blanks().first_where(position => @folio_at(position) == folio) else @position_of(folio.number)
 }
 

@@ -1,3 +1,4 @@
+import ./folio { Folio, numbered }
 import ./job { Job }
 import ./plan { choose }
 
@@ -6,7 +7,7 @@ fn total(job: Job) -> Int? { estimate(try choose(job)).total() }
 test "an estimate that was worked out by hand" {
   // Three full signatures take 1,150 sheets each, and the eight-page one, two to a sheet, takes
   // 650. An ink costs $58.80 on a full one and $52.80 on the short one. A sheet is 0.519353 m².
-  plan = choose(Job { color_pages: [1, 28] }) else panic("no binding fits")
+  plan = choose(Job { color_pages: numbered([1, 28]) }) else panic("no binding fits")
   expect press_sheets(plan) == 4100
   expect estimate(plan) == Estimate {
     paper: 48_975,
@@ -22,18 +23,18 @@ test "free pages cost nothing, and any other page costs one side" (
   picks: List<u16>,
   extra: u16,
 ) {
-  job = Job { ..drawn, color_pages: picks.map(pick => Int(pick) % drawn.pages + 1) }
+  job = Job { ..drawn, color_pages: numbered(picks.map(pick => Int(pick) % drawn.pages + 1)) }
   plan = choose(job) else return
   expect total(Job { ..job, color_pages: job.color_pages + color.pages_with(plan, :free) })
     == total(job)
 
-  page = Int(extra) % job.pages + 1
-  spot = plan.book.find(plan.position_of(page)) else panic("the page is missing")
+  page = Folio { number: Int(extra) % job.pages + 1 }
+  spot = plan.book.find(plan.nearest(page)) else panic("the page is missing")
   charge = color_side(plan, plan.book.signatures[spot.sheet].format)
   expect charge > 0
   expect total(Job { ..job, color_pages: job.color_pages + [page] })
     == estimate(plan).total()
-      + if color.ink(plan, plan.position_of(page)) == :black { charge } else { 0 }
+      + if color.ink(plan, plan.nearest(page)) == :black { charge } else { 0 }
 }
 
 test "an odd number of copies rounds a shared sheet's run up" {

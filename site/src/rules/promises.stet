@@ -3,6 +3,7 @@
 import ./book { Spot }
 import ./color { ink }
 import ./folding { Side }
+import ./folio { Folio }
 import ./job { Job }
 import ./plan { Plan, choose, full_format }
 import ./price {
@@ -105,9 +106,8 @@ pub proof fn other_color_costs_one_side(job: Job, more: Job, before: Plan, spot:
   spec added = before.book.page_at(spot)
 
   require ink(before, added) == :black
-  require every page: Int {
-    more.color_pages.has(page)
-      == (job.color_pages.has(page) or page == before.folio_at(added).number)
+  require every page: Folio {
+    more.color_pages.has(page) == (job.color_pages.has(page) or page == before.folio_at(added))
   }
 
   spec signatures = before.book.signatures

@@ -1,6 +1,7 @@
 // Looks for small changes that make a job cheaper. Each is priced as a job of its own.
 import ./color
 import ./folding { Format }
+import ./folio { Folio }
 import ./job { Job, Leftovers, Placement }
 import ./plan { Plan, choose, full_format }
 import ./price
@@ -12,7 +13,7 @@ const longest_move = 4
 const most_tips = 3
 
 pub type Change =
-  | move_color(from: Int, to: Int)
+  | move_color(from: Folio, to: Folio)
   | sheet(PressSheet)
   | leftovers(Leftovers)
   | placement(Placement)
@@ -27,7 +28,7 @@ pub fn Change.applied_to(self, job: Job) -> Job {
 
   // No color is added or dropped, apart from the page that's moved.
   claim match self {
-    :move_color(from, to) => every page: Int {
+    :move_color(from, to) => every page: Folio {
       result.color_pages.has(page) == (page == to or (page != from and job.color_pages.has(page)))
     }
     else => result.color_pages == job.color_pages
@@ -58,12 +59,14 @@ spec fn Tip.is_true_of(self, job: Job) -> Bool {
 // customer's first and last.
 spec fn Change.is_fair_to(self, plan: Plan) -> Bool {
   :move_color(from, to) = self else return true
-  1 < plan.position_of(from) < plan.book.page_count
-    and 1 < plan.position_of(to) < plan.book.page_count
-    and from <= plan.job.pages
-    and (plan.job.binding != :stapled or (1 < from < plan.job.pages and 1 < to < plan.job.pages))
+  1 < plan.nearest(from) < plan.book.page_count
+    and 1 < plan.nearest(to) < plan.book.page_count
+    and plan.has_page(from)
+    and plan.has_page(to)
+    and (plan.job.binding != :stapled
+      or (1 < from.number < plan.job.pages and 1 < to.number < plan.job.pages))
     and plan.job.color_pages.has(from)
-    and color.ink(plan, plan.position_of(to)) == :free
+    and color.ink(plan, plan.nearest(to)) == :free
 }
 
 // The best tips, with the largest saving first. Pass the job as it was chosen, and not a plan's,
@@ -122,11 +125,11 @@ fn distinct_placements(take job: Job) -> List<Placement> {
 fn color_moves(plan: Plan) -> List<Change> {
   claim every move in result { move.is_fair_to(plan) }
 
-  free = color.pages_with(plan, :free).filter(page => is_inside(plan, plan.position_of(page)))
+  free = color.pages_with(plan, :free).filter(page => is_inside(plan, plan.nearest(page)))
   sides = color.press_sides(plan)
   prove every i, side in sides {
     every position in side.ordered {
-      not plan.is_blank(position) and plan.job.color_pages.has(plan.folio_at(position).number)
+      not plan.is_blank(position) and plan.job.color_pages.has(plan.folio_at(position))
     }
   } by {
     prove side == sides[2 * (i / 2)] or side == sides[2 * (i / 2) + 1]
@@ -140,17 +143,19 @@ fn color_moves(plan: Plan) -> List<Change> {
 
     [position] = side.ordered else continue
     if not can_move(plan, position) { continue }
-    from = plan.folio_at(position).number
+    from = plan.folio_at(position)
     near = free.filter(
-      page => (page - from).abs() <= longest_move and not side.pages.has(plan.position_of(page))
+      page => distance(page, from) <= longest_move and not side.pages.has(plan.nearest(page))
     )
-    to = near.min_by(page => (page - from).abs()) else continue
+    to = near.min_by(page => distance(page, from)) else continue
     moves.push(:move_color(from, to))
     if moves.size == most_tips { break }
   }
 
   moves
 }
+
+fn distance(one: Folio, other: Folio) -> Int { (one.number - other.number).abs() }
 
 // The outside pages stay where they are, and so do the halves of a color spread.
 fn can_move(plan: Plan, position: Int) -> Bool {

@@ -1,47 +1,52 @@
+import ./folio { numbered }
+
 fn planned(job: Job) -> Plan { choose(job) else panic("no binding fits") }
 
+fn move(from: Int, to: Int) -> Change { :move_color(Folio { number: from }, Folio { number: to }) }
+
 test "a lone color page moves to the nearest free page on another side" {
-  expect color_moves(planned(Job { pages: 16, color_pages: [1, 7] })) == [:move_color(7, 8)]
+  expect color_moves(planned(Job { pages: 16, color_pages: numbered([1, 7]) })) == [move(7, 8)]
 }
 
 test "a spread isn't split, and a page isn't moved far" {
-  expect color_moves(planned(Job { pages: 64, color_pages: [8, 9] })).is_empty()
-  expect color_moves(planned(Job { pages: 64, color_pages: [1, 13] })).is_empty()
+  expect color_moves(planned(Job { pages: 64, color_pages: numbered([8, 9]) })).is_empty()
+  expect color_moves(planned(Job { pages: 64, color_pages: numbered([1, 13]) })).is_empty()
 }
 
 test "a page may move by four, but the outside pages stay where they are" {
-  expect color_moves(planned(Job { pages: 64, color_pages: [1, 12] })) == [:move_color(12, 8)]
-  expect color_moves(planned(Job { pages: 16, color_pages: [2, 3, 16] })).is_empty()
+  expect color_moves(planned(Job { pages: 64, color_pages: numbered([1, 12]) })) == [move(12, 8)]
+  expect color_moves(planned(Job { pages: 16, color_pages: numbered([2, 3, 16]) })).is_empty()
 }
 
 test "color isn't moved onto an outside page either" {
   // Pages 1 and 16 are the nearest that are free.
-  expect color_moves(planned(Job { pages: 16, color_pages: [2, 8, 9] })) == [:move_color(2, 4)]
-  expect color_moves(planned(Job { pages: 16, color_pages: [1, 15] })) == [:move_color(15, 13)]
+  expect color_moves(planned(Job { pages: 16, color_pages: numbered([2, 8, 9]) })) == [move(2, 4)]
+  expect color_moves(planned(Job { pages: 16, color_pages: numbered([1, 15]) })) == [move(15, 13)]
 }
 
 test "the back cover makes no spread with the page before it" {
   // Page 14 faces the blank 14a.
-  job = Job { pages: 15, color_pages: [14, 15] }
-  expect color_moves(planned(job)) == [:move_color(14, 13)]
+  job = Job { pages: 15, color_pages: numbered([14, 15]) }
+  expect color_moves(planned(job)) == [move(14, 13)]
 }
 
 test "three tips are offered when there are more" {
   // Each of the four inner pages is alone on its side, which costs 3 × $58.80.
-  found = tips(Job { pages: 64, color_pages: [1, 7, 12, 14, 20] })
+  found = tips(Job { pages: 64, color_pages: numbered([1, 7, 12, 14, 20]) })
   expect found.map(tip => tip.saving) == [17_640, 17_640, 17_640]
 }
 
 test "the three tips are the largest, and not the first that were found" {
   // Page 2 is on the four-page sheet, where color costs $149.40. The others each cost $176.40.
-  found = tips(Job { pages: 68, placement: :first, color_pages: [2, 6, 8, 14, 16] })
+  found = tips(Job { pages: 68, placement: :first, color_pages: numbered([2, 6, 8, 14, 16]) })
   expect found.map(tip => tip.saving) == [17_640, 17_640, 17_640]
 }
 
 test "midway isn't offered as well as first or last, when they're the same place" {
-  expect tips(Job { pages: 20, color_pages: [1, 20] }).map(tip => tip.change)
+  expect tips(Job { pages: 20, color_pages: numbered([1, 20]) }).map(tip => tip.change)
     == [:placement(:first), :sheet(:half)]
-  changes = tips(Job { pages: 20, placement: :first, color_pages: [10, 11] }).map(tip => tip.change)
+  changes = tips(Job { pages: 20, placement: :first, color_pages: numbered([10, 11]) })
+    .map(tip => tip.change)
   expect changes.filter(change => change is :placement(_)) == [:placement(:last)]
 }
 
@@ -49,7 +54,7 @@ test "a tip saves what it says, and keeps the chosen binding and the amount of c
   drawn: Job,
   picks: List<u16>,
 ) {
-  job = Job { ..drawn, color_pages: picks.map(pick => Int(pick) % drawn.pages + 1) }
+  job = Job { ..drawn, color_pages: numbered(picks.map(pick => Int(pick) % drawn.pages + 1)) }
   before = choose(job) else return
   for tip in tips(job) {
     after = planned(tip.change.applied_to(job))
@@ -65,7 +70,7 @@ test "a tip saves what it says, and keeps the chosen binding and the amount of c
 type ShortBook = Int where 8 <= it <= 80
 
 fn short_job(drawn: Job, pages: ShortBook, picks: [u16]) -> Job {
-  Job { ..drawn, pages, color_pages: picks.map(pick => Int(pick) % pages + 1) }
+  Job { ..drawn, pages, color_pages: numbered(picks.map(pick => Int(pick) % pages + 1)) }
 }
 
 test "no two tips lead to the same ticket" (drawn: Job, pages: ShortBook, picks: List<u16>) {
@@ -85,13 +90,14 @@ fn every_saving(job: Job) -> List<Int> {
     + Leftovers.all.map(leftovers => Job { ..job, leftovers })
     + Placement.all.map(placement => Job { ..job, placement })
   back = if before.job.binding == :stapled { job.pages } else { before.book.page_count }
-  for from in color.pages_with(before, :color) {
+  for page in color.pages_with(before, :color) {
+    from = page.number
     is_half_a_spread =
-      job.color_pages.any(page => page != from and page != back and page / 2 == from / 2)
+      job.color_pages.any(it => it != page and it.number != back and it.number / 2 == from / 2)
     if from == 1 or from == back or is_half_a_spread { continue }
     near = color.pages_with(before, :free)
-      .filter(to => from - 4 <= to <= from + 4 and to != 1 and to != back)
-    moved = near.map(to => job.with_color(from, false).with_color(to, true))
+      .filter(to => from - 4 <= to.number <= from + 4 and to.number != 1 and to.number != back)
+    moved = near.map(to => job.with_color(page, false).with_color(to, true))
     if moved.min_by(other => price.estimate(planned(other)).total()) is some(best) {
       others.push(best)
     }
@@ -116,7 +122,12 @@ test "the tips are the three largest savings of all that may be offered" (
 ) {
   // Evenly spaced color leaves many pages alone on their sides, with free pages near them.
   for spacing in 3..=7 {
-    job = Job { ..drawn, pages, color_pages: List.filled_by(pages / spacing, i => 2 + i * spacing) }
+    job = Job {
+      ..drawn,
+      pages,
+      color_pages: numbered(List.filled_by(pages / spacing, i => 2 + i * spacing)),
+    }
+
     var largest = every_saving(job).sorted_by(saving => -saving)
     largest.truncate(3)
     expect tips(job).map(tip => tip.saving) == largest

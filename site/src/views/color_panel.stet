@@ -1,6 +1,7 @@
 import widgets/toasts
 import ../desk
 import ../rules/color
+import ../rules/folio { Folio }
 import ../rules/job { Job, most_pages }
 import ../rules/page_ranges
 import ../rules/plan { Plan }
@@ -35,12 +36,12 @@ pub view ColorPanel(plan: Plan) {
   </section>
 }
 
-fn order_color(pages: [Int]) {
-  desk.change(Job { ..desk.current, color_pages: pages.sorted() })
+fn order_color(pages: [Folio]) {
+  desk.change(Job { ..desk.current, color_pages: folio.in_reading_order(pages) })
 }
 
 pub fn past_the_end(job: Job) -> Text? {
-  pages = job.color_pages.filter(page => page > job.pages)
+  pages = job.color_pages.filter(page => page.number > job.pages)
   if pages.is_empty() { return none }
   "Past the last page, and not counted: {page_ranges.write(pages)}."
 }

@@ -22,14 +22,8 @@ pub view Ticket(plan: Plan) {
     </header>
     <div class="facts"><Specification plan={plan}/><Costs plan={plan}/></div>
     <dl class="color-facts">
-      <Fact
-        name="Color ordered"
-        text={pages_or_none(folio.numbered(color.pages_with(plan, :color)))}
-      />
-      <Fact
-        name="Color at no extra cost"
-        text={pages_or_none(folio.numbered(color.pages_with(plan, :free)))}
-      />
+      <Fact name="Color ordered" text={pages_or_none(color.pages_with(plan, :color))}/>
+      <Fact name="Color at no extra cost" text={pages_or_none(color.pages_with(plan, :free))}/>
     </dl>
     if color_panel.mistake is some(mistake) { <p class="danger" role="alert">{mistake}</p> }
     if color_panel.past_the_end(plan.job) is some(warning) { <p class="warning">{warning}</p> }
@@ -44,7 +38,7 @@ fn pages_or_none(pages: [Folio]) -> Text {
 }
 
 fn pages_or_dash(pages: [Folio]) -> Text {
-  if pages.is_empty() { "–" } else { page_ranges.write_folios(pages) }
+  if pages.is_empty() { "–" } else { page_ranges.write(pages) }
 }
 
 view Specification(plan: Plan) {
@@ -108,7 +102,7 @@ fn line_for(plan: Plan, printed: PressSide) -> Line {
   format = plan.book.signatures[printed.sheet].format
   Line {
     side: "Sheet {printed.sheet + 1} {printed.side.name}",
-    pages: page_ranges.write_folios(plan.folios(printed.pages)),
+    pages: page_ranges.write(plan.folios(printed.pages)),
     inks: printed.inks(),
     ordered: pages_or_dash(plan.folios(printed.ordered)),
     free: pages_or_dash(plan.folios(printed.free)),

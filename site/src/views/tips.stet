@@ -30,7 +30,7 @@ pub view Tips(plan: Plan) {
 
 fn follow(plan: Plan, tip: Tip) {
   desk.change(tip.change.applied_to(desk.current))
-  if tip.change is :move_color(_, to) { desk.open_at(plan.position_of(to)) }
+  if tip.change is :move_color(_, to) { desk.open_at(plan.nearest(to)) }
 }
 
 fn describe(plan: Plan, tip: Tip) -> Text {
