@@ -21,8 +21,17 @@ test "ranges may be loosely typed" {
   expect read("").is_empty()
 }
 
+test "the cover's pages are listed in their place, and a range of them has no other page" {
+  expect write(read("c1 – C4")) == "C1–C4" and read("c1-c4").size == 4
+  expect write(read("c1-c4, 3, 4")) == "C1–C2, 3–4, C3–C4"
+  expect write(read("C3 2 c1 C1")) == "C1, 2, C3"
+}
+
 test "the part that isn't a page is named" {
-  for typed in ["0", "641", "9-3", "4-", "two", "1-2-3", "1.5", "1-99999999999999999999"] {
+  for typed in [
+    "0", "641", "9-3", "4-", "two", "1-2-3", "1.5", "1-99999999999999999999", "53a", "C0", "C5",
+    "C2-3", "1-C4", "C3-C1", "C1-C5", "C1-",
+  ] {
     found = {
       _ = read("1, {typed}")
       ""
@@ -34,7 +43,11 @@ test "the part that isn't a page is named" {
   }
 }
 
-test "what's written reads back" (drawn: List<PageNumber>) {
-  pages = List.filled_by(most_pages, i => i + 1).filter(page => drawn.any(it => it == page))
-  expect read(write(folio.numbered(pages))) == folio.numbered(pages)
+test "what's written reads back" (drawn: List<PageNumber>, on_cover: [Bool; 4]) {
+  inside = List.filled_by(most_pages, i => i + 1).filter(page => drawn.any(it => it == page))
+  cover = List.filled_by(4, i => folio.of_cover(i + 1))
+  pages = cover[..2].filter(it => on_cover[it.number - 1])
+    + folio.numbered(inside)
+    + cover[2..].filter(it => on_cover[it.number - 1])
+  expect read(write(pages)) == pages
 }

@@ -124,7 +124,7 @@ pub fn Plan.folios(self, positions: [Int]) -> List<Folio> {
 
 // Whether the customer supplies a page of this name.
 pub fn Plan.has_page(self, page: Folio) -> Bool {
-  page.letter == 0 and 1 <= page.number <= @job.pages
+  not page.is_cover and page.letter == 0 and 1 <= page.number <= @job.pages
 }
 
 // Where the page with this number is bound. Any number past the end gives the last position.
@@ -137,6 +137,10 @@ pub fn Plan.nearest(self, folio: Folio) -> Int {
   claim if folio.number >= 1 { 1 <= result <= @book.page_count }
   claim every position in 1..=@book.page_count {
     if @folio_at(position) == folio { result == position }
+  }
+
+  if folio.is_cover {
+    return if folio.is_front_cover() { 1 } else { @book.page_count }
   }
 
   if folio.letter == 0 { return @position_of(folio.number) }

@@ -40,10 +40,29 @@ fn order_color(pages: [Folio]) {
   desk.change(Job { ..desk.current, color_pages: folio.in_reading_order(pages) })
 }
 
-pub fn past_the_end(job: Job) -> Text? {
-  pages = job.color_pages.filter(page => page.number > job.pages)
-  if pages.is_empty() { return none }
-  "Past the last page, and not counted: {page_ranges.write(pages)}."
+// A warning for each kind of color that's kept, though the book has no such page.
+pub fn not_counted(job: Job) -> List<Text> {
+  past = job.color_pages.filter(page => not page.is_cover and page.number > job.pages)
+  cover = job.color_pages.filter(page => page.is_cover)
+  var warnings = List<Text>()
+  if not past.is_empty() {
+    warnings.push("Past the last page, and not counted: {page_ranges.write(past)}.")
+  }
+
+  if not cover.is_empty() {
+    warnings.push("No separate cover, so not counted: {page_ranges.write(cover)}.")
+  }
+
+  warnings
+}
+
+// What a range that can't be read should have been.
+fn expected(bad_range: Str) -> Text {
+  if bad_range.lower_ascii().split('-').list().any(name => name.starts_with("c")) {
+    return "a cover page or a range from C1 to C4"
+  }
+
+  "a page or a range from 1 to {most_pages}"
 }
 
 // Text that can't be read stays in the field, so that it can be corrected. It's kept out here,
@@ -79,6 +98,7 @@ task follow_the_job {
 
 view ColorField() {
   live pages = desk.current.color_pages
+  live warnings = not_counted(desk.current)
 
   <div class="color-field">
     <label>
@@ -95,10 +115,10 @@ view ColorField() {
     <small id="color-hint" role="status">
       if @bad_range is some(bad_range) {
         <span class="danger">
-          "“{bad_range}” isn’t a page or a range from 1 to {most_pages}, so nothing has changed."
+          "“{bad_range}” isn’t {expected(bad_range)}, so nothing has changed."
         </span>
-      } else if past_the_end(desk.current) is some(warning) {
-        <span class="warning">{warning}</span>
+      } else if not @warnings.is_empty() {
+        for warning in @warnings { <span class="warning">{warning}</span> }
       } else {
         <span class="muted">
           "Click any page. The press prints a whole side of a sheet at once, so the rest of that side gets color free."

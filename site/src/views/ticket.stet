@@ -26,7 +26,7 @@ pub view Ticket(plan: Plan) {
       <Fact name="Color at no extra cost" text={pages_or_none(color.pages_with(plan, :free))}/>
     </dl>
     if color_panel.mistake is some(mistake) { <p class="danger" role="alert">{mistake}</p> }
-    if color_panel.past_the_end(plan.job) is some(warning) { <p class="warning">{warning}</p> }
+    for warning in color_panel.not_counted(plan.job) { <p class="warning">{warning}</p> }
     <SideTable plan={plan}/>
   </article>
 }
