@@ -27,7 +27,7 @@ test "a side that has only blanks takes no plate" {
 fn leafed_through(job: Job, blank_count: Int) -> List<Text> {
   var names = List.filled_by(job.pages, i => "{i + 1}")
   for i in 0..blank_count {
-    if job.binding == :stapled {
+    if job.binding == :stapled and job.cover == :basic {
       names.insert(names.size - 1, "{job.pages - 1}{"abcdefghijklmnopqrstuvwxyz"[i..i + 1]}")
     } else {
       names.push("{names.size + 1}")

@@ -1,6 +1,6 @@
 // A job is all that the estimator has chosen. Everything else is worked out from it.
 import ./folio { Folio }
-import ./shop { Binding, PageSize, Paper, PressSheet }
+import ./shop { Binding, Cover, PageSize, Paper, PressSheet }
 
 pub const fewest_pages = 8
 pub const most_pages = 640
@@ -25,12 +25,23 @@ pub data Job {
   copies: Copies = 1000,
   size: PageSize = :square,
   paper: Paper = :gloss_80,
+  cover: Cover = :basic,
   sheet: PressSheet = :standard,
   binding: Binding = :stapled,
   leftovers: Leftovers = :fewest_blanks,
   placement: Placement = :last,
   // This may go past the last page, so that shortening a book for a moment doesn't forget any.
   color_pages: List<Folio> = [],
+}
+
+// Whether the customer's first and last pages are the outside of the book.
+pub fn Job.is_own_cover(self) -> Bool { @binding == :stapled and not @cover.is_separate() }
+
+// The thickness of a cover that's folded around the signatures, as one that's stapled on is.
+pub fn Job.nested_cover(self) -> Int {
+  claim result == if @binding == :stapled and @cover != :basic { @cover.caliper } else { 0 }
+
+  if @binding.assembly == :nested { @cover.caliper } else { 0 }
 }
 
 pub fn Job.with_color(self, page: Folio, is_color: Bool) -> Job {

@@ -8,8 +8,10 @@ import ./sections
 import ./shop { Binding }
 
 pub type Plan { pub readonly job: Job, pub readonly book: Book }
-  // No plan is too thin or too thick for its binding, counting its blanks.
-  claim @job.binding.thinnest <= @book.page_count / 2 * @job.paper.caliper <= @job.binding.thickest
+  // No plan is too thin or too thick for its binding, counting its blanks and a stapled cover.
+  claim @job.binding.thinnest
+    <= @book.page_count / 2 * @job.paper.caliper + 2 * @job.nested_cover()
+    <= @job.binding.thickest
   // It has room for all of the customer's pages, and is put together as its binding needs.
   claim @book.page_count >= @job.pages and @book.assembly == @job.binding.assembly
   // Each signature fits on the press sheet, and has no more folds than the paper can take.
@@ -50,7 +52,8 @@ pub fn full_format(job: Job) -> Format {
 pub fn offer(wanted: Job, binding: Binding) -> Offer {
   spec bound = Job { ..wanted, binding }
   spec pages = sections.formats_for(bound, full_format(bound)).sum(format => format.pages)
-  spec judged = pages / 2 * wanted.paper.caliper
+  spec cover = if binding == :stapled { 2 * wanted.cover.caliper } else { 0 }
+  spec judged = pages / 2 * wanted.paper.caliper + cover
   claim match result {
     :available(plan) =>
       plan.job == bound and plan.book.page_count == pages and plan.thickness() == judged
@@ -60,7 +63,7 @@ pub fn offer(wanted: Job, binding: Binding) -> Offer {
 
   job = Job { ..wanted, binding }
   book = Book(sections.formats_for(job, full_format(job)), binding.assembly)
-  thickness = book.page_count / 2 * job.paper.caliper
+  thickness = book.page_count / 2 * job.paper.caliper + 2 * job.nested_cover()
   if thickness < binding.thinnest { return :too_thin(thickness) }
   if thickness > binding.thickest { return :too_thick(thickness) }
   :available(Plan { job, book })
@@ -91,17 +94,18 @@ pub fn choose(job: Job) -> Plan? {
   none
 }
 
-// The thickness of the closed book at its spine, without any separate cover.
+// The thickness of the closed book at its spine. Only a stapled book counts its cover.
 pub fn Plan.thickness(self) -> Int {
-  claim result == @book.signatures.sum(it => it.format.leaves()) * @job.paper.caliper
+  claim result
+    == @book.signatures.sum(it => it.format.leaves()) * @job.paper.caliper + 2 * @job.nested_cover()
   claim @job.binding.thinnest <= result <= @job.binding.thickest
 
-  @book.page_count / 2 * @job.paper.caliper
+  @book.page_count / 2 * @job.paper.caliper + 2 * @job.nested_cover()
 }
 
-// The blanks go at the back, but a stapled book is its own cover, so they go inside that.
+// The blanks go at the back, but if a book is its own cover, they go inside that.
 fn Plan.pages_before_blanks(self) -> Int {
-  if @job.binding == :stapled { @job.pages - 1 } else { @job.pages }
+  if @job.is_own_cover() { @job.pages - 1 } else { @job.pages }
 }
 
 fn Plan.blank_count(self) -> Int { @book.page_count - @job.pages }
@@ -113,7 +117,7 @@ pub fn Plan.is_blank(self, position: Int) -> Bool {
 // What the page at a position is called.
 pub fn Plan.folio_at(self, position: Int) -> Folio {
   before = @pages_before_blanks()
-  if @job.binding != :stapled or position <= before { return Folio { number: position } }
+  if not @job.is_own_cover() or position <= before { return Folio { number: position } }
   if @is_blank(position) { return Folio { number: before, letter: position - before } }
   Folio { number: @job.pages }
 }
@@ -152,10 +156,10 @@ pub fn Plan.blanks(self) -> List<Int> {
   claim @job.pages + result.size == @book.page_count
   claim every position in 1..=@book.page_count { result.has(position) == @is_blank(position) }
 
-  // In a stapled book they're just before the last page, and are lettered after the one that they
-  // follow. In any other they're at the very back, and are numbered on.
+  // In a stapled book with the basic cover they're just before the last page, and are lettered
+  // after the one that they follow. In any other they're after the last page, and are numbered on.
   claim every index, position in result {
-    if @job.binding == :stapled {
+    if @job.binding == :stapled and @job.cover == :basic {
       position == @job.pages + index
         and @folio_at(position) == Folio { number: @job.pages - 1, letter: index + 1 }
     } else {
@@ -191,9 +195,9 @@ pub proof fn Plan.binds_each_page_once(self) {
   }
 }
 
-// A stapled book's two outside pages are the customer's first and last.
+// With the basic cover, a stapled book's two outside pages are the customer's first and last.
 pub proof fn Plan.keeps_its_covers(self) {
-  require @job.binding == :stapled
+  require @job.binding == :stapled and @job.cover == :basic
   claim @folio_at(1) == Folio { number: 1 } and not @is_blank(1)
   claim @folio_at(@book.page_count) == Folio { number: @job.pages }
     and not @is_blank(@book.page_count)
@@ -207,11 +211,11 @@ pub fn Plan.copies_per_sheet(self, format: Format) -> Int {
 }
 
 // How far a page is pushed out from the spine, which is a leaf's thickness for each leaf that's
-// folded around it.
+// folded around it, a stapled cover's too.
 pub fn Plan.creep(self, position: Int) -> Int {
   require 1 <= position <= @book.page_count
   claim @book.find(position) is some(found)
-    and result == @book.leaves_around(found) * @job.paper.caliper
+    and result == @book.leaves_around(found) * @job.paper.caliper + @job.nested_cover()
   claim never panics
 
   proof @is_small()
@@ -225,7 +229,7 @@ pub fn Plan.creep(self, position: Int) -> Int {
   proof imposition.folds_into_order(signature.format, spot.side, spot.slot)
   proof book.nests_from_the_covers(@book, spot)
   prove min(position - first, last - position) / 2 == @book.leaves_around(spot)
-  min(position - first, last - position) / 2 * @job.paper.caliper
+  min(position - first, last - position) / 2 * @job.paper.caliper + @job.nested_cover()
 }
 
 // No page creeps further than this, and some page creeps this far.

@@ -82,3 +82,26 @@ test "the worst creep is in the largest sewn section, wherever that is" {
     expect planned(Job { pages: 68, binding: :sewn, placement }).worst_creep() == 300
   }
 }
+
+test "only staples count a separate cover toward their limit" {
+  expect planned(Job { pages: 72, cover: :gloss_80 }).thickness() == 4000
+  expect offer(Job { pages: 72, cover: :card_65 }, :stapled) is :too_thick(4060)
+  expect planned(Job { pages: 72, cover: :card_65 }).thickness() == 3600
+  expect offer(Job { pages: 48, cover: :board_12 }, :glued) is :too_thin(2400)
+  expect offer(Job { pages: 56, cover: :board_12 }, :sewn) is :too_thin(2800)
+  expect offer(Job { pages: 344, paper: :card_65, cover: :board_12 }, :glued) is :available(_)
+  expect offer(Job { pages: 520, paper: :card_65, cover: :board_12 }, :sewn) is :available(_)
+}
+
+test "a stapled cover adds its thickness to each page's creep, and a sewn one doesn't" {
+  stapled = planned(Job { pages: 64, cover: :card_65 })
+  expect [1, 3, 32, 64].map(page => stapled.creep(page)) == [230, 330, 1730, 230]
+  sewn = planned(Job { pages: 64, cover: :card_65, binding: :sewn })
+  expect (sewn.creep(1), stapled.worst_creep(), sewn.worst_creep()) == (0, 1730, 300)
+}
+
+test "inside a separate cover, a stapled book's blanks are numbered and come last" {
+  booklet = planned(Job { cover: :card_65 })
+  expect booklet.folios(booklet.blanks()) == folio.numbered([55, 56])
+  expect booklet.position_of(54) == 54
+}

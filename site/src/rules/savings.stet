@@ -24,7 +24,7 @@ pub data Tip { change: Change, saving: Int, blank_count: Int, binding: Binding }
 pub fn Change.applied_to(self, job: Job) -> Job {
   // The customer still gets the book that they asked for.
   claim result.pages == job.pages and result.copies == job.copies and result.size == job.size
-  claim result.paper == job.paper and result.binding == job.binding
+  claim result.paper == job.paper and result.cover == job.cover and result.binding == job.binding
 
   // No color is added or dropped, apart from the page that's moved.
   claim match self {
@@ -55,15 +55,15 @@ spec fn Tip.is_true_of(self, job: Job) -> Bool {
 }
 
 // Color only moves from a page that has it to a free page that doesn't, so no tip saves by leaving
-// a picture gray. Neither page is on the outside of the book, where a stapled one has the
-// customer's first and last.
+// a picture gray. Neither page is the first or the last that's bound, which are the customer's
+// first and last in a book that's its own cover.
 spec fn Change.is_fair_to(self, plan: Plan) -> Bool {
   :move_color(from, to) = self else return true
   1 < plan.nearest(from) < plan.book.page_count
     and 1 < plan.nearest(to) < plan.book.page_count
     and plan.has_page(from)
     and plan.has_page(to)
-    and (plan.job.binding != :stapled
+    and (not plan.job.is_own_cover()
       or (1 < from.number < plan.job.pages and 1 < to.number < plan.job.pages))
     and plan.job.color_pages.has(from)
     and color.ink(plan, plan.nearest(to)) == :free

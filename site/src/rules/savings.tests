@@ -89,7 +89,8 @@ fn every_saving(job: Job) -> List<Int> {
   var others = PressSheet.all.map(sheet => Job { ..job, sheet })
     + Leftovers.all.map(leftovers => Job { ..job, leftovers })
     + Placement.all.map(placement => Job { ..job, placement })
-  back = if before.job.binding == :stapled { job.pages } else { before.book.page_count }
+  is_own_cover = before.job.binding == :stapled and job.cover == :basic
+  back = if is_own_cover { job.pages } else { before.book.page_count }
   for page in color.pages_with(before, :color) {
     from = page.number
     is_half_a_spread =

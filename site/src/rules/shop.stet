@@ -33,6 +33,17 @@ pub table Paper | label: Str       | caliper: Int | largest: Format | per_square
   card_65       | "65 lb card"     | 230          | :eight          | 38
 }
 
+// The basic cover has no paper of its own to count. It's a stapled book's outside pages, and is
+// part of the price of any other binding.
+pub table Cover | label: Str          | caliper: Int | per_square_meter: Int {
+  basic         | "Basic"             | 0            | 0
+  gloss_80      | "80 lb gloss cover" | 200          | 42
+  card_65       | "65 lb card"        | 230          | 38
+  board_12      | "12 pt board"       | 300          | 55
+}
+
+pub fn Cover.is_separate(self) -> Bool { self != :basic }
+
 // Each ink on a side takes one plate, whose price includes making the press ready, and one pass.
 pub table PressSheet | label: Str | short: Int | long: Int | per_plate: Int
     | per_thousand_passes: Int {

@@ -20,6 +20,20 @@ test "every paper is as the shop lists it" {
   }
 }
 
+// The label, a leaf's micrometers, and cents a square meter.
+table listed_cover(cover: Cover) -> (Str, Int, Int) {
+  :basic    => ("Basic", 0, 0)
+  :gloss_80 => ("80 lb gloss cover", 200, 42)
+  :card_65  => ("65 lb card", 230, 38)
+  :board_12 => ("12 pt board", 300, 55)
+}
+
+test "every cover is as the shop lists it" {
+  for it in Cover.all {
+    expect (it.label, it.caliper, it.per_square_meter) == listed_cover(it)
+  }
+}
+
 // The label, and the width and height in millimeters.
 table listed_size(size: PageSize) -> (Str, F64, F64) {
   :pocket    => ("Pocket, 4¼ × 5½ in", 107.95, 139.7)
