@@ -1,5 +1,6 @@
 // A book is its signatures, numbered so that they read in order once they're put together. Here
-// and in a signature, a page goes by its position, which counts every bound page from 1.
+// and in a signature, a page goes by its position, which counts every bound page from 1. A separate
+// cover is no part of it.
 import ./folding { Format, Side }
 import ./imposition
 import ./signature { Signature }
@@ -91,7 +92,7 @@ spec fn Book.is_beyond(self, page: Int, leaves: Int) -> Bool {
 
 // How many pages lie over a spot in the closed book. This goes by the paper alone, and never looks
 // at a page number.
-spec fn Book.pages_over(self, spot: Spot) -> Int {
+pub spec fn Book.pages_over(self, spot: Spot) -> Int {
   format = @signatures[spot.sheet].format
   own = format.follow(spot.side, spot.slot, format.fold_count).depth
   earlier = leaves_in(@signatures[..spot.sheet])

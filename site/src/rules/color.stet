@@ -16,7 +16,7 @@ pub table Ink | label: Str {
 
 fn is_ordered(plan: Plan, position: Int) -> Bool {
   // Color goes wherever the customer's page is bound, and nowhere else.
-  claim if 1 <= position <= plan.book.page_count {
+  claim if plan.has_position(position) {
     result
       == any page in plan.job.color_pages { plan.has_page(page) and plan.nearest(page) == position }
   }
@@ -37,16 +37,14 @@ pub fn plates(plan: Plan, signature: Signature, side: Side) -> Int {
 }
 
 pub fn ink(plan: Plan, position: Int) -> Ink {
-  require 1 <= position <= plan.book.page_count
+  require plan.has_position(position)
   claim (result == :blank) == plan.is_blank(position)
   claim (result == :color) == is_ordered(plan, position)
 
   // The customer's pages can have color just when the side that they're printed on does.
   claim every spot: Spot {
-    if not plan.is_blank(position)
-        and plan.book.has_spot(spot)
-        and plan.book.page_at(spot) == position {
-      (result != :black) == needs_color(plan, plan.book.signatures[spot.sheet], spot.side)
+    if not plan.is_blank(position) and plan.has_spot(spot) and plan.page_at(spot) == position {
+      (result != :black) == needs_color(plan, plan.signature(spot.sheet), spot.side)
     }
   }
 
@@ -54,23 +52,23 @@ pub fn ink(plan: Plan, position: Int) -> Ink {
 
   proof plan.is_small()
   if plan.is_blank(position) { return :blank }
-  spot = plan.book.find(position) else panic("the page isn't in the book")
-  if not needs_color(plan, plan.book.signatures[spot.sheet], spot.side) { return :black }
+  spot = plan.find(position) else panic("the page isn't in the book")
+  if not needs_color(plan, plan.signature(spot.sheet), spot.side) { return :black }
   if is_ordered(plan, position) { :color } else { :free }
 }
 
 // What `ink` says of one page, said of all the pages on a side.
 proof fn inks_follow_the_side(plan: Plan, sheet: Int, side: Side) {
-  require 0 <= sheet < plan.book.signatures.size
+  require plan.has_sheet(sheet)
 
-  spec signature = plan.book.signatures[sheet]
+  spec signature = plan.signature(sheet)
   spec has_color = needs_color(plan, signature, side)
   claim every slot, position in signature.pages_on(side) {
-    1 <= position <= plan.book.page_count
+    plan.has_position(position)
       and (plan.is_blank(position) or (ink(plan, position) != :black) == has_color)
   } by {
     spec spot = Spot { sheet, side, slot }
-    prove plan.book.has_spot(spot) and plan.book.page_at(spot) == position
+    prove plan.has_spot(spot) and plan.page_at(spot) == position
   }
 }
 
@@ -81,14 +79,14 @@ pub spec fn is_same_book(plan: Plan, more: Plan) -> Bool {
 
 // Ordering color on any or all of the free pages changes the plates of no side.
 pub proof fn free_color_needs_no_plate(plan: Plan, more: Plan, sheet: Int, side: Side) {
-  require 0 <= sheet < plan.book.signatures.size and is_same_book(plan, more)
+  require plan.has_sheet(sheet) and is_same_book(plan, more)
   require every page in plan.job.color_pages { more.job.color_pages.has(page) }
   require every page in more.job.color_pages {
     plan.job.color_pages.has(page)
       or (plan.has_page(page) and ink(plan, plan.nearest(page)) == :free)
   }
 
-  spec signature = plan.book.signatures[sheet]
+  spec signature = plan.signature(sheet)
   claim plates(more, signature, side) == plates(plan, signature, side)
 
   inks_follow_the_side(plan, sheet, side)
@@ -96,9 +94,9 @@ pub proof fn free_color_needs_no_plate(plan: Plan, more: Plan, sheet: Int, side:
 
 // Ordering color on one page brings color to its own side, and to no other.
 pub proof fn one_page_colors_one_side(plan: Plan, more: Plan, spot: Spot, sheet: Int, side: Side) {
-  require plan.book.has_spot(spot) and 0 <= sheet < plan.book.signatures.size
+  require plan.has_spot(spot) and plan.has_sheet(sheet)
 
-  spec added = plan.book.page_at(spot)
+  spec added = plan.page_at(spot)
 
   require is_same_book(plan, more) and not plan.is_blank(added)
   require every page: Folio {
@@ -106,15 +104,15 @@ pub proof fn one_page_colors_one_side(plan: Plan, more: Plan, spot: Spot, sheet:
       == (plan.job.color_pages.has(page) or page == plan.folio_at(added))
   }
 
-  spec signature = plan.book.signatures[sheet]
+  spec signature = plan.signature(sheet)
   spec is_its_side = sheet == spot.sheet and side == spot.side
   claim needs_color(more, signature, side) == (is_its_side or needs_color(plan, signature, side))
 
-  prove plan.book.find(added) == spot
+  prove plan.find(added) == spot
   inks_follow_the_side(plan, sheet, side)
   prove every slot, position in signature.pages_on(side) { is_its_side or position != added } by {
     spec here = Spot { sheet, side, slot }
-    prove plan.book.has_spot(here) and plan.book.page_at(here) == position
+    prove plan.has_spot(here) and plan.page_at(here) == position
   }
 }
 
@@ -146,7 +144,7 @@ spec fn PressSide.describes(self, plan: Plan, sheet: Int, side: Side) -> Bool {
 
   @sheet == sheet
     and @side == side
-    and is_permutation(@pages, plan.book.signatures[sheet].pages_on(side))
+    and is_permutation(@pages, plan.signature(sheet).pages_on(side))
     and (every i in 1..@pages.size { @pages[i - 1] <= @pages[i] })
     and @ordered == @pages.filter(position => is_ordered(plan, position))
     and @free == @pages.filter(
@@ -165,14 +163,14 @@ spec fn PressSide.describes(self, plan: Plan, sheet: Int, side: Side) -> Bool {
 
 // A side's inks and plates, in the terms of `describes`, whatever order its pages are listed in.
 proof fn inks_of_a_line(plan: Plan, sheet: Int, side: Side, pages: [Int]) {
-  require 0 <= sheet < plan.book.signatures.size
+  require plan.has_sheet(sheet)
 
-  spec signature = plan.book.signatures[sheet]
+  spec signature = plan.signature(sheet)
 
   require is_permutation(pages, signature.pages_on(side))
 
   spec has_color = needs_color(plan, signature, side)
-  claim every position in pages { 1 <= position <= plan.book.page_count }
+  claim every position in pages { plan.has_position(position) }
   claim has_color == any position in pages { is_ordered(plan, position) }
   claim every position in pages {
     (ink(plan, position) == :color) == is_ordered(plan, position)
@@ -197,15 +195,15 @@ proof fn inks_of_a_line(plan: Plan, sheet: Int, side: Side, pages: [Int]) {
 }
 
 pub fn press_side(plan: Plan, sheet: Int, side: Side) -> PressSide {
-  require 0 <= sheet < plan.book.signatures.size
+  require plan.has_sheet(sheet)
   claim result.describes(plan, sheet, side)
   claim never panics
 
   proof plan.is_small()
-  signature = plan.book.signatures[sheet]
+  signature = plan.signature(sheet)
   pages = signature.pages_on(side).sorted()
   proof inks_of_a_line(plan, sheet, side, pages)
-  prove every position in pages { 1 <= position <= plan.book.page_count }
+  prove every position in pages { plan.has_position(position) }
   ordered = pages.filter(position => ink(plan, position) == :color)
   free = pages.filter(position => ink(plan, position) == :free)
   spec has_color = ordered.size > 0
@@ -230,16 +228,19 @@ pub fn press_side(plan: Plan, sheet: Int, side: Side) -> PressSide {
   }
 }
 
+// A separate cover's two sides come first.
 pub fn press_sides(plan: Plan) -> List<PressSide> {
-  claim result.size == 2 * plan.book.signatures.size
-  claim every sheet in 0..plan.book.signatures.size {
-    (front, back) = (result[2 * sheet], result[2 * sheet + 1])
-    front.describes(plan, sheet, :front) and back.describes(plan, sheet, :back)
+  claim result.size == 2 * plan.book.signatures.size + if plan.job.cover == :basic { 0 } else { 2 }
+  claim every sheet in plan.first_sheet()..plan.book.signatures.size {
+    at = 2 * (sheet - plan.first_sheet())
+    result[at].describes(plan, sheet, :front) and result[at + 1].describes(plan, sheet, :back)
   }
 
   claim never panics
 
-  List.filled_by(2 * plan.book.signatures.size, i => press_side(plan, i / 2, Side.all[i % 2]))
+  first = plan.first_sheet()
+  count = plan.book.signatures.size - first
+  List.filled_by(2 * count, i => press_side(plan, first + i / 2, Side.all[i % 2]))
 }
 
 // All of the customer's pages that have this ink, by their own names, each once and in order.
@@ -255,6 +256,7 @@ pub fn pages_with(plan: Plan, wanted: Ink) -> List<Folio> {
   claim every i in 1..result.size { plan.nearest(result[i - 1]) < plan.nearest(result[i]) }
   claim never panics
 
-  positions = List.filled_by(plan.book.page_count, i => i + 1)
+  first = plan.first_position()
+  positions = List.filled_by(plan.last_position() + 1 - first, i => first + i)
   plan.folios(positions.filter(it => not plan.is_blank(it) and ink(plan, it) == wanted))
 }

@@ -34,6 +34,11 @@ fn leafed_through(job: Job, blank_count: Int) -> List<Text> {
     }
   }
 
+  if job.cover != :basic {
+    for name in ["C2", "C1"] { names.insert(0, name) }
+    for name in ["C3", "C4"] { names.push(name) }
+  }
+
   names
 }
 
@@ -43,4 +48,13 @@ test "the sides of any job list each of its pages and blanks once" (job: Job) {
   expect booklet.folios(sides.flat_map(side => side.pages).sorted()).map(folio => "{folio}")
     == leafed_through(booklet.job, booklet.blanks().size)
   expect sides.flat_map(side => side.blanks).sorted() == booklet.blanks()
+}
+
+test "C1 and C4 share the outside of a cover, and C2 and C3 the inside" {
+  booklet = planned(Job { pages: 16, cover: :card_65, color_pages: [folio.of_cover(3)] })
+  expect press_sides(booklet)[..2]
+      .map(side => (booklet.folios(side.pages).map(it => "{it}").join(" "), side.plates))
+    == [("C1 C4", 1), ("C2 C3", 4)]
+  expect pages_with(booklet, :color) == [folio.of_cover(3)]
+  expect pages_with(booklet, :free) == [folio.of_cover(2)]
 }

@@ -6,6 +6,11 @@ import ./imposition
 import ./job { Job, most_pages }
 import ./sections
 import ./shop { Binding }
+import ./signature { Signature }
+
+// A separate cover is the sheet before the book's first. Its pages are at the two positions before
+// page 1, and the two after the last bound page.
+pub const cover_sheet = -1
 
 pub type Plan { pub readonly job: Job, pub readonly book: Book }
   // No plan is too thin or too thick for its binding, counting its blanks and a stapled cover.
@@ -103,6 +108,79 @@ pub fn Plan.thickness(self) -> Int {
   @book.page_count / 2 * @job.paper.caliper + 2 * @job.nested_cover()
 }
 
+pub fn Plan.first_sheet(self) -> Int {
+  if @job.cover.is_separate() { cover_sheet } else { 0 }
+}
+
+pub fn Plan.has_sheet(self, sheet: Int) -> Bool { @first_sheet() <= sheet < @book.signatures.size }
+
+// A separate cover is laid out as a signature of four pages, with the whole book tucked inside it.
+pub fn Plan.signature(self, sheet: Int) -> Signature {
+  require @has_sheet(sheet)
+
+  if sheet != cover_sheet { return @book.signatures[sheet] }
+  Signature { format: :four, first: -1, resume: @book.page_count + 1 }
+}
+
+pub fn Plan.first_position(self) -> Int {
+  if @job.cover.is_separate() { -1 } else { 1 }
+}
+
+pub fn Plan.last_position(self) -> Int { @book.page_count + 1 - @first_position() }
+
+pub fn Plan.has_position(self, position: Int) -> Bool {
+  @first_position() <= position <= @last_position()
+}
+
+pub fn Plan.is_cover(self, position: Int) -> Bool {
+  @has_position(position) and not (1 <= position <= @book.page_count)
+}
+
+pub spec fn Plan.has_spot(self, spot: Spot) -> Bool {
+  @has_sheet(spot.sheet) and 0 <= spot.slot < @signature(spot.sheet).format.pages_per_side()
+}
+
+pub spec fn Plan.page_at(self, spot: Spot) -> Int {
+  @signature(spot.sheet).page_in(spot.side, spot.slot)
+}
+
+// Every page, a separate cover's too, is printed in exactly one spot, and nothing else is printed.
+pub fn Plan.find(self, position: Int) -> Spot? {
+  claim (result is not none) == @has_position(position)
+  claim if result is some(spot) { @has_spot(spot) and @page_at(spot) == position }
+  claim if result is some(spot) { (spot.sheet == cover_sheet) == @is_cover(position) }
+  claim every spot: Spot {
+    if @has_spot(spot) and @page_at(spot) == position { result == spot }
+  }
+
+  if not @is_cover(position) { return @book.find(position) }
+  (side, slot) = imposition.slot_of(:four, try @signature(cover_sheet).rank_of(position))
+  Spot { sheet: cover_sheet, side, slot }
+}
+
+// How many pages lie over a spot once a separate cover is folded and put around the book. This goes
+// by the paper alone, and never looks at a position.
+spec fn Plan.pages_over(self, spot: Spot) -> Int {
+  if spot.sheet != cover_sheet {
+    return @book.pages_over(spot) + if @job.cover == :basic { 0 } else { 2 }
+  }
+
+  own = Format.four.follow(spot.side, spot.slot, 1).depth
+  if own < 2 { own } else { own + @book.page_count }
+}
+
+// The first position is on top of the finished book, the next is under it, and so on.
+pub proof fn Plan.reads_in_order(self, spot: Spot) {
+  require @has_spot(spot)
+  claim @page_at(spot) == @first_position() + @pages_over(spot)
+
+  if spot.sheet == cover_sheet {
+    imposition.folds_into_order(:four, spot.side, spot.slot)
+  } else {
+    book.reads_in_order(@book, spot)
+  }
+}
+
 // The blanks go at the back, but if a book is its own cover, they go inside that.
 fn Plan.pages_before_blanks(self) -> Int {
   if @job.is_own_cover() { @job.pages - 1 } else { @job.pages }
@@ -116,6 +194,10 @@ pub fn Plan.is_blank(self, position: Int) -> Bool {
 
 // What the page at a position is called.
 pub fn Plan.folio_at(self, position: Int) -> Folio {
+  if @is_cover(position) {
+    return folio.of_cover(2 + if position < 1 { position } else { position - @book.page_count })
+  }
+
   before = @pages_before_blanks()
   if not @job.is_own_cover() or position <= before { return Folio { number: position } }
   if @is_blank(position) { return Folio { number: before, letter: position - before } }
@@ -128,27 +210,31 @@ pub fn Plan.folios(self, positions: [Int]) -> List<Folio> {
 
 // Whether the customer supplies a page of this name.
 pub fn Plan.has_page(self, page: Folio) -> Bool {
-  not page.is_cover and page.letter == 0 and 1 <= page.number <= @job.pages
+  if page.is_cover { return @job.cover.is_separate() }
+  page.letter == 0 and 1 <= page.number <= @job.pages
 }
 
-// Where the page with this number is bound. Any number past the end gives the last position.
+// Where the page with this number is bound. Any number past the end gives the last inside page.
 pub fn Plan.position_of(self, page: Int) -> Int {
   if page < @folio_at(@book.page_count).number { page } else { @book.page_count }
 }
 
-// Where a folio is bound. If the book has no such blank, this goes by its number alone.
+// Where a folio is bound. If the book has no such blank, this goes by its number alone, and if it
+// has no separate cover, that stands for its first or last page.
 pub fn Plan.nearest(self, folio: Folio) -> Int {
-  claim if folio.number >= 1 { 1 <= result <= @book.page_count }
-  claim every position in 1..=@book.page_count {
+  claim @has_position(result)
+  claim every position in @first_position()..=@last_position() {
     if @folio_at(position) == folio { result == position }
   }
 
   if folio.is_cover {
-    return if folio.is_front_cover() { 1 } else { @book.page_count }
+    position = folio.number - 2 + if folio.is_front_cover() { 0 } else { @book.page_count }
+    return position.clamp(@first_position(), @last_position())
   }
 
-  if folio.letter == 0 { return @position_of(folio.number) }
-  @blanks().first_where(position => @folio_at(position) == folio) else @position_of(folio.number)
+  by_number = @position_of(max(folio.number, 1))
+  if folio.letter == 0 { return by_number }
+  @blanks().first_where(position => @folio_at(position) == folio) else by_number
 }
 
 // The positions of the blanks that fill out the sheets.
@@ -203,6 +289,22 @@ pub proof fn Plan.keeps_its_covers(self) {
     and not @is_blank(@book.page_count)
 }
 
+// With a separate cover a book reads C1, C2, the inside pages, C3, C4. None of the four is a blank.
+pub proof fn Plan.reads_from_cover_to_cover(self) {
+  spec (first, last) = (@first_position(), @last_position())
+  claim if @job.cover == :basic { first == 1 and last == @book.page_count }
+  claim if @job.cover != :basic {
+    first + 2 == 1
+      and last - 2 == @book.page_count
+      and every index, position in [first, first + 1, last - 1, last] {
+        @folio_at(position) == Folio { number: index + 1, is_cover: true }
+          and not @is_blank(position)
+      }
+  }
+
+  claim every position in 1..=@book.page_count { not @folio_at(position).is_cover }
+}
+
 // A signature is printed as many times as it fits on the press sheet, which is then cut apart.
 pub fn Plan.copies_per_sheet(self, format: Format) -> Int {
   claim (result >= 1) == @job.sheet.holds(format, @job.size, @job.binding)
@@ -213,12 +315,16 @@ pub fn Plan.copies_per_sheet(self, format: Format) -> Int {
 // How far a page is pushed out from the spine, which is a leaf's thickness for each leaf that's
 // folded around it, a stapled cover's too.
 pub fn Plan.creep(self, position: Int) -> Int {
-  require 1 <= position <= @book.page_count
-  claim @book.find(position) is some(found)
-    and result == @book.leaves_around(found) * @job.paper.caliper + @job.nested_cover()
+  require @has_position(position)
+  claim match @book.find(position) {
+    some(found) => result == @book.leaves_around(found) * @job.paper.caliper + @job.nested_cover()
+    none => result == 0
+  }
+
   claim never panics
 
   proof @is_small()
+  if @is_cover(position) { return 0 }
   spot = @book.find(position) else panic("the page isn't in the book")
   signature = @book.signatures[spot.sheet]
   (first, last) = match @book.assembly {

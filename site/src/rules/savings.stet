@@ -3,7 +3,7 @@ import ./color
 import ./folding { Format }
 import ./folio { Folio }
 import ./job { Job, Leftovers, Placement }
-import ./plan { Plan, choose, full_format }
+import ./plan { Plan, choose, cover_sheet, full_format }
 import ./price
 import ./sections
 import ./shop { Binding, PressSheet }
@@ -55,14 +55,14 @@ spec fn Tip.is_true_of(self, job: Job) -> Bool {
 }
 
 // Color only moves from a page that has it to a free page that doesn't, so no tip saves by leaving
-// a picture gray. Neither page is the first or the last that's bound, which are the customer's
-// first and last in a book that's its own cover.
+// a picture gray. Neither page is on a separate cover, or the first or the last that's bound, which
+// are the customer's first and last in a book that's its own cover.
 spec fn Change.is_fair_to(self, plan: Plan) -> Bool {
   :move_color(from, to) = self else return true
   1 < plan.nearest(from) < plan.book.page_count
     and 1 < plan.nearest(to) < plan.book.page_count
-    and plan.has_page(from)
-    and plan.has_page(to)
+    and (plan.has_page(from) and not from.is_cover)
+    and (plan.has_page(to) and not to.is_cover)
     and (not plan.job.is_own_cover()
       or (1 < from.number < plan.job.pages and 1 < to.number < plan.job.pages))
     and plan.job.color_pages.has(from)
@@ -135,8 +135,9 @@ fn color_moves(plan: Plan) -> List<Change> {
     prove side == sides[2 * (i / 2)] or side == sides[2 * (i / 2) + 1]
   }
 
-  dearest_first =
-    sides.sorted_by(side => -price.color_side(plan, plan.book.signatures[side.sheet].format))
+  dearest_first = sides
+    .filter(side => side.sheet != cover_sheet)
+    .sorted_by(side => -price.color_side(plan, plan.book.signatures[side.sheet].format))
   var moves = List<Change>()
   for side in dearest_first {
     invariant every move in moves { move.is_fair_to(plan) }
@@ -157,7 +158,8 @@ fn color_moves(plan: Plan) -> List<Change> {
 
 fn distance(one: Folio, other: Folio) -> Int { (one.number - other.number).abs() }
 
-// The outside pages stay where they are, and so do the halves of a color spread.
+// The cover and the first and last bound pages stay where they are, and so do the halves of a color
+// spread.
 fn can_move(plan: Plan, position: Int) -> Bool {
   facing = if position % 2 == 0 { position + 1 } else { position - 1 }
   is_inside(plan, position) and color.ink(plan, facing) != :color

@@ -30,6 +30,22 @@ test "the back cover makes no spread with the page before it" {
   expect color_moves(planned(job)) == [move(14, 13)]
 }
 
+test "color isn't moved from or to a separate cover, page 1 or the last bound page" {
+  (job, c1, c2) = (Job { pages: 16, cover: :card_65 }, folio.of_cover(1), folio.of_cover(2))
+  for color_pages in [
+    numbered([4, 5]) + [c2],
+    numbered([2]) + [c1],
+    numbered([1, 6, 7]),
+    numbered([14, 15, 16]),
+  ] {
+    expect color_moves(planned(Job { ..job, color_pages })).is_empty()
+  }
+
+  // Page 15 isn't the last that's bound, since a blank follows it.
+  expect color_moves(planned(Job { ..job, pages: 15, color_pages: numbered([1, 15]) }))
+    == [move(15, 13)]
+}
+
 test "three tips are offered when there are more" {
   // Each of the four inner pages is alone on its side, which costs 3 × $58.80.
   found = tips(Job { pages: 64, color_pages: numbered([1, 7, 12, 14, 20]) })
@@ -92,12 +108,18 @@ fn every_saving(job: Job) -> List<Int> {
   is_own_cover = before.job.binding == :stapled and job.cover == :basic
   back = if is_own_cover { job.pages } else { before.book.page_count }
   for page in color.pages_with(before, :color) {
+    if page.is_cover { continue }
     from = page.number
-    is_half_a_spread =
-      job.color_pages.any(it => it != page and it.number != back and it.number / 2 == from / 2)
+    is_half_a_spread = job.color_pages.any(
+      it => not it.is_cover and it != page and it.number != back and it.number / 2 == from / 2
+    )
     if from == 1 or from == back or is_half_a_spread { continue }
-    near = color.pages_with(before, :free)
-      .filter(to => from - 4 <= to.number <= from + 4 and to.number != 1 and to.number != back)
+    near = color.pages_with(before, :free).filter(
+      to => not to.is_cover
+        and from - 4 <= to.number <= from + 4
+        and to.number != 1
+        and to.number != back
+    )
     moved = near.map(to => job.with_color(page, false).with_color(to, true))
     if moved.min_by(other => price.estimate(planned(other)).total()) is some(best) {
       others.push(best)
@@ -123,10 +145,11 @@ test "the tips are the three largest savings of all that may be offered" (
 ) {
   // Evenly spaced color leaves many pages alone on their sides, with free pages near them.
   for spacing in 3..=7 {
+    on_cover = folio.of_cover(spacing % 4 + 1)
     job = Job {
       ..drawn,
       pages,
-      color_pages: numbered(List.filled_by(pages / spacing, i => 2 + i * spacing)),
+      color_pages: numbered(List.filled_by(pages / spacing, i => 2 + i * spacing)) + [on_cover],
     }
 
     var largest = every_saving(job).sorted_by(saving => -saving)
