@@ -61,8 +61,12 @@ pub table Binding | label: Str | assembly: Assembly | thinnest: Int | thickest: 
   sewn            | "Sewn"     | :gathered          | 3000          | 60_000        | 0
 }
 
-// Whether a block of untrimmed signatures lies on the sheet and clear of the gripper, either way
-// around.
+// Whether a block lies on the sheet and clear of the gripper, either way around.
+pub spec fn PressSheet.has_room_for(self, width: Int, height: Int) -> Bool {
+  (width <= @long and gripper + height <= @short) or (height <= @long and gripper + width <= @short)
+}
+
+// The same for a block of untrimmed signatures.
 spec fn PressSheet.has_room(
   self,
   across: Int,
@@ -73,7 +77,7 @@ spec fn PressSheet.has_room(
 ) -> Bool {
   width = across * (format.columns * (binding.grind + size.width + trim))
   height = down * (format.rows * (trim + size.height + trim))
-  (width <= @long and gripper + height <= @short) or (height <= @long and gripper + width <= @short)
+  @has_room_for(width, height)
 }
 
 pub fn PressSheet.holds(self, format: Format, size: PageSize, binding: Binding) -> Bool {
@@ -83,7 +87,31 @@ pub fn PressSheet.holds(self, format: Format, size: PageSize, binding: Binding) 
   max(width, height) <= @long and min(width, height) <= @short - gripper
 }
 
-// How many copies of a signature fit, if they all lie the same way around.
+// How many pieces of this size fit, if they all lie the same way around.
+pub fn PressSheet.times_up(self, width: Int, height: Int) -> Int {
+  require width > 0 and height > 0
+  claim result >= 0 and (result >= 1) == @has_room_for(width, height)
+  claim result == 0 or any across: Size {
+    any down: Size {
+      @has_room_for(across * width, down * height) and across * down == result
+    }
+  }
+
+  claim every across: Size {
+    every down: Size {
+      if @has_room_for(across * width, down * height) { across * down <= result }
+    }
+  }
+
+  printable = @short - gripper
+  upright = (@long / width, printable / height)
+  turned = (printable / width, @long / height)
+  prove @has_room_for(upright.0 * width, upright.1 * height)
+  prove @has_room_for(turned.0 * width, turned.1 * height)
+  max(upright.0 * upright.1, turned.0 * turned.1)
+}
+
+// How many copies of a signature fit.
 pub fn PressSheet.copies_of(self, format: Format, size: PageSize, binding: Binding) -> Int {
   claim (result >= 1) == @holds(format, size, binding)
 
@@ -102,12 +130,7 @@ pub fn PressSheet.copies_of(self, format: Format, size: PageSize, binding: Bindi
   }
 
   (width, height) = flat_size(format, size, binding)
-  printable = @short - gripper
-  upright = (@long / width, printable / height)
-  turned = (printable / width, @long / height)
-  prove @has_room(upright.0, upright.1, format, size, binding)
-  prove @has_room(turned.0, turned.1, format, size, binding)
-  max(upright.0 * upright.1, turned.0 * turned.1)
+  @times_up(width, height)
 }
 
 // The width and height of a signature before it's folded and trimmed.
