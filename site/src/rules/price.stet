@@ -1,9 +1,10 @@
 // What a plan costs, in cents.
 import ./color
+import ./cover { FlatCover, flat_cover }
 import ./folding { Format, Side }
-import ./job { Job, most_pages }
-import ./plan { Plan }
-import ./shop { Binding }
+import ./job { Copies, Job, most_pages }
+import ./plan { Plan, cover_sheet }
+import ./shop { Binding, PressSheet }
 import ./signature { Signature }
 
 // These sheets are spoiled while the press and the folder are set up for each signature.
@@ -15,17 +16,22 @@ const folding_per_copy = 1
 // No run's length or plate's price comes near this. It's only here to rule out an overflow.
 const ceiling = 1_000_000
 
-// The setup, and then the price of each copy. Glued and sewn books include a printed cover.
+// The setup, and then the price of each copy. Glued and sewn books include the basic cover.
 table binding_rates(binding: Binding) -> (Int, Int) {
   :stapled => (4000, 6)
   :glued   => (32_000, 45)
   :sewn    => (42_000, 95)
 }
 
-// `color` is what the color sides cost beyond printing them in black.
-pub data Estimate { paper: Int, black: Int, color: Int, folding: Int, binding: Int }
+// This much of those two bindings' rates pays for the basic cover.
+const basic_cover_setup = 20_000
+const basic_cover_per_copy = 10
 
-pub fn Estimate.total(self) -> Int { @paper + @black + @color + @folding + @binding }
+// `color` is what the color sides cost beyond printing them in black. `cover` is the whole cost of
+// a separate cover, so the first four are the inside's alone.
+pub data Estimate { paper: Int, black: Int, color: Int, folding: Int, binding: Int, cover: Int = 0 }
+
+pub fn Estimate.total(self) -> Int { @paper + @black + @color + @folding + @binding + @cover }
 
 pub fn Estimate.per_copy(self, copies: Int) -> Int {
   // It's rounded to the nearest cent.
@@ -62,8 +68,11 @@ fn one_ink(plan: Plan, format: Format) -> Int {
   claim result == plate_price(plan.job, format) and 0 < result <= ceiling
   claim never panics
 
-  sheet = plan.job.sheet
-  sheet.per_plate + (press_run(plan, format) * sheet.per_thousand_passes).ceil_div(1000)
+  plate_and_passes(plan.job.sheet, press_run(plan, format))
+}
+
+fn plate_and_passes(sheet: PressSheet, run: Int) -> Int {
+  sheet.per_plate + (run * sheet.per_thousand_passes).ceil_div(1000)
 }
 
 // What it costs to add cyan, magenta and yellow to a black side.
@@ -79,11 +88,101 @@ fn paper(plan: Plan) -> Int {
   spec sheets = plan.book.signatures.sum(it => run_for(plan.job, it.format))
   claim result == paper_price(plan.job, sheets)
 
-  square_millimeters = plan.job.sheet.short * plan.job.sheet.long / 1_000_000
-  (press_sheets(plan) * square_millimeters * plan.job.paper.per_square_meter).ceil_div(1_000_000)
+  stock(plan.job.sheet, press_sheets(plan), plan.job.paper.per_square_meter)
 }
 
-// The price list once more, for the claims. None of these three looks at the color pages.
+fn stock(sheet: PressSheet, count: Int, per_square_meter: Int) -> Int {
+  square_millimeters = sheet.short * sheet.long / 1_000_000
+  (count * square_millimeters * per_square_meter).ceil_div(1_000_000)
+}
+
+fn fold_one_sheet(copies: Copies) -> Int { folder_setup + copies * folding_per_copy }
+
+// How a separate cover is printed. `sheets` includes the spoiled ones.
+pub data CoverRun { sheet: PressSheet, up: Int, sheets: Int, cost: Int }
+
+// This is none if the cover is the basic one.
+pub fn cover_run(plan: Plan) -> CoverRun? {
+  claim match flat_cover(plan) {
+    some(flat) => result == cheapest_run(flat, plan.job.copies, cover_plates(plan))
+    none => result is none
+  }
+
+  claim never panics
+
+  flat = try flat_cover(plan)
+  cheapest_run(flat, plan.job.copies, cover_plates(plan))
+}
+
+pub fn cover_plates(plan: Plan) -> Int {
+  require plan.job.cover.is_separate()
+
+  // No page of a cover is a blank, so each side has its black plate at least.
+  spec signature = plan.signature(cover_sheet)
+  claim result == 2 + 3 * Side.all.count(side => color.needs_color(plan, signature, side))
+  claim never panics
+
+  proof plan.is_small()
+  cover = plan.signature(cover_sheet)
+  color.plates(plan, cover, :front) + color.plates(plan, cover, :back)
+}
+
+// What a cover costs with this many plates. It's nothing for the basic one.
+pub fn cover_cost(plan: Plan, plates: Int) -> Int {
+  flat = flat_cover(plan) else return 0
+  cheapest_run(flat, plan.job.copies, plates).cost
+}
+
+pub fn cheapest_run(flat: FlatCover, copies: Copies, plates: Int) -> CoverRun {
+  require 0 <= plates <= 8
+  claim flat.lies_on(result.sheet, 1, 1) and result.up == flat.copies_on(result.sheet)
+  claim result.cost == cover_price(flat, copies, plates, result.sheet)
+
+  // The good sheets give every copy, and one sheet fewer wouldn't.
+  spec good_sheets = result.sheets - spoiled_sheets
+  claim (good_sheets - 1) * result.up < copies <= good_sheets * result.up
+
+  // No sheet that holds the cover is cheaper, and none that's as cheap is smaller.
+  claim every other: PressSheet {
+    if flat.lies_on(other, 1, 1) {
+      price = cover_price(flat, copies, plates, other)
+      result.cost < price
+        or (result.cost == price
+          and result.sheet.short * result.sheet.long <= other.short * other.long)
+    }
+  }
+
+  claim never panics
+
+  // The sheets are listed from the smallest, and the first of the cheapest is taken.
+  runs = PressSheet.all.filter_map(sheet => run_on(sheet, flat, copies, plates))
+  runs.min_by(run => run.cost) else panic("no sheet holds the cover")
+}
+
+fn run_on(sheet: PressSheet, flat: FlatCover, copies: Copies, plates: Int) -> CoverRun? {
+  up = flat.copies_on(sheet)
+  if up == 0 { return none }
+  sheets = copies.ceil_div(up) + spoiled_sheets
+  printing = plates * plate_and_passes(sheet, sheets)
+  cost = stock(sheet, sheets, flat.paper.per_square_meter) + printing + fold_one_sheet(copies)
+  CoverRun { sheet, up, sheets, cost }
+}
+
+// How much the estimate rises if a black side of this sheet gets color. That may move a cover to
+// another press sheet.
+pub fn color_quote(plan: Plan, sheet: Int) -> Int {
+  if sheet != cover_sheet { return color_side(plan, plan.signature(sheet).format) }
+  plates = cover_plates(plan)
+  cover_cost(plan, plates + 3) - cover_cost(plan, plates)
+}
+
+// What clearing all color would save.
+pub fn color_adds(plan: Plan) -> Int {
+  cost = estimate(plan)
+  cost.color + cost.cover - cover_cost(plan, 2)
+}
+
+// The price list once more, for the claims. None of these four looks at the color pages.
 pub spec fn run_for(job: Job, format: Format) -> Int {
   job.copies.ceil_div(job.sheet.copies_of(format, job.size, job.binding)) + spoiled_sheets
 }
@@ -95,6 +194,14 @@ pub spec fn plate_price(job: Job, format: Format) -> Int {
 pub spec fn paper_price(job: Job, sheets: Int) -> Int {
   area = job.sheet.short * job.sheet.long / 1_000_000
   (sheets * area * job.paper.per_square_meter).ceil_div(1_000_000)
+}
+
+pub spec fn cover_price(flat: FlatCover, copies: Int, plates: Int, sheet: PressSheet) -> Int {
+  run = copies.ceil_div(flat.copies_on(sheet)) + spoiled_sheets
+  area = sheet.short * sheet.long / 1_000_000
+  (run * area * flat.paper.per_square_meter).ceil_div(1_000_000)
+    + plates * (sheet.per_plate + (run * sheet.per_thousand_passes).ceil_div(1000))
+    + (folder_setup + copies * folding_per_copy)
 }
 
 // A side's first plate is its black one, and the other three are for color.
@@ -125,18 +232,34 @@ pub fn estimate(plan: Plan) -> Estimate {
   claim result.black == black_total(plan, signatures)
   claim result.color == color_total(plan, signatures)
   claim result.folding == signatures.size * (folder_setup + job.copies * folding_per_copy)
-  claim result.binding == binding_rates(job.binding).0 + job.copies * binding_rates(job.binding).1
+  claim result.cover == (cover_run(plan)?.cost else 0)
+
+  // Nobody pays for the basic cover as well as a separate one.
+  spec credit = if job.cover != :basic and job.binding != :stapled {
+    20_000 + job.copies * 10
+  } else {
+    0
+  }
+
+  claim result.binding
+    == binding_rates(job.binding).0 + job.copies * binding_rates(job.binding).1 - credit
   claim never panics
 
   proof plan.is_small()
-  (setup, per_copy) = binding_rates(plan.job.binding)
   Estimate {
     paper: paper(plan),
     black: black_ink(plan),
     color: color_ink(plan),
-    folding: plan.book.signatures.size * (folder_setup + plan.job.copies * folding_per_copy),
-    binding: setup + plan.job.copies * per_copy,
+    folding: plan.book.signatures.size * fold_one_sheet(plan.job.copies),
+    binding: bind(plan.job),
+    cover: cover_run(plan)?.cost else 0,
   }
+}
+
+fn bind(job: Job) -> Int {
+  (setup, per_copy) = binding_rates(job.binding)
+  if job.binding == :stapled or not job.cover.is_separate() { return setup + job.copies * per_copy }
+  setup - basic_cover_setup + job.copies * (per_copy - basic_cover_per_copy)
 }
 
 fn black_ink(plan: Plan) -> Int {

@@ -1,6 +1,6 @@
-import ./folio { Folio, numbered }
+import ./folio { Folio, numbered, of_cover }
 import ./job { Job }
-import ./plan { choose }
+import ./plan { choose, planned }
 
 fn total(job: Job) -> Int? { estimate(try choose(job)).total() }
 
@@ -40,4 +40,45 @@ test "free pages cost nothing, and any other page costs one side" (
 test "an odd number of copies rounds a shared sheet's run up" {
   plan = choose(Job { copies: 101 }) else panic("no binding fits")
   expect press_run(plan, :eight) == 51 + 150
+}
+
+test "a cover that was priced by hand" {
+  // Paper is $69.64, five plates with their passes are $24.90 each, and folding is $30.
+  job = Job { cover: :card_65, color_pages: [of_cover(1)] }
+  expect cover_run(planned(job))
+    == CoverRun { sheet: :small, up: 1, sheets: 1150, cost: 6964 + 5 * 2490 + 3000 }
+  expect cover_run(planned(Job { ..job, cover: :basic })) is none
+}
+
+test "color can move a cover to another sheet, and its quote allows for that" {
+  job = Job { pages: 48, cover: :board_12 }
+  expect cover_run(planned(job)) == CoverRun { sheet: :half, up: 3, sheets: 484, cost: 18_030 }
+  expect color_quote(planned(job), cover_sheet) == 7500
+  colored = planned(job.with_color(of_cover(1), true))
+  expect cover_run(colored) == CoverRun { sheet: :small, up: 1, sheets: 1150, cost: 25_530 }
+  expect color_adds(colored) == 7500
+}
+
+test "a cover that costs the same on two sheets runs on the smaller" {
+  // It's $165.95 on 19 × 25 in too.
+  expect cover_run(planned(Job { cover: :card_65, copies: 1200 }))
+    == CoverRun { sheet: :small, up: 1, sheets: 1350, cost: 16_595 }
+}
+
+test "any cover page is free or adds its quote, and clearing all color saves what color adds" (
+  drawn: Job,
+  picks: List<u16>,
+  on_cover: [Bool; 4],
+) {
+  cover = List.filled_by(4, i => of_cover(i + 1))
+  inside = numbered(picks.map(pick => Int(pick) % drawn.pages + 1))
+  job = Job { ..drawn, color_pages: inside + cover.filter(it => on_cover[it.number - 1]) }
+  plan = choose(job) else return
+  before = estimate(plan).total()
+  expect total(Job { ..job, color_pages: [] }) == before - color_adds(plan)
+  for page in cover {
+    is_black = job.cover != :basic and color.ink(plan, plan.nearest(page)) == :black
+    expect total(job.with_color(page, true))
+      == before + if is_black { color_quote(plan, cover_sheet) } else { 0 }
+  }
 }

@@ -100,4 +100,9 @@ test "every binding is charged as the shop lists it" {
   :available(book) = plan.offer(Job { pages: 64, copies }, binding) else panic("it doesn't fit")
   (setup, per_copy) = listed_rates(binding)
   expect price.estimate(book).binding == setup + copies * per_copy
+
+  :available(covered) =
+    plan.offer(Job { pages: 64, copies, cover: :card_65 }, binding) else panic("it doesn't fit")
+  expect price.estimate(book).binding - price.estimate(covered).binding
+    == if binding == :stapled { 0 } else { 20_000 + copies * 10 }
 }
