@@ -2,12 +2,12 @@
 import router
 import ./rules/job { Copies, Job, Leftovers, PageCount, Placement }
 import ./rules/page_ranges
-import ./rules/shop { Binding, PageSize, Paper, PressSheet }
+import ./rules/shop { Binding, Cover, PageSize, Paper, PressSheet }
 
 pub fn write(job: Job) {
   color = page_ranges.write(job.color_pages).replace("–", "-").replace(" ", "")
   router.replace(
-    "?name={job.name}&pages={job.pages}&copies={job.copies}&color={color}&size={job.size.name}&paper={job.paper.name}&sheet={job.sheet.name}&binding={job.binding.name}&leftovers={job.leftovers.name}&placement={job.placement.name}"
+    "?name={job.name}&pages={job.pages}&copies={job.copies}&color={color}&size={job.size.name}&paper={job.paper.name}&cover={job.cover.name}&sheet={job.sheet.name}&binding={job.binding.name}&leftovers={job.leftovers.name}&placement={job.placement.name}"
   )
 }
 
@@ -19,6 +19,8 @@ pub fn read() -> Job? {
     color_pages: page_ranges.read(try router.query("color")) catch _ { return none },
     size: try PageSize.from_name(try router.query("size")),
     paper: try Paper.from_name(try router.query("paper")),
+    // A link from before there was a choice of cover names none.
+    cover: try Cover.from_name(router.query("cover") else Cover.basic.name),
     sheet: try PressSheet.from_name(try router.query("sheet")),
     binding: try Binding.from_name(try router.query("binding")),
     leftovers: try Leftovers.from_name(try router.query("leftovers")),
@@ -27,7 +29,8 @@ pub fn read() -> Job? {
 }
 
 const parts: List<Text> = [
-  "name", "pages", "copies", "color", "size", "paper", "sheet", "binding", "leftovers", "placement",
+  "name", "pages", "copies", "color", "size", "paper", "cover", "sheet", "binding", "leftovers",
+  "placement",
 ]
 
 // Whether the address has some of a job, but not one that can be read.

@@ -149,6 +149,7 @@ test "every choice outlasts a reload, and travels in a link" {
   tab.type("Page size", "A5, 148 × 210 mm")
   tab.type("Paper", "100 lb matte, 0.15 mm")
   tab.type("Press sheet", "19 × 25 in")
+  tab.type("Cover", "12 pt board, 0.3 mm")
   tab.click("Sewn")
   tab.type("Leftover pages", "All on one sheet")
   tab.type("Put them", "Midway")
@@ -185,7 +186,8 @@ test "a link with any one choice damaged isn't taken for a job" {
   enter(tab, "Pages", "70")
   link = tab.address()
   for field in [
-    "pages", "copies", "color", "size", "paper", "sheet", "binding", "leftovers", "placement",
+    "pages", "copies", "color", "size", "paper", "cover", "sheet", "binding", "leftovers",
+    "placement",
   ] {
     opened = open_tab(link.replace("&{field}=", "&{field}=x"))
     expect opened.is_visible("That link is damaged, so this is the sample job.")
@@ -194,7 +196,7 @@ test "a link with any one choice damaged isn't taken for a job" {
   }
 }
 
-test "a link is reported if any one part of it is missing, or is all that's left" {
+test "a link is reported if any one part of it but the cover is missing, or is all that's left" {
   tab = open_tab("/")
   enter(tab, "Pages", "70")
   link = tab.address()
@@ -202,7 +204,8 @@ test "a link is reported if any one part of it is missing, or is all that's left
   for part in parts {
     for query in [parts.filter(other => other != part).join("&"), part] {
       opened = open_tab("/?{query}")
-      expect opened.is_visible("That link is damaged, so this is the sample job.")
+      is_old_link = part == "cover=basic" and query != part
+      expect opened.is_visible("That link is damaged, so this is the sample job.") != is_old_link
       opened.close()
     }
   }

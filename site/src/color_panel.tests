@@ -151,6 +151,7 @@ test "any job's best tip saves what its button says, and keeps the customer's ch
     "copies={drawn.copies}",
     "size={drawn.size.name}",
     "paper={drawn.paper.name}",
+    "cover={drawn.cover.name}",
     "binding={drawn.binding.name}",
   ]
   tab = open_tab(

@@ -1,10 +1,128 @@
 // A separate cover, on heavier paper.
-import test_tabs { css, open_tab }
+import test_tabs { BrowserTab, css, open_tab }
 import ./steps { enter, figures }
 
 with test_tabs
 
 const not_counted = "No separate cover, so not counted: C1–C4."
+const card = "65 lb card, 0.23 mm"
+
+// The sample, with a card cover and color on C1 too.
+pub fn carded() -> BrowserTab {
+  tab = open_tab("/")
+  tab.type("Cover", card)
+  enter(tab, "Color pages", "C1, 1, 4, 11, 28-29")
+  tab
+}
+
+fn facts(tab: BrowserTab, list: Str) -> List<Text> {
+  texts = tab.texts(css(".{list} dd"))
+  List.filled_by(texts.size, i => "{tab.texts(css(".{list} dt"))[i]}: {texts[i]}")
+}
+
+fn lines(tab: BrowserTab) -> List<Text> {
+  tab.texts(css("tbody tr span")).chunks(7).map(cells => cells.join(" | "))
+}
+
+test "a card cover counts in the spine, the color and the estimate, but isn't a signature" {
+  tab = carded()
+  expect figures(tab) == ["4", "2", "3.26 mm", "4 of 10", "$1,903.49"]
+  expect tab.texts(css(".summary .detail"))[..4]
+    == ["3 × 16 + 1 × 8 pages", "Pages 55–56", "0.128 in", "Color adds $585.90"]
+  tab.click("Save $176.40: Move the color on page 11 to page 8")
+  expect figures(tab)[4] == "$1,727.09" and tab.value("Cover") == "card_65"
+  expect tab.value("Color pages") == "C1, 1, 4, 8, 28–29"
+}
+
+test "the ticket has the cover's paper, size, sheet, sides and cost" {
+  tab = carded()
+  tab.click("Job ticket")
+  expect facts(tab, "specification")[1] == "Pages: 54 supplied, 56 bound, plus C1–C4"
+  expect facts(tab, "specification")[7..] == [
+    "Spine: 3.26 mm (0.128 in), with the cover",
+    "Creep: Up to 1.53 mm",
+    "Cover paper: 65 lb card, 13 × 19 in",
+    "Cover size: 406.4 × 203.2 mm, flat and trimmed",
+    "Spine panel: None",
+  ]
+  expect lines(tab)[..4] == [
+    "Cover outside | C1, C4 | Full color | C1 | C4 | – | 1,150, 1-up",
+    "Cover inside | C2–C3 | Black | – | – | – | 1,150, 1-up",
+    "Sheet 1 front | 1, 4–5, 8, 49, 52–53, 56 | Full color | 1, 4 | 5, 8, 49, 52–53 | 56 | 1,150, 1-up",
+    "Sheet 1 back | 2–3, 6–7, 50–51, 54–55 | Black | – | – | 55 | 1,150, 1-up",
+  ]
+  expect tab.texts(css(".color-facts dd"))
+    == ["Pages C1, 1, 4, 11, 28–29", "Pages 5, 8, 10, 14–15, 25, 32, 42–43, 46–47, 49, 52–53, C4"]
+  expect facts(tab, "costs") == [
+    "Paper, 4,100 sheets: $489.75",
+    "Printing in black: $458.40",
+    "Adding color: $511.20",
+    "Folding: $120.00",
+    "Cover: $224.14",
+    "Stapling: $100.00",
+    "Estimate: $1,903.49",
+  ]
+}
+
+test "a glued cover has a spine panel, and gluing no longer pays for the basic one" {
+  tab = carded()
+  expect tab.is_disabled("Sewn") and tab.is_visible("Too thin: 2.8 mm, needs 3.0 mm")
+  expect tab.texts(css(".binding .price")) == ["$1,903.49", "$2,291.49"]
+  tab.click("Glued")
+  tab.click("Job ticket")
+  expect figures(tab)[2] == "2.8 mm"
+  expect facts(tab, "specification")[10..]
+    == ["Cover size: 409.66 × 203.2 mm, flat and trimmed", "Spine panel: 3.26 mm"]
+  expect facts(tab, "costs")[4..] == ["Cover: $224.14", "Gluing: $470.00", "Estimate: $2,291.49"]
+}
+
+test "a cover can make a book too thick to staple" {
+  tab = open_tab("/")
+  enter(tab, "Pages", "72")
+  tab.type("Cover", "80 lb gloss cover, 0.2 mm")
+  expect figures(tab)[2] == "4.0 mm" and figures(tab)[4] == "$2,139.09"
+  expect not tab.is_disabled("Stapled")
+  tab.type("Cover", card)
+  expect tab.is_disabled("Stapled") and tab.is_visible("Too thick: 4.06 mm, limit 4.0 mm")
+  expect tab.is_visible("Can’t be stapled, so it’s glued")
+  expect figures(tab)[2] == "3.6 mm" and figures(tab)[4] == "$2,501.76"
+  tab.click("Job ticket")
+  expect facts(tab, "specification").last() == "Spine panel: 4.06 mm"
+}
+
+test "three blanks can move a cover to a larger press sheet" {
+  set_time_limit(120s)
+  tab = open_tab(
+    "/?name=&pages=584&copies=200&color=C1&size=letter&paper=matte_100&cover=board_12&sheet=standard&binding=sewn&leftovers=fewest_blanks&placement=last"
+  )
+  tab.click("Job ticket")
+  expect facts(tab, "specification")[9..11]
+    == ["Cover paper: 12 pt board, 13 × 19 in", "Cover size: 476.2 × 279.4 mm, flat and trimmed"]
+  expect facts(tab, "costs")[4..6] == ["Cover: $153.18", "Sewing: $390.00"]
+  enter(tab, "Pages", "585")
+  expect facts(tab, "specification")[9..11]
+    == ["Cover paper: 12 pt board, 19 × 25 in", "Cover size: 476.5 × 279.4 mm, flat and trimmed"]
+  expect figures(tab)[1] == "3" and facts(tab, "costs")[4] == "Cover: $246.75"
+}
+
+test "a link and undo keep the cover" {
+  tab = carded()
+  link = tab.address()
+  expect figures(open_tab(link))[4] == "$1,903.49"
+  tab.type("Cover", "Basic")
+  expect figures(tab)[4] == "$1,679.35"
+  tab.click("Undo")
+  expect tab.value("Cover") == "card_65" and tab.address() == link
+}
+
+test "an old link opens with the basic cover, and one with an unknown cover is damaged" {
+  warning = "That link is damaged, so this is the sample job."
+  link = "/?name=Old&pages=54&copies=1000&color=1,4,11,28-29&size=square&paper=gloss_80&sheet=standard&binding=stapled&leftovers=fewest_blanks&placement=last"
+  tab = open_tab(link)
+  expect tab.value("Job name") == "Old" and tab.value("Cover") == "basic"
+  expect figures(tab)[4] == "$1,679.35" and not tab.is_visible(warning)
+  for cover in ["vellum", ""] { expect open_tab("{link}&cover={cover}").is_visible(warning) }
+}
 
 test "with the basic cover, color on a cover page is kept, flagged and not counted" {
   tab = open_tab("/")
@@ -16,6 +134,8 @@ test "with the basic cover, color on a cover page is kept, flagged and not count
   tab.click("Job ticket")
   expect tab.is_visible(not_counted)
   expect tab.texts(css(".color-facts dd"))[0] == "Pages 1, 4, 11, 28–29"
+  tab.type("Cover", card)
+  expect not tab.is_visible(not_counted) and figures(tab)[3..] == ["5 of 10", "$1,978.19"]
 }
 
 test "color on the cover and color past the last page are both flagged" {

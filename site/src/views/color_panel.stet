@@ -43,7 +43,7 @@ fn order_color(pages: [Folio]) {
 // A warning for each kind of color that's kept, though the book has no such page.
 pub fn not_counted(job: Job) -> List<Text> {
   past = job.color_pages.filter(page => not page.is_cover and page.number > job.pages)
-  cover = job.color_pages.filter(page => page.is_cover)
+  cover = job.color_pages.filter(page => page.is_cover and not job.cover.is_separate())
   var warnings = List<Text>()
   if not past.is_empty() {
     warnings.push("Past the last page, and not counted: {page_ranges.write(past)}.")

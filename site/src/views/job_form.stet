@@ -6,7 +6,7 @@ import ../rules/job {
 }
 import ../rules/book { Assembly }
 import ../rules/plan
-import ../rules/shop { PageSize, Paper, PressSheet }
+import ../rules/shop { Cover, PageSize, Paper, PressSheet }
 import ../rules/words
 import ./binding_choice { BindingChoice }
 
@@ -71,6 +71,12 @@ view Fields() {
       </label>
       <p class="sheet-hint muted">{sheet_hint(desk.planned?.job else @chosen)}</p>
     </div>
+    <label>
+      "Cover"
+      <select value={@chosen.cover} on.change={desk.change(Job { ..@chosen, cover: value })}>
+        for cover in Cover.all { <option value={cover.name}>{cover_label(cover)}</option> }
+      </select>
+    </label>
     <BindingChoice/>
     <LeftoverChoice/>
   </div>
@@ -99,6 +105,14 @@ view CopiesField() {
       }
     </Notices>
   </form>
+}
+
+fn cover_label(cover: Cover) -> Text {
+  if cover.is_separate() {
+    "{cover.label}, {words.millimeters(cover.caliper)}"
+  } else {
+    cover.label
+  }
 }
 
 fn sheet_hint(chosen: Job) -> Text {

@@ -23,7 +23,7 @@ pub view Summary(plan: Plan) {
     <Figure
       name="Color sides"
       figure="{@sides.count(side => side.is_color())} of {@sides.size}"
-      detail="Color adds {dollars(@cost.color)}"
+      detail="Color adds {dollars(price.color_adds(plan))}"
     />
     <Figure
       name="Estimate"

@@ -3,12 +3,13 @@ import fields
 import icons { Icon }
 import extra/data_table { Query }
 import ../rules/color { PressSide }
+import ../rules/cover { flat_cover }
 import ../rules/folio { Folio }
-import ../rules/job { most_pages }
+import ../rules/job { Job, most_pages }
 import ../rules/page_ranges
-import ../rules/plan { Plan }
+import ../rules/plan { Plan, cover_sheet }
 import ../rules/price
-import ../rules/words { dollars, inches, millimeters }
+import ../rules/words { dollars, inches, millimeters, sheet_name, side_name, width_by_height }
 import ./color_panel
 import ./summary { signature_counts }
 
@@ -47,11 +48,22 @@ view Specification(plan: Plan) {
     :gathered => "gathered with sheet 1 on top"
   }
 
-  cover = if plan.job.binding == :stapled { "" } else { ", plus the cover" }
+  is_separate = plan.job.cover.is_separate()
+  beyond_pages = if is_separate { ", plus C1–C4" } else { "" }
+  cover = if plan.job.binding != :stapled {
+    ", plus the cover"
+  } else if is_separate {
+    ", with the cover"
+  } else {
+    ""
+  }
 
   <dl class="specification">
     <Fact name="Copies" text={plan.job.copies.with_commas()}/>
-    <Fact name="Pages" text="{plan.job.pages} supplied, {plan.book.page_count} bound"/>
+    <Fact
+      name="Pages"
+      text="{plan.job.pages} supplied, {plan.book.page_count} bound{beyond_pages}"
+    />
     <Fact name="Added blanks" text={pages_or_none(plan.folios(plan.blanks()))}/>
     <Fact name="Page size" text={plan.job.size.label}/>
     <Fact name="Paper" text="{plan.job.paper.label}, {plan.job.sheet.label}"/>
@@ -59,6 +71,14 @@ view Specification(plan: Plan) {
     <Fact name="Binding" text="{plan.job.binding.label}, {assembly}"/>
     <Fact name="Spine" text="{millimeters(plan.thickness())} ({inches(plan.thickness())}){cover}"/>
     <Fact name="Creep" text="Up to {millimeters(plan.worst_creep())}"/>
+    if flat_cover(plan) is some(flat) and price.cover_run(plan) is some(run) {
+      <Fact name="Cover paper" text="{flat.paper.label}, {run.sheet.label}"/>
+      <Fact name="Cover size" text="{width_by_height(flat.width, flat.height)}, flat and trimmed"/>
+      <Fact
+        name="Spine panel"
+        text={if flat.spine_panel == 0 { "None" } else { millimeters(flat.spine_panel) }}
+      />
+    }
   </dl>
 }
 
@@ -74,16 +94,26 @@ view Costs(plan: Plan) {
       <Fact name="Printing in black" text={dollars(cost.black)}/>
       <Fact name="Adding color" text={dollars(cost.color)}/>
       <Fact name="Folding" text={dollars(cost.folding)}/>
-      <Fact
-        name={if plan.job.binding == :stapled { "Stapling" } else { "Binding and cover" }}
-        text={dollars(cost.binding)}
-      />
+      if plan.job.cover.is_separate() { <Fact name="Cover" text={dollars(cost.cover)}/> }
+      <Fact name={binding_charge(plan.job)} text={dollars(cost.binding)}/>
       <Fact name="Estimate" text={dollars(cost.total())}/>
     </dl>
     <small class="muted">
       "At sample rates. Each run includes {price.spoiled_sheets} sheets for setting up."
+      if plan.job.cover.is_separate() {
+        " The cover’s line has its own paper, black, color and folding."
+      }
     </small>
   </div>
+}
+
+fn binding_charge(job: Job) -> Str {
+  match job.binding {
+    :stapled => "Stapling"
+    :glued if job.cover.is_separate() => "Gluing"
+    :sewn if job.cover.is_separate() => "Sewing"
+    else => "Binding and cover"
+  }
 }
 
 data Line {
@@ -99,15 +129,21 @@ data Line {
 pub Line is fields.Fields
 
 fn line_for(plan: Plan, printed: PressSide) -> Line {
-  format = plan.book.signatures[printed.sheet].format
+  format = plan.signature(printed.sheet).format
+  (sheets, up) = if printed.sheet == cover_sheet and price.cover_run(plan) is some(run) {
+    (run.sheets, run.up)
+  } else {
+    (price.press_run(plan, format), plan.copies_per_sheet(format))
+  }
+
   Line {
-    side: "Sheet {printed.sheet + 1} {printed.side.name}",
+    side: "{sheet_name(printed.sheet)} {side_name(printed.sheet, printed.side).lower_ascii()}",
     pages: page_ranges.write(plan.folios(printed.pages)),
     inks: printed.inks(),
     ordered: pages_or_dash(plan.folios(printed.ordered)),
     free: pages_or_dash(plan.folios(printed.free)),
     blanks: pages_or_dash(plan.folios(printed.blanks)),
-    run: "{price.press_run(plan, format).with_commas()}, {plan.copies_per_sheet(format)}-up",
+    run: "{sheets.with_commas()}, {up}-up",
   }
 }
 
