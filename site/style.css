@@ -13,6 +13,7 @@
   --free: #06707e;
   --free-tint: #c9f0f3;
   --marker: #ffd53d;
+  --cover: #8d6c42;
   --thread: #d9482b;
   --hatching: repeating-linear-gradient(135deg, #0000001c 0 1px, transparent 0 6px);
   --mat: #24383b;

@@ -1,5 +1,5 @@
 // A separate cover, on heavier paper.
-import test_tabs { BrowserTab, css, open_tab }
+import test_tabs { BrowserTab, css, open_tab, wait }
 import ./steps { enter, figures }
 
 with test_tabs
@@ -157,4 +157,86 @@ test "a list with C5, or a range from the cover to a number, orders nothing" {
     )
     expect tab.is_disabled("Undo") and figures(tab)[4] == "$1,679.35"
   }
+}
+
+fn open_pages(tab: BrowserTab) -> Text {
+  wait(1s)
+  tab.texts(css(".page .folio")).join(" ")
+}
+
+test "the booklet reads C1, C2, the inside pages, C3, C4" {
+  tab = carded()
+  enter(tab, "Pages", "9")
+  for _ in 0..3 { tab.click("Previous spread") }
+  expect tab.is_disabled("Previous spread") and tab.texts(css(".page.right .folio")) == ["C1"]
+  var spreads: List<Text> = [open_pages(tab)]
+  while not tab.is_disabled("Next spread") {
+    tab.click("Next spread")
+    spreads.push(open_pages(tab))
+  }
+
+  expect spreads == ["C1", "C2 1", "2 3", "4 5", "6 7", "8 9", "10 11", "12 C3", "C4"]
+  expect tab.texts(css(".page.left .cover-page .folio")) == ["C4"]
+}
+
+test "the booklet opens at a cover page by its name, which a phone has the letters for" {
+  tab = carded()
+  expect tab.attribute("Open at page", "inputmode") is none and tab.is_visible("of 56")
+  for (typed, spread) in [
+    ("c1", "C1"), ("C2", "C2 1"), ("c3", "56 C3"), ("C4", "C4"), ("C5", "C4"), ("0", "C2 1"),
+    ("999", "56 C3"),
+  ] {
+    enter(tab, "Open at page", typed)
+    expect open_pages(tab) == spread
+      and tab.texts(css(".tile.open")).size == spread.words().list().size
+  }
+
+  tab.type("Spread", "-1")
+  expect open_pages(tab) == "C1" and tab.texts(css(".tile.open")) == ["C1"]
+}
+
+test "an open cover page gives way to the first or last page when the cover goes" {
+  tab = carded()
+  for (typed, instead) in [("C1", "1"), ("C4", "54")] {
+    enter(tab, "Open at page", typed)
+    tab.type("Cover", "Basic")
+    expect open_pages(tab) == instead
+    tab.click("Undo")
+    expect open_pages(tab) == typed
+  }
+}
+
+test "the map starts with the cover, whose sides have their own free pages" {
+  tab = carded()
+  expect tab.texts(css(".signature h3"))[..2] == ["Cover 65 lb card", "Sheet 1 16-page signature"]
+  expect tab.texts(css(".signature:first-child .side-row > span")) == ["Outside", "Inside"]
+  expect tab.texts(css(".signature:first-child .tile")) == ["C1", "C4", "C2", "C3"]
+  for tile in ["C1: Color", "C4: Free color", "C2: Black only", "54: Black only"] {
+    expect tab.is_visible("Page {tile}")
+  }
+
+  tab.click("Color 15 free pages")
+  expect tab.is_visible("Page C4: Color") and figures(tab)[4] == "$1,903.49"
+  tab.click("Clear all color")
+  expect tab.value("Color pages") == "" and figures(tab)[3..] == ["0 of 10", "$1,317.59"]
+}
+
+test "color on a cover adds what was quoted, though it moves the cover to another sheet" {
+  tab = open_tab("/")
+  enter(tab, "Pages", "48")
+  tab.type("Cover", "12 pt board, 0.3 mm")
+  tab.click("Job ticket")
+  expect facts(tab, "specification")[9] == "Cover paper: 12 pt board, 19 × 25 in"
+  expect lines(tab)[0].ends_with("| 484, 3-up")
+  expect facts(tab, "costs")[4] == "Cover: $180.30" and figures(tab)[4] == "$1,664.41"
+
+  tab.click("Booklet and spine")
+  enter(tab, "Open at page", "C1")
+  expect tab.is_visible("Color on page C1 adds $75.00") and tab.is_visible("Cover, outside")
+  tab.click("Color on open page C1")
+  expect figures(tab)[4] == "$1,739.41"
+  tab.click("Page C4: Free color")
+  expect figures(tab)[4] == "$1,739.41" and tab.is_visible("Color adds $604.20")
+  tab.click("Job ticket")
+  expect facts(tab, "specification")[9] == "Cover paper: 12 pt board, 13 × 19 in"
 }

@@ -34,9 +34,14 @@ var bookmark = Folio { number: 4 }
 // The page that the booklet is open at. The other drawings follow it too.
 pub live open_position = @planned?.nearest(@bookmark) else 1
 
+// Spread n has positions 2n and 2n + 1, so the first and the last have only one.
+pub fn spread_of(position: Int) -> Int { position.floor_div(2) }
+
+pub live open_spread = spread_of(@open_position)
+
 pub fn open_at(position: Int) {
   if @planned is some(planned) {
-    @bookmark = planned.folio_at(position.clamp(1, planned.book.page_count))
+    @bookmark = planned.folio_at(position.clamp(planned.first_position(), planned.last_position()))
   }
 }
 
@@ -45,7 +50,7 @@ pub fn toggle_color(position: Int) {
   change(@current.with_color(page, not @current.color_pages.has(page)))
 }
 
-pub fn turn_by(spreads: Int) { open_at((@open_position / 2 + spreads) * 2) }
+pub fn turn_by(spreads: Int) { open_at((@open_spread + spreads) * 2) }
 
 pub fn move_by_sheets(count: Int) {
   book = copy (@planned?.book else return)

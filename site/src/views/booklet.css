@@ -5,8 +5,8 @@
   margin: 0.5rem auto 0;
 }
 
-/* Glued and sewn books lie in a separate cover. */
-.glued::before, .sewn::before { content: ""; position: absolute; inset: -4px -13px; border-radius: 3px; background: #b9976b; }
+/* Glued and sewn books lie in the basic cover, which has no pages to turn. */
+.basic:is(.glued, .sewn)::before { content: ""; position: absolute; inset: -4px -13px; border-radius: 3px; background: #b9976b; }
 
 .page {
   position: absolute;

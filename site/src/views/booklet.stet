@@ -1,18 +1,19 @@
-// The open booklet. Spread n has positions 2n and 2n + 1, so the first and the last have only one.
+// The open booklet.
 import icons { Icon }
 import ../desk
 import ../rules/color
 import ../rules/plan { Plan }
 import ../rules/price
-import ../rules/words { dollars }
+import ../rules/words { dollars, sheet_name, side_name }
 import ./page_face { PageFace }
 
 // This matches the animation in booklet.css.
 const turning_time = 450ms
 
 pub view Booklet(plan: Plan) {
-  live spread = desk.open_position / 2
-  live last_spread = plan.book.page_count / 2
+  live spread = desk.open_spread
+  live first_spread = desk.spread_of(plan.first_position())
+  live last_spread = desk.spread_of(plan.last_position())
 
   <section class="mat booklet" aria-label="The open booklet">
     <OpenBook plan={plan} spread={@spread}/>
@@ -24,7 +25,7 @@ pub view Booklet(plan: Plan) {
       <button
         class="icon"
         aria-label="Previous spread"
-        disabled={@spread == 0}
+        disabled={@spread == @first_spread}
         on.click={desk.turn_by(-1)}
       >
         <Icon name={icons.chevron_left}/>
@@ -32,7 +33,7 @@ pub view Booklet(plan: Plan) {
       <input
         type="range"
         aria-label="Spread"
-        min="0"
+        min={@first_spread}
         max={@last_spread}
         value={@spread}
         on.input={desk.open_at(2 * value)}
@@ -47,7 +48,8 @@ pub view Booklet(plan: Plan) {
       </button>
       <input
         class="page-field"
-        inputmode="numeric"
+        autocorrect="off"
+        spellcheck="false"
         aria-label="Open at page"
         value={plan.folio_at(desk.open_position)}
         on.change={desk.open_at(plan.nearest(value))}
@@ -73,7 +75,11 @@ view OpenBook(plan: Plan, spread: Int) {
   live is_going_forward = (@turning_from else spread) < spread
   live is_going_back = (@turning_from else spread) > spread
 
-  <div class="book {plan.job.binding.name}" style.--shape="{2.0 * plan.job.size.shape()}">
+  <div
+    class="book {plan.job.binding.name}"
+    class.basic={not plan.job.cover.is_separate()}
+    style.--shape="{2.0 * plan.job.size.shape()}"
+  >
     <PageButton plan={plan} position={2 * spread} is_arriving={@is_going_forward}/>
     <PageButton plan={plan} position={2 * spread + 1} is_arriving={@is_going_back}/>
     if shows_stitches(plan, spread) { <div class="stitches"><i></i><i></i></div> }
@@ -92,7 +98,7 @@ fn shows_stitches(plan: Plan, spread: Int) -> Bool {
 }
 
 view PageButton(plan: Plan, position: Int, is_arriving: Bool) {
-  if not (1 <= position <= plan.book.page_count) { return }
+  if not plan.has_position(position) { return }
 
   is_left = position % 2 == 0
   leaves_under = if is_left { position / 2 } else { (plan.book.page_count + 1 - position) / 2 }
@@ -127,18 +133,17 @@ view TurningLeaf(plan: Plan, from: Int, to: Int) {
 
 view Caption(plan: Plan, position: Int) {
   <p class="caption">
-    if plan.book.find(position) is some(spot) {
+    if plan.find(position) is some(spot) {
       folio = plan.folio_at(position)
-      charge = price.color_side(plan, plan.book.signatures[spot.sheet].format)
       <strong>
         match color.ink(plan, position) {
           :color => "Page {folio} is in color"
           :free => "Page {folio} can have color free"
-          :black => "Color on page {folio} adds {dollars(charge)}"
+          :black => "Color on page {folio} adds {dollars(price.color_quote(plan, spot.sheet))}"
           :blank => "Page {folio} is an added blank"
         }
       </strong>
-      <small>"Sheet {spot.sheet + 1}, {spot.side.name}"</small>
+      <small>"{sheet_name(spot.sheet)}, {side_name(spot.sheet, spot.side).lower_ascii()}"</small>
     }
   </p>
 }

@@ -11,6 +11,7 @@
 
 .ink-color { --chroma: 1; }
 .ink-blank { background: var(--hatching), var(--paper); }
+.cover-page::after { content: ""; position: absolute; inset: 0; border: 2cqmin solid var(--cover); }
 
 .layout { position: absolute; inset: 8cqmin 8cqmin 14cqmin; display: grid; gap: 5cqmin; }
 .bleed { inset: 0; grid-template: minmax(0, 1fr) / minmax(0, 1fr); }

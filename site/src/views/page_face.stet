@@ -12,17 +12,24 @@ const pots: List<Literal> = [
 ]
 
 pub view PageFace(plan: Plan, position: Int) {
-  if not (1 <= position <= plan.book.page_count) { return }
+  if not plan.has_position(position) { return }
 
   ink = color.ink(plan, position)
   folio = plan.folio_at(position)
   page = folio.number
 
-  <div class="face ink-{ink.name}" class.verso={position % 2 == 0}>
+  <div
+    class="face ink-{ink.name}"
+    class.verso={position % 2 == 0}
+    class.cover-page={folio.is_cover}
+  >
     if ink == :blank {
       <span class="blank-mark">"Blank"</span>
     } else if page == 1 {
-      <div class="layout bleed"><Picture seed={0}/><span class="title">{plan.job.name}</span></div>
+      <div class="layout bleed">
+        <Picture seed={if folio.is_cover { 3 } else { 0 }}/>
+        <span class="title">{plan.job.name}</span>
+      </div>
     } else if page % 3 == 1 {
       <div class="layout bleed"><Picture seed={page}/></div>
     } else if page % 3 == 2 {

@@ -30,7 +30,7 @@ h3 small { color: var(--muted-foreground); font-size: 0.75rem; font-weight: 400;
 
 .map-end { position: relative; height: var(--sign); margin-top: calc(-1 * var(--sign)); background: var(--card); }
 
-.side-row { display: grid; grid-template-columns: 2.5rem 1fr; align-items: center; color: var(--muted-foreground); font-size: 0.75rem; }
+.side-row { display: grid; grid-template-columns: 3.1rem 1fr; align-items: center; color: var(--muted-foreground); font-size: 0.75rem; }
 .two-rows .side-row + .side-row { margin-block: 3px 0.4rem; padding-top: 7px; border-top: 1px dotted var(--muted-foreground); }
 .has-color > span { color: var(--primary-text); font-weight: 600; }
 .tiles { display: grid; grid-template-columns: repeat(8, 1fr); gap: 4px; }

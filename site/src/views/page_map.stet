@@ -3,8 +3,8 @@ import icons { Icon }
 import ../desk
 import ../rules/color { Ink }
 import ../rules/folding { Side }
-import ../rules/plan { Plan }
-import ../rules/signature { Signature }
+import ../rules/plan { Plan, cover_sheet }
+import ../rules/words { sheet_name, side_name }
 
 pub view PageMap(plan: Plan) {
   <ul class="legend">
@@ -14,13 +14,8 @@ pub view PageMap(plan: Plan) {
   </ul>
   <div class="page-map">
     <ol aria-label="Pages by signature">
-      for sheet, signature in plan.book.signatures key sheet {
-        <li class="signature" class.two-rows={signature.format == :thirty_two}>
-          <h3>"Sheet {sheet + 1} " <small>"{signature.format.pages}-page signature"</small></h3>
-          for side in Side.all {
-            <SideRow plan={plan} signature={signature} side={side}/>
-          }
-        </li>
+      for sheet in plan.first_sheet()..plan.book.signatures.size {
+        <SheetRows plan={plan} sheet={sheet}/>
       }
     </ol>
     <p class="more-below" aria-hidden="true"><Icon name={icons.arrow_down}/>{more_below(plan)}</p>
@@ -30,20 +25,33 @@ pub view PageMap(plan: Plan) {
 
 fn more_below(plan: Plan) -> Text {
   (sheets, blanks) = (plan.book.signatures.size, plan.blanks().size)
-  sign = "More below: {sheets.with_noun("sheet", "sheets")} in all"
+  with_cover = if plan.job.cover.is_separate() { "and a cover" } else { "in all" }
+  sign = "More below: {sheets.with_noun("sheet", "sheets")} {with_cover}"
   if blanks == 0 { sign } else { "{sign}, with {blanks.with_noun("blank", "blanks")}" }
 }
 
-view SideRow(plan: Plan, signature: Signature, side: Side) {
+view SheetRows(plan: Plan, sheet: Int) {
+  format = plan.signature(sheet).format
+  about = if sheet == cover_sheet { plan.job.cover.label } else { "{format.pages}-page signature" }
+
+  <li class="signature" class.two-rows={format == :thirty_two}>
+    <h3>"{sheet_name(sheet)} " <small>{about}</small></h3>
+    for side in Side.all { <SideRow plan={plan} sheet={sheet} side={side}/> }
+  </li>
+}
+
+view SideRow(plan: Plan, sheet: Int, side: Side) {
+  signature = plan.signature(sheet)
+
   <div class="side-row" class.has-color={color.needs_color(plan, signature, side)}>
-    <span>{side.label}</span>
+    <span>{side_name(sheet, side)}</span>
     <div class="tiles">
       for position in signature.pages_on(side).sorted() {
         ink = color.ink(plan, position)
         folio = plan.folio_at(position)
         <button
           class="plain tile ink-{ink.name}"
-          class.open={position / 2 == desk.open_position / 2}
+          class.open={desk.spread_of(position) == desk.open_spread}
           aria-label="Page {folio}: {ink.label}"
           on.click={
             desk.open_at(position)
