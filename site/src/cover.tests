@@ -240,3 +240,33 @@ test "color on a cover adds what was quoted, though it moves the cover to anothe
   tab.click("Job ticket")
   expect facts(tab, "specification")[9] == "Cover paper: 12 pt board, 13 × 19 in"
 }
+
+test "the cover comes before sheet 1, and folds with C1 on top" {
+  tab = carded()
+  tab.click("Sheets and folds")
+  expect tab.is_visible("Sheet 1 of 4")
+  tab.click("Previous sheet")
+  expect tab.texts(css("main h2"))[0] == "Cover" and tab.is_visible("Pages C1–C4")
+  expect tab.is_disabled("Previous sheet") and tab.count(css(".spine-panel")) == 0
+  expect tab.texts(css(".flat .folio")) == ["C4", "C1", "C2", "C3"]
+  expect tab.texts(css("figcaption")) == ["Outside · Full color", "Inside · Black"]
+  expect tab.texts(css(".about-cover"))
+    == ["It’s 406.4 × 203.2 mm when trimmed, and runs 1-up on 13 × 19 in sheets of 65 lb card."]
+  tab.click("Color on flat page C3")
+  expect figures(tab)[4] == "$1,978.19"
+  tab.type("Folds made", "1")
+  expect tab.texts(css(".pile .folio")) == ["C1", "C4"]
+  expect tab.is_visible("Folded, with page C1 on top. The inside pages go between C2 and C3")
+
+  tab.click("Glued")
+  expect tab.count(css(".spine-panel")) == 2
+  expect tab.has_text(
+    css(".about-cover"),
+    "409.66 × 203.2 mm when trimmed, with a spine panel of 3.26 mm",
+  )
+  tab.click("Next sheet")
+  expect tab.is_visible("Sheet 1 of 4") and tab.count(css(".spine-panel")) == 0
+  tab.click("Previous sheet")
+  tab.type("Cover", "Basic")
+  expect tab.is_visible("Sheet 1 of 4") and tab.is_disabled("Previous sheet")
+}

@@ -53,9 +53,9 @@ pub fn toggle_color(position: Int) {
 pub fn turn_by(spreads: Int) { open_at((@open_spread + spreads) * 2) }
 
 pub fn move_by_sheets(count: Int) {
-  book = copy (@planned?.book else return)
-  spot = book.find(@open_position) else return
-  if book.signatures.get(spot.sheet + count) is some(signature) { open_at(signature.first) }
+  shown = copy (@planned else return)
+  sheet = (shown.find(@open_position)?.sheet else return) + count
+  if shown.has_sheet(sheet) { open_at(shown.signature(sheet).first) }
 }
 
 pub table Screen | label: Str {

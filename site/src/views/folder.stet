@@ -37,7 +37,9 @@ pub view Folder(plan: Plan, signature: Signature) {
       part={eased(@progress - F64(@folds_made))}
     />
     <p class="instruction" role="status">
-      if @is_folded {
+      if @is_folded and plan.is_cover(signature.first) {
+        "Folded, with page C1 on top. The inside pages go between C2 and C3"
+      } else if @is_folded {
         "Folded, with page {plan.folio_at(signature.first)} on top and the rest in order under it"
       } else {
         "{signature.format.fold(@folds_made).label} ({@folds_made + 1} of {@fold_count})"

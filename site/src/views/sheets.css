@@ -16,5 +16,7 @@ figcaption, p { margin: 0; font-size: 0.82rem; text-align: center; }
 }
 
 .has-color { --strip: #19b5e6 0 8px, #f0439a 0 16px, var(--marker) 0 24px, #222 0 32px; }
+.has-panel { grid-template-columns: 1fr minmax(2px, var(--panel)) 1fr; gap: 1px; }
+.spine-panel { background: var(--cover); }
 .slot { position: relative; height: auto; min-height: 0; aspect-ratio: var(--shape); padding: 0; border-radius: 0; opacity: 1; }
 .upside-down { --folio-line: underline; rotate: 180deg; }

@@ -2,27 +2,32 @@
 import icons { Icon }
 import ../desk
 import ../rules/color
+import ../rules/cover { flat_cover }
 import ../rules/folding { Side }
 import ../rules/imposition
 import ../rules/page_ranges
-import ../rules/plan { Plan }
+import ../rules/plan { Plan, cover_sheet }
+import ../rules/price
+import ../rules/words { millimeters, side_name, width_by_height }
 import ./folder { Folder }
 import ./page_face { PageFace }
 
 pub view Sheets(plan: Plan) {
-  sheet = plan.book.find(desk.open_position)?.sheet else return
-  signature = plan.book.signatures[sheet]
+  sheet = plan.find(desk.open_position)?.sheet else return
+  signature = plan.signature(sheet)
   count = plan.book.signatures.size
   copies = plan.copies_per_sheet(signature.format)
 
   <section class="panel" aria-label="The flat sheet">
     <header class="row">
-      <h2>"Sheet {sheet + 1} of {count}"</h2>
+      <h2>
+        if sheet == cover_sheet { "Cover" } else { "Sheet {sheet + 1} of {count}" }
+      </h2>
       <span class="muted sheet-pages">{page_ranges.with_noun(plan.folios(signature.pages()))}</span>
       <button
         class="icon end"
         aria-label="Previous sheet"
-        disabled={sheet == 0}
+        disabled={sheet == plan.first_sheet()}
         on.click={desk.move_by_sheets(-1)}
       >
         <Icon name={icons.chevron_left}/>
@@ -39,7 +44,9 @@ pub view Sheets(plan: Plan) {
     <div class="sides">
       for side in Side.all { <FlatSide plan={plan} sheet={sheet} side={side}/> }
     </div>
-    if copies > 1 {
+    if sheet == cover_sheet {
+      <AboutCover plan={plan}/>
+    } else if copies > 1 {
       <p class="muted">
         "It’s printed {copies} times on each {plan.job.sheet.label} press sheet, which is then cut apart."
       </p>
@@ -48,19 +55,40 @@ pub view Sheets(plan: Plan) {
   <Folder key="{sheet} {signature.format.name}" plan={plan} signature={signature}/>
 }
 
+view AboutCover(plan: Plan) {
+  flat = flat_cover(plan) else return
+  run = price.cover_run(plan) else return
+
+  <p class="muted about-cover">
+    "It’s {width_by_height(flat.width, flat.height)} when trimmed"
+    if flat.spine_panel > 0 { ", with a spine panel of {millimeters(flat.spine_panel)}" }
+    ", and runs {run.up}-up on {run.sheet.label} sheets of {flat.paper.label}."
+  </p>
+}
+
 view FlatSide(plan: Plan, sheet: Int, side: Side) {
-  signature = plan.book.signatures.get(sheet) else return
+  if not plan.has_sheet(sheet) { return }
+
+  signature = plan.signature(sheet)
   printed = color.press_side(plan, sheet, side)
+  spine_panel = if sheet == cover_sheet and flat_cover(plan) is some(flat) {
+    flat.spine_panel
+  } else {
+    0
+  }
 
   <figure class="flat-{side.name}">
     <div
       class="flat"
       class.has-color={printed.is_color()}
+      class.has-panel={spine_panel > 0}
+      style.--panel="{F64(spine_panel) / F64(plan.job.size.width)}fr"
       style.--columns="{signature.format.columns}"
       style.--shape="{plan.job.size.shape()}"
       style.--rows="{signature.format.rows}"
     >
       for slot, position in signature.pages_on(side) key slot {
+        if slot == 1 and spine_panel > 0 { <span class="spine-panel"></span> }
         <button
           class="plain slot"
           class.upside-down={imposition.is_upside_down(signature.format, slot)}
@@ -73,6 +101,6 @@ view FlatSide(plan: Plan, sheet: Int, side: Side) {
         </button>
       }
     </div>
-    <figcaption><strong>{side.label}</strong>" · {printed.inks()}"</figcaption>
+    <figcaption><strong>{side_name(sheet, side)}</strong>" · {printed.inks()}"</figcaption>
   </figure>
 }
