@@ -37,7 +37,7 @@ test "a pair of leaves wraps around just the leaves inside it" {
     == "M508.50 66.75H129.75a21.25 21.25 0 0 0 0 42.5H508.50"
 }
 
-test "only a glued book loses its folds, and only a stapled one has no separate cover" {
+test "only a glued book loses its folds, and only a stapled one is its own cover" {
   tab = open_tab("/")
   enter(tab, "Pages", "64")
   for (binding, is_folded, covers) in [
@@ -48,4 +48,34 @@ test "only a glued book loses its folds, and only a stapled one has no separate 
     expect path?.has('a') == is_folded  // A fold is drawn as an arc.
     expect tab.count(css("path.cover")) == covers
   }
+}
+
+test "a stapled cover is drawn around the pages, and pushes them out" {
+  tab = open_tab("/")
+  enter(tab, "Pages", "56")
+  tab.type("Cover", "80 lb gloss cover, 0.2 mm")
+  expect tab.texts(css(".length")) == ["3.2 mm", "1.5 mm"] and tab.count(css(".leaf-pair")) == 14
+
+  // The book is drawn 108.8 high from a top of 33.6. A leaf is 3.4 of that, and a cover's is 6.8.
+  expect tab.attribute(css("path.cover"), "d")?.starts_with("M500.00 37H") == true
+  expect edge(tab, 1, 1) == "506.80" and edge(tab, 4, 2) == "551.00"
+  expect tab.screen()
+    .contains("The cover adds two leaves of 0.2 mm to the spine, and one to the creep.")
+  for (page, creep, y) in [
+    ("C2", "0.0", 37.0), ("1", "0.2", 42.1), ("56", "0.2", 133.9), ("C3", "0.0", 139.0),
+  ] {
+    enter(tab, "Open at page", page)
+    expect tab.texts(css(".page-creep")) == ["Page {page} creeps {creep} mm"]
+    expect tab.attribute(css(".bookmark"), "cy")?.to_float().map(it => it.to_fixed(1))
+      == y.to_fixed(1)
+  }
+}
+
+test "a sewn book's separate cover leaves its spine and creep alone" {
+  tab = open_tab("/")
+  enter(tab, "Pages", "64")
+  tab.click("Sewn")
+  tab.type("Cover", "12 pt board, 0.3 mm")
+  expect tab.texts(css(".length")) == ["3.2 mm", "0.3 mm"] and edge(tab, 1, 1) == "500.00"
+  expect tab.count(css("path.cover")) == 1 and tab.screen().contains("a spine panel of 3.8 mm.")
 }

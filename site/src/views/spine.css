@@ -15,7 +15,7 @@ text { fill: var(--muted-foreground); font-size: 11px; }
 .staple { stroke: var(--foreground); stroke-width: 2.5; stroke-linecap: round; }
 .glue { fill: #eeae2f; }
 .thread { stroke: var(--thread); stroke-width: clamp(0.5px, var(--leaf) * 3, 2px); }
-.cover { stroke: #8d6c42; stroke-width: 3; stroke-linejoin: round; }
+.cover { stroke: var(--cover); stroke-width: 3; stroke-linejoin: round; }
 
 /* The drawing shrinks on a phone, so its words are set larger. */
 @media (max-width: 34rem) {

@@ -1,6 +1,7 @@
 // The closed book, seen edge on, with its spine at the left.
 import ../desk
-import ../rules/plan { Plan }
+import ../rules/cover { flat_cover }
+import ../rules/plan { Plan, cover_sheet }
 import ../rules/shop { Binding }
 import ../rules/signature { Signature }
 import ../rules/words { millimeters }
@@ -8,6 +9,9 @@ import ../rules/words { millimeters }
 const spine_x = 100.0
 const knife_x = 500.0
 const middle_y = 88.0
+
+// A glued or sewn cover isn't part of the spine, so it's drawn this far outside the pages.
+const cover_gap = 2.0
 
 pub view Spine(plan: Plan) {
   live height = drawn_height(plan)
@@ -31,6 +35,7 @@ pub view Spine(plan: Plan) {
           }
         </g>
       }
+      if plan.job.nested_cover() > 0 { <NestedCover plan={plan}/> }
       <Fastening plan={plan} top={@top} height={@height}/>
       <OpenLeaf plan={plan} position={desk.open_position}/>
       <path class="knife" d="M{knife_x} {@top - 8.0}V{@bottom + 8.0}"/>
@@ -40,7 +45,7 @@ pub view Spine(plan: Plan) {
       <Measure x={70.0} anchor="end" name="Spine" length={@thickness}/>
       <Measure x={@creep_x + 10.0} anchor="start" name="Creep" length={@creep}/>
     </svg>
-    <p class="muted">{explanation(plan.job.binding)}</p>
+    <p class="muted">{explanation(plan.job.binding)}{about_cover(plan)}</p>
   </section>
 }
 
@@ -58,12 +63,30 @@ fn drawn(plan: Plan, micrometers: Int) -> F64 {
 
 // The middle of the leaf that a page is on.
 fn leaf_y(plan: Plan, position: Int) -> F64 {
+  (half, cover) = (drawn_height(plan) / 2.0, drawn(plan, plan.job.nested_cover()))
+  if plan.is_cover(position) {
+    from_middle = if plan.job.binding == :stapled { half - cover / 2.0 } else { half + cover_gap }
+    return if position < 1 { middle_y - from_middle } else { middle_y + from_middle }
+  }
+
   leaves_above = F64((position - 1) / 2) + 0.5
-  middle_y - drawn_height(plan) / 2.0 + leaves_above * drawn(plan, plan.job.paper.caliper)
+  middle_y - half + cover + leaves_above * drawn(plan, plan.job.paper.caliper)
+}
+
+// A stapled cover is the outermost pair of leaves. It's thicker than those inside it, so its fold
+// is set in to stay around theirs.
+view NestedCover(plan: Plan) {
+  (cover, leaf) = (drawn(plan, plan.job.nested_cover()), drawn(plan, plan.job.paper.caliper))
+
+  <path
+    class="cover"
+    style.stroke-width="{cover - 0.38 * leaf}px"
+    d={leaf_pair(plan, plan.signature(cover_sheet), 0, inset: (cover - leaf) / 2.0)}
+  />
 }
 
 // Two leaves that are joined at the spine. `leaf` counts from the outside of their signature.
-fn leaf_pair(plan: Plan, signature: Signature, leaf: Int) -> Text {
+fn leaf_pair(plan: Plan, signature: Signature, leaf: Int, inset: F64 = 0.0) -> Text {
   upper_page = signature.page_at_rank(2 * leaf)
   lower_page = signature.page_at_rank(signature.format.pages - 1 - 2 * leaf)
   (upper, lower) = (leaf_y(plan, upper_page), leaf_y(plan, lower_page))
@@ -71,7 +94,7 @@ fn leaf_pair(plan: Plan, signature: Signature, leaf: Int) -> Text {
   edge = (knife_x + creep).to_fixed(2)
   if plan.job.binding == :glued { return "M{edge} {upper}H{spine_x}M{spine_x} {lower}H{edge}" }
   radius = (lower - upper) / 2.0
-  "M{edge} {upper}H{spine_x + creep + radius}a{radius} {radius} 0 0 0 0 {2.0 * radius}H{edge}"
+  "M{edge} {upper}H{spine_x + inset + creep + radius}a{radius} {radius} 0 0 0 0 {2.0 * radius}H{edge}"
 }
 
 view Fastening(plan: Plan, top: F64, height: F64) {
@@ -90,12 +113,15 @@ view Fastening(plan: Plan, top: F64, height: F64) {
     }
   }
   if plan.job.binding != :stapled {
-    <path class="cover" d="M{knife_x} {top - 2.0}H{spine_x - 8.0}v{height + 4.0}H{knife_x}"/>
+    <path
+      class="cover"
+      d="M{knife_x} {top - cover_gap}H{spine_x - 8.0}v{height + 2.0 * cover_gap}H{knife_x}"
+    />
   }
 }
 
 view OpenLeaf(plan: Plan, position: Int) {
-  if plan.book.find(position) is none { return }
+  if not plan.has_position(position) { return }
 
   (x, y) = (knife_x + drawn(plan, plan.creep(position)), leaf_y(plan, position))
 
@@ -104,6 +130,15 @@ view OpenLeaf(plan: Plan, position: Int) {
   <text class="page-creep" x={x - 10.0} y="12" text-anchor="end">
     "Page {plan.folio_at(position)} creeps {millimeters(plan.creep(position))}"
   </text>
+}
+
+fn about_cover(plan: Plan) -> Text {
+  flat = flat_cover(plan) else return ""
+  if flat.spine_panel > 0 {
+    return " The cover wraps them with a spine panel of {millimeters(flat.spine_panel)}."
+  }
+
+  " The cover adds two leaves of {millimeters(flat.paper.caliper)} to the spine, and one to the creep."
 }
 
 table explanation(binding: Binding) -> Str {
