@@ -270,3 +270,26 @@ test "the cover comes before sheet 1, and folds with C1 on top" {
   tab.type("Cover", "Basic")
   expect tab.is_visible("Sheet 1 of 4") and tab.is_disabled("Previous sheet")
 }
+
+test "with a cover, each view fits a phone and a printout loses no column" {
+  tab = carded()
+  tab.click("Glued")
+  enter(tab, "Open at page", "C1")
+  tab.resize(360, 740)
+  for screen in ["Sheets and folds", "Booklet and spine", "Job ticket"] {
+    tab.click(screen)
+    expect not tab.overflows_horizontally(css("html"))
+  }
+
+  tab.resize(700, 1000)
+  tab.set_printing(true)
+  box = tab.bounding_box(css("table"))
+  expect box.x + box.width <= 700.0
+}
+
+test "nothing that's clicked or typed at an open cover makes the page panic" {
+  set_time_limit(120s)
+  tab = carded()
+  enter(tab, "Open at page", "C4")
+  tab.run_random_steps(60)
+}

@@ -143,6 +143,8 @@ test "the longest ticket has all of its sides" {
   tab.type("Press sheet", "13 × 19 in")
   enter(tab, "Pages", "640")
   expect tab.count(css("tbody tr")) == 320 and tab.is_visible("Sheet 160 back")
+  tab.type("Cover", "12 pt board, 0.3 mm")
+  expect tab.count(css("tbody tr")) == 322 and tab.is_visible("Sheet 160 back")
 }
 
 test "a printout has just the ticket, and loses no column" {

@@ -45,12 +45,13 @@ pub fn not_counted(job: Job) -> List<Text> {
   past = job.color_pages.filter(page => not page.is_cover and page.number > job.pages)
   cover = job.color_pages.filter(page => page.is_cover and not job.cover.is_separate())
   var warnings = List<Text>()
-  if not past.is_empty() {
-    warnings.push("Past the last page, and not counted: {page_ranges.write(past)}.")
-  }
-
   if not cover.is_empty() {
     warnings.push("No separate cover, so not counted: {page_ranges.write(cover)}.")
+  }
+
+  // This goes last, since it can be too long for the space under the field.
+  if not past.is_empty() {
+    warnings.push("Past the last page, and not counted: {page_ranges.write(past)}.")
   }
 
   warnings

@@ -25,8 +25,7 @@ pub view PageMap(plan: Plan) {
 
 fn more_below(plan: Plan) -> Text {
   (sheets, blanks) = (plan.book.signatures.size, plan.blanks().size)
-  with_cover = if plan.job.cover.is_separate() { "and a cover" } else { "in all" }
-  sign = "More below: {sheets.with_noun("sheet", "sheets")} {with_cover}"
+  sign = "More below: {sheets.with_noun("sheet", "sheets")} in all"
   if blanks == 0 { sign } else { "{sign}, with {blanks.with_noun("blank", "blanks")}" }
 }
 
