@@ -258,5 +258,15 @@ pub fn pages_with(plan: Plan, wanted: Ink) -> List<Folio> {
 
   first = plan.first_position()
   positions = List.filled_by(plan.last_position() + 1 - first, i => first + i)
+  prove every position in first..=plan.last_position() { positions.has(position) } by {
+    prove positions[position - first] == position
+  }
+
+  prove every page: Folio {
+    if plan.has_page(page) {
+      plan.folio_at(plan.nearest(page)) == page and not plan.is_blank(plan.nearest(page))
+    }
+  }
+
   plan.folios(positions.filter(it => not plan.is_blank(it) and ink(plan, it) == wanted))
 }

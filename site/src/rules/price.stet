@@ -129,6 +129,9 @@ pub fn cover_plates(plan: Plan) -> Int {
 
 // What a cover costs with this many plates. It's nothing for the basic one.
 pub fn cover_cost(plan: Plan, plates: Int) -> Int {
+  require 0 <= plates <= 8
+  claim never panics
+
   flat = flat_cover(plan) else return 0
   cheapest_run(flat, plan.job.copies, plates).cost
 }
@@ -160,6 +163,19 @@ pub fn cheapest_run(flat: FlatCover, copies: Copies, plates: Int) -> CoverRun {
 }
 
 fn run_on(sheet: PressSheet, flat: FlatCover, copies: Copies, plates: Int) -> CoverRun? {
+  require 0 <= plates <= 8
+  claim (result is not none) == flat.lies_on(sheet, 1, 1)
+  claim if result is some(run) {
+    run.sheet == sheet
+      and run.up == flat.copies_on(sheet)
+      and run.cost == cover_price(flat, copies, plates, sheet)
+      and (run.sheets - spoiled_sheets - 1) * run.up
+        < copies
+        <= (run.sheets - spoiled_sheets) * run.up
+  }
+
+  claim never panics
+
   up = flat.copies_on(sheet)
   if up == 0 { return none }
   sheets = copies.ceil_div(up) + spoiled_sheets
@@ -171,6 +187,9 @@ fn run_on(sheet: PressSheet, flat: FlatCover, copies: Copies, plates: Int) -> Co
 // How much the estimate rises if a black side of this sheet gets color. That may move a cover to
 // another press sheet.
 pub fn color_quote(plan: Plan, sheet: Int) -> Int {
+  require plan.has_sheet(sheet) and (sheet != cover_sheet or cover_plates(plan) < 8)
+  claim never panics
+
   if sheet != cover_sheet { return color_side(plan, plan.signature(sheet).format) }
   plates = cover_plates(plan)
   cover_cost(plan, plates + 3) - cover_cost(plan, plates)
@@ -234,7 +253,7 @@ pub fn estimate(plan: Plan) -> Estimate {
   claim result.folding == signatures.size * (folder_setup + job.copies * folding_per_copy)
   claim result.cover == (cover_run(plan)?.cost else 0)
 
-  // Nobody pays for the basic cover as well as a separate one.
+  // Nobody pays for the basic cover as well as a separate one, and the shop never binds for free.
   spec credit = if job.cover != :basic and job.binding != :stapled {
     20_000 + job.copies * 10
   } else {
@@ -243,6 +262,7 @@ pub fn estimate(plan: Plan) -> Estimate {
 
   claim result.binding
     == binding_rates(job.binding).0 + job.copies * binding_rates(job.binding).1 - credit
+  claim result.binding > 0
   claim never panics
 
   proof plan.is_small()
