@@ -286,7 +286,6 @@ fn black_ink(plan: Plan) -> Int {
   claim result == black_total(plan, plan.book.signatures)
   claim never panics
 
-  proof plan.is_small()
   var cost = 0
   for sheet, signature in plan.book.signatures {
     invariant cost == black_total(plan, plan.book.signatures[..sheet])

@@ -116,6 +116,7 @@ pub proof fn free_color_costs_nothing(job: Job, more: Job, before: Plan) {
       color_price(after, it, side) == color_price(before, it, side)
     }
   } by {
+    prove before.signature(sheet) == it  // The lemma is about the plan's sheets.
     color.free_color_needs_no_plate(before, after, sheet, :front)
     color.free_color_needs_no_plate(before, after, sheet, :back)  // Neither side gains a plate.
   }
@@ -179,8 +180,6 @@ proof fn more_plates_cost_more(flat: FlatCover, copies: Copies, plates: Int) {
 
   spec dearer = price.cheapest_run(flat, copies, plates + 3)
   claim price.cheapest_run(flat, copies, plates).cost < dearer.cost
-
-  prove price.cover_price(flat, copies, plates, dearer.sheet) < dearer.cost
 }
 
 // A separate cover's cost rises by the quote if the page is one of its own, and otherwise not at
