@@ -30,10 +30,14 @@ pub fn needs_color(plan: Plan, signature: Signature, side: Side) -> Bool {
   signature.pages_on(side).any(position => is_ordered(plan, position))
 }
 
+pub fn is_printed(plan: Plan, signature: Signature, side: Side) -> Bool {
+  signature.pages_on(side).any(position => not plan.is_blank(position))
+}
+
 // Color takes four plates, and a side that has only blanks takes none.
 pub fn plates(plan: Plan, signature: Signature, side: Side) -> Int {
   if needs_color(plan, signature, side) { return 4 }
-  if signature.pages_on(side).any(position => not plan.is_blank(position)) { 1 } else { 0 }
+  if is_printed(plan, signature, side) { 1 } else { 0 }
 }
 
 pub fn ink(plan: Plan, position: Int) -> Ink {

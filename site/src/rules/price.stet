@@ -197,8 +197,7 @@ pub fn color_quote(plan: Plan, sheet: Int) -> Int {
 
 // What clearing all color would save.
 pub fn color_adds(plan: Plan) -> Int {
-  cost = estimate(plan)
-  cost.color + cost.cover - cover_cost(plan, 2)
+  color_ink(plan) + (cover_run(plan)?.cost else 0) - cover_cost(plan, 2)
 }
 
 // The price list once more, for the claims. None of these four looks at the color pages.
@@ -286,14 +285,15 @@ fn black_ink(plan: Plan) -> Int {
   claim result == black_total(plan, plan.book.signatures)
   claim never panics
 
+  proof plan.is_small()  // There are few signatures, so the sum can't overflow.
   var cost = 0
   for sheet, signature in plan.book.signatures {
     invariant cost == black_total(plan, plan.book.signatures[..sheet])
     invariant 0 <= cost <= sheet * 2 * ceiling
 
     charge = one_ink(plan, signature.format)
-    if color.plates(plan, signature, :front) > 0 { cost += charge }
-    if color.plates(plan, signature, :back) > 0 { cost += charge }
+    if color.is_printed(plan, signature, :front) { cost += charge }
+    if color.is_printed(plan, signature, :back) { cost += charge }
   }
 
   cost

@@ -92,6 +92,35 @@ proof fn same_sides_cost_the_same(before: Plan, after: Plan) {
   )
 }
 
+// No sheet of the plan gains a plate from color on free pages, so no part of its estimate changes.
+proof fn free_pages_keep_the_estimate(before: Plan, after: Plan) {
+  require color.is_same_book(before, after)
+  require every page in before.job.color_pages { after.job.color_pages.has(page) }
+  require every page in after.job.color_pages {
+    before.job.color_pages.has(page)
+      or (before.has_page(page) and ink(before, before.nearest(page)) == :free)
+  }
+
+  claim estimate(after) == estimate(before)
+
+  color_leaves_the_rates_alone(before, after)
+  if before.job.cover != :basic {
+    color.free_color_needs_no_plate(before, after, cover_sheet, :front)
+    color.free_color_needs_no_plate(before, after, cover_sheet, :back)
+  }
+
+  prove every sheet, it in before.book.signatures {
+    every side: Side {
+      color_price(after, it, side) == color_price(before, it, side)
+    }
+  } by {
+    color.free_color_needs_no_plate(before, after, sheet, :front)
+    color.free_color_needs_no_plate(before, after, sheet, :back)  // Neither side gains a plate.
+  }
+
+  same_sides_cost_the_same(before, after)
+}
+
 // Ordering color on any or all of the free pages changes no part of the estimate.
 pub proof fn free_color_costs_nothing(job: Job, more: Job, before: Plan) {
   require is_recolored(job, more) and choose(job) == before
@@ -104,24 +133,7 @@ pub proof fn free_color_costs_nothing(job: Job, more: Job, before: Plan) {
 
   color_leaves_the_book_alone(job, more, before)
   after = choose(more) else return
-  color_leaves_the_rates_alone(before, after)
-  if before.job.cover != :basic {
-    color.free_color_needs_no_plate(before, after, cover_sheet, :front)
-    color.free_color_needs_no_plate(before, after, cover_sheet, :back)
-  }
-
-  spec signatures = before.book.signatures
-  prove every sheet, it in signatures {
-    every side: Side {
-      color_price(after, it, side) == color_price(before, it, side)
-    }
-  } by {
-    prove before.signature(sheet) == it  // The lemma is about the plan's sheets.
-    color.free_color_needs_no_plate(before, after, sheet, :front)
-    color.free_color_needs_no_plate(before, after, sheet, :back)  // Neither side gains a plate.
-  }
-
-  same_sides_cost_the_same(before, after)
+  free_pages_keep_the_estimate(before, after)
 }
 
 // Whether `after` is `before` with color on one more page, which is at this spot and was black.
