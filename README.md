@@ -9,11 +9,12 @@ A print shop's configurator for a catalog that has only a few pages in color. It
 
 ## Using it
 
-Choose the page count, size, paper, press sheet and binding. Then click pages, or type ranges such as `1, 8-9`, to order them in color. A list that has a mistake in it orders nothing. It stays to be corrected, and the ticket warns of it. A number of copies that's refused changes nothing either, and stays with the range under it.
+Choose the page count, size, paper, press sheet, cover and binding. Then click pages, or type ranges such as `C1, 1, 8-9`, to order them in color. A list that has a mistake in it orders nothing. It stays to be corrected, and the ticket warns of it. A number of copies that's refused changes nothing either, and stays with the range under it.
 
 - **Booklet and spine** opens the booklet to any spread, and draws it edge on, with its inner pages creeping outward.
 - **Sheets and folds** shows both sides of each *signature*, the large sheet that's folded into a section, and folds it up.
 - **Job ticket** lists each sheet side, the free color pages and the estimate, ready to print.
+- **The page map** beside the first two has every page, by sheet and side. When it's too long for its box, a sign at its foot says so.
 - **Ways to save** offers to move a lone color page, change the press sheet or rearrange the leftover pages. It tries one change at a time, so it may miss the cheapest job.
 
 The left and right arrows turn pages or sheets, and Ctrl+Z undoes. The job is kept in the address, so a bookmark or a link brings it back. Text that's still being typed, or that has a mistake, isn't kept there.
@@ -24,43 +25,49 @@ These are proved for every job, in site/src/rules.
 
 **The book**
 
-- **Every page is on the sheets exactly once,** whether it's the customer's or a blank, and nothing else is. The customer's pages keep their numbers and their order (`Book.find`, `Plan.binds_each_page_once`).
-- **The pages read in order, the right way up,** once the sheets are folded and then nested or gathered. The layouts are proved against a model of folding that knows no page numbers (`folds_into_order`, `reads_in_order`).
-- **A stapled book's two outside pages are the customer's first and last** (`Plan.keeps_its_covers`).
-- **Every added blank is accounted for.** The list of blanks is just the pages that aren't the customer's. They come just before the last page of a stapled book, and after that of any other. With "Fewest blanks" there are at most three (`Plan.blanks`, `ink`, `formats_for`).
+- **Every page is on the sheets exactly once,** whether it's the customer's, a cover's or a blank, and nothing else is. The customer's pages keep their numbers and their order (`Plan.find`, `Plan.binds_each_page_once`).
+- **The pages read in order, the right way up,** once the sheets are folded and then nested or gathered. A separate cover puts C1 and C2 before them, and C3 and C4 after. The layouts are proved against a model of folding that knows no page numbers (`folds_into_order`, `Plan.reads_in_order`, `Plan.reads_from_cover_to_cover`).
+- **With the Basic cover, a stapled book's two outside pages are the customer's first and last** (`Plan.keeps_its_covers`).
+- **Every added blank is accounted for.** The list of blanks is just the pages that aren't the customer's. They come just before the last page of a stapled book with the Basic cover, and after that of any other. With "Fewest blanks" there are at most three (`Plan.blanks`, `ink`, `formats_for`).
 - **No signature is wasted.** Full ones are as large as the sheet and the paper allow, and no other way to make a book of that length has fewer. Leftover pages go where they were asked to, and "Midway" puts a full signature before them if there is one. "All on one sheet" gives them one signature, the smallest that will do (`full_format`, `formats_for`, `has_fewest_signatures`, `Plan`).
-- **A binding is unavailable exactly when the book is too thick or too thin for it,** counting its blanks, and the spine's figure is the one that it was judged by. The chosen binding is used whenever it's available, and otherwise the first that is (`offer`, `Plan.thickness`, `choose`).
-- **A page creeps by the leaves that are folded around it,** and the book's creep is the most that any page's is (`Plan.creep`, `Plan.worst_creep`).
+- **A binding is unavailable exactly when the book is too thick or too thin for it,** counting its blanks and a stapled cover, and the spine's figure is the one that it was judged by. The chosen binding is used whenever it's available, and otherwise the first that is (`offer`, `Plan.thickness`, `choose`).
+- **A page creeps by the leaves that are folded around it,** a stapled cover's too, and the book's creep is the most that any page's is (`Plan.creep`, `Plan.worst_creep`).
+
+**A separate cover**
+
+- **It has just the size that wraps its book:** one page high and two wide, with a spine panel for all the bound leaves and its own two unless it's stapled (`flat_cover`).
+- **It runs on the cheapest press sheet that holds it,** the smaller in a tie, and there's always one that does. It's printed as many times as fit, with its trim and clear of the gripper, on just enough sheets (`cover_run`, `cheapest_run`, `FlatCover.copies_on`).
 
 **The ticket**
 
-- **It has a line for both sides of every sheet,** with just that side's pages, color, free pages, blanks and plates (`press_sides`, `press_side`).
+- **It has a line for both sides of every sheet,** the cover's too, with just that side's pages, color, free pages, blanks and plates (`press_sides`, `press_side`).
 - **Its lists of color and free pages are exact.** A page is free just when it's the customer's, isn't ordered in color, and shares a side with one that is (`pages_with`, `ink`, `needs_color`).
 - **Each press run gives enough copies** after its spoiled sheets, and one sheet fewer wouldn't. A signature fits on the sheet as many times as its line says, with its trim and clear of the gripper, and no other rows and columns would fit more (`press_run`, `PressSheet.copies_of`).
 
 **The price**
 
 - **Free color is free.** Ordering any or all of the free pages changes no plate and no part of the estimate (`free_color_needs_no_plate`, `free_color_costs_nothing`).
-- **Color on a black page adds just the price that's quoted for it,** which is more than nothing. No color changes the binding or moves a page (`other_color_costs_one_side`, `color_side`, `color_leaves_the_book_alone`).
-- **The estimate charges once** for each sheet, printed side and color side (`estimate`).
-- **A tip saves what it says,** and keeps the page count, copies, size, paper and chosen binding. It never makes that binding stop fitting (`tips`, `Change.applied_to`).
-- **No tip drops any color.** It moves one page's at most, to a free page, and never from or to the outside of the book, such as a stapled one's back cover (`tips`, `Change.applied_to`).
+- **Color on a black page adds just the price that's quoted for it,** which is more than nothing, even if it moves the cover to another sheet. No color changes the binding or moves a page (`other_color_costs_one_side`, `color_quote`, `color_leaves_the_book_alone`).
+- **"Color adds" is just what clearing all color saves** (`clearing_color_saves_what_it_adds`).
+- **The estimate charges once** for each sheet, printed side and color side, and for a separate cover or the basic one, never both (`estimate`).
+- **A tip saves what it says,** and keeps the page count, copies, size, paper, cover and chosen binding. It never makes that binding stop fitting (`tips`, `Change.applied_to`).
+- **No tip drops any color.** It moves one page's at most, to a free page, and never from or to a cover page, page 1 or the last bound inside page (`tips`, `Change.applied_to`).
 
 ### Where the proofs stop
 
 - They end at the figures and lists that the rules return. No claim says what the page draws.
 - A claim is about calls that return. Planning a job, and working out its creep, ticket lines, page lists and the parts of its estimate, are also proved never to panic. Finding tips isn't.
-- The claims share the shop's tables and rates with the code, so they can't tell that one is wrong. The price of a plate and of paper is the same formula written twice.
-- The copies of a signature all lie the same way around on their sheet. Turning only some of them might fit more.
+- The claims share the shop's tables and rates with the code, so they can't tell that one is wrong. The price of a plate, of paper and of a cover is the same formula written twice.
+- The copies of a signature or a cover all lie the same way around on their sheet. Turning only some of them might fit more.
 - No real sheet has been folded.
 
 ### What's only tested
 
 - All that the page draws, including that it shows the blanks and disables a binding, and that each control makes the change that it names. Page tests compare its figures, lists and drawings with answers that were worked out by hand.
-- The price formulas and the adding up of the total, against an estimate that was worked out by hand. Each binding's limits are tested at both ends.
-- Every figure of each paper, page size, press sheet and binding, against a second copy in rules/shop.tests. To change a figure, change it in both.
+- The price formulas and the adding up of the total, against an estimate and covers that were worked out by hand. Each binding's limits are tested at both ends.
+- Every figure of each paper, cover, page size, press sheet and binding, against a second copy in rules/shop.tests. To change a figure, change it in both.
 - Which tips are offered. They're compared with a slow search for the three largest savings, and no two may lead to the same ticket.
-- Reading and writing page ranges such as `4–5` and names such as `53a`, putting those names on the ticket's lines, the wording of money and lengths, links and undo.
+- Reading and writing page ranges such as `4–5` and names such as `53a` and `C1`, flagging color that isn't counted, putting those names on the ticket's lines, the wording of money and lengths, links and undo.
 - That the layouts also fold correctly in a second model, which moves piles of paper.
 
 The page count and the copies are checked against their ranges at run time, as they're typed or read from a link.
@@ -73,7 +80,7 @@ slow/plant_slips.py checks the checks. It plants each mistake of slow/slips.txt 
 - A job has 8 to 640 pages and 50 to 100,000 copies.
 - In a stapled book with the Basic cover, the customer's last page is the back cover, and all the blanks go just before it. They're named after the page that they follow, as 53a and 53b are, with the whole alphabet. Every other book has numbered blanks after its last inside page. This goes by the binding that's used, even a stand-in.
 - The customer's pages keep their numbers everywhere. A range such as 52–54 means only the numbered pages, so lettered blanks are listed apart and in their place, as in "49–53, 53a–53b, 54". A blank can't have color.
-- "Open at page" also takes a blank's name, and the "of 54" beside it is the last page's number. The same page stays open when the binding changes.
+- "Open at page" also takes a blank's name, and the "of 54" beside it is the last inside page's number. The same page stays open when the binding changes.
 - "Midway" puts the leftover pages after half of the full signatures, rounded down. With just one, they go after it, since nobody who picks Midway wants them as the cover.
 - With the Basic cover, a stapled book is its own cover. Glued and sewn books get a plain one, which is in the binding's price, but not in the page count or the spine.
 - The spine is the number of leaves times the paper's thickness. A page creeps by one leaf's thickness for each leaf that's folded around it.
@@ -93,12 +100,14 @@ slow/plant_slips.py checks the checks. It plants each mistake of slow/slips.txt 
 - With Basic, color on the cover is kept, flagged and not counted.
 - "Color sides" and "Color adds" count the cover, and "Signatures" doesn't. "Color adds" is what clearing all color would save. On the ticket the cover's whole cost is one line, so the lines for paper, black, color and folding are the inside's alone.
 - No tip changes the cover, or moves color from or to a cover page, page 1 or the last bound inside page.
+- "Open at page" takes C1 to C4. With Basic, those open the first or the last page.
+- "Sheets and folds" shows the cover before sheet 1, and doesn't number it. The flat cover has its spine panel, but the one that folds up has a single fold.
 - A link that names no cover opens as Basic, and one that names an unknown cover is damaged.
 
 ## The code
 
 site/src/rules has the rules, with no vars or views. site/src/desk.stet has the job that's being worked on, and site/src/views draws it.
 
-A page's *position* counts every bound page from 1, and its *folio* is what it's called. Sheets and drawings go by position, and all that a person reads or types goes by folio. A `Plan` turns one into the other.
+A page's *position* counts every bound page from 1, and its *folio* is what it's called. A separate cover is sheet −1, with C1 and C2 at positions −1 and 0, and C3 and C4 after the last. Sheets and drawings go by position, and all that a person reads or types goes by folio. A `Plan` turns one into the other.
 
 It uses Stet's look, tabs, data table, toasts, notices, tooltips, shortcuts, icons and undo. Three parts that might fit were left out. MultiSelect would need a chip for each color page, where estimators write ranges. Zoomable isn't needed, since the artwork is only a stand-in and each drawing fits its frame. No dialog asks before a change, since each can be undone.

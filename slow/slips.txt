@@ -12,8 +12,8 @@ test site/src/booklet.tests --only "thread shows"
 
 A caption prices color by the first sheet, and not by its own
 views/booklet.stet
-- signatures[spot.sheet].format
-+ signatures[0].format
+- color_quote(plan, spot.sheet)
++ color_quote(plan, 0)
 test site/src/booklet.tests --only "color is cheaper"
 
 The map marks a side by its sheet's front
@@ -84,8 +84,8 @@ test site/src/rules/shop.tests
 
 The list of free pages leaves out the last page
 rules/color.stet
-- pages.filter(page => ink(plan, plan.position_of(page)) == wanted)
-+ pages.filter(page => ink(plan, plan.position_of(page)) == wanted and page < plan.job.pages)
+- ink(plan, it) == wanted
++ ink(plan, it) == wanted and it < plan.last_position()
 prove pages_with
 
 A line of the ticket calls black pages free
@@ -110,13 +110,13 @@ Copies are laid where the gripper holds the sheet
 rules/shop.stet
 - printable = @short - gripper
 + printable = @short
-prove PressSheet.copies_of
+prove PressSheet.times_up
 
 No sheet takes more than eight copies
 rules/shop.stet
 - max(upright.0 * upright.1, turned.0 * turned.1)
 + min(8, max(upright.0 * upright.1, turned.0 * turned.1))
-prove PressSheet.copies_of
+prove PressSheet.times_up
 
 A run is a copy short
 rules/price.stet
@@ -153,3 +153,53 @@ rules/savings.stet
 - .with_color(to, true)
 + .with_color(to, false)
 prove Change.applied_to
+
+# These are about a separate cover.
+
+Staples are offered without counting the cover
+rules/plan.stet
+- thickness = book.page_count / 2 * job.paper.caliper + 2 * job.nested_cover()
++ thickness = book.page_count / 2 * job.paper.caliper
+prove offer
+
+The spine panel has only one cover thickness
+rules/cover.stet
+- plan.thickness() + 2 * paper.caliper
++ plan.thickness() + paper.caliper
+prove flat_cover
+
+A cover has no trim at its sides
+rules/cover.stet
+- sheet.times_up(@width + 2 * trim,
++ sheet.times_up(@width,
+prove FlatCover.copies_on
+
+A cover runs on the larger of two sheets that cost the same
+rules/price.stet
+- runs.min_by(
++ runs.reversed().min_by(
+prove cheapest_run
+
+The cover's back half is printed over the last two pages
+rules/plan.stet
+- resume: @book.page_count + 1 }
++ resume: @book.page_count - 1 }
+prove Plan.reads_in_order
+
+A cover's color is quoted on the sheet that it has now
+rules/price.stet
+- cover_cost(plan, plates + 3) - cover_cost(plan, plates)
++ 3 * (cover_run(plan).map(run => plate_and_passes(run.sheet, run.sheets)) else plates)
+test site/src/rules/price.tests
+
+The summary's "Color adds" leaves out the cover
+views/summary.stet
+- price.color_adds(plan)
++ @cost.color
+test site/src/cover.tests --only "a card cover counts"
+
+The ticket runs the cover like the inside
+views/ticket.stet
+- (run.sheets, run.up)
++ (run.sheets, plan.copies_per_sheet(format))
+test site/src/cover.tests --only "the ticket has the cover"
