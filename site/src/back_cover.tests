@@ -1,4 +1,4 @@
-// A stapled book is its own cover, so its blanks go just before the customer's last page.
+// With the basic cover a stapled book is its own, so its blanks go just before its last page.
 import test_tabs { BrowserTab, css, open_tab, wait }
 import ./steps { enter, figures }
 
