@@ -78,7 +78,7 @@ slow/plant_slips.py checks the checks. It plants each mistake of slow/slips.txt 
 
 - The papers, binding limits and prices stay samples, and aren't a real shop's. They're in rules/shop.stet and rules/price.stet.
 - A job has 8 to 640 pages and 50 to 100,000 copies.
-- In a stapled book with the Basic cover, the customer's last page is the back cover, and all the blanks go just before it. They're named after the page that they follow, as 53a and 53b are, with the whole alphabet. Every other book has numbered blanks after its last inside page. This goes by the binding that's used, even a stand-in.
+- In a stapled book with the Basic cover, the customer's last page is the back cover, and the blanks go just before it unless they're moved. Every other book has them after its last inside page. This goes by the binding that's used, even a stand-in.
 - The customer's pages keep their numbers everywhere. A range such as 52–54 means only the numbered pages, so lettered blanks are listed apart and in their place, as in "49–53, 53a–53b, 54". A blank can't have color.
 - "Open at page" also takes a blank's name, and the "of 54" beside it is the last inside page's number. The same page stays open when the binding changes.
 - "Midway" puts the leftover pages after half of the full signatures, rounded down. With just one, they go after it, since nobody who picks Midway wants them as the cover.
@@ -88,6 +88,17 @@ slow/plant_slips.py checks the checks. It plants each mistake of slow/slips.txt 
 - If the chosen binding stops fitting, the first one that fits stands in, and the page says so. If none fits, there's no estimate. The choice is kept, even when a tip is followed, and comes back when it fits again. If a tip would change the binding that stands in, it says so, and counts that in its saving.
 - Color that's ordered past the last page isn't counted, and comes back if the book grows. It's flagged under its field and on the ticket.
 - A link holds only the choices, so an old one is priced by today's rules. A damaged link opens the sample job, and says so.
+
+### Where the blanks go
+
+- "Blanks after page" starts empty, which leaves the blanks at the back. Given a page, they all go together, directly after it.
+- Blanks are named after the page that they follow, as 20a and 20b are, with the whole alphabet. With none of the customer's inside pages after them, they're numbered on, as 55 and 56 are.
+- **Nothing goes after a back cover.** If a stapled book with the Basic cover is given its last page, the blanks stay just before that page, since its two outside pages are always the customer's. The number is kept, and flagged under the field and on the ticket.
+- A number past the last page is kept and flagged in both places too, even if there are no blanks. They stay at the back until the book grows. In a book that needs no blanks, any number is kept and changes nothing.
+- Color stays with its page, and sheets, free pages, prices and tips go by where the pages then fall. So two pages are a spread only if they really face each other. A tip still moves color by at most four of the customer's page numbers, whatever blanks lie between.
+- An odd number of blanks makes the later pages change sides. A note under the field says so, if any page is on another side than it would be with the field empty.
+- The field takes a whole number from 1 to 640. Anything else changes nothing, and stays with the range under it.
+- Links and undo keep the number, and no tip changes it. A link that has none opens with the field empty, and one whose number the field would refuse is damaged.
 
 ### A separate cover
 
