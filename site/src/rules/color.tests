@@ -27,8 +27,11 @@ test "a side that has only blanks takes no plate" {
 fn leafed_through(job: Job, blank_count: Int) -> List<Text> {
   var names = List.filled_by(job.pages, i => "{i + 1}")
   for i in 0..blank_count {
-    if job.binding == :stapled and job.cover == :basic {
-      names.insert(names.size - 1, "{job.pages - 1}{"abcdefghijklmnopqrstuvwxyz"[i..i + 1]}")
+    letter = "abcdefghijklmnopqrstuvwxyz"[i..i + 1]
+    if job.blanks_after is some(page) and page < job.pages {
+      names.insert(page + i, "{page}{letter}")
+    } else if job.binding == :stapled and job.cover == :basic {
+      names.insert(names.size - 1, "{job.pages - 1}{letter}")
     } else {
       names.push("{names.size + 1}")
     }
@@ -48,6 +51,23 @@ test "the sides of any job list each of its pages and blanks once" (job: Job) {
   expect booklet.folios(sides.flat_map(side => side.pages).sorted()).map(folio => "{folio}")
     == leafed_through(booklet.job, booklet.blanks().size)
   expect sides.flat_map(side => side.blanks).sorted() == booklet.blanks()
+}
+
+test "wherever the blanks go, the book reads in order and color stays with its page" (
+  drawn: Job,
+  pick: u16,
+  picks: List<u16>,
+) {
+  color_pages = numbered(picks.map(it => Int(it) % drawn.pages + 1))
+  for page in [1, Int(pick) % drawn.pages + 1, drawn.pages - 2, drawn.pages - 1, drawn.pages] {
+    booklet = plan.choose(Job { ..drawn, color_pages, blanks_after: page }) else return
+    sides = press_sides(booklet)
+    positions = sides.flat_map(side => side.pages).sorted()
+    expect booklet.folios(positions).map(folio => "{folio}")
+      == leafed_through(booklet.job, booklet.blanks().size)
+    expect booklet.folios(sides.flat_map(side => side.ordered).sorted())
+      == folio.in_reading_order(Set.of(color_pages).keys())
+  }
 }
 
 test "C1 and C4 share the outside of a cover, and C2 and C3 the inside" {

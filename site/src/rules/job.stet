@@ -8,6 +8,7 @@ pub const fewest_copies = 50
 pub const most_copies = 100_000
 
 pub type PageCount = Int where fewest_pages <= it <= most_pages, "Enter from 8 to 640 pages."
+pub type PageNumber = Int where 1 <= it <= most_pages
 pub type Copies = Int where fewest_copies <= it <= most_copies
 
 // What to do with the pages that are left over once the full signatures are filled.
@@ -30,8 +31,9 @@ pub data Job {
   binding: Binding = :stapled,
   leftovers: Leftovers = :fewest_blanks,
   placement: Placement = :last,
-  // This may go past the last page, so that shortening a book for a moment doesn't forget any.
+  // These two may go past the last page, so that shortening a book for a moment forgets nothing.
   color_pages: List<Folio> = [],
+  blanks_after: PageNumber? = none,
 }
 
 // Whether the customer's first and last pages are the outside of the book.

@@ -1,4 +1,4 @@
-type PageNumber = Int where 1 <= it <= most_pages
+import ./job { PageNumber }
 
 test "neighbors are written as a range" {
   expect write(folio.numbered([1, 4, 5, 6, 9, 10])) == "1, 4–6, 9–10" and write([]) == ""

@@ -181,9 +181,15 @@ pub proof fn Plan.reads_in_order(self, spot: Spot) {
   }
 }
 
-// The blanks go at the back, but if a book is its own cover, they go inside that.
-fn Plan.pages_before_blanks(self) -> Int {
+// The furthest back that the blanks can go. If a book is its own cover, that's inside the cover.
+fn Plan.last_page_before_blanks(self) -> Int {
   if @job.is_own_cover() { @job.pages - 1 } else { @job.pages }
+}
+
+// The blanks go after the page that was asked for, or else as far back as they can.
+fn Plan.pages_before_blanks(self) -> Int {
+  last = @last_page_before_blanks()
+  if @job.blanks_after is some(page) and page < last { page } else { last }
 }
 
 fn Plan.blank_count(self) -> Int { @book.page_count - @job.pages }
@@ -199,9 +205,9 @@ pub fn Plan.folio_at(self, position: Int) -> Folio {
   }
 
   before = @pages_before_blanks()
-  if not @job.is_own_cover() or position <= before { return Folio { number: position } }
+  if position <= before or before == @job.pages { return Folio { number: position } }
   if @is_blank(position) { return Folio { number: before, letter: position - before } }
-  Folio { number: @job.pages }
+  Folio { number: position - @blank_count() }
 }
 
 pub fn Plan.folios(self, positions: [Int]) -> List<Folio> {
@@ -216,7 +222,9 @@ pub fn Plan.has_page(self, page: Folio) -> Bool {
 
 // Where the page with this number is bound. Any number past the end gives the last inside page.
 pub fn Plan.position_of(self, page: Int) -> Int {
-  if page < @folio_at(@book.page_count).number { page } else { @book.page_count }
+  before = @pages_before_blanks()
+  passed = if page <= before or before == @job.pages { 0 } else { @blank_count() }
+  if page < @book.page_count - passed { page + passed } else { @book.page_count }
 }
 
 // Where a folio is bound. If the book has no such blank, this goes by its number alone, and if it
@@ -242,10 +250,14 @@ pub fn Plan.blanks(self) -> List<Int> {
   claim @job.pages + result.size == @book.page_count
   claim every position in 1..=@book.page_count { result.has(position) == @is_blank(position) }
 
-  // In a stapled book with the basic cover they're just before the last page, and are lettered
-  // after the one that they follow. In any other they're after the last page, and are numbered on.
+  // They're directly after the page that was asked for, if another follows it. Otherwise they're
+  // just before the last page of a stapled book with the basic cover, and after that of any other.
+  // They're lettered after the page that they follow, but after the last they're numbered on.
   claim every index, position in result {
-    if @job.binding == :stapled and @job.cover == :basic {
+    if @job.blanks_after is some(page) and page < @job.pages {
+      position == page + 1 + index
+        and @folio_at(position) == Folio { number: page, letter: index + 1 }
+    } else if @job.binding == :stapled and @job.cover == :basic {
       position == @job.pages + index
         and @folio_at(position) == Folio { number: @job.pages - 1, letter: index + 1 }
     } else {

@@ -25,6 +25,7 @@ pub fn Change.applied_to(self, job: Job) -> Job {
   // The customer still gets the book that they asked for.
   claim result.pages == job.pages and result.copies == job.copies and result.size == job.size
   claim result.paper == job.paper and result.cover == job.cover and result.binding == job.binding
+  claim result.blanks_after == job.blanks_after
 
   // No color is added or dropped, apart from the page that's moved.
   claim match self {

@@ -46,6 +46,19 @@ test "color isn't moved from or to a separate cover, page 1 or the last bound pa
     == [move(15, 13)]
 }
 
+test "a spread is two pages that face each other once the blanks have moved" {
+  // Three blanks after page 1 leave 7 facing 8, and 6 facing 5.
+  job = Job { pages: 13, blanks_after: 1 }
+  expect color_moves(planned(Job { ..job, color_pages: numbered([7, 8]) })).is_empty()
+  expect color_moves(planned(Job { ..job, color_pages: numbered([6, 7]) }))
+    == [move(6, 4), move(7, 5)]
+}
+
+test "the last page keeps its color once no blank follows it" {
+  job = Job { pages: 15, cover: :card_65, color_pages: numbered([1, 15]), blanks_after: 8 }
+  expect color_moves(planned(job)).is_empty()
+}
+
 test "three tips are offered when there are more" {
   // Each of the four inner pages is alone on its side, which costs 3 × $58.80.
   found = tips(Job { pages: 64, color_pages: numbered([1, 7, 12, 14, 20]) })
@@ -76,7 +89,7 @@ test "a tip saves what it says, and keeps the chosen binding and the amount of c
     after = planned(tip.change.applied_to(job))
     expect 0 < tip.saving
       and price.estimate(after).total() == price.estimate(before).total() - tip.saving
-    expect after.job.binding == tip.binding
+    expect after.job.binding == tip.binding and after.job.blanks_after == job.blanks_after
     if before.job.binding == job.binding { expect after.job.binding == job.binding }
     expect color.pages_with(after, :color).size == color.pages_with(before, :color).size
   }
@@ -99,6 +112,11 @@ test "no two tips lead to the same ticket" (drawn: Job, pages: ShortBook, picks:
   for i, ticket in tickets { expect not tickets[..i].has(ticket) }
 }
 
+// Which spread a page is in, if the blanks come after page `moved_after`.
+fn spread_with(plan: Plan, moved_after: Int, page: Int) -> Int {
+  (page + if page > moved_after { plan.book.page_count - plan.job.pages } else { 0 }) / 2
+}
+
 // What each change that may be offered would save, found by pricing every one of them.
 fn every_saving(job: Job) -> List<Int> {
   before = planned(job)
@@ -106,12 +124,17 @@ fn every_saving(job: Job) -> List<Int> {
     + Leftovers.all.map(leftovers => Job { ..job, leftovers })
     + Placement.all.map(placement => Job { ..job, placement })
   is_own_cover = before.job.binding == :stapled and job.cover == :basic
-  back = if is_own_cover { job.pages } else { before.book.page_count }
+  moved_after = min(job.blanks_after else job.pages, job.pages)
+  ends_on_a_page = is_own_cover or moved_after < job.pages
+  back = if ends_on_a_page { job.pages } else { before.book.page_count }
   for page in color.pages_with(before, :color) {
     if page.is_cover { continue }
     from = page.number
     is_half_a_spread = job.color_pages.any(
-      it => not it.is_cover and it != page and it.number != back and it.number / 2 == from / 2
+      it => not it.is_cover
+        and it != page
+        and it.number != back
+        and spread_with(before, moved_after, it.number) == spread_with(before, moved_after, from)
     )
     if from == 1 or from == back or is_half_a_spread { continue }
     near = color.pages_with(before, :free).filter(
@@ -142,6 +165,7 @@ fn every_saving(job: Job) -> List<Int> {
 test "the tips are the three largest savings of all that may be offered" (
   drawn: Job,
   pages: ShortBook,
+  pick: u16,
 ) {
   // Evenly spaced color leaves many pages alone on their sides, with free pages near them.
   for spacing in 3..=7 {
@@ -152,8 +176,10 @@ test "the tips are the three largest savings of all that may be offered" (
       color_pages: numbered(List.filled_by(pages / spacing, i => 2 + i * spacing)) + [on_cover],
     }
 
-    var largest = every_saving(job).sorted_by(saving => -saving)
-    largest.truncate(3)
-    expect tips(job).map(tip => tip.saving) == largest
+    for tried in [job, Job { ..job, blanks_after: Int(pick) % pages + 1 }] {
+      var largest = every_saving(tried).sorted_by(saving => -saving)
+      largest.truncate(3)
+      expect tips(tried).map(tip => tip.saving) == largest
+    }
   }
 }
