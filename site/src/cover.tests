@@ -1,6 +1,6 @@
 // A separate cover, on heavier paper.
 import test_tabs { BrowserTab, css, open_tab, wait }
-import ./steps { enter, figures }
+import ./steps { enter, figures, lines, open_pages }
 
 with test_tabs
 
@@ -18,10 +18,6 @@ pub fn carded() -> BrowserTab {
 fn facts(tab: BrowserTab, list: Str) -> List<Text> {
   texts = tab.texts(css(".{list} dd"))
   List.filled_by(texts.size, i => "{tab.texts(css(".{list} dt"))[i]}: {texts[i]}")
-}
-
-fn lines(tab: BrowserTab) -> List<Text> {
-  tab.texts(css("tbody tr span")).chunks(7).map(cells => cells.join(" | "))
 }
 
 test "a card cover counts in the spine, the color and the estimate, but isn't a signature" {
@@ -157,11 +153,6 @@ test "a list with C5, or a range from the cover to a number, orders nothing" {
     )
     expect tab.is_disabled("Undo") and figures(tab)[4] == "$1,679.35"
   }
-}
-
-fn open_pages(tab: BrowserTab) -> Text {
-  wait(1s)
-  tab.texts(css(".page .folio")).join(" ")
 }
 
 test "the booklet reads C1, C2, the inside pages, C3, C4" {

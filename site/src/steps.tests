@@ -1,5 +1,5 @@
 // Steps and questions that the page tests share.
-import test_tabs { BrowserTab, css }
+import test_tabs { BrowserTab, css, wait }
 
 pub fn enter(tab: BrowserTab, field: Str, text: Str) {
   tab.type(field, text)
@@ -7,3 +7,12 @@ pub fn enter(tab: BrowserTab, field: Str, text: Str) {
 }
 
 pub fn figures(tab: BrowserTab) -> List<Text> { tab.texts(css(".summary .figure")) }
+
+pub fn lines(tab: BrowserTab) -> List<Text> {
+  tab.texts(css("tbody tr span")).chunks(7).map(cells => cells.join(" | "))
+}
+
+pub fn open_pages(tab: BrowserTab) -> Text {
+  wait(1s)
+  tab.texts(css(".page .folio")).join(" ")
+}

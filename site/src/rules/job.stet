@@ -46,6 +46,8 @@ pub fn Job.nested_cover(self) -> Int {
   if @binding.assembly == :nested { @cover.caliper } else { 0 }
 }
 
+pub fn Job.blanks_after_text(self) -> Text { @blanks_after.map(page => "{page}") else "" }
+
 pub fn Job.with_color(self, page: Folio, is_color: Bool) -> Job {
   claim result == Job { ..self, color_pages: result.color_pages }
   claim every other: Folio {

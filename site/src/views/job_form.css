@@ -8,6 +8,7 @@ input, select { width: 100%; min-width: 0; }
 /* A refusal comes as the field is left, so it mustn't move the control that's being pressed. */
 form { position: relative; margin: 0; }
 .refusal { position: absolute; top: 100%; right: 0; margin: 0.15rem 0 0; font-size: 0.75rem; white-space: nowrap; }
+.blanks-notes { min-height: 4.2em; margin-top: 0.3rem; font-size: 0.8rem; line-height: 1.4; }
 
 @media (max-width: 52rem) {
   .opener { display: flex; justify-content: space-between; width: 100%; }

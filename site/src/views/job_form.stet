@@ -2,7 +2,7 @@ import icons { Icon }
 import notices { Notices }
 import ../desk
 import ../rules/job {
-  Copies, Job, Leftovers, Placement, fewest_copies, fewest_pages, most_copies, most_pages,
+  Copies, Job, Leftovers, PageNumber, Placement, fewest_copies, fewest_pages, most_copies, most_pages,
 }
 import ../rules/book { Assembly }
 import ../rules/plan
@@ -79,6 +79,7 @@ view Fields() {
     </label>
     <BindingChoice/>
     <LeftoverChoice/>
+    <BlanksField/>
   </div>
 }
 
@@ -155,4 +156,35 @@ table placement_label(placement: Placement, assembly: Assembly) -> Str {
   :middle | _         => "Midway"
   :last   | :nested   => "Center"
   :last   | :gathered => "Last"
+}
+
+// This is a form for the same reason as the copies' field.
+view BlanksField() {
+  var typed = desk.current.blanks_after_text()
+
+  task follow_the_job {
+    restart on desk.current.blanks_after
+
+    @typed = desk.current.blanks_after_text()
+  }
+
+  fn move_blanks(blanks_after: PageNumber?) { desk.change(Job { ..desk.current, blanks_after }) }
+
+  <form on.submit={move_blanks(form)}>
+    <label>
+      "Blanks after page"
+      <input
+        name="blanks_after"
+        inputmode="numeric"
+        placeholder="At the back"
+        value={edit @typed}
+        on.change={form.submit()}
+      />
+    </label>
+    <div class="blanks-notes">
+      <Notices field="blanks_after" class="danger">
+        view show(_) { "Enter a page from 1 to {most_pages}." }
+      </Notices>
+    </div>
+  </form>
 }

@@ -1,0 +1,145 @@
+// The estimator chooses where the added blanks go.
+import test_tabs { BrowserTab, css, open_tab }
+import ./steps { enter, figures, lines, open_pages }
+
+with test_tabs
+
+const field = "Blanks after page"
+const range = "Enter a page from 1 to 640."
+
+fn blanks_after(page: Str, pages: Str = "54") -> BrowserTab {
+  tab = open_tab("/")
+  enter(tab, "Pages", pages)
+  enter(tab, field, page)
+  tab
+}
+
+fn blanks(tab: BrowserTab) -> Text { tab.texts(css(".summary .detail"))[1] }
+
+fn spread_at(tab: BrowserTab, page: Str) -> Text {
+  enter(tab, "Open at page", page)
+  open_pages(tab)
+}
+
+test "blanks after page 20 come between it and page 21, in the booklet and the map" {
+  tab = blanks_after("20")
+  expect blanks(tab) == "Pages 20a–20b"
+  expect figures(tab) == ["4", "2", "2.8 mm", "3 of 8", "$1,679.35"]
+  expect spread_at(tab, "20") == "20 20a" and spread_at(tab, "20b") == "20b 21"
+  expect tab.value("Open at page") == "20b" and tab.is_visible("of 54")
+  expect tab.texts(css(".caption strong"))
+    == ["Page 20b is an added blank", "Color on page 21 adds $176.40"]
+  expect tab.texts(css(".tiles .ink-blank")) == ["20a", "20b"]
+  expect tab.texts(css(".signature:last-child .tile")).join(" ") == "23 26 27 30 24 25 28 29"
+  tab.click("Color on open page 21")
+  expect tab.value("Color pages") == "1, 4, 11, 21, 28–29"
+}
+
+test "the sheets and the ticket go by where the pages fall" {
+  tab = blanks_after("20")
+  enter(tab, "Open at page", "20a")
+  tab.click("Sheets and folds")
+  expect tab.is_visible("Pages 17–20, 20a–20b, 21–22, 31–38")
+  expect tab.texts(css(".flat .ink-blank .folio")) == ["20a", "20b"]
+  tab.click("Job ticket")
+  expect tab.texts(css(".specification dd"))[2] == "Pages 20a–20b"
+  expect lines(tab)[4..] == [
+    "Sheet 3 front | 17, 20, 20a, 22, 31, 34–35, 38 | Black | – | – | 20a | 1,150, 1-up",
+    "Sheet 3 back | 18–19, 20b, 21, 32–33, 36–37 | Black | – | – | 20b | 1,150, 1-up",
+    "Sheet 4 front | 23, 26–27, 30 | Black | – | – | – | 650, 2-up",
+    "Sheet 4 back | 24–25, 28–29 | Full color | 28–29 | 24–25 | – | 650, 2-up",
+  ]
+}
+
+test "a tip leaves the blanks where they were put" {
+  tab = blanks_after("20")
+  tab.click("Save $176.40: Move the color on page 11 to page 8")
+  expect figures(tab)[4] == "$1,502.95"
+  expect tab.value(field) == "20" and blanks(tab) == "Pages 20a–20b"
+}
+
+test "moving a glued book's blanks can save a color side, and after its last page they're numbered" {
+  tab = open_tab("/")
+  tab.click("Glued")
+  expect tab.value(field) == "" and blanks(tab) == "Pages 55–56" and figures(tab)[4] == "$2,367.35"
+  enter(tab, field, "8")
+  expect blanks(tab) == "Pages 8a–8b" and figures(tab)[3..] == ["2 of 8", "$2,190.95"]
+  expect tab.texts(css(".binding .price"))[1] == "$2,190.95" and tab.is_visible("of 54")
+  tab.click("Job ticket")
+  expect lines(tab)[0]
+    .starts_with("Sheet 1 front | 1, 4–5, 8, 8a, 10–11, 14 | Full color | 1, 4, 11 |")
+  enter(tab, field, "54")
+  expect blanks(tab) == "Pages 55–56" and figures(tab)[4] == "$2,367.35"
+}
+
+test "three blanks make page 11 a left page, and part a color spread" {
+  tab = blanks_after("", pages: "53")
+  tab.type("Cover", "65 lb card, 0.23 mm")
+  expect figures(tab)[4] == "$1,828.79"
+  enter(tab, field, "10")
+  expect blanks(tab) == "Pages 10a–10c" and figures(tab)[4] == "$1,987.19"
+  expect spread_at(tab, "11") == "11 12" and tab.texts(css(".page.left .folio")) == ["11"]
+  expect spread_at(tab, "53") == "53 C3"
+  tab.click("Job ticket")
+  expect lines(tab)[8..] == [
+    "Sheet 4 front | 22, 25–26, 29 | Full color | 29 | 22, 25–26 | – | 650, 2-up",
+    "Sheet 4 back | 23–24, 27–28 | Full color | 28 | 23–24, 27 | – | 650, 2-up",
+  ]
+}
+
+test "a side that the blanks fill isn't printed" {
+  tab = blanks_after("25", pages: "49")
+  tab.click("Job ticket")
+  expect lines(tab)[6..] == [
+    "Sheet 4 front | 25, 25c | Black | – | – | 25c | 400, 4-up",
+    "Sheet 4 back | 25a–25b | Not printed | – | – | 25a–25b | 400, 4-up",
+  ]
+  expect figures(tab)[4] == "$1,788.09"
+}
+
+test "a book that needs no blanks keeps the number, which changes nothing" {
+  tab = blanks_after("20", pages: "48")
+  expect blanks(tab) == "The sheets are full" and figures(tab)[4] == "$1,484.11"
+  expect spread_at(tab, "20") == "20 21" and tab.value(field) == "20"
+  shown = tab.texts(css("main"))
+  enter(tab, field, "")
+  expect tab.texts(css("main")) == shown
+  tab.click("Undo")
+  enter(tab, "Pages", "47")
+  expect blanks(tab) == "Page 20a"
+}
+
+test "anything but a page from 1 to 640 stays with the range under it, and changes nothing" {
+  tab = blanks_after("20")
+  for typed in ["0", "641", "2.5", "20a", "C2", "-3", "4-5", "99999999999999999999"] {
+    enter(tab, field, typed)
+    expect tab.is_visible(range) and tab.value(field) == typed and blanks(tab) == "Pages 20a–20b"
+  }
+
+  enter(tab, field, "")
+  expect blanks(tab) == "Pages 53a–53b" and not tab.is_visible(range)
+  tab.click("Undo")
+  expect blanks(tab) == "Pages 20a–20b" and tab.value(field) == "20"
+}
+
+test "a refusal ends when the field is emptied, corrected or changed by an undo" {
+  tab = blanks_after("0")
+  enter(tab, field, " ")
+  expect not tab.is_visible(range) and tab.is_disabled("Undo")
+  enter(tab, field, "0")
+  enter(tab, field, " 1 ")
+  expect not tab.is_visible(range) and blanks(tab) == "Pages 1a–1b" and tab.is_focused(field)
+  enter(tab, field, "641")
+  tab.click("Undo")
+  expect not tab.is_visible(range) and tab.value(field) == ""
+}
+
+test "the open page stays open when the blanks move, and a blank gives way to the page before it" {
+  tab = open_tab("/")
+  enter(tab, "Open at page", "30")
+  enter(tab, field, "20")
+  expect open_pages(tab) == "30 31"
+  enter(tab, "Open at page", "20b")
+  enter(tab, field, "")
+  expect open_pages(tab) == "20 21"
+}
