@@ -153,6 +153,7 @@ test "every choice outlasts a reload, and travels in a link" {
   tab.click("Sewn")
   tab.type("Leftover pages", "All on one sheet")
   tab.type("Put them", "Midway")
+  enter(tab, "Blanks after page", "33")
   before = tab.texts(css("main"))
   tab.reload()
   expect tab.texts(css("main")) == before and tab.value("Job name") == "Nuts & bolts #2, 100%"
@@ -186,8 +187,8 @@ test "a link with any one choice damaged isn't taken for a job" {
   enter(tab, "Pages", "70")
   link = tab.address()
   for field in [
-    "pages", "copies", "color", "size", "paper", "cover", "sheet", "binding", "leftovers",
-    "placement",
+    "pages", "copies", "color", "blanks_after", "size", "paper", "cover", "sheet", "binding",
+    "leftovers", "placement",
   ] {
     opened = open_tab(link.replace("&{field}=", "&{field}=x"))
     expect opened.is_visible("That link is damaged, so this is the sample job.")
@@ -196,7 +197,7 @@ test "a link with any one choice damaged isn't taken for a job" {
   }
 }
 
-test "a link is reported if any one part of it but the cover is missing, or is all that's left" {
+test "a link is reported if a part that every link has is missing, or any one part is all that's left" {
   tab = open_tab("/")
   enter(tab, "Pages", "70")
   link = tab.address()
@@ -204,7 +205,7 @@ test "a link is reported if any one part of it but the cover is missing, or is a
   for part in parts {
     for query in [parts.filter(other => other != part).join("&"), part] {
       opened = open_tab("/?{query}")
-      is_old_link = part == "cover=basic" and query != part
+      is_old_link = part is "cover=basic" | "blanks_after=" and query != part
       expect opened.is_visible("That link is damaged, so this is the sample job.") != is_old_link
       opened.close()
     }

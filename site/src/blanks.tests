@@ -6,6 +6,10 @@ with test_tabs
 
 const field = "Blanks after page"
 const range = "Enter a page from 1 to 640."
+const damaged = "That link is damaged, so this is the sample job."
+
+// The sample, as it was written before the blanks could be moved.
+const old_link = "/?name=Kiln%20%26%20Clay&pages=54&copies=1000&color=1,4,11,28-29&size=square&paper=gloss_80&cover=basic&sheet=standard&binding=stapled&leftovers=fewest_blanks&placement=last"
 
 fn blanks_after(page: Str, pages: Str = "54") -> BrowserTab {
   tab = open_tab("/")
@@ -142,4 +146,29 @@ test "the open page stays open when the blanks move, and a blank gives way to th
   enter(tab, "Open at page", "20b")
   enter(tab, field, "")
   expect open_pages(tab) == "20 21"
+}
+
+test "a link keeps the number, even one that moves nothing, and an old link has none" {
+  opened = open_tab(blanks_after("20").address())
+  expect opened.value(field) == "20" and blanks(opened) == "Pages 20a–20b"
+  expect open_tab(blanks_after("640", pages: "48").address()).value(field) == "640"
+  before = open_tab(old_link)
+  expect before.value(field) == "" and blanks(before) == "Pages 53a–53b"
+  expect not before.is_visible(damaged) and before.count(css(".warning")) == 0
+}
+
+test "a link is damaged just when the field would refuse its number" {
+  entries: List<(Text, Bool)> = [
+    ("0", false), ("1", true), ("640", true), ("641", false), ("2.5", false), ("20a", false),
+    ("C2", false), ("-1", false), ("020", true), (" 20 ", true), ("", true), ("2,0", false),
+    ("2e1", false),
+  ]
+  for (typed, is_taken) in entries {
+    tab = blanks_after(typed)
+    opened = open_tab("{old_link}&blanks_after={typed.replace(" ", "%20")}")
+    expect tab.is_visible(range) != is_taken and opened.is_visible(damaged) != is_taken
+    expect blanks(opened) == blanks(tab)
+    tab.close()
+    opened.close()
+  }
 }
