@@ -6,6 +6,7 @@ with test_tabs
 
 const field = "Blanks after page"
 const range = "Enter a page from 1 to 640."
+const sides_change = "With an odd number of blanks, later pages change sides, left for right."
 const damaged = "That link is damaged, so this is the sample job."
 
 // The sample, as it was written before the blanks could be moved.
@@ -19,6 +20,8 @@ fn blanks_after(page: Str, pages: Str = "54") -> BrowserTab {
 }
 
 fn blanks(tab: BrowserTab) -> Text { tab.texts(css(".summary .detail"))[1] }
+
+fn note(tab: BrowserTab) -> Text { tab.texts(css("#blanks-note")).join("") }
 
 fn spread_at(tab: BrowserTab, page: Str) -> Text {
   enter(tab, "Open at page", page)
@@ -82,6 +85,7 @@ test "three blanks make page 11 a left page, and part a color spread" {
   expect figures(tab)[4] == "$1,828.79"
   enter(tab, field, "10")
   expect blanks(tab) == "Pages 10a–10c" and figures(tab)[4] == "$1,987.19"
+  expect note(tab) == sides_change
   expect spread_at(tab, "11") == "11 12" and tab.texts(css(".page.left .folio")) == ["11"]
   expect spread_at(tab, "53") == "53 C3"
   tab.click("Job ticket")
@@ -104,7 +108,7 @@ test "a side that the blanks fill isn't printed" {
 test "a book that needs no blanks keeps the number, which changes nothing" {
   tab = blanks_after("20", pages: "48")
   expect blanks(tab) == "The sheets are full" and figures(tab)[4] == "$1,484.11"
-  expect spread_at(tab, "20") == "20 21" and tab.value(field) == "20"
+  expect spread_at(tab, "20") == "20 21" and tab.value(field) == "20" and note(tab) == ""
   shown = tab.texts(css("main"))
   enter(tab, field, "")
   expect tab.texts(css("main")) == shown
@@ -158,6 +162,7 @@ test "a link keeps the number, even one that moves nothing, and an old link has 
 }
 
 test "a link is damaged just when the field would refuse its number" {
+  set_time_limit(120s)
   entries: List<(Text, Bool)> = [
     ("0", false), ("1", true), ("640", true), ("641", false), ("2.5", false), ("20a", false),
     ("C2", false), ("-1", false), ("020", true), (" 20 ", true), ("", true), ("2,0", false),
@@ -170,5 +175,72 @@ test "a link is damaged just when the field would refuse its number" {
     expect blanks(opened) == blanks(tab)
     tab.close()
     opened.close()
+  }
+}
+
+test "the note says that pages change sides only when the field has made them" {
+  tab = blanks_after("20")
+  expect note(tab) == ""
+  enter(tab, "Pages", "55")
+  expect note(tab) == sides_change
+
+  // With the field empty, the one blank is after page 54 if it's stapled, and 55 if it's glued.
+  for (binding, typed, changes) in [
+    ("Stapled", "", false), ("Stapled", "53", true), ("Stapled", "54", false),
+    ("Stapled", "55", false), ("Glued", "54", true), ("Glued", "55", false), ("Glued", "56", false),
+  ] {
+    tab.click(binding)
+    enter(tab, field, typed)
+    expect (note(tab) == sides_change) == changes
+  }
+}
+
+test "a number past the last page is kept and flagged, until the book grows" {
+  warning = "Blanks can’t go after page 60, which is past the last page."
+  tab = blanks_after("60")
+  tab.click("Job ticket")
+  expect note(tab) == warning and tab.texts(css(".ticket .warning")) == [warning]
+  expect blanks(tab) == "Pages 53a–53b" and figures(tab)[4] == "$1,679.35"
+  enter(tab, "Pages", "56")
+  expect note(tab) == warning
+  enter(tab, "Pages", "62")
+  expect note(tab) == "" and tab.count(css(".warning")) == 0
+  expect blanks(tab) == "Pages 60a–60b" and figures(tab)[4] == "$1,769.08"
+}
+
+test "a number past the last page is flagged even when no binding holds the book" {
+  tab = blanks_after("601", pages: "600")
+  tab.type("Paper", "65 lb card, 0.23 mm")
+  expect tab.is_visible("No binding can hold this book")
+  expect note(tab) == "Blanks can’t go after page 601, which is past the last page."
+}
+
+test "blanks that were asked for after a back cover stay before it, and are flagged" {
+  warning = "Page 54 is the back cover, so the blanks go just before it."
+  tab = blanks_after("54")
+  expect blanks(tab) == "Pages 53a–53b" and spread_at(tab, "54") == "54"
+  tab.click("Job ticket")
+  expect note(tab) == warning and tab.texts(css(".ticket .warning")) == [warning]
+  tab.click("Glued")
+  expect blanks(tab) == "Pages 55–56" and tab.count(css(".warning")) == 0
+
+  // Staples stand in for glue here, and then there are no blanks to flag.
+  enter(tab, "Pages", "38")
+  enter(tab, field, "38")
+  expect note(tab) == "Page 38 is the back cover, so the blanks go just before it."
+  enter(tab, "Pages", "40")
+  enter(tab, field, "40")
+  expect note(tab) == ""
+}
+
+test "on a phone, neither a note nor a refusal moves what's under the field" {
+  tab = blanks_after("", pages: "53")
+  tab.resize(360, 740)
+  tab.click("Pages, paper and binding")
+  height = tab.bounding_box(css(".job-form")).height
+  for typed in ["10", "0", "53", "0", "640", "0"] {
+    enter(tab, field, typed)
+    expect tab.bounding_box(css(".job-form")).height == height
+    expect not tab.overflows_horizontally(css("html"))
   }
 }

@@ -198,6 +198,23 @@ pub fn Plan.is_blank(self, position: Int) -> Bool {
   @pages_before_blanks() < position <= @pages_before_blanks() + @blank_count()
 }
 
+// Whether moving the blanks has turned left pages into right ones, and the reverse.
+pub fn Plan.changes_sides(self) -> Bool {
+  @blank_count() % 2 == 1 and @pages_before_blanks() < @last_page_before_blanks()
+}
+
+// Why the blanks aren't after the page that was asked for.
+pub type Unmet = past_the_end(Int) | back_cover(Int)
+
+// A page that the book doesn't have is flagged even if there are no blanks, or there's no plan.
+pub fn unmet_blanks(job: Job, planned: Plan?) -> Unmet? {
+  page = try job.blanks_after
+  if page > job.pages { return :past_the_end(page) }
+  plan = try planned
+  if plan.blank_count() > 0 and page > plan.last_page_before_blanks() { return :back_cover(page) }
+  none
+}
+
 // What the page at a position is called.
 pub fn Plan.folio_at(self, position: Int) -> Folio {
   if @is_cover(position) {

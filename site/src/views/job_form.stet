@@ -158,6 +158,12 @@ table placement_label(placement: Placement, assembly: Assembly) -> Str {
   :last   | :gathered => "Last"
 }
 
+pub live blanks_warning: Text? = match plan.unmet_blanks(desk.current, desk.planned) {
+  some(:past_the_end(page)) => "Blanks can’t go after page {page}, which is past the last page."
+  some(:back_cover(page)) => "Page {page} is the back cover, so the blanks go just before it."
+  none => none
+}
+
 // This is a form for the same reason as the copies' field.
 view BlanksField() {
   var typed = desk.current.blanks_after_text()
@@ -177,6 +183,7 @@ view BlanksField() {
         name="blanks_after"
         inputmode="numeric"
         placeholder="At the back"
+        aria-describedby="blanks-note"
         value={edit @typed}
         on.change={form.submit()}
       />
@@ -185,6 +192,13 @@ view BlanksField() {
       <Notices field="blanks_after" class="danger">
         view show(_) { "Enter a page from 1 to {most_pages}." }
       </Notices>
+      <p id="blanks-note" role="status">
+        if @blanks_warning is some(warning) {
+          <span class="warning">{warning}</span>
+        } else if desk.planned?.changes_sides() else false {
+          "With an odd number of blanks, later pages change sides, left for right."
+        }
+      </p>
     </div>
   </form>
 }

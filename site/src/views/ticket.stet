@@ -11,6 +11,7 @@ import ../rules/plan { Plan, cover_sheet }
 import ../rules/price
 import ../rules/words { dollars, inches, millimeters, sheet_name, side_name, width_by_height }
 import ./color_panel
+import ./job_form
 import ./summary { signature_counts }
 
 pub view Ticket(plan: Plan) {
@@ -28,6 +29,7 @@ pub view Ticket(plan: Plan) {
     </dl>
     if color_panel.mistake is some(mistake) { <p class="danger" role="alert">{mistake}</p> }
     for warning in color_panel.not_counted(plan.job) { <p class="warning">{warning}</p> }
+    if job_form.blanks_warning is some(warning) { <p class="warning">{warning}</p> }
     <SideTable plan={plan}/>
   </article>
 }
