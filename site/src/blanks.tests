@@ -244,3 +244,15 @@ test "on a phone, neither a note nor a refusal moves what's under the field" {
     expect not tab.overflows_horizontally(css("html"))
   }
 }
+
+// Fifteen blanks, with the widest names that there are.
+const long_link = "/?name=&pages=625&copies=1000&color=1&blanks_after=100&size=digest&paper=gloss_60&cover=board_12&sheet=large&binding=sewn&leftovers=one_sheet&placement=last"
+
+test "the longest names of blanks fit the map on a phone" {
+  set_time_limit(120s)
+  tab = open_tab(long_link)
+  tab.resize(360, 740)
+  expect blanks(tab) == "Pages 100a–100o" and tab.count(css(".tiles .ink-blank")) == 15
+  expect not tab.overflows_horizontally(css(".page-map"))
+  expect not tab.overflows_horizontally("Page 100m: Added blank")
+}

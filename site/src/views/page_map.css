@@ -33,7 +33,7 @@ h3 small { color: var(--muted-foreground); font-size: 0.75rem; font-weight: 400;
 .side-row { display: grid; grid-template-columns: 3.1rem 1fr; align-items: center; color: var(--muted-foreground); font-size: 0.75rem; }
 .two-rows .side-row + .side-row { margin-block: 3px 0.4rem; padding-top: 7px; border-top: 1px dotted var(--muted-foreground); }
 .has-color > span { color: var(--primary-text); font-weight: 600; }
-.tiles { display: grid; grid-template-columns: repeat(8, 1fr); gap: 4px; }
+.tiles { display: grid; grid-template-columns: repeat(8, minmax(0, 1fr)); gap: 4px; }
 
 .tile {
   height: 1.65rem;
@@ -52,4 +52,5 @@ button.tile:hover { filter: brightness(0.92); }
 .tile.ink-color { border-color: var(--ordered); background: var(--ordered); color: white; font-weight: 700; }
 .tile.ink-free { border-color: var(--free); background: var(--free-tint); color: var(--free); font-weight: 700; }
 .tile.ink-blank { border: 1px dashed #8a8379; background: var(--hatching), var(--paper); color: var(--on-paper); font-style: italic; }
+.tile.long-name { font-size: 0.64rem; letter-spacing: -0.04em; }
 .tile.open { box-shadow: 0 0 0 2.5px var(--marker); }

@@ -50,6 +50,7 @@ view SideRow(plan: Plan, sheet: Int, side: Side) {
         folio = plan.folio_at(position)
         <button
           class="plain tile ink-{ink.name}"
+          class.long-name={folio.number >= 100 and folio.letter > 0}
           class.open={desk.spread_of(position) == desk.open_spread}
           aria-label="Page {folio}: {ink.label}"
           on.click={
