@@ -37,8 +37,8 @@ pub fn read() -> Job? {
 }
 
 const parts: List<Text> = [
-  "name", "pages", "copies", "color", "blanks_after", "size", "paper", "cover", "sheet", "binding", "leftovers",
-  "placement",
+  "name", "pages", "copies", "color", "blanks_after", "size", "paper", "cover", "sheet", "binding",
+  "leftovers", "placement",
 ]
 
 // Whether the address has some of a job, but not one that can be read.

@@ -208,6 +208,20 @@ pub type Unmet = past_the_end(Int) | back_cover(Int)
 
 // A page that the book doesn't have is flagged even if there are no blanks, or there's no plan.
 pub fn unmet_blanks(job: Job, planned: Plan?) -> Unmet? {
+  claim (result is some(:past_the_end(_)))
+    == (job.blanks_after is some(asked) and asked > job.pages)
+  claim if result is some(:past_the_end(named) | :back_cover(named)) {
+    job.blanks_after is some(asked) and asked == named
+  }
+
+  // Blanks are never anywhere else without a flag, and those that are in their place get none.
+  claim if planned is some(made) and made.job == Job { ..job, binding: made.job.binding } {
+    if job.blanks_after is some(asked) and asked <= job.pages {
+      (result is none) == (made.blanks().is_empty() or made.is_blank(made.position_of(asked) + 1))
+        and (result is none or (made.job.is_own_cover() and asked == job.pages))
+    }
+  }
+
   page = try job.blanks_after
   if page > job.pages { return :past_the_end(page) }
   plan = try planned

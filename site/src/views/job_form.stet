@@ -2,7 +2,8 @@ import icons { Icon }
 import notices { Notices }
 import ../desk
 import ../rules/job {
-  Copies, Job, Leftovers, PageNumber, Placement, fewest_copies, fewest_pages, most_copies, most_pages,
+  Copies, Job, Leftovers, PageNumber, Placement, fewest_copies, fewest_pages, most_copies,
+  most_pages,
 }
 import ../rules/book { Assembly }
 import ../rules/plan
