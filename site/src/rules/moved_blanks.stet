@@ -1,7 +1,6 @@
 // What moving the blanks does to a book, and what it never does. Each of these compares two jobs.
 import ./job { Job }
-import ./plan { Plan, choose, full_format, offer }
-import ./sections { formats_for }
+import ./plan { Plan, choose, offer }
 import ./shop { Binding }
 import ./book
 
@@ -27,8 +26,6 @@ pub proof fn moving_blanks_keeps_each_offer(job: Job, moved: Job, binding: Bindi
     else => offer(moved, binding) == offer(job, binding)
   }
 
-  spec (one, other) = (Job { ..job, binding }, Job { ..moved, binding })
-  prove formats_for(one, full_format(one)) == formats_for(other, full_format(other))
   if offer(job, binding) is :available(before) and offer(moved, binding) is :available(after) {
     book.formats_decide_the_book(before.book, after.book)
   }
