@@ -9,7 +9,7 @@ A print shop's configurator for a catalog that has only a few pages in color. It
 
 ## Using it
 
-Choose the page count, size, paper, press sheet, cover and binding. Then click pages, or type ranges such as `C1, 1, 8-9`, to order them in color. A list that has a mistake in it orders nothing. It stays to be corrected, and the ticket warns of it. A number of copies that's refused changes nothing either, and stays with the range under it.
+Choose the page count, size, paper, press sheet, cover and binding. Then click pages, or type ranges such as `C1, 1, 8-9`, to order them in color. A list that has a mistake in it orders nothing. It stays to be corrected, and the ticket warns of it. A number of copies that's refused changes nothing either, and stays with the range under it. "Blanks after page" moves the added blanks from the back to wherever the customer wants them.
 
 - **Booklet and spine** opens the booklet to any spread, and draws it edge on, with its inner pages creeping outward.
 - **Sheets and folds** shows both sides of each *signature*, the large sheet that's folded into a section, and folds it up.
@@ -28,7 +28,9 @@ These are proved for every job, in site/src/rules.
 - **Every page is on the sheets exactly once,** whether it's the customer's, a cover's or a blank, and nothing else is. The customer's pages keep their numbers and their order (`Plan.find`, `Plan.binds_each_page_once`).
 - **The pages read in order, the right way up,** once the sheets are folded and then nested or gathered. A separate cover puts C1 and C2 before them, and C3 and C4 after. The layouts are proved against a model of folding that knows no page numbers (`folds_into_order`, `Plan.reads_in_order`, `Plan.reads_from_cover_to_cover`).
 - **With the Basic cover, a stapled book's two outside pages are the customer's first and last** (`Plan.keeps_its_covers`).
-- **Every added blank is accounted for.** The list of blanks is just the pages that aren't the customer's. They come just before the last page of a stapled book with the Basic cover, and after that of any other. With "Fewest blanks" there are at most three (`Plan.blanks`, `ink`, `formats_for`).
+- **Every added blank is accounted for.** The list of blanks is just the pages that aren't the customer's. They come together, directly after the page that was asked for if another of the customer's inside pages follows it. Otherwise they come just before the last page of a stapled book with the Basic cover, and after that of any other. With "Fewest blanks" there are at most three (`Plan.blanks`, `ink`, `formats_for`).
+- **Moving the blanks never changes how many there are, the signatures, the spine, or which bindings are available and which is used.** In a book with no blanks, or with a number that's the last page or past it, no page moves (`moving_blanks_keeps_each_offer`, `moving_blanks_keeps_the_book`, `an_idle_number_moves_nothing`).
+- **Blanks that aren't after the page that was asked for are always flagged,** and so is any number past the last page. The note about sides is due just when one of the customer's pages has changed sides (`unmet_blanks`, `sides_change_just_when_noted`).
 - **No signature is wasted.** Full ones are as large as the sheet and the paper allow, and no other way to make a book of that length has fewer. Leftover pages go where they were asked to, and "Midway" puts a full signature before them if there is one. "All on one sheet" gives them one signature, the smallest that will do (`full_format`, `formats_for`, `has_fewest_signatures`, `Plan`).
 - **A binding is unavailable exactly when the book is too thick or too thin for it,** counting its blanks and a stapled cover, and the spine's figure is the one that it was judged by. The chosen binding is used whenever it's available, and otherwise the first that is (`offer`, `Plan.thickness`, `choose`).
 - **A page creeps by the leaves that are folded around it,** a stapled cover's too, and the book's creep is the most that any page's is (`Plan.creep`, `Plan.worst_creep`).
@@ -50,7 +52,7 @@ These are proved for every job, in site/src/rules.
 - **Color on a black page adds just the price that's quoted for it,** which is more than nothing, even if it moves the cover to another sheet. No color changes the binding or moves a page (`other_color_costs_one_side`, `color_quote`, `color_leaves_the_book_alone`).
 - **"Color adds" is just what clearing all color saves** (`clearing_color_saves_what_it_adds`).
 - **The estimate charges once** for each sheet, printed side and color side, and for a separate cover or the basic one, never both (`estimate`).
-- **A tip saves what it says,** and keeps the page count, copies, size, paper, cover and chosen binding. It never makes that binding stop fitting (`tips`, `Change.applied_to`).
+- **A tip saves what it says,** and keeps the page count, copies, size, paper, cover, chosen binding and the page that the blanks were asked to follow. It never makes that binding stop fitting (`tips`, `Change.applied_to`).
 - **No tip drops any color.** It moves one page's at most, to a free page, and never from or to a cover page, page 1 or the last bound inside page (`tips`, `Change.applied_to`).
 
 ### Where the proofs stop
@@ -63,14 +65,14 @@ These are proved for every job, in site/src/rules.
 
 ### What's only tested
 
-- All that the page draws, including that it shows the blanks and disables a binding, and that each control makes the change that it names. Page tests compare its figures, lists and drawings with answers that were worked out by hand.
+- All that the page draws, including that it shows the blanks, their flags and their note, and disables a binding, and that each control makes the change that it names. Page tests compare its figures, lists and drawings with answers that were worked out by hand.
 - The price formulas and the adding up of the total, against an estimate and covers that were worked out by hand. Each binding's limits are tested at both ends.
 - Every figure of each paper, cover, page size, press sheet and binding, against a second copy in rules/shop.tests. To change a figure, change it in both.
 - Which tips are offered. They're compared with a slow search for the three largest savings, and no two may lead to the same ticket.
 - Reading and writing page ranges such as `4–5` and names such as `53a` and `C1`, flagging color that isn't counted, putting those names on the ticket's lines, the wording of money and lengths, links and undo.
 - That the layouts also fold correctly in a second model, which moves piles of paper.
 
-The page count and the copies are checked against their ranges at run time, as they're typed or read from a link.
+The page count, the copies and the page that the blanks follow are checked against their ranges at run time, as they're typed or read from a link.
 
 slow/plant_slips.py checks the checks. It plants each mistake of slow/slips.txt in a copy of the project, and fails unless the test or the claim that's named there catches it. It takes a few minutes, so the gate doesn't run it.
 
@@ -80,7 +82,7 @@ slow/plant_slips.py checks the checks. It plants each mistake of slow/slips.txt 
 - A job has 8 to 640 pages and 50 to 100,000 copies.
 - In a stapled book with the Basic cover, the customer's last page is the back cover, and the blanks go just before it unless they're moved. Every other book has them after its last inside page. This goes by the binding that's used, even a stand-in.
 - The customer's pages keep their numbers everywhere. A range such as 52–54 means only the numbered pages, so lettered blanks are listed apart and in their place, as in "49–53, 53a–53b, 54". A blank can't have color.
-- "Open at page" also takes a blank's name, and the "of 54" beside it is the last inside page's number. The same page stays open when the binding changes.
+- "Open at page" also takes a blank's name, and the "of 54" beside it is the last inside page's number. The same page stays open when the binding changes or the blanks move.
 - "Midway" puts the leftover pages after half of the full signatures, rounded down. With just one, they go after it, since nobody who picks Midway wants them as the cover.
 - With the Basic cover, a stapled book is its own cover. Glued and sewn books get a plain one, which is in the binding's price, but not in the page count or the spine.
 - The spine is the number of leaves times the paper's thickness. A page creeps by one leaf's thickness for each leaf that's folded around it.

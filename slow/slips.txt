@@ -203,3 +203,41 @@ views/ticket.stet
 - (run.sheets, run.up)
 + (run.sheets, plan.copies_per_sheet(format))
 test site/src/cover.tests --only "the ticket has the cover"
+
+# These are about where the blanks go.
+
+Blanks can go after a back cover
+rules/plan.stet
+- is some(page) and page < last {
++ is some(page) and page <= @job.pages {
+prove Plan.keeps_its_covers
+
+Blanks go before the page that was asked for
+rules/plan.stet
+- page < last { page }
++ page < last { page - 1 }
+prove Plan.blanks
+
+The note about sides is given for blanks at the back
+rules/plan.stet
+- @pages_before_blanks() < @last_page_before_blanks()
++ @pages_before_blanks() < @job.pages
+prove sides_change_just_when_noted
+
+A tip puts the blanks back
+rules/savings.stet
+- :sheet(sheet) => Job { ..job, sheet }
++ :sheet(sheet) => Job { ..job, sheet, blanks_after: none }
+prove Change.applied_to
+
+A tip takes a spread by its page numbers
+rules/savings.stet
+- facing = if position % 2 == 0
++ facing = if plan.folio_at(position).number % 2 == 0
+test site/src/rules/savings.tests
+
+A link forgets where the blanks go
+address.stet
+- &blanks_after={job.blanks_after_text()}
++ &blanks_after=
+test site/src/blanks.tests --only "a link keeps"
