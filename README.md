@@ -26,25 +26,26 @@ These are proved for every job, in site/src/rules.
 **The book**
 
 - **Every page is on the sheets exactly once,** whether it's the customer's, a cover's or a blank, and nothing else is. The customer's pages keep their numbers and their order (`Plan.find`, `Plan.binds_each_page_once`).
-- **The pages read in order, the right way up,** once the sheets are folded and then nested or gathered. A separate cover puts C1 and C2 before them, and C3 and C4 after. The layouts are proved against a model of folding that knows no page numbers (`folds_into_order`, `Plan.reads_in_order`, `Plan.reads_from_cover_to_cover`).
+- **The pages read in order, the right way up,** once the sheets are folded, and then tucked inside each other for staples or stacked for glue or thread. A separate cover puts C1 and C2 before them, and C3 and C4 after. The layouts are proved against a model of folding that knows no page numbers (`folds_into_order`, `Plan.reads_in_order`, `Plan.reads_from_cover_to_cover`).
 - **With the Basic cover, a stapled book's two outside pages are the customer's first and last** (`Plan.keeps_its_covers`).
-- **Every added blank is accounted for.** The list of blanks is just the pages that aren't the customer's. They come together, directly after the page that was asked for if another of the customer's inside pages follows it. Otherwise they come just before the last page of a stapled book with the Basic cover, and after that of any other. With "Fewest blanks" there are at most three (`Plan.blanks`, `ink`, `formats_for`).
+- **Every added blank is accounted for.** The list of blanks is just the pages that aren't the customer's. They come together, directly after the page that was asked for. If none was, or it's the last page or past it, they come at the back. That's just before the last page in a stapled book with the Basic cover, and after the last inside page in any other. With "Fewest blanks" there are at most three (`Plan.blanks`, `ink`, `formats_for`).
 - **Moving the blanks never changes how many there are, the signatures, the spine, or which bindings are available and which is used.** In a book with no blanks, or with a number that's the last page or past it, no page moves (`moving_blanks_keeps_each_offer`, `moving_blanks_keeps_the_book`, `an_idle_number_moves_nothing`).
-- **Blanks that aren't after the page that was asked for are always flagged,** and so is any number past the last page. The note about sides is due just when one of the customer's pages has changed sides (`unmet_blanks`, `sides_change_just_when_noted`).
-- **No signature is wasted.** Full ones are as large as the sheet and the paper allow, and no other way to make a book of that length has fewer. Leftover pages go where they were asked to, and "Midway" puts a full signature before them if there is one. "All on one sheet" gives them one signature, the smallest that will do (`full_format`, `formats_for`, `has_fewest_signatures`, `Plan`).
-- **A binding is unavailable exactly when the book is too thick or too thin for it,** counting its blanks and a stapled cover, and the spine's figure is the one that it was judged by. The chosen binding is used whenever it's available, and otherwise the first that is (`offer`, `Plan.thickness`, `choose`).
+- **Blanks that aren't after the page that was asked for are always flagged,** and so is any number past the last page. The note that pages change sides is given exactly when moving the blanks has turned one of the customer's left pages into a right one, or the reverse (`unmet_blanks`, `sides_change_just_when_noted`).
+- **A book has the fewest signatures that hold its pages and its blanks.** Full ones are as large as the press sheet and the paper allow. A book with more blanks may have fewer signatures, or cost less (`full_format`, `has_fewest_signatures`, `Plan`).
+- **Leftover pages, which don't fill a full signature, go where they were asked to.** "Midway" puts a full signature before them if there is one. "All on one sheet" gives them one signature, the smallest that will do (`formats_for`, `Plan`).
+- **A binding is unavailable exactly when the book is too thick or too thin for it,** counting its blanks and a stapled cover. That same thickness is given as the spine. The chosen binding is used whenever it's available, and otherwise the first available one stands in (`offer`, `Plan.thickness`, `choose`).
 - **A page creeps by the leaves that are folded around it,** a stapled cover's too, and the book's creep is the most that any page's is (`Plan.creep`, `Plan.worst_creep`).
 
 **A separate cover**
 
-- **It has just the size that wraps its book:** one page high and two wide, with a spine panel for all the bound leaves and its own two unless it's stapled (`flat_cover`).
-- **It runs on the cheapest press sheet that holds it,** the smaller in a tie, and there's always one that does. It's printed as many times as fit, with its trim and clear of the gripper, on just enough sheets (`cover_run`, `cheapest_run`, `FlatCover.copies_on`).
+- **It has just the size that wraps its book:** one page high and two wide. A glued or sewn one also has a spine panel, whose width is the thickness of all the bound leaves and its own two (`flat_cover`).
+- **It runs on the cheapest press sheet that holds it,** the smaller in a tie, and there's always one that does. It's printed as many times as fit, with room for its trim and for the edge that the press grips, on just enough sheets (`cover_run`, `cheapest_run`, `FlatCover.copies_on`).
 
 **The ticket**
 
 - **It has a line for both sides of every sheet,** the cover's too, with just that side's pages, color, free pages, blanks and plates (`press_sides`, `press_side`).
 - **Its lists of color and free pages are exact.** A page is free just when it's the customer's, isn't ordered in color, and shares a side with one that is (`pages_with`, `ink`, `needs_color`).
-- **Each press run gives enough copies** after its spoiled sheets, and one sheet fewer wouldn't. A signature fits on the sheet as many times as its line says, with its trim and clear of the gripper, and no other rows and columns would fit more (`press_run`, `PressSheet.copies_of`).
+- **Each press run gives enough copies** after the sheets that are spoiled in setting up, and one sheet fewer wouldn't. A signature fits on the sheet as many times as its line says, with room for its trim and the gripped edge, and no other rows and columns would fit more (`press_run`, `PressSheet.copies_of`).
 
 **The price**
 
@@ -52,13 +53,13 @@ These are proved for every job, in site/src/rules.
 - **Color on a black page adds just the price that's quoted for it,** which is more than nothing, even if it moves the cover to another sheet. No color changes the binding or moves a page (`other_color_costs_one_side`, `color_quote`, `color_leaves_the_book_alone`).
 - **"Color adds" is just what clearing all color saves** (`clearing_color_saves_what_it_adds`).
 - **The estimate charges once** for each sheet, printed side and color side, and for a separate cover or the basic one, never both (`estimate`).
-- **A tip saves what it says,** and keeps the page count, copies, size, paper, cover, chosen binding and the page that the blanks were asked to follow. It never makes that binding stop fitting (`tips`, `Change.applied_to`).
-- **No tip drops any color.** It moves one page's at most, to a free page, and never from or to a cover page, page 1 or the last bound inside page (`tips`, `Change.applied_to`).
+- **A tip saves what it says,** and keeps the page count, copies, size, paper, cover, chosen binding and the page that the blanks were asked to follow. It never makes that binding stop fitting. It may change the number of blanks, or a binding that's standing in (`tips`, `Change.applied_to`).
+- **No tip drops any color.** At most it moves one page's color to a free page, and never from or to a cover page, page 1 or the last bound inside page. If that last page is a blank, the color on the customer's last page may move (`tips`, `Change.applied_to`).
 
 ### Where the proofs stop
 
-- They end at the figures and lists that the rules return. No claim says what the page draws.
-- A claim is about calls that return. Planning a job, and working out its creep, ticket lines, page lists and the parts of its estimate, are also proved never to panic. Finding tips isn't.
+- They end at the figures and lists that the rules return. No claim says what the page draws, or which page a click lands on.
+- A claim is about calls that return. Planning a job, and working out its creep, ticket lines, color and free pages and the parts of its estimate, are also proved never to stop with an error. The rest, such as finding tips, isn't.
 - The claims share the shop's tables and rates with the code, so they can't tell that one is wrong. The price of a plate, of paper and of a cover is the same formula written twice.
 - The copies of a signature or a cover all lie the same way around on their sheet. Turning only some of them might fit more.
 - No real sheet has been folded.
@@ -68,7 +69,7 @@ These are proved for every job, in site/src/rules.
 - All that the page draws, including that it shows the blanks, their flags and their note, and disables a binding, and that each control makes the change that it names. Page tests compare its figures, lists and drawings with answers that were worked out by hand.
 - The price formulas and the adding up of the total, against an estimate and covers that were worked out by hand. Each binding's limits are tested at both ends.
 - Every figure of each paper, cover, page size, press sheet and binding, against a second copy in rules/shop.tests. To change a figure, change it in both.
-- Which tips are offered. They're compared with a slow search for the three largest savings, and no two may lead to the same ticket.
+- Which tips are offered, including that color moves by at most four pages and that two color pages that face each other stay together. They're compared with a slow search for the three largest savings, and no two may lead to the same ticket.
 - Reading and writing page ranges such as `4–5` and names such as `53a` and `C1`, flagging color that isn't counted, putting those names on the ticket's lines, the wording of money and lengths, links and undo.
 - That the layouts also fold correctly in a second model, which moves piles of paper.
 
