@@ -67,6 +67,7 @@ These are proved for every job, in site/src/rules.
 ### What's only tested
 
 - All that the page draws, including that it shows the blanks, their flags and their note, and disables a binding, and that each control makes the change that it names. Page tests compare its figures, lists and drawings with answers that were worked out by hand.
+- That a click colors no page but the one that was pressed. It's tried in Chromium, in each drawing, while entries that move the pages are being typed.
 - The price formulas and the adding up of the total, against an estimate and covers that were worked out by hand. Each binding's limits are tested at both ends.
 - Every figure of each paper, cover, page size, press sheet and binding, against a second copy in rules/shop.tests. To change a figure, change it in both.
 - Which tips are offered, including that color moves by at most four pages and that two color pages that face each other stay together. They're compared with a slow search for the three largest savings, and no two may lead to the same ticket.
@@ -82,6 +83,7 @@ slow/plant_slips.py checks the checks. It plants each mistake of slow/slips.txt 
 - The papers, binding limits and prices stay samples, and aren't a real shop's. They're in rules/shop.stet and rules/price.stet.
 - A job has 8 to 640 pages and 50 to 100,000 copies.
 - In a stapled book with the Basic cover, the customer's last page is the back cover, and the blanks go just before it unless they're moved. Every other book has them after its last inside page. This goes by the binding that's used, even a stand-in.
+- A click goes to the page that was pressed, even if the press ends an entry that moves the pages. If that takes the page out of the book, or leaves no page under the pointer, nothing is ordered. A page can't be pressed while a turning leaf hides it.
 - The customer's pages keep their numbers everywhere. A range such as 52–54 means only the numbered pages, so lettered blanks are listed apart and in their place, as in "49–53, 53a–53b, 54". A blank can't have color.
 - "Open at page" also takes a blank's name, and the "of 54" beside it is the last inside page's number. The same page stays open when the binding changes or the blanks move.
 - "Midway" puts the leftover pages after half of the full signatures, rounded down. With just one, they go after it, since nobody who picks Midway wants them as the cover.

@@ -52,6 +52,9 @@ main { display: grid; grid-template-columns: minmax(0, 1fr); gap: 1.1rem; align-
   color: var(--on-mat);
 }
 
+/* A disabled page hears no press, so it mustn't get the click if that press enables it. */
+:is(.book, .flat) button:disabled { pointer-events: none; }
+
 .mat-controls { display: flex; gap: 0.6rem; align-items: center; background: none; white-space: nowrap; }
 .mat-controls input[type="range"] { flex: 1; min-width: 0; accent-color: var(--marker); }
 .mat-controls .page-field { width: 3.6rem; text-align: center; }

@@ -45,8 +45,7 @@ pub fn open_at(position: Int) {
   }
 }
 
-pub fn toggle_color(position: Int) {
-  page = @planned?.folio_at(position) else return
+pub fn toggle_color(page: Folio) {
   change(@current.with_color(page, not @current.color_pages.has(page)))
 }
 

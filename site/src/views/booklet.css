@@ -40,6 +40,9 @@
   .page.arriving { opacity: 0; transition: none; }
 }
 
+/* A page that's hidden by the turn can't be pressed, but a press that came first can finish. */
+.book:not(:has(.page:active)) .turn > div { pointer-events: auto; }
+
 .covered, .backward .leaf { position: absolute; inset: 0 50% 0 0; }
 .leaf, .backward .covered { position: absolute; inset: 0 0 0 50%; }
 .leaf { --angle: -180deg; transform-origin: left; transform-style: preserve-3d; animation: turn 450ms ease-in-out forwards; }

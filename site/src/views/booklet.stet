@@ -6,6 +6,7 @@ import ../rules/plan { Plan }
 import ../rules/price
 import ../rules/words { dollars, sheet_name, side_name }
 import ./page_face { PageFace }
+import ./page_press
 
 // This matches the animation in booklet.css.
 const turning_time = 450ms
@@ -112,7 +113,8 @@ view PageButton(plan: Plan, position: Int, is_arriving: Bool) {
     aria-label="Color on open page {plan.folio_at(position)}"
     aria-pressed={color.ink(plan, position) == :color}
     disabled={plan.is_blank(position)}
-    on.click={desk.toggle_color(position)}
+    on.mousedown={page_press.begin(plan, position)}
+    on.click={page_press.finish(plan, position, event)}
   >
     <PageFace plan={plan} position={position}/>
   </button>

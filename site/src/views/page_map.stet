@@ -5,6 +5,7 @@ import ../rules/color { Ink }
 import ../rules/folding { Side }
 import ../rules/plan { Plan, cover_sheet }
 import ../rules/words { sheet_name, side_name }
+import ./page_press
 
 pub view PageMap(plan: Plan) {
   <ul class="legend">
@@ -45,7 +46,7 @@ view SideRow(plan: Plan, sheet: Int, side: Side) {
   <div class="side-row" class.has-color={color.needs_color(plan, signature, side)}>
     <span>{side_name(sheet, side)}</span>
     <div class="tiles">
-      for position in signature.pages_on(side).sorted() {
+      for slot, position in signature.pages_on(side).sorted() key slot {
         ink = color.ink(plan, position)
         folio = plan.folio_at(position)
         <button
@@ -53,9 +54,10 @@ view SideRow(plan: Plan, sheet: Int, side: Side) {
           class.long-name={folio.number >= 100 and folio.letter > 0}
           class.open={desk.spread_of(position) == desk.open_spread}
           aria-label="Page {folio}: {ink.label}"
+          on.mousedown={page_press.begin(plan, position)}
           on.click={
-            desk.open_at(position)
-            if ink != :blank { desk.toggle_color(position) }
+            colored = page_press.finish(plan, position, event)
+            desk.open_at(colored.map(page => plan.nearest(page)) else position)
           }
         >
           "{folio}"

@@ -11,6 +11,7 @@ import ../rules/price
 import ../rules/words { millimeters, side_name, width_by_height }
 import ./folder { Folder }
 import ./page_face { PageFace }
+import ./page_press
 
 pub view Sheets(plan: Plan) {
   sheet = plan.find(desk.open_position)?.sheet else return
@@ -95,7 +96,8 @@ view FlatSide(plan: Plan, sheet: Int, side: Side) {
           aria-label="Color on flat page {plan.folio_at(position)}"
           aria-pressed={printed.ordered.has(position)}
           disabled={plan.is_blank(position)}
-          on.click={desk.toggle_color(position)}
+          on.mousedown={page_press.begin(plan, position)}
+          on.click={page_press.finish(plan, position, event)}
         >
           <PageFace plan={plan} position={position}/>
         </button>
