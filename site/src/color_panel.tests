@@ -164,3 +164,30 @@ test "any job's best tip saves what its button says, and keeps the customer's ch
   expect cents(figures(tab)[4]) == before - cents(label)
   for choice in kept { expect tab.address().contains("&{choice}&") }
 }
+
+const one_sheet = "Save $237.06: Put the leftover pages on one sheet, with 4 blanks"
+
+test "a tip that would put blanks inside a color spread gives way to the next best" {
+  tab = open_tab("/")
+  enter(tab, "Pages", "60")
+  enter(tab, "Blanks after page", "28")
+  expect figures(tab)[4] == "$2,006.14"
+  expect tab.texts(css(".tip span")) == [
+    "Move the color on page 11 to page 8",
+    "Put the leftover pages on the outside",
+    "Put the leftover pages midway",
+  ]
+  expect tab.texts(css(".tip button")) == ["Save $176.40", "Save $149.40", "Save $149.40"]
+  enter(tab, "Blanks after page", "20")
+  expect tab.name_of(css(".tip:nth-of-type(1) button")) == one_sheet
+}
+
+test "no tip puts blanks between the last inside page and C3, when both are in color" {
+  tab = open_tab("/")
+  enter(tab, "Pages", "60")
+  tab.type("Cover", "65 lb card, 0.23 mm")
+  enter(tab, "Color pages", "1, 4, 11, 28-29, 60, C3")
+  expect figures(tab)[4] == "$2,230.28" and not tab.is_visible(one_sheet)
+  tab.click("Page C3: Color")
+  expect figures(tab)[4] == "$2,155.58" and tab.is_visible(one_sheet)
+}
