@@ -7,6 +7,7 @@ import ./plan { Plan, choose, cover_sheet, full_format }
 import ./price
 import ./sections
 import ./shop { Binding, PressSheet }
+import ./spreads { Spread }
 
 // A customer won't move a picture much further than this many pages.
 const longest_move = 4
@@ -70,6 +71,15 @@ spec fn Change.is_fair_to(self, plan: Plan) -> Bool {
     and color.ink(plan, plan.nearest(to)) == :free
 }
 
+// Every two color pages that face each other still do afterward, and are still in color.
+spec fn Change.keeps_the_spreads_of(self, job: Job) -> Bool {
+  before = choose(job) else return false
+  after = choose(@applied_to(job)) else return false
+  every spread: Spread {
+    if spread.is_in_color_in(before) { spread.is_in_color_in(after) }
+  }
+}
+
 // The best tips, with the largest saving first. Pass the job as it was chosen, and not a plan's,
 // whose binding may be a stand-in.
 pub fn tips(job: Job) -> List<Tip> {
@@ -78,6 +88,7 @@ pub fn tips(job: Job) -> List<Tip> {
     choose(job) is some(before) and tip.change.is_fair_to(before)
   }
 
+  claim every tip in result { tip.change.keeps_the_spreads_of(job) }
   claim every i in 1..result.size { result[i - 1].saving >= result[i].saving }
 
   plan = choose(job) else return []
@@ -85,6 +96,7 @@ pub fn tips(job: Job) -> List<Tip> {
   var found = List<Tip>()
   for change in changes_to_try(plan) {
     invariant every tip in found { tip.is_true_of(job) and tip.change.is_fair_to(plan) }
+    invariant every tip in found { tip.change.keeps_the_spreads_of(job) }
 
     changed = choose(change.applied_to(job)) else continue
     binding = changed.job.binding

@@ -117,6 +117,18 @@ fn spread_with(plan: Plan, moved_after: Int, page: Int) -> Int {
   (page + if page > moved_after { plan.book.page_count - plan.job.pages } else { 0 }) / 2
 }
 
+// The color pages that lie side by side as the book is leafed through.
+fn color_pairs(plan: Plan) -> List<(Folio, Folio)> {
+  var pairs = List<(Folio, Folio)>()
+  for left in 0..plan.last_position() by 2 {
+    if [left, left + 1].all(it => plan.has_position(it) and color.ink(plan, it) == :color) {
+      pairs.push((plan.folio_at(left), plan.folio_at(left + 1)))
+    }
+  }
+
+  pairs
+}
+
 // What each change that may be offered would save, found by pricing every one of them.
 fn every_saving(job: Job) -> List<Int> {
   before = planned(job)
@@ -154,7 +166,8 @@ fn every_saving(job: Job) -> List<Int> {
     after = choose(other) else continue
     ticket = (other.sheet, color.press_sides(after))
     loses_binding = before.job.binding == job.binding and after.job.binding != job.binding
-    if loses_binding or tickets.has(ticket) { continue }
+    parts_a_pair = color_pairs(before).any(pair => not color_pairs(after).has(pair))
+    if loses_binding or parts_a_pair or tickets.has(ticket) { continue }
     tickets.push(ticket)
     savings.push(price.estimate(before).total() - price.estimate(after).total())
   }
@@ -176,7 +189,15 @@ test "the tips are the three largest savings of all that may be offered" (
       color_pages: numbered(List.filled_by(pages / spacing, i => 2 + i * spacing)) + [on_cover],
     }
 
-    for tried in [job, Job { ..job, blanks_after: Int(pick) % pages + 1 }] {
+    // The last two have color on both sides of the blanks.
+    page = Int(pick) % pages + 1
+    moved = Job { ..job, blanks_after: page }
+    for tried in [
+      job,
+      moved,
+      moved.with_color(Folio { number: page }, true).with_color(Folio { number: page + 1 }, true),
+      job.with_color(Folio { number: pages }, true).with_color(folio.of_cover(3), true),
+    ] {
       var largest = every_saving(tried).sorted_by(saving => -saving)
       largest.truncate(3)
       expect tips(tried).map(tip => tip.saving) == largest
