@@ -55,6 +55,7 @@ These are proved for every job, in site/src/rules.
 - **The estimate charges once** for each sheet, printed side and color side, and for a separate cover or the basic one, never both (`estimate`).
 - **A tip saves what it says,** and keeps the page count, copies, size, paper, cover, chosen binding and the page that the blanks were asked to follow. It never makes that binding stop fitting. It may change the number of blanks, or a binding that's standing in (`tips`, `Change.applied_to`).
 - **No tip drops any color.** At most it moves one page's color to a free page, and never from or to a cover page, page 1 or the last bound inside page. If that last page is a blank, the color on the customer's last page may move (`tips`, `Change.applied_to`).
+- **No tip parts a color spread.** Two color pages that face each other still do after any tip, and are still in color. C2 and page 1 count as a pair, and so do the last inside page and C3 (`tips`, `parted`).
 
 ### Where the proofs stop
 
@@ -70,7 +71,7 @@ These are proved for every job, in site/src/rules.
 - That a click colors no page but the one that was pressed. It's tried in Chromium, in each drawing, while entries that move the pages are being typed.
 - The price formulas and the adding up of the total, against an estimate and covers that were worked out by hand. Each binding's limits are tested at both ends.
 - Every figure of each paper, cover, page size, press sheet and binding, against a second copy in rules/shop.tests. To change a figure, change it in both.
-- Which tips are offered, including that color moves by at most four pages and that two color pages that face each other stay together. They're compared with a slow search for the three largest savings, and no two may lead to the same ticket.
+- Which tips are offered, including that color moves by at most four pages, and that the next best takes the place of one that would part a spread. They're compared with a slow search for the three largest savings, and no two may lead to the same ticket.
 - Reading and writing page ranges such as `4–5` and names such as `53a` and `C1`, flagging color that isn't counted, putting those names on the ticket's lines, the wording of money and lengths, links and undo.
 - That the layouts also fold correctly in a second model, which moves piles of paper.
 

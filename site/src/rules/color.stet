@@ -14,7 +14,7 @@ pub table Ink | label: Str {
   blank       | "Added blank"
 }
 
-fn is_ordered(plan: Plan, position: Int) -> Bool {
+pub fn is_ordered(plan: Plan, position: Int) -> Bool {
   // Color goes wherever the customer's page is bound, and nowhere else.
   claim if plan.has_position(position) {
     result

@@ -102,7 +102,7 @@ pub fn tips(job: Job) -> List<Tip> {
     binding = changed.job.binding
     if plan.job.binding == job.binding and binding != job.binding { continue }
     saving = total - price.estimate(changed).total()
-    if saving > 0 {
+    if saving > 0 and spreads.parted(plan, changed).is_empty() {
       found.push(Tip { change, saving, blank_count: changed.blanks().size, binding })
     }
   }

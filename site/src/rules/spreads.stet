@@ -1,4 +1,5 @@
 // Two color pages that face each other may carry one picture, which is spoiled if they're parted.
+import ./color { is_ordered }
 import ./folio { Folio }
 import ./plan { Plan }
 
@@ -10,4 +11,40 @@ pub spec fn Spread.is_in_color_in(self, plan: Plan) -> Bool {
     and (plan.has_page(@right) and plan.job.color_pages.has(@right))
     and plan.nearest(@left) % 2 == 0
     and plan.nearest(@right) == plan.nearest(@left) + 1
+}
+
+fn color_spreads(plan: Plan) -> List<Spread> {
+  claim every spread: Spread { result.has(spread) == spread.is_in_color_in(plan) }
+  claim every later in 0..result.size {
+    every earlier in 0..later {
+      plan.nearest(result[earlier].left) < plan.nearest(result[later].left)
+    }
+  }
+
+  var found = List<Spread>()
+  for position in plan.first_position()..plan.last_position() {
+    invariant every spread: Spread {
+      found.has(spread) == (spread.is_in_color_in(plan) and plan.nearest(spread.left) < position)
+    }
+
+    if position % 2 == 0 and is_ordered(plan, position) and is_ordered(plan, position + 1) {
+      found.push(Spread { left: plan.folio_at(position), right: plan.folio_at(position + 1) })
+    }
+  }
+
+  found
+}
+
+// The color spreads that one plan has and the other doesn't, each once and in reading order.
+pub fn parted(before: Plan, after: Plan) -> List<Spread> {
+  claim every spread: Spread {
+    result.has(spread) == (spread.is_in_color_in(before) and not spread.is_in_color_in(after))
+  }
+
+  claim every i in 1..result.size {
+    before.nearest(result[i - 1].left) < before.nearest(result[i].left)
+  }
+
+  kept = color_spreads(after)
+  color_spreads(before).filter(spread => not kept.has(spread))
 }
