@@ -233,6 +233,42 @@ test "blanks that were asked for after a back cover stay before it, and are flag
   expect note(tab) == ""
 }
 
+const parted = "Color pages 28 and 29 no longer face each other."
+
+// What's said under the field, which has to be on the ticket too if it's about a spread.
+fn notes(tab: BrowserTab) -> List<Text> {
+  said = tab.texts(css("#blanks-note span"))
+  tab.click("Job ticket")
+  expect tab.texts(css(".ticket .warning")).filter(it => it.contains("face each other"))
+    == said.filter(it => it.contains("face each other"))
+  tab.click("Booklet and spine")
+  said
+}
+
+test "blanks go inside a color spread if they're asked to, with a warning" {
+  tab = blanks_after("28")
+  expect blanks(tab) == "Pages 28a–28b" and figures(tab)[4] == "$1,837.75"
+  expect notes(tab) == [parted]
+  tab.click("Page 29: Color")
+  expect notes(tab).is_empty() and notes(blanks_after("29")).is_empty()
+}
+
+test "the warning names the first spread that's parted, counts the rest, and stays beside a note" {
+  tab = blanks_after("10", pages: "53")
+  tab.type("Cover", "65 lb card, 0.23 mm")
+  expect figures(tab)[4] == "$1,987.19" and notes(tab) == [sides_change, parted]
+  enter(tab, "Color pages", "1, 4, 11, 28-29, 40-41")
+  expect notes(tab)[1] == "Color pages 28 and 29 no longer face each other, nor does 1 more pair."
+  enter(tab, "Color pages", "1, 4, 11, 28-29, 40-41, 44-45")
+  expect figures(tab)[4] == "$2,163.59"
+  enter(tab, field, "0")
+  expect tab.is_visible(range)
+  expect notes(tab)
+    == [sides_change, "Color pages 28 and 29 no longer face each other, nor do 2 more pairs."]
+  enter(tab, field, "46")
+  expect notes(tab) == [sides_change]
+}
+
 test "on a phone, neither a note nor a refusal moves what's under the field" {
   tab = blanks_after("", pages: "53")
   tab.resize(360, 740)
