@@ -269,6 +269,49 @@ test "the warning names the first spread that's parted, counts the rest, and sta
   expect notes(tab) == [sides_change]
 }
 
+// Whether a page is a left one with no blank beside it, if `count` blanks follow page `after`.
+fn faces_the_next(page: Int, count: Int, after: Int) -> Bool {
+  (page + if page > after { count } else { 0 }) % 2 == 0 and (page != after or count == 0)
+}
+
+type ShortBook = Int where 8 <= it <= 24
+
+test "a warning is given just when two color pages that faced each other no longer do" (
+  pages: ShortBook,
+  pick: u8,
+  is_black: List<Bool>,
+  has_cover: Bool,
+) {
+  set_time_limit(120s)
+  after = Int(pick) % (pages + 1) + 1
+  colored = List.filled_by(pages, i => i + 1).filter(page => is_black.get(page - 1) != true)
+  tab = open_tab(
+    "/?name=&pages={pages}&copies=1000&color=C2,C3,{colored.map(page => "{page}").join(",")}&blanks_after={after}&size=square&paper=gloss_80&cover={if has_cover { "card_65" } else { "basic" }}&sheet=standard&binding=stapled&leftovers=fewest_blanks&placement=last"
+  )
+
+  count = (4 - pages % 4) % 4
+  back = if has_cover { pages } else { pages - 1 }
+  lost = colored.filter(
+    page => colored.has(page + 1)
+      and faces_the_next(page, count, back)
+      and not faces_the_next(page, count, min(after, back))
+  )
+
+  warnings = notes(tab).filter(it => it.contains("face each other"))
+  first = lost.first() else {
+    expect warnings.is_empty()
+    return
+  }
+
+  more = match lost.size {
+    1 => ""
+    2 => ", nor does 1 more pair"
+    else => ", nor do {lost.size - 1} more pairs"
+  }
+
+  expect warnings == ["Color pages {first} and {first + 1} no longer face each other{more}."]
+}
+
 test "on a phone, neither a note nor a refusal moves what's under the field" {
   tab = blanks_after("", pages: "53")
   tab.resize(360, 740)
