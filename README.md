@@ -31,6 +31,7 @@ These are proved for every job, in site/src/rules.
 - **Every added blank is accounted for.** The list of blanks is just the pages that aren't the customer's. They come together, directly after the page that was asked for. If none was, or it's the last page or past it, they come at the back. That's just before the last page in a stapled book with the Basic cover, and after the last inside page in any other. With "Fewest blanks" there are at most three (`Plan.blanks`, `ink`, `formats_for`).
 - **Moving the blanks never changes how many there are, the signatures, the spine, or which bindings are available and which is used.** In a book with no blanks, or with a number that's the last page or past it, no page moves (`moving_blanks_keeps_each_offer`, `moving_blanks_keeps_the_book`, `an_idle_number_moves_nothing`).
 - **Blanks that aren't after the page that was asked for are always flagged,** and so is any number past the last page. The note that pages change sides is given exactly when moving the blanks has turned one of the customer's left pages into a right one, or the reverse (`unmet_blanks`, `sides_change_just_when_noted`).
+- **The color spreads that moved blanks have parted are all found,** in reading order. They're just the pairs of color pages that face each other with the field empty, and don't now (`parted_spreads`). The warning that names and counts them is only tested.
 - **A book has the fewest signatures that hold its pages and its blanks.** Full ones are as large as the press sheet and the paper allow. A book with more blanks may have fewer signatures, or cost less (`full_format`, `has_fewest_signatures`, `Plan`).
 - **Leftover pages, which don't fill a full signature, go where they were asked to.** "Midway" puts a full signature before them if there is one. "All on one sheet" gives them one signature, the smallest that will do (`formats_for`, `Plan`).
 - **A binding is unavailable exactly when the book is too thick or too thin for it,** counting its blanks and a stapled cover. That same thickness is given as the spine. The chosen binding is used whenever it's available, and otherwise the first available one stands in (`offer`, `Plan.thickness`, `choose`).
@@ -103,6 +104,7 @@ slow/plant_slips.py checks the checks. It plants each mistake of slow/slips.txt 
 - A number past the last page is kept and flagged in both places too, even if there are no blanks. They stay at the back until the book grows. In a book that needs no blanks, any number is kept and changes nothing.
 - Color stays with its page, and sheets, free pages, prices and tips go by where the pages then fall. So two pages are a spread only if they really face each other. A tip still moves color by at most four of the customer's page numbers, whatever blanks lie between.
 - An odd number of blanks makes the later pages change sides. A note under the field says so, if any page is on another side than it would be with the field empty.
+- Blanks go where they're asked to even if that parts a color spread. If two color pages face each other with the field empty, and don't now, there's a warning under the field and on the ticket, beside any other note. It names the first such pair, and counts the rest.
 - The field takes a whole number from 1 to 640. Anything else changes nothing, and stays with the range under it.
 - Links and undo keep the number, and no tip changes it. A link that has none opens with the field empty, and one whose number the field would refuse is damaged.
 

@@ -7,6 +7,7 @@ with test_tabs
 const field = "Blanks after page"
 const range = "Enter a page from 1 to 640."
 const sides_change = "With an odd number of blanks, later pages change sides, left for right."
+const parted = "Color pages 28 and 29 no longer face each other."
 const damaged = "That link is damaged, so this is the sample job."
 
 // The sample, as it was written before the blanks could be moved.
@@ -85,7 +86,7 @@ test "three blanks make page 11 a left page, and part a color spread" {
   expect figures(tab)[4] == "$1,828.79"
   enter(tab, field, "10")
   expect blanks(tab) == "Pages 10a–10c" and figures(tab)[4] == "$1,987.19"
-  expect note(tab) == sides_change
+  expect notes(tab) == [sides_change, parted]
   expect spread_at(tab, "11") == "11 12" and tab.texts(css(".page.left .folio")) == ["11"]
   expect spread_at(tab, "53") == "53 C3"
   tab.click("Job ticket")
@@ -182,7 +183,7 @@ test "the note says that pages change sides only when the field has made them" {
   tab = blanks_after("20")
   expect note(tab) == ""
   enter(tab, "Pages", "55")
-  expect note(tab) == sides_change
+  expect notes(tab) == [sides_change, parted]
 
   // With the field empty, the one blank is after page 54 if it's stapled, and 55 if it's glued.
   for (binding, typed, changes) in [
@@ -232,8 +233,6 @@ test "blanks that were asked for after a back cover stay before it, and are flag
   enter(tab, field, "40")
   expect note(tab) == ""
 }
-
-const parted = "Color pages 28 and 29 no longer face each other."
 
 // What's said under the field, which has to be on the ticket too if it's about a spread.
 fn notes(tab: BrowserTab) -> List<Text> {
@@ -314,6 +313,7 @@ test "a warning is given just when two color pages that faced each other no long
 
 test "on a phone, neither a note nor a refusal moves what's under the field" {
   tab = blanks_after("", pages: "53")
+  enter(tab, "Color pages", "1-53")
   tab.resize(360, 740)
   tab.click("Pages, paper and binding")
   height = tab.bounding_box(css(".job-form")).height

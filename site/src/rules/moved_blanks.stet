@@ -3,6 +3,7 @@ import ./job { Job }
 import ./plan { Plan, choose, offer }
 import ./shop { Binding }
 import ./book
+import ./spreads { Spread }
 
 // Whether two jobs differ in nothing but where their blanks go.
 spec fn is_moved(job: Job, moved: Job) -> Bool {
@@ -60,6 +61,25 @@ pub proof fn sides_change_just_when_noted(plain: Plan, moved: Plan) {
   if moved.changes_sides() and moved.job.blanks_after is some(page) {
     prove moved.position_of(page + 1) % 2 != plain.position_of(page + 1) % 2
   }
+}
+
+// The color spreads that the job would have with the field empty, and doesn't, in reading order.
+pub fn parted_spreads(job: Job) -> List<Spread> {
+  claim match choose(job) {
+    some(moved) => choose(Job { ..job, blanks_after: none }) is some(plain)
+      and (every spread: Spread {
+        result.has(spread) == (spread.is_in_color_in(plain) and not spread.is_in_color_in(moved))
+      })
+      and every i in 1..result.size {
+        plain.nearest(result[i - 1].left) < plain.nearest(result[i].left)
+      }
+    none => result.is_empty()
+  }
+
+  unmoved = Job { ..job, blanks_after: none }
+  proof moving_blanks_keeps_the_book(job, unmoved)
+  moved = choose(job) else return []
+  spreads.parted(choose(unmoved) else panic("moving the blanks changed the binding"), moved)
 }
 
 // With no blanks to move, or no page after the number, every page is where it was.

@@ -9,9 +9,9 @@ input, select { width: 100%; min-width: 0; }
 form { position: relative; gap: 0; margin: 0; }
 .refusal { position: absolute; top: 100%; right: 0; margin: 0.15rem 0 0; font-size: 0.75rem; white-space: nowrap; }
 
-/* This keeps room for a refusal and a note, for the same reason. */
-.blanks-notes { min-height: 4.2em; margin-top: 0.3rem; font-size: 0.8rem; line-height: 1.4; }
-.blanks-notes p { margin: 0; }
+/* This keeps room for a refusal, a note and a warning, for the same reason. */
+.blanks-notes { min-height: 7em; margin-top: 0.3rem; font-size: 0.8rem; line-height: 1.4; }
+.blanks-notes p { display: grid; margin: 0; }
 
 @media (max-width: 52rem) {
   .opener { display: flex; justify-content: space-between; width: 100%; }

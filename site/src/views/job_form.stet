@@ -6,8 +6,10 @@ import ../rules/job {
   most_pages,
 }
 import ../rules/book { Assembly }
+import ../rules/moved_blanks
 import ../rules/plan
 import ../rules/shop { Cover, PageSize, Paper, PressSheet }
+import ../rules/spreads { Spread }
 import ../rules/words
 import ./binding_choice { BindingChoice }
 
@@ -165,6 +167,19 @@ pub live blanks_warning: Text? = match plan.unmet_blanks(desk.current, desk.plan
   none => none
 }
 
+pub live spreads_warning = describe_parted(moved_blanks.parted_spreads(desk.current))
+
+fn describe_parted(parted: [Spread]) -> Text? {
+  first = try parted.first()
+  more = match parted.size - 1 {
+    0 => ""
+    1 => ", nor does 1 more pair"
+    else => ", nor do {parted.size - 1} more pairs"
+  }
+
+  "Color pages {first.left} and {first.right} no longer face each other{more}."
+}
+
 // This is a form for the same reason as the copies' field.
 view BlanksField() {
   var typed = desk.current.blanks_after_text()
@@ -197,8 +212,9 @@ view BlanksField() {
         if @blanks_warning is some(warning) {
           <span class="warning">{warning}</span>
         } else if desk.planned?.changes_sides() else false {
-          "With an odd number of blanks, later pages change sides, left for right."
+          <span>"With an odd number of blanks, later pages change sides, left for right."</span>
         }
+        if @spreads_warning is some(warning) { <span class="warning">{warning}</span> }
       </p>
     </div>
   </form>
