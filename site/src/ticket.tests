@@ -1,4 +1,4 @@
-import test_tabs { css, open_tab }
+import test_tabs { BrowserTab, css, open_tab }
 import ./steps { enter }
 
 with test_tabs
@@ -101,6 +101,49 @@ test "the ticket names the binding that's used, and not the one that didn't fit"
     "5.0 mm (0.197 in), plus the cover",
     "Up to 0.3 mm",
   ]
+}
+
+fn warnings(tab: BrowserTab) -> List<Text> { tab.texts(css(".ticket > p")) }
+
+test "the ticket gives each entry that's refused, on paper too, until it's put right" {
+  tab = open_tab("/")
+  enter(tab, "Copies", "150000")
+  enter(tab, "Blanks after page", "20a")
+  tab.click("Job ticket")
+  tab.set_printing(true)
+  expect tab.texts(css(".specification dd"))[..3]
+    == ["1,000", "54 supplied, 56 bound", "Pages 53a–53b"]
+  expect warnings(tab) == [
+    "“150000” was refused in Copies, so this ticket doesn’t use it.",
+    "“20a” was refused in Blanks after page, so this ticket doesn’t use it.",
+  ]
+  tab.set_printing(false)
+  enter(tab, "Copies", "")
+  enter(tab, "Blanks after page", "")
+  expect warnings(tab) == ["An empty entry was refused in Copies, so this ticket doesn’t use it."]
+  enter(tab, "Copies", "1000")
+  expect warnings(tab).is_empty()
+}
+
+test "the ticket says when a binding is standing in, and for which" {
+  tab = open_tab("/")
+  tab.click("Job ticket")
+  enter(tab, "Pages", "100")
+  expect tab.texts(css(".costs dd")).last() == "$3,186.40"
+  expect warnings(tab) == ["Can’t be stapled, so it’s glued."]
+  tab.click("Glued")
+  expect warnings(tab).is_empty()
+}
+
+test "the ticket says when later pages change sides" {
+  tab = open_tab("/")
+  tab.click("Job ticket")
+  enter(tab, "Pages", "53")
+  enter(tab, "Blanks after page", "46")
+  expect warnings(tab)
+    == ["With an odd number of blanks, later pages change sides, left for right."]
+  enter(tab, "Pages", "54")
+  expect warnings(tab).is_empty()
 }
 
 test "on 100 lb matte the sample is glued, and priced at that paper's rate" {
