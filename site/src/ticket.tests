@@ -146,6 +146,44 @@ test "the ticket says when later pages change sides" {
   expect warnings(tab).is_empty()
 }
 
+// Between them, these bring on each of the form's notes and take it away again.
+table Entry      | field: Str          | text: Str {
+  many_copies    | "Copies"            | "150000"
+  no_number      | "Copies"            | "many"
+  copies         | "Copies"            | "2,500"
+  odd_pages      | "Pages"             | "53"
+  too_thick      | "Pages"             | "81"
+  even_pages     | "Pages"             | "46"
+  no_page        | "Blanks after page" | "20a"
+  early_blanks   | "Blanks after page" | "10"
+  late_blanks    | "Blanks after page" | "53"
+  no_blanks_page | "Blanks after page" | ""
+}
+
+type Entries = List<Entry> where it.size <= 4
+
+test "after any entry, the ticket has a line for each thing that the form says, and no more" (
+  entries: Entries,
+) {
+  set_time_limit(120s)
+  tab = open_tab("/")
+  tab.click("Job ticket")
+  for entry in entries {
+    enter(tab, entry.field, entry.text)
+    on_ticket = warnings(tab)
+
+    // These go by how a note is marked, so that a new one is found too.
+    notes = tab.texts(css(".job-form :is(span.warning, [role=status] > span)"))
+    refusals = tab.texts(css(".job-form .danger"))
+    expect on_ticket.size == notes.size + refusals.size
+    for note in notes { expect on_ticket.any(line => line.starts_with(note)) }
+    for refusal in refusals {
+      field = if refusal.contains("copies") { "Copies" } else { "Blanks after page" }
+      expect on_ticket.any(line => line.contains("“{tab.value(field)}” was refused in {field}"))
+    }
+  }
+}
+
 test "on 100 lb matte the sample is glued, and priced at that paper's rate" {
   tab = open_tab("/")
   tab.click("Job ticket")
