@@ -13,7 +13,7 @@ Choose the page count, size, paper, press sheet, cover and binding. Then click p
 
 - **Booklet and spine** opens the booklet to any spread, and draws it edge on, with its inner pages creeping outward.
 - **Sheets and folds** shows both sides of each *signature*, the large sheet that's folded into a section, and folds it up.
-- **Job ticket** lists each sheet side, the free color pages and the estimate, ready to print.
+- **Job ticket** lists each sheet side, the free color pages and the estimate, ready to print. It repeats whatever the form warns of, for as long as the form does: a refused entry in "Copies" or "Blanks after page", with what was typed, a binding that's standing in, and the notes about the blanks.
 - **The page map** beside the first two has every page, by sheet and side. When it's too long for its box, a sign at its foot says so.
 - **Ways to save** offers to move a lone color page, change the press sheet or rearrange the leftover pages. It tries one change at a time, so it may miss the cheapest job.
 
@@ -70,6 +70,7 @@ These are proved for every job, in site/src/rules.
 
 - All that the page draws, including that it shows the blanks, their flags and their note, and disables a binding, and that each control makes the change that it names. Page tests compare its figures, lists and drawings with answers that were worked out by hand.
 - That a click colors no page but the one that was pressed. It's tried in Chromium, in each drawing, while entries that move the pages are being typed.
+- That the ticket says all that the form warns of, and no longer than it does, after drawn series of entries.
 - The price formulas and the adding up of the total, against an estimate and covers that were worked out by hand. Each binding's limits are tested at both ends.
 - Every figure of each paper, cover, page size, press sheet and binding, against a second copy in rules/shop.tests. To change a figure, change it in both.
 - Which tips are offered, including that color moves by at most four pages, and that the next best takes the place of one that would part a spread. They're compared with a slow search for the three largest savings, and no two may lead to the same ticket.
@@ -92,7 +93,7 @@ slow/plant_slips.py checks the checks. It plants each mistake of slow/slips.txt 
 - With the Basic cover, a stapled book is its own cover. Glued and sewn books get a plain one, which is in the binding's price, but not in the page count or the spine.
 - The spine is the number of leaves times the paper's thickness. A page creeps by one leaf's thickness for each leaf that's folded around it.
 - The shop runs a signature as many times as it fits on the sheet, whatever the grain. Each side is printed from its own plates, so work-and-turn isn't considered.
-- If the chosen binding stops fitting, the first one that fits stands in, and the page says so. If none fits, there's no estimate. The choice is kept, even when a tip is followed, and comes back when it fits again. If a tip would change the binding that stands in, it says so, and counts that in its saving.
+- If the chosen binding stops fitting, the first one that fits stands in, and the form and the ticket say so. If none fits, there's no estimate. The choice is kept, even when a tip is followed, and comes back when it fits again. If a tip would change the binding that stands in, it says so, and counts that in its saving.
 - Color that's ordered past the last page isn't counted, and comes back if the book grows. It's flagged under its field and on the ticket.
 - A link holds only the choices, so an old one is priced by today's rules. A damaged link opens the sample job, and says so.
 
@@ -103,7 +104,7 @@ slow/plant_slips.py checks the checks. It plants each mistake of slow/slips.txt 
 - **Nothing goes after a back cover.** If a stapled book with the Basic cover is given its last page, the blanks stay just before that page, since its two outside pages are always the customer's. The number is kept, and flagged under the field and on the ticket.
 - A number past the last page is kept and flagged in both places too, even if there are no blanks. They stay at the back until the book grows. In a book that needs no blanks, any number is kept and changes nothing.
 - Color stays with its page, and sheets, free pages, prices and tips go by where the pages then fall. So two pages are a spread only if they really face each other. A tip still moves color by at most four of the customer's page numbers, whatever blanks lie between.
-- An odd number of blanks makes the later pages change sides. A note under the field says so, if any page is on another side than it would be with the field empty.
+- An odd number of blanks makes the later pages change sides. A note under the field and on the ticket says so, if any page is on another side than it would be with the field empty.
 - Blanks go where they're asked to even if that parts a color spread. If two color pages face each other with the field empty, and don't now, there's a warning under the field and on the ticket, beside any other note. It names the first such pair, and counts the rest.
 - The field takes a whole number from 1 to 640. Anything else changes nothing, and stays with the range under it.
 - Links and undo keep the number, and no tip changes it. A link that has none opens with the field empty, and one whose number the field would refuse is damaged.

@@ -234,12 +234,12 @@ test "blanks that were asked for after a back cover stay before it, and are flag
   expect note(tab) == ""
 }
 
-// What's said under the field, which has to be on the ticket too if it's about a spread.
+// What's said under the field, which has to be on the ticket too.
 fn notes(tab: BrowserTab) -> List<Text> {
   said = tab.texts(css("#blanks-note span"))
   tab.click("Job ticket")
-  expect tab.texts(css(".ticket .warning")).filter(it => it.contains("face each other"))
-    == said.filter(it => it.contains("face each other"))
+  expect tab.texts(css(".ticket .warning")).filter(it => said.has(it) or it.contains("face each"))
+    == said
   tab.click("Booklet and spine")
   said
 }

@@ -125,6 +125,17 @@ test "the ticket gives each entry that's refused, on paper too, until it's put r
   expect warnings(tab).is_empty()
 }
 
+test "on a phone, the ticket still gives a refused entry once its notice is dismissed" {
+  tab = open_tab("/")
+  tab.resize(360, 740)
+  tab.click("Pages, paper and binding")
+  enter(tab, "Copies", "150000")
+  tab.click("Pages, paper and binding")
+  tab.click("Dismiss")
+  tab.click("Job ticket")
+  expect warnings(tab) == ["“150000” was refused in Copies, so this ticket doesn’t use it."]
+}
+
 test "the ticket says when a binding is standing in, and for which" {
   tab = open_tab("/")
   tab.click("Job ticket")

@@ -6,17 +6,20 @@ import ../rules/price
 import ../rules/shop { Binding }
 import ../rules/words { dollars, millimeters }
 
-pub view BindingChoice() {
-  live wanted = desk.current.binding
-  live used = desk.planned?.job.binding
+live used = desk.planned?.job.binding
 
+pub live stand_in_note: Text? = if @used is some(used) and used != desk.current.binding {
+  "Can’t be {desk.current.binding.name}, so it’s {used.name}"
+} else {
+  none
+}
+
+pub view BindingChoice() {
   <div class="bindings" role="group" aria-labelledby="binding-title">
     <div class="heading">
       <span id="binding-title">"Binding"</span>
-      if @used is some(used) and used != @wanted {
-        <span class="badge warning stand-in" role="status">
-          "Can’t be {@wanted.name}, so it’s {used.name}"
-        </span>
+      if @stand_in_note is some(note) {
+        <span class="badge warning stand-in" role="status">{note}</span>
       }
     </div>
     for binding in Binding.all {

@@ -13,6 +13,25 @@ import ../rules/spreads { Spread }
 import ../rules/words
 import ./binding_choice { BindingChoice }
 
+// An entry that was refused, for as long as it stays in its field.
+var refused_copies: Text? = none
+var refused_blanks: Text? = none
+
+// All that the form warns of, for the ticket, since the press room sees only that.
+pub live warnings: List<Text> = [
+  @refused_copies.map(typed => refusal("Copies", typed)),
+  binding_choice.stand_in_note.map(note => "{note}."),
+  @refused_blanks.map(typed => refusal("Blanks after page", typed)),
+  @blanks_warning,
+  @sides_note,
+  @spreads_warning,
+].filter_map(warning => warning)
+
+fn refusal(label: Str, typed: Str) -> Text {
+  entry = if typed.is_blank() { "An empty entry" } else { "“{typed}”" }
+  "{entry} was refused in {label}, so this ticket doesn’t use it."
+}
+
 pub view JobForm() {
   // On a phone the fields fold away, so that the booklet is on the first screen.
   var is_open = false
@@ -94,14 +113,21 @@ view CopiesField() {
     restart on desk.current.copies
 
     @typed = "{desk.current.copies}"
+    @refused_copies = none
   }
 
   fn order(copies: Copies) { desk.change(Job { ..desk.current, copies }) }
 
-  <form on.submit={order(form)}>
+  <form
+    on.submit={
+      @refused_copies = @typed
+      order(form)  // A refusal ends the handler here.
+      @refused_copies = none
+    }
+  >
     <label>
       "Copies"
-      <input name="copies" inputmode="numeric" value={edit @typed} on.change={form.submit()}/>
+      <input name="copies" inputmode="numeric" value={edit @typed} on.input={@refused_copies = none} on.change={form.submit()}/>
     </label>
     <Notices field="copies" class="refusal danger">
       view show(_) {
@@ -161,13 +187,19 @@ table placement_label(placement: Placement, assembly: Assembly) -> Str {
   :last   | :gathered => "Last"
 }
 
-pub live blanks_warning: Text? = match plan.unmet_blanks(desk.current, desk.planned) {
+live blanks_warning: Text? = match plan.unmet_blanks(desk.current, desk.planned) {
   some(:past_the_end(page)) => "Blanks can’t go after page {page}, which is past the last page."
   some(:back_cover(page)) => "Page {page} is the back cover, so the blanks go just before it."
   none => none
 }
 
-pub live spreads_warning = describe_parted(moved_blanks.parted_spreads(desk.current))
+live sides_note: Text? = if desk.planned?.changes_sides() else false {
+  "With an odd number of blanks, later pages change sides, left for right."
+} else {
+  none
+}
+
+live spreads_warning = describe_parted(moved_blanks.parted_spreads(desk.current))
 
 fn describe_parted(parted: [Spread]) -> Text? {
   first = try parted.first()
@@ -188,11 +220,18 @@ view BlanksField() {
     restart on desk.current.blanks_after
 
     @typed = desk.current.blanks_after_text()
+    @refused_blanks = none
   }
 
   fn move_blanks(blanks_after: PageNumber?) { desk.change(Job { ..desk.current, blanks_after }) }
 
-  <form on.submit={move_blanks(form)}>
+  <form
+    on.submit={
+      @refused_blanks = @typed
+      move_blanks(form)
+      @refused_blanks = none
+    }
+  >
     <label>
       "Blanks after page"
       <input
@@ -201,6 +240,7 @@ view BlanksField() {
         placeholder="At the back"
         aria-describedby="blanks-note"
         value={edit @typed}
+        on.input={@refused_blanks = none}
         on.change={form.submit()}
       />
     </label>
@@ -209,11 +249,8 @@ view BlanksField() {
         view show(_) { "Enter a page from 1 to {most_pages}." }
       </Notices>
       <p id="blanks-note" role="status">
-        if @blanks_warning is some(warning) {
-          <span class="warning">{warning}</span>
-        } else if desk.planned?.changes_sides() else false {
-          <span>"With an odd number of blanks, later pages change sides, left for right."</span>
-        }
+        if @blanks_warning is some(warning) { <span class="warning">{warning}</span> }
+        if @sides_note is some(note) { <span>{note}</span> }
         if @spreads_warning is some(warning) { <span class="warning">{warning}</span> }
       </p>
     </div>

@@ -29,8 +29,7 @@ pub view Ticket(plan: Plan) {
     </dl>
     if color_panel.mistake is some(mistake) { <p class="danger" role="alert">{mistake}</p> }
     for warning in color_panel.not_counted(plan.job) { <p class="warning">{warning}</p> }
-    if job_form.blanks_warning is some(warning) { <p class="warning">{warning}</p> }
-    if job_form.spreads_warning is some(warning) { <p class="warning">{warning}</p> }
+    for warning in job_form.warnings { <p class="warning">{warning}</p> }
     <SideTable plan={plan}/>
   </article>
 }
