@@ -56,3 +56,81 @@ test "an undo of another change leaves no refused entry in its field" {
   tab.click("Job ticket")
   expect tab.count(css(".job-form .danger")) == 0 and tab.count(css(".ticket > p")) == 0
 }
+
+// Each field that takes text, with an entry that it tidies or takes as it is, and one that it
+// can't.
+table Field    | label: Str          | entry: Str | refused: Str? {
+  name         | "Job name"          | " Seeds "  | none
+  pages        | "Pages"             | "62"       | "9999"
+  copies       | "Copies"            | "2,500"    | "25"
+  blanks_after | "Blanks after page" | "2"        | "20a"
+  color        | "Color pages"       | "9,2"      | "4o"
+}
+
+// What every field shows, and then the job that's priced.
+fn all_shown(tab: BrowserTab) -> List<Text> {
+  Field.all.map(field => tab.value(field.label)) + figures(tab) + [tab.address()]
+}
+
+// The sample with two changes, and what's shown after each.
+fn after_an_entry(field: Field) -> (BrowserTab, List<Text>, List<Text>) {
+  tab = open_tab("/")
+  tab.click("Glued")
+  before = all_shown(tab)
+  enter(tab, field.label, field.entry)
+  after = all_shown(tab)
+  expect after != before
+  (tab, before, after)
+}
+
+test "after any entry, the keys undo and redo it from any field, and every field follows" {
+  set_time_limit(120s)
+  field = each(Field.all)
+  (tab, before, after) = after_an_entry(field)
+  for other in Field.all.sorted_by(it => it != field) {
+    tab.press_in(other.label, "ctrl+z")
+    expect all_shown(tab) == before
+    tab.press("ctrl+shift+z")
+    expect all_shown(tab) == after and tab.is_focused(other.label) and tab.is_disabled("Redo")
+
+    // A refused entry is an entry too, but no step of the job's.
+    if other.refused is some(refused) {
+      enter(tab, other.label, refused)
+      tab.press("ctrl+z")
+      expect all_shown(tab) == before
+      enter(tab, other.label, refused)
+      tab.press("ctrl+shift+z")
+      expect all_shown(tab) == after
+    }
+  }
+}
+
+test "in any field, the keys reach no further than the typing, which can still be entered" {
+  set_time_limit(120s)
+  field = each(Field.all)
+  for way_out in ["enter", "tab"] {
+    (tab, before, after) = after_an_entry(field)
+    tab.press("backspace")
+    tab.press("1")
+    typed = all_shown(tab)
+    for (key, expected) in [("ctrl+z", after), ("ctrl+shift+z", typed)] {
+      for _ in 0..3 {
+        tab.press(key)
+        expect all_shown(tab) == expected
+      }
+    }
+
+    tab.press(way_out)
+    expect tab.address() != after.last()
+    tab.press_in(field.label, "ctrl+z")
+    expect all_shown(tab) == after
+
+    // Typing that's taken back leaves nothing to enter.
+    tab.press("1")
+    tab.press("ctrl+z")
+    tab.press(way_out)
+    tab.press_in(field.label, "ctrl+z")
+    expect all_shown(tab) == before
+    tab.close()
+  }
+}
