@@ -71,6 +71,7 @@ These are proved for every job, in site/src/rules.
 - All that the page draws, including that it shows the blanks, their flags and their note, and disables a binding, and that each control makes the change that it names. Page tests compare its figures, lists and drawings with answers that were worked out by hand.
 - That a click colors no page but the one that was pressed. It's tried in Chromium, in each drawing, while entries that move the pages are being typed.
 - That the ticket says all that the form warns of, and no longer than it does, after drawn series of entries.
+- That the undo keys work from each field, leave every field showing the job, and reach no further than the typing while that's going on.
 - The price formulas and the adding up of the total, against an estimate and covers that were worked out by hand. Each binding's limits are tested at both ends.
 - Every figure of each paper, cover, page size, press sheet and binding, against a second copy in rules/shop.tests. To change a figure, change it in both.
 - Which tips are offered, including that color moves by at most four pages, and that the next best takes the place of one that would part a spread. They're compared with a slow search for the three largest savings, and no two may lead to the same ticket.
@@ -95,6 +96,8 @@ slow/plant_slips.py checks the checks. It plants each mistake of slow/slips.txt 
 - The shop runs a signature as many times as it fits on the sheet, whatever the grain. Each side is printed from its own plates, so work-and-turn isn't considered.
 - If the chosen binding stops fitting, the first one that fits stands in, and the form and the ticket say so. If none fits, there's no estimate. The choice is kept, even when a tip is followed, and comes back when it fits again. If a tip would change the binding that stands in, it says so, and counts that in its saving.
 - Color that's ordered past the last page isn't counted, and comes back if the book grows. It's flagged under its field and on the ticket.
+- In a field, Ctrl+Z and Ctrl+Shift+Z do what Undo and Redo do, unless something has been typed since the last entry. Then they take back all of that typing, or bring it back, and go no further until Enter is pressed or the field is left. "Open at page" works in the same way.
+- After an undo or a redo, every field shows the job that's priced, so a refused entry goes. A mistyped color list is kept in a toast. With nothing to undo or redo, a refused entry stays.
 - A link holds only the choices, so an old one is priced by today's rules. A damaged link opens the sample job, and says so.
 
 ### Where the blanks go
@@ -126,7 +129,7 @@ slow/plant_slips.py checks the checks. It plants each mistake of slow/slips.txt 
 
 ## The code
 
-site/src/rules has the rules, with no vars or views. site/src/desk.stet has the job that's being worked on, and site/src/views draws it.
+site/src/rules has the rules, with no vars or views. site/src/desk.stet has the job that's being worked on, and site/src/views draws it. site/src/typing.stet undoes what's been typed but not yet entered.
 
 A page's *position* counts every bound page from 1, and its *folio* is what it's called. A separate cover is sheet −1, with C1 and C2 at positions −1 and 0, and C3 and C4 after the last. Sheets and drawings go by position, and all that a person reads or types goes by folio. A `Plan` turns one into the other.
 

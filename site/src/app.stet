@@ -4,6 +4,7 @@ import widgets/toasts
 import widgets/tooltips
 import ./address
 import ./desk
+import ./typing
 import ./views/job_form { JobForm }
 import ./views/masthead { Masthead }
 import ./views/workbench { Workbench }
@@ -28,6 +29,24 @@ fn run(shortcut: Shortcut) {
   }
 }
 
+// The listener leaves these keys to a field, whose own undo knows nothing of the job.
+fn press_in_field(key: KeyEvent) {
+  if key.key == "Enter" { typing.end() }
+  keys = shortcuts.keys_of(key) else return
+  shortcut = commands.first_where(command => command.keys == keys)?.id else return
+  match shortcut {
+    :back | :forward => return
+    :undo if typing.is_under_way => typing.undo()
+    :redo if typing.is_under_way => typing.redo()
+    :undo | :redo => {
+      typing.drop_refused_number()
+      run(shortcut)
+    }
+  }
+
+  key.prevent_default()
+}
+
 fn step(count: Int) {
   match desk.screen {
     :booklet => desk.turn_by(count)
@@ -47,7 +66,17 @@ view Page() {
 
   <div
     class="app"
-    on.keydown={if @listener.press(event, commands) is some(shortcut) { run(shortcut) }}
+    on.keydown={
+      if event.in_text_field {
+        press_in_field(event)
+      } else if @listener.press(event, commands) is some(shortcut) {
+        run(shortcut)
+      }
+    }
+    on.beforeinput={typing.expect_edit()}
+    on.input={if event.in_text_field { typing.note_edit() }}
+    on.change={typing.end()}
+    on.focusout={typing.end()}
   >
     <Masthead/>
     <JobForm/>

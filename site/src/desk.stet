@@ -20,12 +20,20 @@ pub fn change(take next: Job) {
   address.write(@current)
 }
 
+// How many undos and redos there have been. After each, a field drops any text but the job's.
+pub var restorations = 0
+
 pub fn undo_change() {
-  if @history.undo(edit @current) { address.write(@current) }
+  if @history.undo(edit @current) { note_restored() }
 }
 
 pub fn redo_change() {
-  if @history.redo(edit @current) { address.write(@current) }
+  if @history.redo(edit @current) { note_restored() }
+}
+
+fn note_restored() {
+  @restorations += 1
+  address.write(@current)
 }
 
 // This is a folio, so that the same page stays open if another binding moves it.

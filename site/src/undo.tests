@@ -57,6 +57,31 @@ test "an undo of another change leaves no refused entry in its field" {
   expect tab.count(css(".job-form .danger")) == 0 and tab.count(css(".ticket > p")) == 0
 }
 
+test "a refused entry that Ctrl+Z brings back is refused again when its field is left" {
+  tab = open_tab("/")
+  tab.click("Job ticket")
+  for field in ["Copies", "Blanks after page"] {
+    enter(tab, field, "150000")
+    tab.press("backspace")
+    tab.press("ctrl+z")
+    tab.press("tab")
+    expect tab.value(field) == "150000"
+  }
+
+  expect tab.count(css(".job-form .danger")) == 2 and tab.count(css(".ticket > p")) == 2
+}
+
+test "Ctrl+Z in the booklet's own field doesn't reach the text of one of the job's" {
+  tab = open_tab("/")
+  enter(tab, "Copies", "2500")
+  tab.type("Open at page", "30")
+  for _ in 0..2 { tab.press("ctrl+z") }
+  expect tab.value("Open at page") == "4" and shown(tab, "Copies") == ("2500", "$2,717.47")
+  tab.press("enter")
+  tab.press("ctrl+z")
+  expect shown(tab, "Copies") == ("1000", "$1,679.35")
+}
+
 // Each field that takes text, with an entry that it tidies or takes as it is, and one that it
 // can't.
 table Field    | label: Str          | entry: Str | refused: Str? {

@@ -91,7 +91,7 @@ fn keep(typed: Str) {
 
 // If the color is changed in another way, the field shows that, and a toast keeps what was typed.
 task follow_the_job {
-  restart on desk.current.color_pages
+  restart on desk.current.color_pages, desk.restorations
 
   if @mistake is some(mistake) { toasts.show(mistake, kind: :warning, duration: 0s) }
   drop_draft()

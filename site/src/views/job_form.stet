@@ -11,6 +11,7 @@ import ../rules/plan
 import ../rules/shop { Cover, PageSize, Paper, PressSheet }
 import ../rules/spreads { Spread }
 import ../rules/words
+import ../typing
 import ./binding_choice { BindingChoice }
 
 // An entry that was refused, for as long as it stays in its field.
@@ -106,11 +107,12 @@ view Fields() {
 }
 
 // The form is here so that the field's notices can be reworded. Each refusal gives the range.
+// Typing ends a refusal, and there's no `change` if it puts the same text back, hence `on.blur`.
 view CopiesField() {
   var typed = "{desk.current.copies}"
 
   task follow_the_job {
-    restart on desk.current.copies
+    restart on desk.current.copies, desk.restorations
 
     @typed = "{desk.current.copies}"
     @refused_copies = none
@@ -127,7 +129,14 @@ view CopiesField() {
   >
     <label>
       "Copies"
-      <input name="copies" inputmode="numeric" value={edit @typed} on.input={@refused_copies = none} on.change={form.submit()}/>
+      <input
+        name="copies"
+        inputmode="numeric"
+        value={edit @typed}
+        on.input={@refused_copies = none}
+        on.change={form.submit()}
+        on.blur={if typing.is_under_way { form.submit() }}
+      />
     </label>
     <Notices field="copies" class="refusal danger">
       view show(_) {
@@ -217,7 +226,7 @@ view BlanksField() {
   var typed = desk.current.blanks_after_text()
 
   task follow_the_job {
-    restart on desk.current.blanks_after
+    restart on desk.current.blanks_after, desk.restorations
 
     @typed = desk.current.blanks_after_text()
     @refused_blanks = none
@@ -242,6 +251,7 @@ view BlanksField() {
         value={edit @typed}
         on.input={@refused_blanks = none}
         on.change={form.submit()}
+        on.blur={if typing.is_under_way { form.submit() }}
       />
     </label>
     <div class="blanks-notes">
