@@ -59,6 +59,18 @@ test "an open page that's pressed gets the color, though the entry turns to anot
   expect tab.value("Color pages") == "1, 4–5, 11, 28–29" and tab.value("Open at page") == "40"
 }
 
+test "a press does what it would have to the page as it looked, whatever list is being typed" {
+  for (typed, page, ordered) in [
+    ("6-7", "Page 6: Black only", "6–7"), ("1", "Page 4: Color", "1"),
+  ] {
+    tab = open_tab("/")
+    tab.type("Color pages", typed)
+    press_and_release(tab, page)
+    expect tab.value("Color pages") == ordered
+    tab.close()
+  }
+}
+
 test "a page that's tapped, or pressed from the keyboard, gets the color too" {
   tab = open_tab("/")
   tab.type(blanks, "20")
