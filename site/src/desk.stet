@@ -53,10 +53,6 @@ pub fn open_at(position: Int) {
   }
 }
 
-pub fn toggle_color(page: Folio) {
-  change(@current.with_color(page, not @current.color_pages.has(page)))
-}
-
 pub fn turn_by(spreads: Int) { open_at((@open_spread + spreads) * 2) }
 
 pub fn move_by_sheets(count: Int) {

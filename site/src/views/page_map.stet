@@ -56,8 +56,8 @@ view SideRow(plan: Plan, sheet: Int, side: Side) {
           aria-label="Page {folio}: {ink.label}"
           on.mousedown={page_press.begin(plan, position)}
           on.click={
-            colored = page_press.finish(plan, position, event)
-            desk.open_at(colored.map(page => plan.nearest(page)) else position)
+            pressed = page_press.finish(plan, position, event)
+            desk.open_at(pressed.map(page => plan.nearest(page)) else position)
           }
         >
           "{folio}"
