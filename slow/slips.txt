@@ -241,3 +241,35 @@ address.stet
 - &blanks_after={job.blanks_after_text()}
 + &blanks_after=
 test site/src/blanks.tests --only "a link keeps"
+
+# These are about presses, color spreads, the ticket's warnings and undo.
+
+A click goes to the page that's there at the release
+views/page_press.stet
+- click.click_count == 0
++ click.click_count >= 0
+test site/src/page_press.tests --only "whatever is being typed"
+
+A tip may part one spread
+rules/savings.stet
+- spreads.parted(plan, changed).is_empty()
++ spreads.parted(plan, changed).size < 2
+prove tips
+
+The last inside page and C3 aren't taken for a spread
+rules/spreads.stet
+- ..plan.last_position() {
++ ..plan.book.page_count {
+prove color_spreads
+
+The ticket goes on warning of copies that were put right
+views/job_form.stet
+- order(form)  // A refusal ends the handler here.
++ order(form); if @typed != "" { return }
+test site/src/ticket.tests --only "after any entry"
+
+A refused number outlasts an undo of something else
+views/job_form.stet
+- restart on desk.current.copies, desk.restorations
++ restart on desk.current.copies
+test site/src/undo.tests --only "from any field"

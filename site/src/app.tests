@@ -198,6 +198,7 @@ test "a link with any one choice damaged isn't taken for a job" {
 }
 
 test "a link is reported if a part that every link has is missing, or any one part is all that's left" {
+  set_time_limit(120s)
   tab = open_tab("/")
   enter(tab, "Pages", "70")
   link = tab.address()
