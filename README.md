@@ -87,7 +87,7 @@ slow/plant_slips.py checks the checks. It plants each mistake of slow/slips.txt 
 - The papers, binding limits and prices stay samples, and aren't a real shop's. They're in rules/shop.stet and rules/price.stet.
 - A job has 8 to 640 pages and 50 to 100,000 copies.
 - In a stapled book with the Basic cover, the customer's last page is the back cover, and the blanks go just before it unless they're moved. Every other book has them after its last inside page. This goes by the binding that's used, even a stand-in.
-- A click goes to the page that was pressed, as it looked then, even if the press ends an entry that moves the pages or changes their color. If that takes the page out of the book, or leaves no page under the pointer, nothing is ordered. A page can't be pressed while a turning leaf hides it.
+- A click goes to the page that was pressed, as it looked then, even if the press ends an entry that moves the pages or changes their color. If the entry takes the page out of the book, nothing is ordered, and that can also happen if it moves the page away. A page can't be pressed while a turning leaf hides it.
 - The customer's pages keep their numbers everywhere. A range such as 52–54 means only the numbered pages, so lettered blanks are listed apart and in their place, as in "49–53, 53a–53b, 54". A blank can't have color.
 - "Open at page" also takes a blank's name, and the "of 54" beside it is the last inside page's number. The same page stays open when the binding changes or the blanks move.
 - "Midway" puts the leftover pages after half of the full signatures, rounded down. With just one, they go after it, since nobody who picks Midway wants them as the cover.
