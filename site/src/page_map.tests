@@ -1,5 +1,6 @@
 // These need a real layout, so they run in Chromium.
 import test_tabs { BoundingBox, BrowserTab, css, open_tab, wait }
+import ./steps { enter }
 
 with test_tabs
 
@@ -27,6 +28,12 @@ test "a long map says that there's more below, until its last blank is in sight"
   wait(1s)
   expect not shows_more(tab)
   expect bottom(tab.bounding_box("Page 131: Added blank")) <= tab.bounding_box(css(".more-below")).y
+}
+
+test "the sign mentions no blanks if the book needs none" {
+  tab = open_tab("/")
+  enter(tab, "Pages", "128")
+  expect tab.texts(css(".more-below")) == ["More below: 8 sheets in all"]
 }
 
 test "a map that's all in sight doesn't say that there's more" {

@@ -8,6 +8,8 @@ pub fn enter(tab: BrowserTab, field: Str, text: Str) {
 
 pub fn figures(tab: BrowserTab) -> List<Text> { tab.texts(css(".summary .figure")) }
 
+pub fn estimate(tab: BrowserTab) -> Text { figures(tab)[4] }
+
 pub fn lines(tab: BrowserTab) -> List<Text> {
   tab.texts(css("tbody tr span")).chunks(7).map(cells => cells.join(" | "))
 }

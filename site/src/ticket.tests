@@ -1,5 +1,5 @@
 import test_tabs { BrowserTab, css, open_tab }
-import ./steps { enter }
+import ./steps { enter, estimate, figures }
 
 with test_tabs
 
@@ -155,6 +155,83 @@ test "the ticket says when later pages change sides" {
     == ["With an odd number of blanks, later pages change sides, left for right."]
   enter(tab, "Pages", "54")
   expect warnings(tab).is_empty()
+}
+
+// The sample, with all that can be warned of at once.
+fn full_of_mistakes() -> BrowserTab {
+  tab = open_tab("/")
+  enter(tab, "Pages", "99")
+  enter(tab, "Blanks after page", "10")
+  enter(tab, "Color pages", "C1, 1, 4, 11, 28-29, 120")
+  enter(tab, "Copies", "25")
+  enter(tab, "Blanks after page", "0")
+  enter(tab, "Color pages", "4o")
+  tab
+}
+
+const unread = "Color wasn’t ordered on “4o”, since “4o” can’t be read."
+
+test "the ticket gives eight warnings at once, in their order" {
+  tab = full_of_mistakes()
+  tab.click("Job ticket")
+  expect estimate(tab) == "$3,186.40"
+  expect warnings(tab) == [
+    unread,
+    "No separate cover, so not counted: C1.",
+    "Past the last page, and not counted: 120.",
+    "“25” was refused in Copies, so this ticket doesn’t use it.",
+    "Can’t be stapled, so it’s glued.",
+    "“0” was refused in Blanks after page, so this ticket doesn’t use it.",
+    "With an odd number of blanks, later pages change sides, left for right.",
+    "Color pages 28 and 29 no longer face each other.",
+  ]
+}
+
+test "one undo ends every refusal, and leaves the warnings that are about the job" {
+  tab = full_of_mistakes()
+  tab.click("Undo")
+  expect ["Copies", "Blanks after page", "Color pages"].map(field => tab.value(field))
+    == ["1000", "10", "1, 4, 11, 28–29"]
+  expect tab.count(css(".toast")) == 1 and tab.has_text(css(".toast"), unread)
+  tab.click("Job ticket")
+  expect warnings(tab) == [
+    "Can’t be stapled, so it’s glued.",
+    "With an odd number of blanks, later pages change sides, left for right.",
+    "Color pages 28 and 29 no longer face each other.",
+  ]
+}
+
+test "a refused page count stays only until its field is left, so the ticket has no warning" {
+  tab = open_tab("/")
+  enter(tab, "Pages", "641")
+  expect estimate(tab) == "$1,679.35" and tab.value("Pages") == "641"
+  tab.press("tab")
+  expect tab.value("Pages") == "54"
+  tab.click("Job ticket")
+  expect warnings(tab).is_empty()
+}
+
+test "thread stands in when a book is too thick to glue, and the form and the ticket say so" {
+  set_time_limit(120s)
+  tab = open_tab("/")
+  tab.click("Job ticket")
+  tab.click("Glued")
+  tab.type("Paper", "65 lb card, 0.23 mm")
+  enter(tab, "Pages", "400")
+  expect figures(tab)[2] == "46.0 mm" and estimate(tab) == "$15,039.21"
+  expect tab.texts(css("#about-glued")) == ["Too thick: 46.0 mm, limit 40.0 mm"]
+  expect tab.texts(css(".stand-in")) == ["Can’t be glued, so it’s sewn"]
+  expect warnings(tab) == ["Can’t be glued, so it’s sewn."]
+}
+
+test "a job with no name is untitled, and the arrows turn no page behind its ticket" {
+  tab = open_tab("/")
+  enter(tab, "Job name", "")
+  tab.click("Job ticket")
+  expect tab.texts(css(".ticket h2")) == ["Job ticket: Untitled"]
+  tab.press_in("Print", "right")
+  tab.click("Booklet and spine")
+  expect tab.value("Open at page") == "4"
 }
 
 // Between them, these bring on each of the form's notes and take it away again.
