@@ -263,13 +263,13 @@ rules/spreads.stet
 prove color_spreads
 
 The ticket goes on warning of copies that were put right
-views/job_form.stet
-- order(form)  // A refusal ends the handler here.
-+ order(form); if @typed != "" { return }
+views/number_field.stet
+- @entries[Int(field)] = from_the_job(field)
++ @entries[Int(field)] = Entry { ..from_the_job(field), is_refused: true }
 test site/src/ticket.tests --only "after any entry"
 
 A refused number outlasts an undo of something else
-views/job_form.stet
-- restart on desk.current.copies, desk.restorations
+views/number_field.stet
+- restart on desk.restorations
 + restart on desk.current.copies
 test site/src/undo.tests --only "from any field"

@@ -6,7 +6,6 @@ input, select { width: 100%; min-width: 0; }
 .opener { display: none; }
 
 /* A refusal comes as the field is left, so it mustn't move the control that's being pressed. */
-form { position: relative; gap: 0; margin: 0; }
 .refusal { position: absolute; top: 100%; right: 0; margin: 0.15rem 0 0; font-size: 0.75rem; white-space: nowrap; }
 
 /* This keeps room for a refusal, a note and a warning, for the same reason. */

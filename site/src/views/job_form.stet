@@ -2,8 +2,7 @@ import icons { Icon }
 import notices { Notices }
 import ../desk
 import ../rules/job {
-  Copies, Job, Leftovers, PageNumber, Placement, fewest_copies, fewest_pages, most_copies,
-  most_pages,
+  Job, Leftovers, Placement, fewest_copies, fewest_pages, most_copies, most_pages,
 }
 import ../rules/book { Assembly }
 import ../rules/moved_blanks
@@ -11,18 +10,14 @@ import ../rules/plan
 import ../rules/shop { Cover, PageSize, Paper, PressSheet }
 import ../rules/spreads { Spread }
 import ../rules/words
-import ../typing
 import ./binding_choice { BindingChoice }
-
-// An entry that was refused, for as long as it stays in its field.
-var refused_copies: Text? = none
-var refused_blanks: Text? = none
+import ./number_field { NumberField }
 
 // All that the form warns of, for the ticket, since the press room sees only that.
 pub live warnings: List<Text> = [
-  @refused_copies.map(typed => refusal("Copies", typed)),
+  number_field.refused(:copies).map(typed => refusal("Copies", typed)),
   binding_choice.stand_in_note.map(note => "{note}."),
-  @refused_blanks.map(typed => refusal("Blanks after page", typed)),
+  number_field.refused(:blanks_after).map(typed => refusal("Blanks after page", typed)),
   @blanks_warning,
   @sides_note,
   @spreads_warning,
@@ -106,44 +101,14 @@ view Fields() {
   </div>
 }
 
-// The form is here so that the field's notices can be reworded. Each refusal gives the range.
-// Typing ends a refusal, and there's no `change` if it puts the same text back, hence `on.blur`.
 view CopiesField() {
-  var typed = "{desk.current.copies}"
-
-  task follow_the_job {
-    restart on desk.current.copies, desk.restorations
-
-    @typed = "{desk.current.copies}"
-    @refused_copies = none
-  }
-
-  fn order(copies: Copies) { desk.change(Job { ..desk.current, copies }) }
-
-  <form
-    on.submit={
-      @refused_copies = @typed
-      order(form)  // A refusal ends the handler here.
-      @refused_copies = none
-    }
-  >
-    <label>
-      "Copies"
-      <input
-        name="copies"
-        inputmode="numeric"
-        value={edit @typed}
-        on.input={@refused_copies = none}
-        on.change={form.submit()}
-        on.blur={if typing.is_under_way { form.submit() }}
-      />
-    </label>
+  <NumberField field={:copies}>
     <Notices field="copies" class="refusal danger">
       view show(_) {
         "Enter from {fewest_copies} to {most_copies.with_commas()} copies."
       }
     </Notices>
-  </form>
+  </NumberField>
 }
 
 fn cover_label(cover: Cover) -> Text {
@@ -221,39 +186,8 @@ fn describe_parted(parted: [Spread]) -> Text? {
   "Color pages {first.left} and {first.right} no longer face each other{more}."
 }
 
-// This is a form for the same reason as the copies' field.
 view BlanksField() {
-  var typed = desk.current.blanks_after_text()
-
-  task follow_the_job {
-    restart on desk.current.blanks_after, desk.restorations
-
-    @typed = desk.current.blanks_after_text()
-    @refused_blanks = none
-  }
-
-  fn move_blanks(blanks_after: PageNumber?) { desk.change(Job { ..desk.current, blanks_after }) }
-
-  <form
-    on.submit={
-      @refused_blanks = @typed
-      move_blanks(form)
-      @refused_blanks = none
-    }
-  >
-    <label>
-      "Blanks after page"
-      <input
-        name="blanks_after"
-        inputmode="numeric"
-        placeholder="At the back"
-        aria-describedby="blanks-note"
-        value={edit @typed}
-        on.input={@refused_blanks = none}
-        on.change={form.submit()}
-        on.blur={if typing.is_under_way { form.submit() }}
-      />
-    </label>
+  <NumberField field={:blanks_after} placeholder="At the back" aria-describedby="blanks-note">
     <div class="blanks-notes">
       <Notices field="blanks_after" class="danger">
         view show(_) { "Enter a page from 1 to {most_pages}." }
@@ -264,5 +198,5 @@ view BlanksField() {
         if @spreads_warning is some(warning) { <span class="warning">{warning}</span> }
       </p>
     </div>
-  </form>
+  </NumberField>
 }
