@@ -20,6 +20,10 @@ pub fn change(take next: Job) {
   address.write(@current)
 }
 
+pub fn order_color(pages: [Folio]) {
+  change(Job { ..@current, color_pages: folio.in_reading_order(pages) })
+}
+
 // How many undos and redos there have been. After each, a field drops any text but the job's.
 pub var restorations = 0
 

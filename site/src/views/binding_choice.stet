@@ -5,20 +5,15 @@ import ../rules/plan { Offer }
 import ../rules/price
 import ../rules/shop { Binding }
 import ../rules/words { dollars, millimeters }
-
-live used = desk.planned?.job.binding
-
-pub live stand_in_note: Text? = if @used is some(used) and used != desk.current.binding {
-  "Can’t be {desk.current.binding.name}, so it’s {used.name}"
-} else {
-  none
-}
+import ./warnings
 
 pub view BindingChoice() {
+  live used = desk.planned?.job.binding
+
   <div class="bindings" role="group" aria-labelledby="binding-title">
     <div class="heading">
       <span id="binding-title">"Binding"</span>
-      if @stand_in_note is some(note) {
+      if warnings.stand_in is some(note) {
         <span class="badge warning stand-in" role="status">{note}</span>
       }
     </div>

@@ -5,28 +5,12 @@ import ../rules/job {
   Job, Leftovers, Placement, fewest_copies, fewest_pages, most_copies, most_pages,
 }
 import ../rules/book { Assembly }
-import ../rules/moved_blanks
 import ../rules/plan
 import ../rules/shop { Cover, PageSize, Paper, PressSheet }
-import ../rules/spreads { Spread }
 import ../rules/words
 import ./binding_choice { BindingChoice }
 import ./number_field { NumberField }
-
-// All that the form warns of, for the ticket, since the press room sees only that.
-pub live warnings: List<Text> = [
-  number_field.refused(:copies).map(typed => refusal("Copies", typed)),
-  binding_choice.stand_in_note.map(note => "{note}."),
-  number_field.refused(:blanks_after).map(typed => refusal("Blanks after page", typed)),
-  @blanks_warning,
-  @sides_note,
-  @spreads_warning,
-].filter_map(warning => warning)
-
-fn refusal(label: Str, typed: Str) -> Text {
-  entry = if typed.is_blank() { "An empty entry" } else { "“{typed}”" }
-  "{entry} was refused in {label}, so this ticket doesn’t use it."
-}
+import ./warnings
 
 pub view JobForm() {
   // On a phone the fields fold away, so that the booklet is on the first screen.
@@ -161,31 +145,6 @@ table placement_label(placement: Placement, assembly: Assembly) -> Str {
   :last   | :gathered => "Last"
 }
 
-live blanks_warning: Text? = match plan.unmet_blanks(desk.current, desk.planned) {
-  some(:past_the_end(page)) => "Blanks can’t go after page {page}, which is past the last page."
-  some(:back_cover(page)) => "Page {page} is the back cover, so the blanks go just before it."
-  none => none
-}
-
-live sides_note: Text? = if desk.planned?.changes_sides() else false {
-  "With an odd number of blanks, later pages change sides, left for right."
-} else {
-  none
-}
-
-live spreads_warning = describe_parted(moved_blanks.parted_spreads(desk.current))
-
-fn describe_parted(parted: [Spread]) -> Text? {
-  first = try parted.first()
-  more = match parted.size - 1 {
-    0 => ""
-    1 => ", nor does 1 more pair"
-    else => ", nor do {parted.size - 1} more pairs"
-  }
-
-  "Color pages {first.left} and {first.right} no longer face each other{more}."
-}
-
 view BlanksField() {
   <NumberField field={:blanks_after} placeholder="At the back" aria-describedby="blanks-note">
     <div class="blanks-notes">
@@ -193,9 +152,9 @@ view BlanksField() {
         view show(_) { "Enter a page from 1 to {most_pages}." }
       </Notices>
       <p id="blanks-note" role="status">
-        if @blanks_warning is some(warning) { <span class="warning">{warning}</span> }
-        if @sides_note is some(note) { <span>{note}</span> }
-        if @spreads_warning is some(warning) { <span class="warning">{warning}</span> }
+        for note in warnings.about_blanks key note.text {
+          <span class.warning={note.is_highlighted}>{note.text}</span>
+        }
       </p>
     </div>
   </NumberField>

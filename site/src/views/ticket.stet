@@ -10,9 +10,8 @@ import ../rules/page_ranges
 import ../rules/plan { Plan, cover_sheet }
 import ../rules/price
 import ../rules/words { dollars, inches, millimeters, sheet_name, side_name, width_by_height }
-import ./color_panel
-import ./job_form
 import ./summary { signature_counts }
+import ./warnings
 
 pub view Ticket(plan: Plan) {
   <article class="panel ticket">
@@ -27,9 +26,8 @@ pub view Ticket(plan: Plan) {
       <Fact name="Color ordered" text={pages_or_none(color.pages_with(plan, :color))}/>
       <Fact name="Color at no extra cost" text={pages_or_none(color.pages_with(plan, :free))}/>
     </dl>
-    if color_panel.mistake is some(mistake) { <p class="danger" role="alert">{mistake}</p> }
-    for warning in color_panel.not_counted(plan.job) { <p class="warning">{warning}</p> }
-    for warning in job_form.warnings { <p class="warning">{warning}</p> }
+    if warnings.unread_color is some(warning) { <p class="danger" role="alert">{warning}</p> }
+    for warning in warnings.on_ticket { <p class="warning">{warning}</p> }
     <SideTable plan={plan}/>
   </article>
 }
