@@ -269,7 +269,7 @@ views/number_field.stet
 test site/src/ticket.tests --only "after any entry"
 
 A refused number outlasts an undo of something else
-views/number_field.stet
-- restart on desk.restorations
-+ restart on desk.current.copies
+undo.stet
+- number_field.show_the_job()
++ if number_field.refused(:copies) is none { number_field.show_the_job() }
 test site/src/undo.tests --only "from any field"

@@ -4,48 +4,18 @@ import widgets/toasts
 import widgets/tooltips
 import ./address
 import ./desk
-import ./typing
+import ./undo { UndoKeys }
 import ./views/job_form { JobForm }
 import ./views/masthead { Masthead }
 import ./views/workbench { Workbench }
 
 const config = site.Config { base: "./" }
 
-type Shortcut = back | forward | undo | redo
-
-const commands: List<Command<Shortcut>> = [
-  Command { id: Shortcut.back, label: "Previous spread or sheet", keys: "left" },
-  Command { id: Shortcut.forward, label: "Next spread or sheet", keys: "right" },
-  Command { id: Shortcut.undo, label: "Undo", keys: "mod+z" },
-  Command { id: Shortcut.redo, label: "Redo", keys: "mod+shift+z" },
+// Each arrow's id is how far it steps.
+const arrows: List<Command<Int>> = [
+  Command { id: -1, label: "Previous spread or sheet", keys: "left" },
+  Command { id: 1, label: "Next spread or sheet", keys: "right" },
 ]
-
-fn run(shortcut: Shortcut) {
-  match shortcut {
-    :back => step(-1)
-    :forward => step(1)
-    :undo => desk.undo_change()
-    :redo => desk.redo_change()
-  }
-}
-
-// The listener leaves these keys to a field, whose own undo knows nothing of the job.
-fn press_in_field(key: KeyEvent) {
-  if key.key == "Enter" { typing.end() }
-  keys = shortcuts.keys_of(key) else return
-  shortcut = commands.first_where(command => command.keys == keys)?.id else return
-  match shortcut {
-    :back | :forward => return
-    :undo if typing.is_under_way => typing.undo()
-    :redo if typing.is_under_way => typing.redo()
-    :undo | :redo => {
-      typing.drop_refused_number()
-      run(shortcut)
-    }
-  }
-
-  key.prevent_default()
-}
 
 fn step(count: Int) {
   match desk.screen {
@@ -64,19 +34,9 @@ task report_damaged_link {
 view Page() {
   var listener = shortcuts.Listener()
 
-  <div
+  <UndoKeys
     class="app"
-    on.keydown={
-      if event.in_text_field {
-        press_in_field(event)
-      } else if @listener.press(event, commands) is some(shortcut) {
-        run(shortcut)
-      }
-    }
-    on.beforeinput={typing.expect_edit()}
-    on.input={if event.in_text_field { typing.note_edit() }}
-    on.change={typing.end()}
-    on.focusout={typing.end()}
+    on.keydown={if @listener.press(event, arrows) is some(count) { step(count) }}
   >
     <Masthead/>
     <JobForm/>
@@ -92,5 +52,5 @@ view Page() {
     </main>
     <toasts.ToastList/>
     <tooltips.Tooltips/>
-  </div>
+  </UndoKeys>
 }

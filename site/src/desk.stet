@@ -24,20 +24,17 @@ pub fn order_color(pages: [Folio]) {
   change(Job { ..@current, color_pages: folio.in_reading_order(pages) })
 }
 
-// How many undos and redos there have been. After each, a field drops any text but the job's.
-pub var restorations = 0
-
-pub fn undo_change() {
-  if @history.undo(edit @current) { note_restored() }
-}
-
-pub fn redo_change() {
-  if @history.redo(edit @current) { note_restored() }
-}
-
-fn note_restored() {
-  @restorations += 1
+// These two return whether there was a step to take. They leave the fields to undo.stet.
+pub fn undo_change() -> Bool {
+  if not @history.undo(edit @current) { return false }
   address.write(@current)
+  true
+}
+
+pub fn redo_change() -> Bool {
+  if not @history.redo(edit @current) { return false }
+  address.write(@current)
+  true
 }
 
 // This is a folio, so that the same page stays open if another binding moves it.

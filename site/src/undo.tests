@@ -1,4 +1,3 @@
-// Ctrl+Z and Ctrl+Shift+Z, with the cursor in a field.
 import test_tabs { BrowserTab, css, open_tab }
 import ./steps { enter, figures }
 
@@ -55,6 +54,17 @@ test "an undo of another change leaves no refused entry in its field" {
     == ["1000", "", "1, 4, 11, 28–29"]
   tab.click("Job ticket")
   expect tab.count(css(".job-form .danger")) == 0 and tab.count(css(".ticket > p")) == 0
+}
+
+test "Ctrl+Z takes a refusal's message away with its entry, straight after another entry too" {
+  tab = open_tab("/")
+  for field in ["Copies", "Blanks after page"] {
+    enter(tab, "Copies", "2500")
+    enter(tab, field, "0")
+    expect tab.count(css(".job-form .danger")) == 1
+    tab.press("ctrl+z")
+    expect tab.value("Copies") == "1000" and tab.count(css(".job-form .danger")) == 0
+  }
 }
 
 test "a refused entry that Ctrl+Z brings back is refused again when its field is left" {

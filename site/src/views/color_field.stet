@@ -21,12 +21,17 @@ fn enter(typed: Str) {
   desk.order_color(ordered)
 }
 
-// If the color is changed in another way, the field shows that, and a toast keeps what was typed.
-task follow_the_job {
-  restart on desk.current.color_pages, desk.restorations
-
+// Drops any text but the job's. A toast keeps a mistyped list, which may have been long.
+pub fn show_the_job() {
   if warnings.unread_color is some(warning) { toasts.show(warning, kind: :warning, duration: 0s) }
   drop_draft()
+}
+
+// Unlike the other fields' choices, the color is also changed by pages, buttons and tips.
+task follow_the_color {
+  restart on desk.current.color_pages
+
+  show_the_job()
 }
 
 pub view ColorField() {

@@ -3,6 +3,7 @@ import icons { Icon }
 import router
 import widgets/toasts
 import ../desk
+import ../undo
 
 pub view Masthead() {
   <header class="masthead">
@@ -13,7 +14,7 @@ pub view Masthead() {
       aria-label="Undo"
       data-tip="Undo"
       disabled={not desk.history.can_undo()}
-      on.click={desk.undo_change()}
+      on.click={undo.step_the_job(:undo)}
     >
       <Icon name={icons.undo_2}/>
     </button>
@@ -22,7 +23,7 @@ pub view Masthead() {
       aria-label="Redo"
       data-tip="Redo"
       disabled={not desk.history.can_redo()}
-      on.click={desk.redo_change()}
+      on.click={undo.step_the_job(:redo)}
     >
       <Icon name={icons.redo_2}/>
     </button>

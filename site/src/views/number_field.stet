@@ -1,7 +1,7 @@
 // "Copies" and "Blanks after page". An entry that they refuse stays in its field to be corrected.
 import ../desk
 import ../rules/job { Copies, Job, PageNumber }
-import ../typing
+import ../undo
 
 pub table Field | label: Str {
   copies        | "Copies"
@@ -28,12 +28,6 @@ pub fn refused(field: Field) -> Text? {
 
 // Drops any text but the job's.
 pub fn show_the_job() { @entries = Field.all.map(field => from_the_job(field)) }
-
-task follow_undo {
-  restart on desk.restorations
-
-  show_the_job()
-}
 
 // Each field is a form of its own, which reads the number. That lets `children` reword the form's
 // notices, with a `Notices` that has the field's name.
@@ -65,7 +59,7 @@ pub view NumberField(field: Field, children: view(), ...input) {
         on.input={@entries[@index].is_refused = false}
         on.change={form.submit()}
         // Typing ends a refusal, and there's no `change` if it puts the same text back.
-        on.blur={if typing.is_under_way { form.submit() }}
+        on.blur={if undo.is_typing { form.submit() }}
       />
     </label>
     children()
