@@ -8,6 +8,7 @@ import ./undo { UndoKeys }
 import ./views/job_form { JobForm }
 import ./views/masthead { Masthead }
 import ./views/workbench { Workbench }
+import ./viewer
 
 const config = site.Config { base: "./" }
 
@@ -16,14 +17,6 @@ const arrows: List<Command<Int>> = [
   Command { id: -1, label: "Previous spread or sheet", keys: "left" },
   Command { id: 1, label: "Next spread or sheet", keys: "right" },
 ]
-
-fn step(count: Int) {
-  match desk.screen {
-    :booklet => desk.turn_by(count)
-    :sheets => desk.move_by_sheets(count)
-    :ticket => {}
-  }
-}
 
 task report_damaged_link {
   if address.is_damaged() {
@@ -36,7 +29,7 @@ view Page() {
 
   <UndoKeys
     class="app"
-    on.keydown={if @listener.press(event, arrows) is some(count) { step(count) }}
+    on.keydown={if @listener.press(event, arrows) is some(count) { viewer.step(count) }}
   >
     <Masthead/>
     <JobForm/>

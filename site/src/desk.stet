@@ -1,4 +1,4 @@
-// The job that's on the estimator's desk.
+// The job that's on the estimator's desk, with its history and its plan.
 import extra/undo
 import ./address
 import ./rules/folio { Folio }
@@ -36,38 +36,3 @@ pub fn redo_change() -> Bool {
   address.write(@current)
   true
 }
-
-// This is a folio, so that the same page stays open if another binding moves it.
-var bookmark = Folio { number: 4 }
-
-// The page that the booklet is open at. The other drawings follow it too.
-pub live open_position = @planned?.nearest(@bookmark) else 1
-
-// Spread n has positions 2n and 2n + 1, so the first and the last have only one.
-pub fn spread_of(position: Int) -> Int { position.floor_div(2) }
-
-pub live open_spread = spread_of(@open_position)
-
-pub fn open_at(position: Int) {
-  if @planned is some(planned) {
-    @bookmark = planned.folio_at(position.clamp(planned.first_position(), planned.last_position()))
-  }
-}
-
-pub fn turn_by(spreads: Int) { open_at((@open_spread + spreads) * 2) }
-
-pub fn move_by_sheets(count: Int) {
-  shown = copy (@planned else return)
-  sheet = (shown.find(@open_position)?.sheet else return) + count
-  if shown.has_sheet(sheet) { open_at(shown.signature(sheet).first) }
-}
-
-pub table Screen | label: Str {
-  booklet        | "Booklet and spine"
-  sheets         | "Sheets and folds"
-  ticket         | "Job ticket"
-}
-
-pub var screen = Screen.booklet
-
-pub fn show(next: Screen) { @screen = next }

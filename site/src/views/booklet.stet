@@ -1,20 +1,20 @@
 // The open booklet.
 import icons { Icon }
-import ../desk
 import ../rules/color
 import ../rules/plan { Plan }
 import ../rules/price
 import ../rules/words { dollars, sheet_name, side_name }
 import ./page_face { PageFace }
 import ./page_press
+import ../viewer
 
 // This matches the animation in booklet.css.
 const turning_time = 450ms
 
 pub view Booklet(plan: Plan) {
-  live spread = desk.open_spread
-  live first_spread = desk.spread_of(plan.first_position())
-  live last_spread = desk.spread_of(plan.last_position())
+  live spread = viewer.open_spread
+  live first_spread = viewer.spread_of(plan.first_position())
+  live last_spread = viewer.spread_of(plan.last_position())
 
   <section class="mat booklet" aria-label="The open booklet">
     <OpenBook plan={plan} spread={@spread}/>
@@ -27,7 +27,7 @@ pub view Booklet(plan: Plan) {
         class="icon"
         aria-label="Previous spread"
         disabled={@spread == @first_spread}
-        on.click={desk.turn_by(-1)}
+        on.click={viewer.turn_by(-1)}
       >
         <Icon name={icons.chevron_left}/>
       </button>
@@ -37,13 +37,13 @@ pub view Booklet(plan: Plan) {
         min={@first_spread}
         max={@last_spread}
         value={@spread}
-        on.input={desk.open_at(2 * value)}
+        on.input={viewer.open_at(2 * value)}
       />
       <button
         class="icon"
         aria-label="Next spread"
         disabled={@spread == @last_spread}
-        on.click={desk.turn_by(1)}
+        on.click={viewer.turn_by(1)}
       >
         <Icon name={icons.chevron_right}/>
       </button>
@@ -52,8 +52,8 @@ pub view Booklet(plan: Plan) {
         autocorrect="off"
         spellcheck="false"
         aria-label="Open at page"
-        value={plan.folio_at(desk.open_position)}
-        on.change={desk.open_at(plan.nearest(value))}
+        value={plan.folio_at(viewer.open_position)}
+        on.change={viewer.open_at(plan.nearest(value))}
       />
       <span>"of {plan.folio_at(plan.book.page_count)}"</span>
     </div>

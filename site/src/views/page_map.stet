@@ -1,11 +1,11 @@
 // Every page of the book, grouped by signature and by the side that it's printed on.
 import icons { Icon }
-import ../desk
 import ../rules/color { Ink }
 import ../rules/folding { Side }
 import ../rules/plan { Plan, cover_sheet }
 import ../rules/words { sheet_name, side_name }
 import ./page_press
+import ../viewer
 
 pub view PageMap(plan: Plan) {
   <ul class="legend">
@@ -52,12 +52,12 @@ view SideRow(plan: Plan, sheet: Int, side: Side) {
         <button
           class="plain tile ink-{ink.name}"
           class.long-name={folio.number >= 100 and folio.letter > 0}
-          class.open={desk.spread_of(position) == desk.open_spread}
+          class.open={viewer.spread_of(position) == viewer.open_spread}
           aria-label="Page {folio}: {ink.label}"
           on.mousedown={page_press.begin(plan, position)}
           on.click={
             pressed = page_press.finish(plan, position, event)
-            desk.open_at(pressed.map(page => plan.nearest(page)) else position)
+            viewer.open_at(pressed.map(page => plan.nearest(page)) else position)
           }
         >
           "{folio}"

@@ -1,6 +1,5 @@
 // The sheet that the open page is printed on.
 import icons { Icon }
-import ../desk
 import ../rules/color
 import ../rules/cover { flat_cover }
 import ../rules/folding { Side }
@@ -12,9 +11,10 @@ import ../rules/words { millimeters, side_name, width_by_height }
 import ./folder { Folder }
 import ./page_face { PageFace }
 import ./page_press
+import ../viewer
 
 pub view Sheets(plan: Plan) {
-  sheet = plan.find(desk.open_position)?.sheet else return
+  sheet = plan.find(viewer.open_position)?.sheet else return
   signature = plan.signature(sheet)
   count = plan.book.signatures.size
   copies = plan.copies_per_sheet(signature.format)
@@ -29,7 +29,7 @@ pub view Sheets(plan: Plan) {
         class="icon end"
         aria-label="Previous sheet"
         disabled={sheet == plan.first_sheet()}
-        on.click={desk.move_by_sheets(-1)}
+        on.click={viewer.move_by_sheets(-1)}
       >
         <Icon name={icons.chevron_left}/>
       </button>
@@ -37,7 +37,7 @@ pub view Sheets(plan: Plan) {
         class="icon"
         aria-label="Next sheet"
         disabled={sheet == count - 1}
-        on.click={desk.move_by_sheets(1)}
+        on.click={viewer.move_by_sheets(1)}
       >
         <Icon name={icons.chevron_right}/>
       </button>

@@ -1,10 +1,10 @@
 // The closed book, seen edge on, with its spine at the left.
-import ../desk
 import ../rules/cover { flat_cover }
 import ../rules/plan { Plan, cover_sheet }
 import ../rules/shop { Binding }
 import ../rules/signature { Signature }
 import ../rules/words { millimeters }
+import ../viewer
 
 const spine_x = 100.0
 const knife_x = 500.0
@@ -37,7 +37,7 @@ pub view Spine(plan: Plan) {
       }
       if plan.job.nested_cover() > 0 { <NestedCover plan={plan}/> }
       <Fastening plan={plan} top={@top} height={@height}/>
-      <OpenLeaf plan={plan} position={desk.open_position}/>
+      <OpenLeaf plan={plan} position={viewer.open_position}/>
       <path class="knife" d="M{knife_x} {@top - 8.0}V{@bottom + 8.0}"/>
       <text x={knife_x} y={@bottom + 20.0} text-anchor="middle">"Trimmed flush here"</text>
       <text x={spine_x} y={@bottom + 20.0}>"Edge on, and not to scale"</text>

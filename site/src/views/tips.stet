@@ -4,6 +4,7 @@ import ../rules/job { Placement }
 import ../rules/plan { Plan }
 import ../rules/savings { Tip }
 import ../rules/words { dollars }
+import ../viewer
 
 pub view Tips(plan: Plan) {
   live tips = savings.tips(desk.current)
@@ -30,7 +31,7 @@ pub view Tips(plan: Plan) {
 
 fn follow(plan: Plan, tip: Tip) {
   desk.change(tip.change.applied_to(desk.current))
-  if tip.change is :move_color(_, to) { desk.open_at(plan.nearest(to)) }
+  if tip.change is :move_color(_, to) { viewer.open_at(plan.nearest(to)) }
 }
 
 fn describe(plan: Plan, tip: Tip) -> Text {

@@ -1,5 +1,4 @@
 import widgets/tabs
-import ../desk { Screen }
 import ../rules/plan { Plan }
 import ./booklet { Booklet }
 import ./color_panel { ColorPanel }
@@ -9,6 +8,7 @@ import ./spine { Spine }
 import ./summary { Summary }
 import ./ticket { Ticket }
 import ./tips { Tips }
+import ../viewer { Screen }
 
 pub view Workbench(plan: Plan) {
   <Summary plan={plan}/>
@@ -18,14 +18,14 @@ pub view Workbench(plan: Plan) {
         id="screens"
         aria-label="Views of the job"
         items={Screen.all}
-        selected={desk.screen}
-        on.select={desk.show(value)}
+        selected={viewer.screen}
+        on.select={viewer.show(value)}
       >
         view label(screen) { {screen.label} }
       </tabs.Tabs>
     </OwnArrows>
     <tabs.Panel id="screens">
-      match desk.screen {
+      match viewer.screen {
         :booklet => <BesideColor plan={plan}>
           <Booklet plan={plan}/><Spine plan={plan}/>
         </BesideColor>
