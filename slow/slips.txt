@@ -137,7 +137,7 @@ rules/price.stet
 prove free_color_costs_nothing free_pages_keep_the_estimate
 
 The worst creep is that of the last signature
-rules/plan.stet
+rules/plan/creep.stet
 - @creep(signature.resume)).max()
 + @creep(signature.resume)).last()
 prove Plan.worst_creep
@@ -157,7 +157,7 @@ prove Change.applied_to
 # These are about a separate cover.
 
 Staples are offered without counting the cover
-rules/plan.stet
+rules/plan/choosing.stet
 - thickness = book.page_count / 2 * job.paper.caliper + 2 * job.nested_cover()
 + thickness = book.page_count / 2 * job.paper.caliper
 prove offer
@@ -181,7 +181,7 @@ rules/price.stet
 prove cheapest_run
 
 The cover's back half is printed over the last two pages
-rules/plan.stet
+rules/plan/positions.stet
 - resume: @book.page_count + 1 }
 + resume: @book.page_count - 1 }
 prove Plan.reads_in_order
@@ -207,19 +207,19 @@ test site/src/cover.tests --only "the ticket has the cover"
 # These are about where the blanks go.
 
 Blanks can go after a back cover
-rules/plan.stet
+rules/plan/blanks.stet
 - is some(page) and page < last {
 + is some(page) and page <= @job.pages {
 prove Plan.keeps_its_covers
 
 Blanks go before the page that was asked for
-rules/plan.stet
+rules/plan/blanks.stet
 - page < last { page }
 + page < last { page - 1 }
 prove Plan.blanks
 
 The note about sides is given for blanks at the back
-rules/plan.stet
+rules/plan/blanks.stet
 - @pages_before_blanks() < @last_page_before_blanks()
 + @pages_before_blanks() < @job.pages
 prove sides_change_just_when_noted
