@@ -219,9 +219,9 @@ rules/plan/blanks.stet
 prove Plan.blanks
 
 The note about sides is given for blanks at the back
-rules/plan/blanks.stet
-- @pages_before_blanks() < @last_page_before_blanks()
-+ @pages_before_blanks() < @job.pages
+rules/blank_notes.stet
+- plan.pages_before_blanks() < plan.last_page_before_blanks()
++ plan.pages_before_blanks() < plan.job.pages
 prove sides_change_just_when_noted
 
 A tip puts the blanks back

@@ -1,9 +1,9 @@
-// What moving the blanks does to a book, and what it never does. Each of these compares two jobs.
+// Proofs of what moving the blanks does to a book, and what it never does. Each compares two jobs.
+import ./blank_notes { changes_sides }
+import ./book
 import ./job { Job }
 import ./plan { Plan, choose, offer }
 import ./shop { Binding }
-import ./book
-import ./spreads { Spread }
 
 // Whether two jobs differ in nothing but where their blanks go.
 spec fn is_moved(job: Job, moved: Job) -> Bool {
@@ -15,7 +15,7 @@ spec fn is_bound_alike(before: Plan, after: Plan) -> Bool {
   after.job.binding == before.job.binding
     and after.book == before.book
     and after.thickness() == before.thickness()
-    and after.blanks().size == before.blanks().size
+    and after.blank_count() == before.blank_count()
 }
 
 // Each binding is available or refused just as it was, and makes the same book.
@@ -53,33 +53,14 @@ spec fn is_unmoved(plain: Plan, moved: Plan) -> Bool {
 // The note about sides is given just when one of the customer's pages is on the other side.
 pub proof fn sides_change_just_when_noted(plain: Plan, moved: Plan) {
   require is_unmoved(plain, moved)
-  claim moved.changes_sides() == any page in 1..=moved.job.pages {
+  claim changes_sides(moved) == any page in 1..=moved.job.pages {
     moved.position_of(page) % 2 != plain.position_of(page) % 2
   }
 
   // The first page after the blanks is one that has changed.
-  if moved.changes_sides() and moved.job.blanks_after is some(page) {
+  if changes_sides(moved) and moved.job.blanks_after is some(page) {
     prove moved.position_of(page + 1) % 2 != plain.position_of(page + 1) % 2
   }
-}
-
-// The color spreads that the job would have with the field empty, and doesn't, in reading order.
-pub fn parted_spreads(job: Job) -> List<Spread> {
-  claim match choose(job) {
-    some(moved) => choose(Job { ..job, blanks_after: none }) is some(plain)
-      and (every spread: Spread {
-        result.has(spread) == (spread.is_in_color_in(plain) and not spread.is_in_color_in(moved))
-      })
-      and every i in 1..result.size {
-        plain.nearest(result[i - 1].left) < plain.nearest(result[i].left)
-      }
-    none => result.is_empty()
-  }
-
-  unmoved = Job { ..job, blanks_after: none }
-  proof moving_blanks_keeps_the_book(job, unmoved)
-  moved = choose(job) else return []
-  spreads.parted(choose(unmoved) else panic("moving the blanks changed the binding"), moved)
 }
 
 // With no blanks to move, or no page after the number, every page is where it was.

@@ -103,7 +103,7 @@ pub fn tips(job: Job) -> List<Tip> {
     if plan.job.binding == job.binding and binding != job.binding { continue }
     saving = total - price.estimate(changed).total()
     if saving > 0 and spreads.parted(plan, changed).is_empty() {
-      found.push(Tip { change, saving, blank_count: changed.blanks().size, binding })
+      found.push(Tip { change, saving, blank_count: changed.blank_count(), binding })
     }
   }
 

@@ -25,7 +25,7 @@ pub view PageMap(plan: Plan) {
 }
 
 fn more_below(plan: Plan) -> Text {
-  (sheets, blanks) = (plan.book.signatures.size, plan.blanks().size)
+  (sheets, blanks) = (plan.book.signatures.size, plan.blank_count())
   sign = "More below: {sheets.with_noun("sheet", "sheets")} in all"
   if blanks == 0 { sign } else { "{sign}, with {blanks.with_noun("blank", "blanks")}" }
 }

@@ -14,7 +14,7 @@ pub view Summary(plan: Plan) {
     <Figure name="Signatures" figure="{plan.book.signatures.size}" detail={signature_counts(plan)}/>
     <Figure
       name="Added blanks"
-      figure="{@blanks.size}"
+      figure="{plan.blank_count()}"
       detail={
         if @blanks.is_empty() { "The sheets are full" } else { page_ranges.with_noun(@blanks) }
       }

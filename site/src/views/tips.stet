@@ -43,7 +43,7 @@ fn describe(plan: Plan, tip: Tip) -> Text {
     :placement(placement) => "Put the leftover pages {place(placement, plan.book.assembly)}"
   }
 
-  if tip.blank_count != plan.blanks().size {
+  if tip.blank_count != plan.blank_count() {
     advice.add(", with {tip.blank_count.with_noun("blank", "blanks")}")
   }
 

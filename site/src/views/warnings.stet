@@ -1,11 +1,9 @@
 // What the job ticket warns of, and in what words. The fields show the same warnings from here.
 // The press room sees only the ticket, so a new warning has to go in `on_ticket` too.
 import ../desk
+import ../rules/blank_notes
 import ../rules/job { Job }
-import ../rules/moved_blanks
 import ../rules/page_ranges
-import ../rules/plan
-import ../rules/spreads { Spread }
 import ./color_field
 import ./number_field { Field }
 
@@ -62,14 +60,10 @@ pub live stand_in: Text? = if desk.planned?.job.binding is some(used)
 pub data Note { text: Text, is_highlighted: Bool = true }
 
 // These go under "Blanks after page" as well as on the ticket.
-pub live about_blanks: List<Note> = present([
-  unmet_blanks(),
-  changed_sides(),
-  parted_spreads(moved_blanks.parted_spreads(desk.current)),
-])
+pub live about_blanks: List<Note> = present([unmet_blanks(), changed_sides(), parted_spreads()])
 
 fn unmet_blanks() -> Note? {
-  text = match try plan.unmet_blanks(desk.current, desk.planned) {
+  text = match try blank_notes.unmet_blanks(desk.current, desk.planned) {
     :past_the_end(page) => "Blanks can’t go after page {page}, which is past the last page."
     :back_cover(page) => "Page {page} is the back cover, so the blanks go just before it."
   }
@@ -78,14 +72,15 @@ fn unmet_blanks() -> Note? {
 }
 
 fn changed_sides() -> Note? {
-  if not (desk.planned?.changes_sides() else false) { return none }
+  if not blank_notes.changes_sides(try desk.planned) { return none }
   Note {
     text: "With an odd number of blanks, later pages change sides, left for right.",
     is_highlighted: false,
   }
 }
 
-fn parted_spreads(parted: [Spread]) -> Note? {
+fn parted_spreads() -> Note? {
+  parted = blank_notes.parted_spreads(desk.current)
   first = try parted.first()
   more = match parted.size - 1 {
     0 => ""
