@@ -50,8 +50,8 @@ test site/src/app.tests --only "a single blank"
 
 Left and right pages are swapped
 views/booklet.stet
-- is_left = position % 2 == 0
-+ is_left = position % 2 == 1
+- is_left = spreads.is_left(position)
++ is_left = not spreads.is_left(position)
 test site/src/booklet.tests
 
 A flat sheet is drawn with its rows for columns
@@ -232,8 +232,8 @@ prove Change.applied_to
 
 A tip takes a spread by its page numbers
 rules/savings.stet
-- facing = if position % 2 == 0
-+ facing = if plan.folio_at(position).number % 2 == 0
+- spreads.facing(position)
++ position + if plan.folio_at(position).number % 2 == 0 { 1 } else { -1 }
 test site/src/rules/savings.tests
 
 A link forgets where the blanks go

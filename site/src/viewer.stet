@@ -2,6 +2,7 @@
 // links and undo leave them out.
 import ./desk
 import ./rules/folio { Folio }
+import ./rules/spreads
 
 pub table Screen | label: Str {
   booklet        | "Booklet and spine"
@@ -19,10 +20,7 @@ var bookmark = Folio { number: 4 }
 // The page that the booklet is open at. The other drawings follow it too.
 pub live open_position = desk.planned?.nearest(@bookmark) else 1
 
-// Spread n has positions 2n and 2n + 1, so the first and the last have only one.
-pub fn spread_of(position: Int) -> Int { position.floor_div(2) }
-
-pub live open_spread = spread_of(@open_position)
+pub live open_spread = spreads.spread_of(@open_position)
 
 pub fn open_at(position: Int) {
   if desk.planned is some(planned) {
@@ -30,7 +28,7 @@ pub fn open_at(position: Int) {
   }
 }
 
-pub fn turn_by(spreads: Int) { open_at((@open_spread + spreads) * 2) }
+pub fn turn_by(count: Int) { open_at(spreads.left_in(@open_spread + count)) }
 
 pub fn move_by_sheets(count: Int) {
   shown = copy (desk.planned else return)

@@ -102,6 +102,8 @@ pub fn tips(job: Job) -> List<Tip> {
     binding = changed.job.binding
     if plan.job.binding == job.binding and binding != job.binding { continue }
     saving = total - price.estimate(changed).total()
+
+    // `can_move` looks only at color that moves. A change that moves blanks can part a spread too.
     if saving > 0 and spreads.parted(plan, changed).is_empty() {
       found.push(Tip { change, saving, blank_count: changed.blank_count(), binding })
     }
@@ -172,10 +174,10 @@ fn color_moves(plan: Plan) -> List<Change> {
 fn distance(one: Folio, other: Folio) -> Int { (one.number - other.number).abs() }
 
 // The cover and the first and last bound pages stay where they are, and so do the halves of a color
-// spread.
+// spread. `tips` would refuse to move a half too, but by then that move would have taken one of the
+// few places in `color_moves`, and might have kept out a move that can be offered.
 fn can_move(plan: Plan, position: Int) -> Bool {
-  facing = if position % 2 == 0 { position + 1 } else { position - 1 }
-  is_inside(plan, position) and color.ink(plan, facing) != :color
+  is_inside(plan, position) and color.ink(plan, spreads.facing(position)) != :color
 }
 
 fn is_inside(plan: Plan, position: Int) -> Bool { 1 < position < plan.book.page_count }

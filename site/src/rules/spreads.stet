@@ -1,8 +1,22 @@
-// Two color pages that face each other may carry one picture, which is spoiled if they're parted.
+// Which pages face each other when the book lies open.
 import ./color { is_ordered }
 import ./folio { Folio }
 import ./plan { Plan }
 
+// Spread n has positions 2n and 2n + 1, so a book's first and last spreads have only one page.
+pub fn spread_of(position: Int) -> Int { position.floor_div(2) }
+
+pub fn left_in(spread: Int) -> Int { 2 * spread }
+
+pub fn right_in(spread: Int) -> Int { left_in(spread) + 1 }
+
+pub fn is_left(position: Int) -> Bool { position == left_in(spread_of(position)) }
+
+pub fn facing(position: Int) -> Int {
+  if is_left(position) { position + 1 } else { position - 1 }
+}
+
+// Two color pages that face each other may carry one picture, which is spoiled if they're parted.
 pub data Spread { left: Folio, right: Folio }
 
 // Whether both pages are the customer's and in color, and the book opens with them side by side.
@@ -27,8 +41,8 @@ fn color_spreads(plan: Plan) -> List<Spread> {
       found.has(spread) == (spread.is_in_color_in(plan) and plan.nearest(spread.left) < position)
     }
 
-    if position % 2 == 0 and is_ordered(plan, position) and is_ordered(plan, position + 1) {
-      found.push(Spread { left: plan.folio_at(position), right: plan.folio_at(position + 1) })
+    if is_left(position) and is_ordered(plan, position) and is_ordered(plan, facing(position)) {
+      found.push(Spread { left: plan.folio_at(position), right: plan.folio_at(facing(position)) })
     }
   }
 

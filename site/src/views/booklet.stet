@@ -3,6 +3,7 @@ import icons { Icon }
 import ../rules/color
 import ../rules/plan { Plan }
 import ../rules/price
+import ../rules/spreads { left_in, right_in, spread_of }
 import ../rules/words { dollars, sheet_name, side_name }
 import ./page_face { PageFace }
 import ./page_press
@@ -13,14 +14,14 @@ const turning_time = 450ms
 
 pub view Booklet(plan: Plan) {
   live spread = viewer.open_spread
-  live first_spread = viewer.spread_of(plan.first_position())
-  live last_spread = viewer.spread_of(plan.last_position())
+  live first_spread = spread_of(plan.first_position())
+  live last_spread = spread_of(plan.last_position())
 
   <section class="mat booklet" aria-label="The open booklet">
     <OpenBook plan={plan} spread={@spread}/>
     <div class="captions" aria-live="polite">
-      <Caption plan={plan} position={2 * @spread}/>
-      <Caption plan={plan} position={2 * @spread + 1}/>
+      <Caption plan={plan} position={left_in(@spread)}/>
+      <Caption plan={plan} position={right_in(@spread)}/>
     </div>
     <div class="mat-controls dark">
       <button
@@ -37,7 +38,7 @@ pub view Booklet(plan: Plan) {
         min={@first_spread}
         max={@last_spread}
         value={@spread}
-        on.input={viewer.open_at(2 * value)}
+        on.input={viewer.open_at(left_in(value))}
       />
       <button
         class="icon"
@@ -81,8 +82,8 @@ view OpenBook(plan: Plan, spread: Int) {
     class.basic={not plan.job.cover.is_separate()}
     style.--shape="{2.0 * plan.job.size.shape()}"
   >
-    <PageButton plan={plan} position={2 * spread} is_arriving={@is_going_forward}/>
-    <PageButton plan={plan} position={2 * spread + 1} is_arriving={@is_going_back}/>
+    <PageButton plan={plan} position={left_in(spread)} is_arriving={@is_going_forward}/>
+    <PageButton plan={plan} position={right_in(spread)} is_arriving={@is_going_back}/>
     if shows_stitches(plan, spread) { <div class="stitches"><i></i><i></i></div> }
     if @turning_from is some(from) {
       <TurningLeaf key={spread} plan={plan} from={from} to={spread}/>
@@ -94,14 +95,14 @@ view OpenBook(plan: Plan, spread: Int) {
 fn shows_stitches(plan: Plan, spread: Int) -> Bool {
   plan.job.binding != :glued
     and plan.book.signatures.any(
-      it => it.resume == 2 * spread + 1 and it.resume == it.first + it.format.pages_per_side()
+      it => it.resume == right_in(spread) and it.resume == it.first + it.format.pages_per_side()
     )
 }
 
 view PageButton(plan: Plan, position: Int, is_arriving: Bool) {
   if not plan.has_position(position) { return }
 
-  is_left = position % 2 == 0
+  is_left = spreads.is_left(position)
   leaves_under = if is_left { position / 2 } else { (plan.book.page_count + 1 - position) / 2 }
 
   <button
@@ -125,10 +126,10 @@ view TurningLeaf(plan: Plan, from: Int, to: Int) {
   (lifted, landing) = if from < to { (1, 0) } else { (0, 1) }
 
   <div class="turn" class.backward={to < from} aria-hidden="true">
-    <div class="covered"><PageFace plan={plan} position={2 * from + landing}/></div>
+    <div class="covered"><PageFace plan={plan} position={left_in(from) + landing}/></div>
     <div class="leaf">
-      <div><PageFace plan={plan} position={2 * from + lifted}/></div>
-      <div><PageFace plan={plan} position={2 * to + landing}/></div>
+      <div><PageFace plan={plan} position={left_in(from) + lifted}/></div>
+      <div><PageFace plan={plan} position={left_in(to) + landing}/></div>
     </div>
   </div>
 }

@@ -1,6 +1,7 @@
 // A page of a make-believe pottery catalog, which stands in for the customer's artwork.
 import ../rules/color
 import ../rules/plan { Plan }
+import ../rules/spreads
 
 // Each pot stands on the point (0, 0).
 const pots: List<Literal> = [
@@ -20,7 +21,7 @@ pub view PageFace(plan: Plan, position: Int) {
 
   <div
     class="face ink-{ink.name}"
-    class.verso={position % 2 == 0}
+    class.verso={spreads.is_left(position)}
     class.cover-page={folio.is_cover}
   >
     if ink == :blank {

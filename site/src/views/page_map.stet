@@ -3,6 +3,7 @@ import icons { Icon }
 import ../rules/color { Ink }
 import ../rules/folding { Side }
 import ../rules/plan { Plan, cover_sheet }
+import ../rules/spreads { spread_of }
 import ../rules/words { sheet_name, side_name }
 import ./page_press
 import ../viewer
@@ -52,7 +53,7 @@ view SideRow(plan: Plan, sheet: Int, side: Side) {
         <button
           class="plain tile ink-{ink.name}"
           class.long-name={folio.number >= 100 and folio.letter > 0}
-          class.open={viewer.spread_of(position) == viewer.open_spread}
+          class.open={spread_of(position) == viewer.open_spread}
           aria-label="Page {folio}: {ink.label}"
           on.mousedown={page_press.begin(plan, position)}
           on.click={
