@@ -131,9 +131,9 @@ rules/price.stet
 prove estimate
 
 The price list itself charges for each color page
-rules/price.stet
-- 3 * plate_price(plan.job, signature.format)
-+ 3 * plate_price(plan.job, signature.format) + plan.job.color_pages.size
+rules/price_list.stet
+- 3 * plate_and_passes_price(plan.job, signature.format)
++ 3 * plate_and_passes_price(plan.job, signature.format) + plan.job.color_pages.size
 prove free_color_costs_nothing free_pages_keep_the_estimate
 
 The worst creep is that of the last signature

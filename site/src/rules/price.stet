@@ -1,31 +1,21 @@
-// What a plan costs, in cents.
+// What a plan costs, in cents. The rates are in shop.stet, and the claims' formulas are in
+// price_list.stet.
 import ./color
 import ./cover { FlatCover, flat_cover }
 import ./folding { Format, Side }
 import ./job { Copies, Job, most_pages }
 import ./plan { Plan, cover_sheet }
-import ./shop { Binding, PressSheet }
-import ./signature { Signature }
-
-// These sheets are spoiled while the press and the folder are set up for each signature.
-pub const spoiled_sheets = 150
-
-const folder_setup = 2000
-const folding_per_copy = 1
+import ./price_list {
+  basic_cover_credit, black_total, color_total, cover_price, paper_price, plate_and_passes_price,
+  run_for,
+}
+import ./shop {
+  PressSheet, basic_cover_per_copy, basic_cover_setup, folder_setup, folding_per_copy,
+  spoiled_sheets,
+}
 
 // No run's length or plate's price comes near this. It's only here to rule out an overflow.
 const ceiling = 1_000_000
-
-// The setup, and then the price of each copy. Glued and sewn books include the basic cover.
-table binding_rates(binding: Binding) -> (Int, Int) {
-  :stapled => (4000, 6)
-  :glued   => (32_000, 45)
-  :sewn    => (42_000, 95)
-}
-
-// This much of those two bindings' rates pays for the basic cover.
-const basic_cover_setup = 20_000
-const basic_cover_per_copy = 10
 
 // `color` is what the color sides cost beyond printing them in black. `cover` is the whole cost of
 // a separate cover, so the first four are the inside's alone.
@@ -65,7 +55,7 @@ pub fn press_sheets(plan: Plan) -> Int {
 
 fn one_ink(plan: Plan, format: Format) -> Int {
   require plan.job.sheet.holds(format, plan.job.size, plan.job.binding)
-  claim result == plate_price(plan.job, format) and 0 < result <= ceiling
+  claim result == plate_and_passes_price(plan.job, format) and 0 < result <= ceiling
   claim never panics
 
   plate_and_passes(plan.job.sheet, press_run(plan, format))
@@ -78,7 +68,7 @@ fn plate_and_passes(sheet: PressSheet, run: Int) -> Int {
 // What it costs to add cyan, magenta and yellow to a black side.
 pub fn color_side(plan: Plan, format: Format) -> Int {
   require plan.job.sheet.holds(format, plan.job.size, plan.job.binding)
-  claim result == 3 * plate_price(plan.job, format) and result > 0
+  claim result == 3 * plate_and_passes_price(plan.job, format) and result > 0
   claim never panics
 
   3 * one_ink(plan, format)
@@ -200,49 +190,6 @@ pub fn color_adds(plan: Plan) -> Int {
   color_ink(plan) + (cover_run(plan)?.cost else 0) - cover_cost(plan, 2)
 }
 
-// The price list once more, for the claims. None of these four looks at the color pages.
-pub spec fn run_for(job: Job, format: Format) -> Int {
-  job.copies.ceil_div(job.sheet.copies_of(format, job.size, job.binding)) + spoiled_sheets
-}
-
-pub spec fn plate_price(job: Job, format: Format) -> Int {
-  job.sheet.per_plate + (run_for(job, format) * job.sheet.per_thousand_passes).ceil_div(1000)
-}
-
-pub spec fn paper_price(job: Job, sheets: Int) -> Int {
-  area = job.sheet.short * job.sheet.long / 1_000_000
-  (sheets * area * job.paper.per_square_meter).ceil_div(1_000_000)
-}
-
-pub spec fn cover_price(flat: FlatCover, copies: Int, plates: Int, sheet: PressSheet) -> Int {
-  run = copies.ceil_div(flat.copies_on(sheet)) + spoiled_sheets
-  area = sheet.short * sheet.long / 1_000_000
-  (run * area * flat.paper.per_square_meter).ceil_div(1_000_000)
-    + plates * (sheet.per_plate + (run * sheet.per_thousand_passes).ceil_div(1000))
-    + (folder_setup + copies * folding_per_copy)
-}
-
-// A side's first plate is its black one, and the other three are for color.
-pub spec fn black_price(plan: Plan, signature: Signature, side: Side) -> Int {
-  if color.plates(plan, signature, side) > 0 { plate_price(plan.job, signature.format) } else { 0 }
-}
-
-pub spec fn color_price(plan: Plan, signature: Signature, side: Side) -> Int {
-  if color.plates(plan, signature, side) == 4 {
-    3 * plate_price(plan.job, signature.format)
-  } else {
-    0
-  }
-}
-
-pub spec fn black_total(plan: Plan, signatures: [Signature]) -> Int {
-  signatures.sum(it => black_price(plan, it, :front) + black_price(plan, it, :back))
-}
-
-pub spec fn color_total(plan: Plan, signatures: [Signature]) -> Int {
-  signatures.sum(it => color_price(plan, it, :front) + color_price(plan, it, :back))
-}
-
 pub fn estimate(plan: Plan) -> Estimate {
   spec job = plan.job
   spec signatures = plan.book.signatures
@@ -253,14 +200,8 @@ pub fn estimate(plan: Plan) -> Estimate {
   claim result.cover == (cover_run(plan)?.cost else 0)
 
   // Nobody pays for the basic cover as well as a separate one, and the shop never binds for free.
-  spec credit = if job.cover != :basic and job.binding != :stapled {
-    20_000 + job.copies * 10
-  } else {
-    0
-  }
-
   claim result.binding
-    == binding_rates(job.binding).0 + job.copies * binding_rates(job.binding).1 - credit
+    == job.binding.setup + job.copies * job.binding.per_copy - basic_cover_credit(job)
   claim result.binding > 0
   claim never panics
 
@@ -276,7 +217,7 @@ pub fn estimate(plan: Plan) -> Estimate {
 }
 
 fn bind(job: Job) -> Int {
-  (setup, per_copy) = binding_rates(job.binding)
+  (setup, per_copy) = (job.binding.setup, job.binding.per_copy)
   if job.binding == :stapled or not job.cover.is_separate() { return setup + job.copies * per_copy }
   setup - basic_cover_setup + job.copies * (per_copy - basic_cover_per_copy)
 }

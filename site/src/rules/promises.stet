@@ -7,9 +7,9 @@ import ./folding { Side }
 import ./folio { Folio }
 import ./job { Copies, Job }
 import ./plan { Plan, choose, cover_sheet, full_format }
-import ./price {
-  Estimate, black_price, black_total, color_price, color_total, cover_plates, estimate, plate_price,
-  run_for,
+import ./price { Estimate, cover_plates, estimate }
+import ./price_list {
+  black_price, black_total, color_price, color_total, plate_and_passes_price, run_for,
 }
 import ./sections { formats_for }
 import ./shop { Binding }
@@ -48,7 +48,7 @@ proof fn color_leaves_the_rates_alone(before: Plan, after: Plan) {
 
   spec signatures = before.book.signatures
   claim every it in signatures {
-    plate_price(after.job, it.format) == plate_price(before.job, it.format)
+    plate_and_passes_price(after.job, it.format) == plate_and_passes_price(before.job, it.format)
   }
 
   claim signatures.sum(it => run_for(after.job, it.format))
@@ -61,7 +61,7 @@ proof fn color_leaves_the_rates_alone(before: Plan, after: Plan) {
   }
 
   prove every it in signatures {
-    plate_price(after.job, it.format) == plate_price(before.job, it.format)
+    plate_and_passes_price(after.job, it.format) == plate_and_passes_price(before.job, it.format)
   }
 
   prove every it in signatures {
@@ -154,7 +154,7 @@ proof fn black_page_raises_its_signature(before: Plan, after: Plan, spot: Spot) 
   spec charge = if spot.sheet == cover_sheet {
     0
   } else {
-    3 * plate_price(before.job, signatures[spot.sheet].format)
+    3 * plate_and_passes_price(before.job, signatures[spot.sheet].format)
   }
 
   claim color_total(after, signatures) == color_total(before, signatures) + charge

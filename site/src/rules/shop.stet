@@ -54,12 +54,25 @@ pub table PressSheet | label: Str | short: Int | long: Int | per_plate: Int
   full     | "28 × 40 in" | 28 * inch | 40 * inch | 5500 | 1400
 }
 
-// `grind` is what's ground off the folds, so that glue reaches every leaf.
-pub table Binding | label: Str | assembly: Assembly | thinnest: Int | thickest: Int | grind: Int {
-  stapled         | "Stapled"  | :nested            | 0             | 4000          | 0
-  glued           | "Glued"    | :gathered          | 2500          | 40_000        | inch / 8
-  sewn            | "Sewn"     | :gathered          | 3000          | 60_000        | 0
+// These sheets are spoiled while the press and the folder are set up for each signature.
+pub const spoiled_sheets = 150
+
+// Folding is charged for each signature, and for a separate cover.
+pub const folder_setup = 2000
+pub const folding_per_copy = 1
+
+// `grind` is what's ground off the folds, so that glue reaches every leaf. A binding costs its
+// `setup` once, and its `per_copy` for each book.
+pub table Binding | label: Str | assembly: Assembly | thinnest: Int | thickest: Int | grind: Int
+    | setup: Int | per_copy: Int {
+  stapled | "Stapled" | :nested   | 0    | 4000   | 0        | 4000   | 6
+  glued   | "Glued"   | :gathered | 2500 | 40_000 | inch / 8 | 32_000 | 45
+  sewn    | "Sewn"    | :gathered | 3000 | 60_000 | 0        | 42_000 | 95
 }
+
+// This much of the rates for gluing and sewing pays for the basic cover.
+pub const basic_cover_setup = 20_000
+pub const basic_cover_per_copy = 10
 
 // Whether a block lies on the sheet and clear of the gripper, either way around.
 pub spec fn PressSheet.has_room_for(self, width: Int, height: Int) -> Bool {

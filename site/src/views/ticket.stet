@@ -9,6 +9,7 @@ import ../rules/job { Job, most_pages }
 import ../rules/page_ranges
 import ../rules/plan { Plan, cover_sheet }
 import ../rules/price
+import ../rules/shop { spoiled_sheets }
 import ../rules/words { dollars, inches, millimeters, sheet_name, side_name, width_by_height }
 import ./summary { signature_counts }
 import ./warnings
@@ -99,7 +100,7 @@ view Costs(plan: Plan) {
       <Fact name="Estimate" text={dollars(cost.total())}/>
     </dl>
     <small class="muted">
-      "At sample rates. Each run includes {price.spoiled_sheets} sheets for setting up."
+      "At sample rates. Each run includes {spoiled_sheets} sheets for setting up."
       if plan.job.cover.is_separate() {
         " The cover’s line has its own paper, black, color and folding."
       }
