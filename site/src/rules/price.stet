@@ -6,13 +6,14 @@ import ./folding { Format, Side }
 import ./job { Copies, Job, most_pages }
 import ./plan { Plan, cover_sheet }
 import ./price_list {
-  basic_cover_credit, black_total, color_total, cover_price, paper_price, plate_and_passes_price,
-  run_for,
+  basic_cover_credit, black_price, black_total, color_price, color_total, cover_price, paper_price,
+  plate_and_passes_price, run_for,
 }
 import ./shop {
   PressSheet, basic_cover_per_copy, basic_cover_setup, folder_setup, folding_per_copy,
   spoiled_sheets,
 }
+import ./signature { Signature }
 
 // No run's length or plate's price comes near this. It's only here to rule out an overflow.
 const ceiling = 1_000_000
@@ -28,6 +29,45 @@ pub fn Estimate.per_copy(self, copies: Int) -> Int {
   claim if copies > 0 and @total() >= 0 { 2 * (result * copies - @total()).abs() <= copies }
 
   (@total() + copies / 2) / copies
+}
+
+pub fn estimate(plan: Plan) -> Estimate {
+  spec job = plan.job
+  spec signatures = plan.book.signatures
+  claim result.paper == paper_price(job, signatures.sum(it => run_for(job, it.format)))
+  claim result.black == black_total(plan, signatures)
+  claim result.color == color_total(plan, signatures)
+  claim result.folding == signatures.size * (folder_setup + job.copies * folding_per_copy)
+  claim result.cover == (cover_run(plan)?.cost else 0)
+
+  // Nobody pays for the basic cover as well as a separate one, and the shop never binds for free.
+  claim result.binding
+    == job.binding.setup + job.copies * job.binding.per_copy - basic_cover_credit(job)
+  claim result.binding > 0
+  claim never panics
+
+  proof plan.is_small()
+  printed = printing(plan)
+  Estimate {
+    paper: paper(plan),
+    black: printed.black,
+    color: printed.color,
+    folding: plan.book.signatures.size * fold_one_sheet(plan.job.copies),
+    binding: bind(plan.job),
+    cover: cover_run(plan)?.cost else 0,
+  }
+}
+
+fn paper(plan: Plan) -> Int {
+  spec sheets = plan.book.signatures.sum(it => run_for(plan.job, it.format))
+  claim result == paper_price(plan.job, sheets)
+
+  stock(plan.job.sheet, press_sheets(plan), plan.job.paper.per_square_meter)
+}
+
+fn stock(sheet: PressSheet, count: Int, per_square_meter: Int) -> Int {
+  square_millimeters = sheet.short * sheet.long / 1_000_000
+  (count * square_millimeters * per_square_meter).ceil_div(1_000_000)
 }
 
 pub fn press_run(plan: Plan, format: Format) -> Int {
@@ -53,6 +93,44 @@ pub fn press_sheets(plan: Plan) -> Int {
   plan.book.signatures.sum(it => press_run(plan, it.format))
 }
 
+// The estimate's two lines for printing, or one side's share of them.
+data Printing { black: Int, color: Int }
+
+fn printing(plan: Plan) -> Printing {
+  claim result.black == black_total(plan, plan.book.signatures)
+  claim result.color == color_total(plan, plan.book.signatures)
+  claim never panics
+
+  proof plan.is_small()  // There are few signatures, so the sums can't overflow.
+  var in_black = 0, in_color = 0
+  for sheet, signature in plan.book.signatures {
+    invariant in_black == black_total(plan, plan.book.signatures[..sheet])
+    invariant in_color == color_total(plan, plan.book.signatures[..sheet])
+    invariant 0 <= in_black <= sheet * 2 * ceiling and 0 <= in_color <= sheet * 6 * ceiling
+
+    front = print_side(plan, signature, :front)
+    back = print_side(plan, signature, :back)
+    in_black += front.black + back.black
+    in_color += front.color + back.color
+  }
+
+  Printing { black: in_black, color: in_color }
+}
+
+fn print_side(plan: Plan, signature: Signature, side: Side) -> Printing {
+  proved require plan.book.signatures.has(signature)
+  claim result.black == black_price(plan, signature, side) and 0 <= result.black <= ceiling
+  claim result.color == color_price(plan, signature, side) and 0 <= result.color <= 3 * ceiling
+  claim never panics
+
+  proof plan.is_small()
+  plates = color.plates(plan, signature, side)
+  Printing {
+    black: if plates > 0 { one_ink(plan, signature.format) } else { 0 },
+    color: if plates > 1 { color_side(plan, signature.format) } else { 0 },
+  }
+}
+
 fn one_ink(plan: Plan, format: Format) -> Int {
   require plan.job.sheet.holds(format, plan.job.size, plan.job.binding)
   claim result == plate_and_passes_price(plan.job, format) and 0 < result <= ceiling
@@ -74,19 +152,13 @@ pub fn color_side(plan: Plan, format: Format) -> Int {
   3 * one_ink(plan, format)
 }
 
-fn paper(plan: Plan) -> Int {
-  spec sheets = plan.book.signatures.sum(it => run_for(plan.job, it.format))
-  claim result == paper_price(plan.job, sheets)
-
-  stock(plan.job.sheet, press_sheets(plan), plan.job.paper.per_square_meter)
-}
-
-fn stock(sheet: PressSheet, count: Int, per_square_meter: Int) -> Int {
-  square_millimeters = sheet.short * sheet.long / 1_000_000
-  (count * square_millimeters * per_square_meter).ceil_div(1_000_000)
-}
-
 fn fold_one_sheet(copies: Copies) -> Int { folder_setup + copies * folding_per_copy }
+
+fn bind(job: Job) -> Int {
+  charge = job.binding.setup + job.copies * job.binding.per_copy
+  if job.binding == :stapled or not job.cover.is_separate() { return charge }
+  charge - (basic_cover_setup + job.copies * basic_cover_per_copy)
+}
 
 // How a separate cover is printed. `sheets` includes the spoiled ones.
 pub data CoverRun { sheet: PressSheet, up: Int, sheets: Int, cost: Int }
@@ -187,72 +259,5 @@ pub fn color_quote(plan: Plan, sheet: Int) -> Int {
 
 // What clearing all color would save.
 pub fn color_adds(plan: Plan) -> Int {
-  color_ink(plan) + (cover_run(plan)?.cost else 0) - cover_cost(plan, 2)
-}
-
-pub fn estimate(plan: Plan) -> Estimate {
-  spec job = plan.job
-  spec signatures = plan.book.signatures
-  claim result.paper == paper_price(job, signatures.sum(it => run_for(job, it.format)))
-  claim result.black == black_total(plan, signatures)
-  claim result.color == color_total(plan, signatures)
-  claim result.folding == signatures.size * (folder_setup + job.copies * folding_per_copy)
-  claim result.cover == (cover_run(plan)?.cost else 0)
-
-  // Nobody pays for the basic cover as well as a separate one, and the shop never binds for free.
-  claim result.binding
-    == job.binding.setup + job.copies * job.binding.per_copy - basic_cover_credit(job)
-  claim result.binding > 0
-  claim never panics
-
-  proof plan.is_small()
-  Estimate {
-    paper: paper(plan),
-    black: black_ink(plan),
-    color: color_ink(plan),
-    folding: plan.book.signatures.size * fold_one_sheet(plan.job.copies),
-    binding: bind(plan.job),
-    cover: cover_run(plan)?.cost else 0,
-  }
-}
-
-fn bind(job: Job) -> Int {
-  (setup, per_copy) = (job.binding.setup, job.binding.per_copy)
-  if job.binding == :stapled or not job.cover.is_separate() { return setup + job.copies * per_copy }
-  setup - basic_cover_setup + job.copies * (per_copy - basic_cover_per_copy)
-}
-
-fn black_ink(plan: Plan) -> Int {
-  claim result == black_total(plan, plan.book.signatures)
-  claim never panics
-
-  proof plan.is_small()  // There are few signatures, so the sum can't overflow.
-  var cost = 0
-  for sheet, signature in plan.book.signatures {
-    invariant cost == black_total(plan, plan.book.signatures[..sheet])
-    invariant 0 <= cost <= sheet * 2 * ceiling
-
-    charge = one_ink(plan, signature.format)
-    if color.is_printed(plan, signature, :front) { cost += charge }
-    if color.is_printed(plan, signature, :back) { cost += charge }
-  }
-
-  cost
-}
-
-fn color_ink(plan: Plan) -> Int {
-  claim result == color_total(plan, plan.book.signatures)
-  claim never panics
-
-  var cost = 0
-  for sheet, signature in plan.book.signatures {
-    invariant cost == color_total(plan, plan.book.signatures[..sheet])
-    invariant 0 <= cost <= sheet * 6 * ceiling
-
-    charge = color_side(plan, signature.format)
-    if color.plates(plan, signature, :front) > 1 { cost += charge }
-    if color.plates(plan, signature, :back) > 1 { cost += charge }
-  }
-
-  cost
+  printing(plan).color + (cover_run(plan)?.cost else 0) - cover_cost(plan, 2)
 }
