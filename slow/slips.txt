@@ -199,9 +199,9 @@ views/summary.stet
 test site/src/cover.tests --only "a card cover counts"
 
 The ticket runs the cover like the inside
-views/ticket.stet
-- (run.sheets, run.up)
-+ (run.sheets, plan.copies_per_sheet(format))
+rules/price.stet
+- Run { sheets: run.sheets, up: run.up }
++ Run { sheets: run.sheets, up: plan.copies_per_sheet(:four) }
 test site/src/cover.tests --only "the ticket has the cover"
 
 # These are about where the blanks go.

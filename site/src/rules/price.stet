@@ -246,6 +246,26 @@ fn run_on(sheet: PressSheet, flat: FlatCover, copies: Copies, plates: Int) -> Co
   CoverRun { sheet, up, sheets, cost }
 }
 
+// How many press sheets are run, and how many times a signature or a cover is printed on each.
+pub data Run { sheets: Int, up: Int }
+
+// A signature runs on the job's press sheet, and a separate cover on the one that's cheapest for
+// it.
+pub fn run_of(plan: Plan, sheet: Int) -> Run {
+  require plan.has_sheet(sheet)
+
+  // The good sheets give every copy, and one sheet fewer wouldn't.
+  spec good_sheets = result.sheets - spoiled_sheets
+  claim (good_sheets - 1) * result.up < plan.job.copies <= good_sheets * result.up
+
+  if sheet == cover_sheet and cover_run(plan) is some(run) {
+    return Run { sheets: run.sheets, up: run.up }
+  }
+
+  format = plan.signature(sheet).format
+  Run { sheets: press_run(plan, format), up: plan.copies_per_sheet(format) }
+}
+
 // How much the estimate rises if a black side of this sheet gets color. That may move a cover to
 // another press sheet.
 pub fn color_quote(plan: Plan, sheet: Int) -> Int {

@@ -7,7 +7,7 @@ import ../rules/cover { flat_cover }
 import ../rules/folio { Folio }
 import ../rules/job { Job, most_pages }
 import ../rules/page_ranges
-import ../rules/plan { Plan, cover_sheet }
+import ../rules/plan { Plan }
 import ../rules/price
 import ../rules/shop { spoiled_sheets }
 import ../rules/words { dollars, inches, millimeters, sheet_name, side_name, width_by_height }
@@ -130,13 +130,7 @@ data Line {
 pub Line is fields.Fields
 
 fn line_for(plan: Plan, printed: PressSide) -> Line {
-  format = plan.signature(printed.sheet).format
-  (sheets, up) = if printed.sheet == cover_sheet and price.cover_run(plan) is some(run) {
-    (run.sheets, run.up)
-  } else {
-    (price.press_run(plan, format), plan.copies_per_sheet(format))
-  }
-
+  run = price.run_of(plan, printed.sheet)
   Line {
     side: "{sheet_name(printed.sheet)} {side_name(printed.sheet, printed.side).lower_ascii()}",
     pages: page_ranges.write(plan.folios(printed.pages)),
@@ -144,7 +138,7 @@ fn line_for(plan: Plan, printed: PressSide) -> Line {
     ordered: pages_or_dash(plan.folios(printed.ordered)),
     free: pages_or_dash(plan.folios(printed.free)),
     blanks: pages_or_dash(plan.folios(printed.blanks)),
-    run: "{sheets.with_commas()}, {up}-up",
+    run: "{run.sheets.with_commas()}, {run.up}-up",
   }
 }
 
