@@ -1,5 +1,5 @@
 import test_tabs { css, open_tab, role }
-import ./steps { enter, figures }
+import ./steps { detail, enter, estimate, fact, figure, figures }
 
 with test_tabs
 
@@ -8,6 +8,8 @@ test "the summary gives the sample's figures" {
 
   // Paper is $489.75, black $458.40, color $511.20, folding $120 and staples $100.
   expect figures(tab) == ["4", "2", "2.8 mm", "3 of 8", "$1,679.35"]
+  expect tab.texts(css(".summary dt"))
+    == ["Signatures", "Added blanks", "Spine", "Color sides", "Estimate"]
   expect tab.texts(css(".summary .detail"))
     == ["3 × 16 + 1 × 8 pages", "Pages 53a–53b", "0.110 in", "Color adds $511.20", "$1.68 a copy"]
 }
@@ -15,19 +17,20 @@ test "the summary gives the sample's figures" {
 test "the summary shows a single blank, and says when there's none" {
   tab = open_tab("/")
   enter(tab, "Pages", "55")
-  expect figures(tab)[1] == "1" and tab.texts(css(".summary .detail"))[1] == "Page 54a"
+  expect figure(tab, "Added blanks") == "1" and detail(tab, "Added blanks") == "Page 54a"
   enter(tab, "Pages", "56")
-  expect figures(tab)[1] == "0" and tab.texts(css(".summary .detail"))[1] == "The sheets are full"
+  expect figure(tab, "Added blanks") == "0" and detail(tab, "Added blanks") == "The sheets are full"
 }
 
 test "the size, the paper and the press sheet change the signatures" {
   tab = open_tab("/")
   tab.type("Press sheet", "13 × 19 in")
-  expect figures(tab)[0] == "14"
+  expect figure(tab, "Signatures") == "14"
   tab.type("Page size", "Pocket, 4¼ × 5½ in")
-  expect figures(tab)[0] == "4"
+  expect figure(tab, "Signatures") == "4"
   tab.type("Paper", "65 lb card, 0.23 mm")
-  expect figures(tab)[..3] == ["7", "2", "6.44 mm"]
+  expect figure(tab, "Signatures") == "7" and figure(tab, "Added blanks") == "2"
+  expect figure(tab, "Spine") == "6.44 mm"
   expect tab.is_visible("It holds 16 pages, but this paper only folds to 8.")
 }
 
@@ -73,7 +76,7 @@ test "each binding shows the price that choosing it gives" {
   // Glued, the color is on three full sides, for $529.20, and the binding is $770.
   expect tab.texts(css(".binding .price")) == ["$1,679.35", "$2,367.35"]
   tab.click("Glued")
-  expect figures(tab)[4] == "$2,367.35"
+  expect estimate(tab) == "$2,367.35"
 }
 
 test "a book that no binding holds gets no estimate" {
@@ -88,7 +91,7 @@ test "a page count that's out of range changes nothing" {
   tab = open_tab("/")
   for typed in ["0", "641", "", "12.5"] {
     enter(tab, "Pages", typed)
-    expect figures(tab)[2] == "2.8 mm" and not tab.is_visible(copies_range)
+    expect figure(tab, "Spine") == "2.8 mm" and not tab.is_visible(copies_range)
   }
 }
 
@@ -96,7 +99,7 @@ test "a number of copies that's out of range changes nothing" {
   tab = open_tab("/")
   for typed in ["0", "49", "100001", ""] {
     enter(tab, "Copies", typed)
-    expect figures(tab)[4] == "$1,679.35"
+    expect estimate(tab) == "$1,679.35"
   }
 }
 
@@ -106,7 +109,7 @@ test "too few copies or too many are answered with the range" {
   tab = open_tab("/")
   for typed in ["25", "100001"] {
     enter(tab, "Copies", typed)
-    expect tab.is_visible(copies_range) and figures(tab)[4] == "$1,679.35"
+    expect tab.is_visible(copies_range) and estimate(tab) == "$1,679.35"
   }
 }
 
@@ -121,7 +124,7 @@ test "whatever is typed for copies is either ordered, or refused with the range"
     tab = open_tab("/")
     tab.type("Copies", typed)
     tab.click("Job ticket")
-    expect tab.texts(css(".specification dd"))[0] == (ordered else 1000).with_commas()
+    expect fact(tab, "Copies") == (ordered else 1000).with_commas()
     expect tab.is_visible(copies_range) == (ordered is none)
     expect tab.is_disabled("Undo") == (ordered is none)
     tab.close()
@@ -167,7 +170,7 @@ test "a job with no name and no color outlasts a reload too" {
   enter(tab, "Job name", "")
   tab.click("Clear all color")
   tab.reload()
-  expect figures(tab)[3] == "0 of 8"
+  expect figure(tab, "Color sides") == "0 of 8"
 }
 
 test "a damaged link says so" {
@@ -219,12 +222,12 @@ test "changes can be undone and redone, and choosing the same thing again isn't 
   expect tab.is_disabled("Undo")
   tab.click("Clear all color")
   tab.click("Undo")
-  expect figures(tab)[3] == "3 of 8"
+  expect figure(tab, "Color sides") == "3 of 8"
   tab.click("Redo")
-  expect figures(tab)[3] == "0 of 8"
+  expect figure(tab, "Color sides") == "0 of 8"
   tab.press("ctrl+z")
   tab.reload()
-  expect figures(tab)[3] == "3 of 8"
+  expect figure(tab, "Color sides") == "3 of 8"
 }
 
 test "a change that's redone from the keyboard outlasts a reload" {
@@ -233,7 +236,7 @@ test "a change that's redone from the keyboard outlasts a reload" {
   tab.press("ctrl+z")
   tab.press("ctrl+shift+z")
   tab.reload()
-  expect figures(tab)[3] == "4 of 8"
+  expect figure(tab, "Color sides") == "4 of 8"
 }
 
 test "the arrow keys turn pages, but leave fields and tabs their own keys" {

@@ -1,6 +1,6 @@
 // With the basic cover a stapled book is its own, so its blanks go just before its last page.
 import test_tabs { BrowserTab, css, open_tab, wait }
-import ./steps { enter, figures }
+import ./steps { enter, estimate, fact, figure, lines }
 
 with test_tabs
 
@@ -14,7 +14,7 @@ fn offers_to_move_color(tab: BrowserTab) -> Bool { tab.screen().contains("Move t
 test "the sample ends with two blanks that face each other, and then page 54 alone" {
   tab = open_tab("/")
   expect first_sheet(tab) == ["1 4 5 8 49 52 53 54", "2 3 6 7 50 51 53a 53b"]
-  expect tab.is_visible("Page 54: Free color") and figures(tab)[4] == "$1,679.35"
+  expect tab.is_visible("Page 54: Free color") and estimate(tab) == "$1,679.35"
   tab.type("Spread", "27")
   wait(1s)
   expect tab.texts(css(".page:disabled .ink-blank .folio")) == ["53a", "53b"]
@@ -22,14 +22,17 @@ test "the sample ends with two blanks that face each other, and then page 54 alo
   wait(1s)
   expect tab.texts(css(".page .folio")) == ["54"] and tab.is_disabled("Next spread")
   tab.click("Job ticket")
-  expect tab.texts(css(".specification dd"))[1..3] == ["54 supplied, 56 bound", "Pages 53a–53b"]
+  expect fact(tab, "Pages") == "54 supplied, 56 bound"
+  expect fact(tab, "Added blanks") == "Pages 53a–53b"
 }
 
 test "both covers share a color side, and a glued book keeps its blanks at the back" {
   tab = open_tab("/")
   expect offers_to_move_color(tab)
   enter(tab, "Color pages", "1, 54")
-  expect figures(tab)[3..] == ["1 of 8", "$1,344.55"] and not offers_to_move_color(tab)
+  expect figure(tab, "Color sides") == "1 of 8"
+    and estimate(tab) == "$1,344.55"
+    and not offers_to_move_color(tab)
   expect tab.texts(css(".binding .price")) == ["$1,344.55", "$2,172.95"]
   tab.click("Glued")
   expect tab.texts(css(".binding .price")) == ["$1,344.55", "$2,172.95"]
@@ -41,9 +44,10 @@ test "an old link's color on a blank's former number is still past the last page
     "/?name=&pages=30&copies=2000&color=1,30-31&size=letter&paper=gloss_80&sheet=standard&binding=stapled&leftovers=fewest_blanks&placement=last"
   )
   tab.click("Job ticket")
-  expect figures(tab)[4] == "$1,249.25"
-  expect tab.texts(css(".specification dd"))[2] == "Pages 29a–29b"
-  expect tab.texts(css(".color-facts dd")) == ["Pages 1, 30", "Pages 4–5, 8, 25, 28–29"]
+  expect estimate(tab) == "$1,249.25"
+  expect fact(tab, "Added blanks") == "Pages 29a–29b"
+  expect fact(tab, "Color ordered") == "Pages 1, 30"
+  expect fact(tab, "Color at no extra cost") == "Pages 4–5, 8, 25, 28–29"
   expect tab.is_visible("Past the last page, and not counted: 31.")
 }
 
@@ -52,11 +56,12 @@ test "seven blanks all go before the back cover, and none of them is free" {
   enter(tab, "Pages", "41")
   enter(tab, "Color pages", "1, 41")
   tab.type("Leftover pages", "All on one sheet")
-  expect figures(tab)[1] == "7" and tab.is_visible("Pages 40a–40g")
-  expect first_sheet(tab)[0] == "1 4 5 8 40a 40d 40e 41" and figures(tab)[4] == "$1,131.31"
+  expect figure(tab, "Added blanks") == "7" and tab.is_visible("Pages 40a–40g")
+  expect first_sheet(tab)[0] == "1 4 5 8 40a 40d 40e 41" and estimate(tab) == "$1,131.31"
   tab.click("Job ticket")
-  expect tab.texts(css("tbody tr:first-child span"))[1..6]
-    == ["1, 4–5, 8, 40a, 40d–40e, 41", "Full color", "1, 41", "4–5, 8", "40a, 40d–40e"]
+  expect lines(tab)[0].starts_with(
+    "Sheet 1 front | 1, 4–5, 8, 40a, 40d–40e, 41 | Full color | 1, 41 | 4–5, 8 | 40a, 40d–40e |"
+  )
 }
 
 test "no tip moves a picture onto the back cover" {
@@ -88,7 +93,7 @@ test "a click on the back cover orders color by its own number, wherever it's dr
   tab.click("Undo")
   tab.click("Color 7 free pages")
   tab.reload()
-  expect tab.value("Color pages") == "1, 4–5, 8, 49, 52–54" and figures(tab)[4] == "$1,344.55"
+  expect tab.value("Color pages") == "1, 4–5, 8, 49, 52–54" and estimate(tab) == "$1,344.55"
 }
 
 test "the booklet opens at a page or a blank by its name" {

@@ -1,6 +1,6 @@
 // The estimator chooses where the added blanks go.
 import test_tabs { BrowserTab, css, open_tab }
-import ./steps { enter, figures, lines, open_pages }
+import ./steps { detail, enter, estimate, fact, figure, figures, lines, open_pages }
 
 with test_tabs
 
@@ -20,7 +20,7 @@ fn blanks_after(page: Str, pages: Str = "54") -> BrowserTab {
   tab
 }
 
-fn blanks(tab: BrowserTab) -> Text { tab.texts(css(".summary .detail"))[1] }
+fn blanks(tab: BrowserTab) -> Text { detail(tab, "Added blanks") }
 
 fn note(tab: BrowserTab) -> Text { tab.texts(css("#blanks-note")).join("") }
 
@@ -50,7 +50,7 @@ test "the sheets and the ticket go by where the pages fall" {
   expect tab.is_visible("Pages 17–20, 20a–20b, 21–22, 31–38")
   expect tab.texts(css(".flat .ink-blank .folio")) == ["20a", "20b"]
   tab.click("Job ticket")
-  expect tab.texts(css(".specification dd"))[2] == "Pages 20a–20b"
+  expect fact(tab, "Added blanks") == "Pages 20a–20b"
   expect lines(tab)[4..] == [
     "Sheet 3 front | 17, 20, 20a, 22, 31, 34–35, 38 | Black | – | – | 20a | 1,150, 1-up",
     "Sheet 3 back | 18–19, 20b, 21, 32–33, 36–37 | Black | – | – | 20b | 1,150, 1-up",
@@ -62,30 +62,32 @@ test "the sheets and the ticket go by where the pages fall" {
 test "a tip leaves the blanks where they were put" {
   tab = blanks_after("20")
   tab.click("Save $176.40: Move the color on page 11 to page 8")
-  expect figures(tab)[4] == "$1,502.95"
+  expect estimate(tab) == "$1,502.95"
   expect tab.value(field) == "20" and blanks(tab) == "Pages 20a–20b"
 }
 
 test "moving a glued book's blanks can save a color side, and after its last page they're numbered" {
   tab = open_tab("/")
   tab.click("Glued")
-  expect tab.value(field) == "" and blanks(tab) == "Pages 55–56" and figures(tab)[4] == "$2,367.35"
+  expect tab.value(field) == "" and blanks(tab) == "Pages 55–56" and estimate(tab) == "$2,367.35"
   enter(tab, field, "8")
-  expect blanks(tab) == "Pages 8a–8b" and figures(tab)[3..] == ["2 of 8", "$2,190.95"]
+  expect blanks(tab) == "Pages 8a–8b"
+    and figure(tab, "Color sides") == "2 of 8"
+    and estimate(tab) == "$2,190.95"
   expect tab.texts(css(".binding .price"))[1] == "$2,190.95" and tab.is_visible("of 54")
   tab.click("Job ticket")
   expect lines(tab)[0]
     .starts_with("Sheet 1 front | 1, 4–5, 8, 8a, 10–11, 14 | Full color | 1, 4, 11 |")
   enter(tab, field, "54")
-  expect blanks(tab) == "Pages 55–56" and figures(tab)[4] == "$2,367.35"
+  expect blanks(tab) == "Pages 55–56" and estimate(tab) == "$2,367.35"
 }
 
 test "three blanks make page 11 a left page, and part a color spread" {
   tab = blanks_after("", pages: "53")
   tab.type("Cover", "65 lb card, 0.23 mm")
-  expect figures(tab)[4] == "$1,828.79"
+  expect estimate(tab) == "$1,828.79"
   enter(tab, field, "10")
-  expect blanks(tab) == "Pages 10a–10c" and figures(tab)[4] == "$1,987.19"
+  expect blanks(tab) == "Pages 10a–10c" and estimate(tab) == "$1,987.19"
   expect notes(tab) == [sides_change, parted]
   expect spread_at(tab, "11") == "11 12" and tab.texts(css(".page.left .folio")) == ["11"]
   expect spread_at(tab, "53") == "53 C3"
@@ -103,12 +105,12 @@ test "a side that the blanks fill isn't printed" {
     "Sheet 4 front | 25, 25c | Black | – | – | 25c | 400, 4-up",
     "Sheet 4 back | 25a–25b | Not printed | – | – | 25a–25b | 400, 4-up",
   ]
-  expect figures(tab)[4] == "$1,788.09"
+  expect estimate(tab) == "$1,788.09"
 }
 
 test "a book that needs no blanks keeps the number, which changes nothing" {
   tab = blanks_after("20", pages: "48")
-  expect blanks(tab) == "The sheets are full" and figures(tab)[4] == "$1,484.11"
+  expect blanks(tab) == "The sheets are full" and estimate(tab) == "$1,484.11"
   expect spread_at(tab, "20") == "20 21" and tab.value(field) == "20" and note(tab) == ""
   shown = tab.texts(css("main"))
   enter(tab, field, "")
@@ -201,12 +203,12 @@ test "a number past the last page is kept and flagged, until the book grows" {
   tab = blanks_after("60")
   tab.click("Job ticket")
   expect note(tab) == warning and tab.texts(css(".ticket .warning")) == [warning]
-  expect blanks(tab) == "Pages 53a–53b" and figures(tab)[4] == "$1,679.35"
+  expect blanks(tab) == "Pages 53a–53b" and estimate(tab) == "$1,679.35"
   enter(tab, "Pages", "56")
   expect note(tab) == warning
   enter(tab, "Pages", "62")
   expect note(tab) == "" and tab.count(css(".warning")) == 0
-  expect blanks(tab) == "Pages 60a–60b" and figures(tab)[4] == "$1,769.08"
+  expect blanks(tab) == "Pages 60a–60b" and estimate(tab) == "$1,769.08"
 }
 
 test "a number past the last page is flagged even when no binding holds the book" {
@@ -246,7 +248,7 @@ fn notes(tab: BrowserTab) -> List<Text> {
 
 test "blanks go inside a color spread if they're asked to, with a warning" {
   tab = blanks_after("28")
-  expect blanks(tab) == "Pages 28a–28b" and figures(tab)[4] == "$1,837.75"
+  expect blanks(tab) == "Pages 28a–28b" and estimate(tab) == "$1,837.75"
   expect notes(tab) == [parted]
   tab.click("Page 29: Color")
   expect notes(tab).is_empty() and notes(blanks_after("29")).is_empty()
@@ -255,11 +257,11 @@ test "blanks go inside a color spread if they're asked to, with a warning" {
 test "the warning names the first spread that's parted, counts the rest, and stays beside a note" {
   tab = blanks_after("10", pages: "53")
   tab.type("Cover", "65 lb card, 0.23 mm")
-  expect figures(tab)[4] == "$1,987.19" and notes(tab) == [sides_change, parted]
+  expect estimate(tab) == "$1,987.19" and notes(tab) == [sides_change, parted]
   enter(tab, "Color pages", "1, 4, 11, 28-29, 40-41")
   expect notes(tab)[1] == "Color pages 28 and 29 no longer face each other, nor does 1 more pair."
   enter(tab, "Color pages", "1, 4, 11, 28-29, 40-41, 44-45")
-  expect figures(tab)[4] == "$2,163.59"
+  expect estimate(tab) == "$2,163.59"
   enter(tab, field, "0")
   expect tab.is_visible(range)
   expect notes(tab)

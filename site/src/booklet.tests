@@ -1,5 +1,5 @@
 import test_tabs { css, open_tab, wait }
-import ./steps { enter, figures }
+import ./steps { enter, estimate, figure }
 
 with test_tabs
 
@@ -63,11 +63,13 @@ test "the book can shrink while a leaf is in the air" {
 test "color costs what its caption said" {
   tab = open_tab("/")
   tab.click("Color on open page 5")
-  expect tab.is_visible("Page 5 is in color") and figures(tab)[4] == "$1,679.35"
+  expect tab.is_visible("Page 5 is in color") and estimate(tab) == "$1,679.35"
   tab.click("Page 6: Black only")
-  expect tab.is_visible("Page 6 is in color") and figures(tab)[3..] == ["4 of 8", "$1,855.75"]
+  expect tab.is_visible("Page 6 is in color")
+    and figure(tab, "Color sides") == "4 of 8"
+    and estimate(tab) == "$1,855.75"
   tab.click("Page 6: Color")
-  expect figures(tab)[4] == "$1,679.35"
+  expect estimate(tab) == "$1,679.35"
 }
 
 test "the map has every page once, and shows the blanks" {

@@ -1,6 +1,6 @@
 import test_tabs { css, open_tab }
 import ./rules/job { Job }
-import ./steps { enter, figures }
+import ./steps { enter, estimate, figure }
 
 with test_tabs
 
@@ -9,7 +9,7 @@ test "typed pages are tidied and ordered in color" {
   enter(tab, "Color pages", "30 26-27")
   expect tab.value("Color pages") == "26–27, 30"
   expect tab.texts(css(".tiles .ink-color")) == ["26", "27", "30"]
-  expect tab.texts(css(".tiles .ink-free")) == ["31"] and figures(tab)[3] == "1 of 8"
+  expect tab.texts(css(".tiles .ink-free")) == ["31"] and figure(tab, "Color sides") == "1 of 8"
 }
 
 test "a mistake stays to be corrected, until a page is clicked" {
@@ -17,7 +17,7 @@ test "a mistake stays to be corrected, until a page is clicked" {
   message = "“9-3” isn’t a page or a range from 1 to 640, so nothing has changed."
   enter(tab, "Color pages", "2, 9-3")
   expect tab.is_visible(message) and tab.value("Color pages") == "2, 9-3"
-  expect figures(tab)[3] == "3 of 8"
+  expect figure(tab, "Color sides") == "3 of 8"
   tab.click("Page 5: Free color")
   expect not tab.is_visible(message) and tab.value("Color pages") == "1, 4–5, 11, 28–29"
 }
@@ -56,18 +56,18 @@ test "color that's past the end is set aside, and comes back with its pages" {
   tab = open_tab("/")
   enter(tab, "Pages", "10")
   expect tab.is_visible("Past the last page, and not counted: 11, 28–29.")
-  expect figures(tab)[3] == "1 of 4"
+  expect figure(tab, "Color sides") == "1 of 4"
   enter(tab, "Pages", "54")
-  expect figures(tab)[3] == "3 of 8"
+  expect figure(tab, "Color sides") == "3 of 8"
 }
 
 test "taking every free page costs nothing, and clearing the color saves all of its price" {
   tab = open_tab("/")
   tab.click("Color 15 free pages")
-  expect tab.count(css(".tiles .ink-color")) == 20 and figures(tab)[4] == "$1,679.35"
-  expect tab.is_disabled("No free pages") and figures(tab)[3] == "3 of 8"
+  expect tab.count(css(".tiles .ink-color")) == 20 and estimate(tab) == "$1,679.35"
+  expect tab.is_disabled("No free pages") and figure(tab, "Color sides") == "3 of 8"
   tab.click("Clear all color")
-  expect figures(tab)[3..] == ["0 of 8", "$1,168.15"]
+  expect figure(tab, "Color sides") == "0 of 8" and estimate(tab) == "$1,168.15"
 }
 
 test "color on the last page counts, and taking the free pages keeps what's set aside" {
@@ -81,7 +81,9 @@ test "color on the last page counts, and taking the free pages keeps what's set 
 test "following a tip saves what its button says" {
   tab = open_tab("/")
   tab.click("Save $176.40: Move the color on page 11 to page 8")
-  expect figures(tab)[3..] == ["2 of 8", "$1,502.95"] and tab.is_visible("Page 8 is in color")
+  expect figure(tab, "Color sides") == "2 of 8"
+    and estimate(tab) == "$1,502.95"
+    and tab.is_visible("Page 8 is in color")
   expect tab.value("Color pages") == "1, 4, 8, 28–29"
 }
 
@@ -125,11 +127,11 @@ test "a tip that lets the chosen binding fit again says so, and is priced in it"
   tab = open_tab(
     "/?name=&pages=82&copies=100000&color=&size=digest&paper=uncoated_50&sheet=large&binding=stapled&leftovers=one_sheet&placement=last"
   )
-  expect figures(tab)[4] == "$82,272.20"
+  expect estimate(tab) == "$82,272.20"
   tab.click(
     "Save $42,335.96: Split the leftover pages over smaller sheets, with 2 blanks, and have it stapled"
   )
-  expect figures(tab)[1] == "2" and figures(tab)[4] == "$39,936.24"
+  expect figure(tab, "Added blanks") == "2" and estimate(tab) == "$39,936.24"
   expect tab.texts(css(".binding[aria-pressed=true] strong")) == ["Stapled"]
 }
 
@@ -159,9 +161,9 @@ test "any job's best tip saves what its button says, and keeps the customer's ch
   )
   button = css(".tip:nth-of-type(1) button")
   [label] = tab.texts(button) else return
-  before = cents(figures(tab)[4])
+  before = cents(estimate(tab))
   tab.click(button)
-  expect cents(figures(tab)[4]) == before - cents(label)
+  expect cents(estimate(tab)) == before - cents(label)
   for choice in kept { expect tab.address().contains("&{choice}&") }
 }
 
@@ -171,7 +173,7 @@ test "a tip that would put blanks inside a color spread gives way to the next be
   tab = open_tab("/")
   enter(tab, "Pages", "60")
   enter(tab, "Blanks after page", "28")
-  expect figures(tab)[4] == "$2,006.14"
+  expect estimate(tab) == "$2,006.14"
   expect tab.texts(css(".tip span")) == [
     "Move the color on page 11 to page 8",
     "Put the leftover pages on the outside",
@@ -187,7 +189,7 @@ test "no tip puts blanks between the last inside page and C3, when both are in c
   enter(tab, "Pages", "60")
   tab.type("Cover", "65 lb card, 0.23 mm")
   enter(tab, "Color pages", "1, 4, 11, 28-29, 60, C3")
-  expect figures(tab)[4] == "$2,230.28" and not tab.is_visible(one_sheet)
+  expect estimate(tab) == "$2,230.28" and not tab.is_visible(one_sheet)
   tab.click("Page C3: Color")
-  expect figures(tab)[4] == "$2,155.58" and tab.is_visible(one_sheet)
+  expect estimate(tab) == "$2,155.58" and tab.is_visible(one_sheet)
 }

@@ -1,6 +1,6 @@
 // A separate cover, on heavier paper.
-import test_tabs { BrowserTab, css, open_tab, wait }
-import ./steps { enter, figures, lines, open_pages }
+import test_tabs { BrowserTab, css, open_tab }
+import ./steps { enter, estimate, fact, figure, figures, lines, open_pages }
 
 with test_tabs
 
@@ -15,49 +15,41 @@ pub fn carded() -> BrowserTab {
   tab
 }
 
-fn facts(tab: BrowserTab, list: Str) -> List<Text> {
-  texts = tab.texts(css(".{list} dd"))
-  List.filled_by(texts.size, i => "{tab.texts(css(".{list} dt"))[i]}: {texts[i]}")
-}
-
 test "a card cover counts in the spine, the color and the estimate, but isn't a signature" {
   tab = carded()
   expect figures(tab) == ["4", "2", "3.26 mm", "4 of 10", "$1,903.49"]
-  expect tab.texts(css(".summary .detail"))[..4]
-    == ["3 × 16 + 1 × 8 pages", "Pages 55–56", "0.128 in", "Color adds $585.90"]
+  expect tab.texts(css(".summary .detail"))
+    == ["3 × 16 + 1 × 8 pages", "Pages 55–56", "0.128 in", "Color adds $585.90", "$1.90 a copy"]
   tab.click("Save $176.40: Move the color on page 11 to page 8")
-  expect figures(tab)[4] == "$1,727.09" and tab.value("Cover") == "card_65"
+  expect estimate(tab) == "$1,727.09" and tab.value("Cover") == "card_65"
   expect tab.value("Color pages") == "C1, 1, 4, 8, 28–29"
 }
 
 test "the ticket has the cover's paper, size, sheet, sides and cost" {
   tab = carded()
   tab.click("Job ticket")
-  expect facts(tab, "specification")[1] == "Pages: 54 supplied, 56 bound, plus C1–C4"
-  expect facts(tab, "specification")[7..] == [
-    "Spine: 3.26 mm (0.128 in), with the cover",
-    "Creep: Up to 1.53 mm",
-    "Cover paper: 65 lb card, 13 × 19 in",
-    "Cover size: 406.4 × 203.2 mm, flat and trimmed",
-    "Spine panel: None",
-  ]
+  expect fact(tab, "Pages") == "54 supplied, 56 bound, plus C1–C4"
+  expect fact(tab, "Spine") == "3.26 mm (0.128 in), with the cover"
+  expect fact(tab, "Creep") == "Up to 1.53 mm"
+  expect fact(tab, "Cover paper") == "65 lb card, 13 × 19 in"
+  expect fact(tab, "Cover size") == "406.4 × 203.2 mm, flat and trimmed"
+  expect fact(tab, "Spine panel") == "None"
   expect lines(tab)[..4] == [
     "Cover outside | C1, C4 | Full color | C1 | C4 | – | 1,150, 1-up",
     "Cover inside | C2–C3 | Black | – | – | – | 1,150, 1-up",
     "Sheet 1 front | 1, 4–5, 8, 49, 52–53, 56 | Full color | 1, 4 | 5, 8, 49, 52–53 | 56 | 1,150, 1-up",
     "Sheet 1 back | 2–3, 6–7, 50–51, 54–55 | Black | – | – | 55 | 1,150, 1-up",
   ]
-  expect tab.texts(css(".color-facts dd"))
-    == ["Pages C1, 1, 4, 11, 28–29", "Pages 5, 8, 10, 14–15, 25, 32, 42–43, 46–47, 49, 52–53, C4"]
-  expect facts(tab, "costs") == [
-    "Paper, 4,100 sheets: $489.75",
-    "Printing in black: $458.40",
-    "Adding color: $511.20",
-    "Folding: $120.00",
-    "Cover: $224.14",
-    "Stapling: $100.00",
-    "Estimate: $1,903.49",
-  ]
+  expect fact(tab, "Color ordered") == "Pages C1, 1, 4, 11, 28–29"
+  expect fact(tab, "Color at no extra cost")
+    == "Pages 5, 8, 10, 14–15, 25, 32, 42–43, 46–47, 49, 52–53, C4"
+  expect fact(tab, "Paper, 4,100 sheets") == "$489.75"
+  expect fact(tab, "Printing in black") == "$458.40"
+  expect fact(tab, "Adding color") == "$511.20"
+  expect fact(tab, "Folding") == "$120.00"
+  expect fact(tab, "Cover") == "$224.14"
+  expect fact(tab, "Stapling") == "$100.00"
+  expect fact(tab, "Estimate") == "$1,903.49"
 }
 
 test "a glued cover has a spine panel, and gluing no longer pays for the basic one" {
@@ -66,24 +58,26 @@ test "a glued cover has a spine panel, and gluing no longer pays for the basic o
   expect tab.texts(css(".binding .price")) == ["$1,903.49", "$2,291.49"]
   tab.click("Glued")
   tab.click("Job ticket")
-  expect figures(tab)[2] == "2.8 mm"
-  expect facts(tab, "specification")[10..]
-    == ["Cover size: 409.66 × 203.2 mm, flat and trimmed", "Spine panel: 3.26 mm"]
-  expect facts(tab, "costs")[4..] == ["Cover: $224.14", "Gluing: $470.00", "Estimate: $2,291.49"]
+  expect figure(tab, "Spine") == "2.8 mm"
+  expect fact(tab, "Cover size") == "409.66 × 203.2 mm, flat and trimmed"
+  expect fact(tab, "Spine panel") == "3.26 mm"
+  expect fact(tab, "Cover") == "$224.14"
+  expect fact(tab, "Gluing") == "$470.00"
+  expect fact(tab, "Estimate") == "$2,291.49"
 }
 
 test "a cover can make a book too thick to staple" {
   tab = open_tab("/")
   enter(tab, "Pages", "72")
   tab.type("Cover", "80 lb gloss cover, 0.2 mm")
-  expect figures(tab)[2] == "4.0 mm" and figures(tab)[4] == "$2,139.09"
+  expect figure(tab, "Spine") == "4.0 mm" and estimate(tab) == "$2,139.09"
   expect not tab.is_disabled("Stapled")
   tab.type("Cover", card)
   expect tab.is_disabled("Stapled") and tab.is_visible("Too thick: 4.06 mm, limit 4.0 mm")
   expect tab.is_visible("Can’t be stapled, so it’s glued")
-  expect figures(tab)[2] == "3.6 mm" and figures(tab)[4] == "$2,501.76"
+  expect figure(tab, "Spine") == "3.6 mm" and estimate(tab) == "$2,501.76"
   tab.click("Job ticket")
-  expect facts(tab, "specification").last() == "Spine panel: 4.06 mm"
+  expect fact(tab, "Spine panel") == "4.06 mm"
 }
 
 test "three blanks can move a cover to a larger press sheet" {
@@ -92,21 +86,22 @@ test "three blanks can move a cover to a larger press sheet" {
     "/?name=&pages=584&copies=200&color=C1&size=letter&paper=matte_100&cover=board_12&sheet=standard&binding=sewn&leftovers=fewest_blanks&placement=last"
   )
   tab.click("Job ticket")
-  expect facts(tab, "specification")[9..11]
-    == ["Cover paper: 12 pt board, 13 × 19 in", "Cover size: 476.2 × 279.4 mm, flat and trimmed"]
-  expect facts(tab, "costs")[4..6] == ["Cover: $153.18", "Sewing: $390.00"]
+  expect fact(tab, "Cover paper") == "12 pt board, 13 × 19 in"
+  expect fact(tab, "Cover size") == "476.2 × 279.4 mm, flat and trimmed"
+  expect fact(tab, "Cover") == "$153.18"
+  expect fact(tab, "Sewing") == "$390.00"
   enter(tab, "Pages", "585")
-  expect facts(tab, "specification")[9..11]
-    == ["Cover paper: 12 pt board, 19 × 25 in", "Cover size: 476.5 × 279.4 mm, flat and trimmed"]
-  expect figures(tab)[1] == "3" and facts(tab, "costs")[4] == "Cover: $246.75"
+  expect fact(tab, "Cover paper") == "12 pt board, 19 × 25 in"
+  expect fact(tab, "Cover size") == "476.5 × 279.4 mm, flat and trimmed"
+  expect figure(tab, "Added blanks") == "3" and fact(tab, "Cover") == "$246.75"
 }
 
 test "a link and undo keep the cover" {
   tab = carded()
   link = tab.address()
-  expect figures(open_tab(link))[4] == "$1,903.49"
+  expect estimate(open_tab(link)) == "$1,903.49"
   tab.type("Cover", "Basic")
-  expect figures(tab)[4] == "$1,679.35"
+  expect estimate(tab) == "$1,679.35"
   tab.click("Undo")
   expect tab.value("Cover") == "card_65" and tab.address() == link
 }
@@ -116,7 +111,7 @@ test "an old link opens with the basic cover, and one with an unknown cover is d
   link = "/?name=Old&pages=54&copies=1000&color=1,4,11,28-29&size=square&paper=gloss_80&sheet=standard&binding=stapled&leftovers=fewest_blanks&placement=last"
   tab = open_tab(link)
   expect tab.value("Job name") == "Old" and tab.value("Cover") == "basic"
-  expect figures(tab)[4] == "$1,679.35" and not tab.is_visible(warning)
+  expect estimate(tab) == "$1,679.35" and not tab.is_visible(warning)
   for cover in ["vellum", ""] { expect open_tab("{link}&cover={cover}").is_visible(warning) }
 }
 
@@ -126,12 +121,14 @@ test "with the basic cover, color on a cover page is kept, flagged and not count
   tab.reload()
   expect tab.value("Color pages") == "C1–C2, 1, 4, 11, 28–29, C3–C4"
   expect tab.is_visible(not_counted) and tab.is_visible("Pages 53a–53b")
-  expect figures(tab)[3..] == ["3 of 8", "$1,679.35"]
+  expect figure(tab, "Color sides") == "3 of 8" and estimate(tab) == "$1,679.35"
   tab.click("Job ticket")
   expect tab.is_visible(not_counted)
-  expect tab.texts(css(".color-facts dd"))[0] == "Pages 1, 4, 11, 28–29"
+  expect fact(tab, "Color ordered") == "Pages 1, 4, 11, 28–29"
   tab.type("Cover", card)
-  expect not tab.is_visible(not_counted) and figures(tab)[3..] == ["5 of 10", "$1,978.19"]
+  expect not tab.is_visible(not_counted)
+    and figure(tab, "Color sides") == "5 of 10"
+    and estimate(tab) == "$1,978.19"
 }
 
 test "color on the cover and color past the last page are both flagged" {
@@ -151,7 +148,7 @@ test "a list with C5, or a range from the cover to a number, orders nothing" {
     expect tab.is_visible(
       "“{bad}” isn’t a cover page or a range from C1 to C4, so nothing has changed."
     )
-    expect tab.is_disabled("Undo") and figures(tab)[4] == "$1,679.35"
+    expect tab.is_disabled("Undo") and estimate(tab) == "$1,679.35"
   }
 }
 
@@ -207,9 +204,11 @@ test "the map starts with the cover, whose sides have their own free pages" {
   }
 
   tab.click("Color 15 free pages")
-  expect tab.is_visible("Page C4: Color") and figures(tab)[4] == "$1,903.49"
+  expect tab.is_visible("Page C4: Color") and estimate(tab) == "$1,903.49"
   tab.click("Clear all color")
-  expect tab.value("Color pages") == "" and figures(tab)[3..] == ["0 of 10", "$1,317.59"]
+  expect tab.value("Color pages") == ""
+    and figure(tab, "Color sides") == "0 of 10"
+    and estimate(tab) == "$1,317.59"
 }
 
 test "color on a cover adds what was quoted, though it moves the cover to another sheet" {
@@ -217,19 +216,19 @@ test "color on a cover adds what was quoted, though it moves the cover to anothe
   enter(tab, "Pages", "48")
   tab.type("Cover", "12 pt board, 0.3 mm")
   tab.click("Job ticket")
-  expect facts(tab, "specification")[9] == "Cover paper: 12 pt board, 19 × 25 in"
+  expect fact(tab, "Cover paper") == "12 pt board, 19 × 25 in"
   expect lines(tab)[0].ends_with("| 484, 3-up")
-  expect facts(tab, "costs")[4] == "Cover: $180.30" and figures(tab)[4] == "$1,664.41"
+  expect fact(tab, "Cover") == "$180.30" and estimate(tab) == "$1,664.41"
 
   tab.click("Booklet and spine")
   enter(tab, "Open at page", "C1")
   expect tab.is_visible("Color on page C1 adds $75.00") and tab.is_visible("Cover, outside")
   tab.click("Color on open page C1")
-  expect figures(tab)[4] == "$1,739.41"
+  expect estimate(tab) == "$1,739.41"
   tab.click("Page C4: Free color")
-  expect figures(tab)[4] == "$1,739.41" and tab.is_visible("Color adds $604.20")
+  expect estimate(tab) == "$1,739.41" and tab.is_visible("Color adds $604.20")
   tab.click("Job ticket")
-  expect facts(tab, "specification")[9] == "Cover paper: 12 pt board, 13 × 19 in"
+  expect fact(tab, "Cover paper") == "12 pt board, 13 × 19 in"
 }
 
 test "the cover comes before sheet 1, and folds with C1 on top" {
@@ -244,7 +243,7 @@ test "the cover comes before sheet 1, and folds with C1 on top" {
   expect tab.texts(css(".about-cover"))
     == ["It’s 406.4 × 203.2 mm when trimmed, and runs 1-up on 13 × 19 in sheets of 65 lb card."]
   tab.click("Color on flat page C3")
-  expect figures(tab)[4] == "$1,978.19"
+  expect estimate(tab) == "$1,978.19"
   tab.type("Folds made", "1")
   expect tab.texts(css(".pile .folio")) == ["C1", "C4"]
   expect tab.is_visible("Folded, with page C1 on top. The inside pages go between C2 and C3")

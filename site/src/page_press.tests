@@ -1,6 +1,6 @@
 // Pressing a page ends an entry that's being typed, which can move the pages before the release.
 import test_tabs { BoundingBox, BrowserTab, css, open_tab, wait }
-import ./steps { enter, figures }
+import ./steps { enter, estimate, figure }
 
 with test_tabs
 
@@ -31,7 +31,7 @@ test "a page that's pressed in the map gets the color, though the blanks move un
   tab.type(blanks, "20")
   press_and_release(tab, "Page 24: Black only")
   expect tab.texts(css(".tiles .ink-blank")) == ["20a", "20b"]
-  expect tab.value("Color pages") == "1, 4, 11, 24, 28–29" and figures(tab)[4] == "$1,679.35"
+  expect tab.value("Color pages") == "1, 4, 11, 24, 28–29" and estimate(tab) == "$1,679.35"
   expect tab.value("Open at page") == "24"
 }
 
@@ -39,7 +39,7 @@ test "a page that's pressed in the map gets the color, though the book grows und
   tab = open_tab("/")
   tab.type("Pages", "56")
   press_and_release(tab, "Page 54: Free color")
-  expect tab.value("Color pages") == "1, 4, 11, 28–29, 54" and figures(tab)[4] == "$1,855.75"
+  expect tab.value("Color pages") == "1, 4, 11, 28–29, 54" and estimate(tab) == "$1,855.75"
 }
 
 test "an open page that's pressed gets the color, though it changes sides" {
@@ -49,7 +49,7 @@ test "an open page that's pressed gets the color, though it changes sides" {
   wait(1s)
   tab.type(blanks, "10")
   press_and_release(tab, "Color on open page 24")
-  expect tab.value("Color pages") == "1, 4, 11, 24, 28–29" and figures(tab)[4] == "$1,837.75"
+  expect tab.value("Color pages") == "1, 4, 11, 24, 28–29" and estimate(tab) == "$1,837.75"
 }
 
 test "an open page that's pressed gets the color, though the entry turns to another" {
@@ -96,7 +96,7 @@ test "a press on a blank that the entry fills isn't taken for one that was given
     tab.type("Pages", "56")
     press_at(tab, tab.bounding_box(blank))
     tab.pointer_up()
-    expect tab.value("Color pages") == "1, 4, 11, 28–29" and figures(tab)[1] == "0"
+    expect tab.value("Color pages") == "1, 4, 11, 28–29" and figure(tab, "Added blanks") == "0"
     tab.close()
   }
 }

@@ -1,12 +1,12 @@
 import test_tabs { BrowserTab, css, open_tab }
-import ./steps { enter, estimate, figures }
+import ./steps { column, enter, estimate, fact, figure, lines, warnings }
 
 with test_tabs
 
 test "the ticket lists each side, with its free pages and blanks" {
   tab = open_tab("/")
   tab.click("Job ticket")
-  expect tab.texts(css("tbody tr span")).chunks(7).map(cells => cells.join(" | ")) == [
+  expect lines(tab) == [
     "Sheet 1 front | 1, 4–5, 8, 49, 52–54 | Full color | 1, 4 | 5, 8, 49, 52–54 | – | 1,150, 1-up",
     "Sheet 1 back | 2–3, 6–7, 50–51, 53a–53b | Black | – | – | 53a–53b | 1,150, 1-up",
     "Sheet 2 front | 9, 12–13, 16, 41, 44–45, 48 | Black | – | – | – | 1,150, 1-up",
@@ -16,8 +16,9 @@ test "the ticket lists each side, with its free pages and blanks" {
     "Sheet 4 front | 25, 28–29, 32 | Full color | 28–29 | 25, 32 | – | 650, 2-up",
     "Sheet 4 back | 26–27, 30–31 | Black | – | – | – | 650, 2-up",
   ]
-  expect tab.texts(css(".color-facts dd"))
-    == ["Pages 1, 4, 11, 28–29", "Pages 5, 8, 10, 14–15, 25, 32, 42–43, 46–47, 49, 52–54"]
+  expect fact(tab, "Color ordered") == "Pages 1, 4, 11, 28–29"
+  expect fact(tab, "Color at no extra cost")
+    == "Pages 5, 8, 10, 14–15, 25, 32, 42–43, 46–47, 49, 52–54"
   expect tab.texts(css(".costs dd"))
     == ["$489.75", "$458.40", "$511.20", "$120.00", "$100.00", "$1,679.35"]
 }
@@ -39,18 +40,44 @@ test "each figure on the ticket is under its own name" {
   expect tab.is_visible("At sample rates. Each run includes 150 sheets for setting up.")
 }
 
+test "the facts and costs keep their order, and a separate cover adds its own" {
+  tab = open_tab("/")
+  tab.click("Job ticket")
+  enter(tab, "Pages", "64")
+  facts: List<Text> = [
+    "Copies", "Pages", "Added blanks", "Page size", "Paper", "Signatures", "Binding", "Spine",
+    "Creep",
+  ]
+  inside: List<Text> = ["Paper, 4,600 sheets", "Printing in black", "Adding color", "Folding"]
+  for (binding, with_basic, with_separate) in [
+    ("Stapled", "Stapling", "Stapling"), ("Glued", "Binding and cover", "Gluing"),
+    ("Sewn", "Binding and cover", "Sewing"),
+  ] {
+    tab.click(binding)
+    tab.type("Cover", "Basic")
+    expect tab.texts(css(".specification dt")) == facts
+    expect tab.texts(css(".costs dt")) == inside + [with_basic, "Estimate"]
+    tab.type("Cover", "65 lb card, 0.23 mm")
+    expect tab.texts(css(".specification dt"))
+      == facts + ["Cover paper", "Cover size", "Spine panel"]
+    expect tab.texts(css(".costs dt")) == inside + ["Cover", with_separate, "Estimate"]
+  }
+}
+
 test "the ticket tells the bindery how a stapled or a sewn book goes together" {
   tab = open_tab("/")
   tab.click("Job ticket")
   enter(tab, "Pages", "64")
-  expect tab.texts(css(".specification dd"))[6..]
-    == ["Stapled, nested with sheet 1 outside", "3.2 mm (0.126 in)", "Up to 1.5 mm"]
+  expect fact(tab, "Binding") == "Stapled, nested with sheet 1 outside"
+  expect fact(tab, "Spine") == "3.2 mm (0.126 in)"
+  expect fact(tab, "Creep") == "Up to 1.5 mm"
   tab.click("Sewn")
-  expect tab.texts(css(".specification dd"))[6..]
-    == ["Sewn, gathered with sheet 1 on top", "3.2 mm (0.126 in), plus the cover", "Up to 0.3 mm"]
+  expect fact(tab, "Binding") == "Sewn, gathered with sheet 1 on top"
+  expect fact(tab, "Spine") == "3.2 mm (0.126 in), plus the cover"
+  expect fact(tab, "Creep") == "Up to 0.3 mm"
 
   // Sewing is $420 to set up, and 95 cents a copy.
-  expect tab.is_visible("Binding and cover") and tab.texts(css(".costs dd"))[4] == "$1,370.00"
+  expect tab.is_visible("Binding and cover") and fact(tab, "Binding and cover") == "$1,370.00"
 }
 
 test "the ticket says when a side isn't printed, and when there's no color" {
@@ -59,9 +86,9 @@ test "the ticket says when a side isn't printed, and when there's no color" {
   enter(tab, "Pages", "65")
   tab.click("Glued")
   tab.click("Job ticket")
-  expect tab.texts(css("tbody tr:last-child span"))
-    == ["Sheet 5 back", "66–67", "Not printed", "–", "–", "66–67", "400, 4-up"]
-  expect tab.texts(css(".color-facts dd")) == ["None", "None"]
+  expect lines(tab).last() == "Sheet 5 back | 66–67 | Not printed | – | – | 66–67 | 400, 4-up"
+  expect fact(tab, "Color ordered") == "None"
+  expect fact(tab, "Color at no extra cost") == "None"
 }
 
 test "the ticket flags color that's past the last page" {
@@ -77,7 +104,7 @@ test "any page that's typed is either ordered on the ticket or flagged there" {
   for page in [1, 53, 54, 55, 56, 57, 640] {
     tab.type("Color pages", "{page}")
     tab.click("Job ticket")
-    expect (tab.texts(css(".color-facts dd"))[0] == "Page {page}") == (page <= 54)
+    expect (fact(tab, "Color ordered") == "Page {page}") == (page <= 54)
     expect tab.is_visible("Past the last page, and not counted: {page}.") == (page > 54)
     tab.click("Booklet and spine")
   }
@@ -103,16 +130,15 @@ test "the ticket names the binding that's used, and not the one that didn't fit"
   ]
 }
 
-fn warnings(tab: BrowserTab) -> List<Text> { tab.texts(css(".ticket > p")) }
-
 test "the ticket gives each entry that's refused, on paper too, until it's put right" {
   tab = open_tab("/")
   enter(tab, "Copies", "150000")
   enter(tab, "Blanks after page", "20a")
   tab.click("Job ticket")
   tab.set_printing(true)
-  expect tab.texts(css(".specification dd"))[..3]
-    == ["1,000", "54 supplied, 56 bound", "Pages 53a–53b"]
+  expect fact(tab, "Copies") == "1,000"
+  expect fact(tab, "Pages") == "54 supplied, 56 bound"
+  expect fact(tab, "Added blanks") == "Pages 53a–53b"
   expect warnings(tab) == [
     "“150000” was refused in Copies, so this ticket doesn’t use it.",
     "“20a” was refused in Blanks after page, so this ticket doesn’t use it.",
@@ -140,7 +166,7 @@ test "the ticket says when a binding is standing in, and for which" {
   tab = open_tab("/")
   tab.click("Job ticket")
   enter(tab, "Pages", "100")
-  expect tab.texts(css(".costs dd")).last() == "$3,186.40"
+  expect fact(tab, "Estimate") == "$3,186.40"
   expect warnings(tab) == ["Can’t be stapled, so it’s glued."]
   tab.click("Glued")
   expect warnings(tab).is_empty()
@@ -218,7 +244,7 @@ test "thread stands in when a book is too thick to glue, and the form and the ti
   tab.click("Glued")
   tab.type("Paper", "65 lb card, 0.23 mm")
   enter(tab, "Pages", "400")
-  expect figures(tab)[2] == "46.0 mm" and estimate(tab) == "$15,039.21"
+  expect figure(tab, "Spine") == "46.0 mm" and estimate(tab) == "$15,039.21"
   expect tab.texts(css("#about-glued")) == ["Too thick: 46.0 mm, limit 40.0 mm"]
   expect tab.texts(css(".stand-in")) == ["Can’t be glued, so it’s sewn"]
   expect warnings(tab) == ["Can’t be glued, so it’s sewn."]
@@ -277,10 +303,10 @@ test "on 100 lb matte the sample is glued, and priced at that paper's rate" {
   tab.click("Job ticket")
   tab.type("Paper", "100 lb matte, 0.15 mm")
   expect tab.is_visible("Too thick: 4.2 mm, limit 4.0 mm")
-  facts = tab.texts(css(".specification dd"))
-  expect facts[2] == "Pages 55–56" and facts[6] == "Glued, gathered with sheet 1 on top"
-  costs = tab.texts(css(".costs dd"))
-  expect tab.is_visible("Paper, 4,100 sheets") and costs[0] == "$638.81" and costs[5] == "$2,516.41"
+  expect fact(tab, "Added blanks") == "Pages 55–56"
+  expect fact(tab, "Binding") == "Glued, gathered with sheet 1 on top"
+  expect fact(tab, "Paper, 4,100 sheets") == "$638.81"
+  expect fact(tab, "Estimate") == "$2,516.41"
 }
 
 test "midway puts the leftover pages inside the only full signature" {
@@ -289,9 +315,9 @@ test "midway puts the leftover pages inside the only full signature" {
   enter(tab, "Color pages", "1, 20")
   tab.type("Put them", "Midway")
   tab.click("Job ticket")
-  expect tab.texts(css("tbody tr span")).chunks(7).map(cells => cells[1])
+  expect column(tab, "Pages on it")
     == ["1, 4–5, 8, 13, 16–17, 20", "2–3, 6–7, 14–15, 18–19", "9, 12", "10–11"]
-  expect tab.texts(css(".costs dd")).last() == "$738.75"
+  expect fact(tab, "Estimate") == "$738.75"
 }
 
 test "the ticket orders no more paper than the signatures need" {
@@ -301,7 +327,7 @@ test "the ticket orders no more paper than the signatures need" {
   enter(tab, "Copies", "10000")
 
   // Seven signatures of eight pages are each printed two to a sheet.
-  expect tab.texts(css("tbody tr:last-child span")).last() == "5,150, 2-up"
+  expect column(tab, "Press run").last() == "5,150, 2-up"
   expect tab.is_visible("Paper, 36,050 sheets")
 }
 

@@ -1,9 +1,9 @@
 import test_tabs { BrowserTab, css, open_tab }
-import ./steps { enter, figures }
+import ./steps { enter, estimate, figures, warnings }
 
 with test_tabs
 
-fn shown(tab: BrowserTab, field: Str) -> (Text, Text) { (tab.value(field), figures(tab)[4]) }
+fn shown(tab: BrowserTab, field: Str) -> (Text, Text) { (tab.value(field), estimate(tab)) }
 
 test "Ctrl+Z undoes a color list that has just been entered, and Ctrl+Shift+Z redoes it" {
   tab = open_tab("/")
@@ -30,7 +30,7 @@ test "while something is being typed, the keys change only that" {
   tab = open_tab("/")
   enter(tab, "Pages", "60")
   enter(tab, "Copies", "250")
-  price = figures(tab)[4]
+  price = estimate(tab)
   tab.press("0")
   for _ in 0..3 {
     tab.press("ctrl+z")
@@ -53,7 +53,7 @@ test "an undo of another change leaves no refused entry in its field" {
   expect ["Copies", "Blanks after page", "Color pages"].map(field => tab.value(field))
     == ["1000", "", "1, 4, 11, 28–29"]
   tab.click("Job ticket")
-  expect tab.count(css(".job-form .danger")) == 0 and tab.count(css(".ticket > p")) == 0
+  expect tab.count(css(".job-form .danger")) == 0 and warnings(tab).is_empty()
 }
 
 test "Ctrl+Z takes a refusal's message away with its entry, straight after another entry too" {
@@ -78,7 +78,7 @@ test "a refused entry that Ctrl+Z brings back is refused again when its field is
     expect tab.value(field) == "150000"
   }
 
-  expect tab.count(css(".job-form .danger")) == 2 and tab.count(css(".ticket > p")) == 2
+  expect tab.count(css(".job-form .danger")) == 2 and warnings(tab).size == 2
 }
 
 test "Ctrl+Z in the booklet's own field doesn't reach the text of one of the job's" {
