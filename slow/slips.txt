@@ -240,7 +240,7 @@ A link forgets where the blanks go
 address.stet
 - &blanks_after={job.blanks_after_text()}
 + &blanks_after=
-test site/src/blanks.tests --only "a link keeps"
+test site/src/links.tests --only "a link keeps"
 
 # These are about presses, color spreads, the ticket's warnings and undo.
 

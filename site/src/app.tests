@@ -1,5 +1,5 @@
 import test_tabs { css, open_tab, role }
-import ./steps { detail, enter, estimate, fact, figure, figures }
+import ./steps { blanks, enter, estimate, fact, figure, figures }
 
 with test_tabs
 
@@ -17,9 +17,9 @@ test "the summary gives the sample's figures" {
 test "the summary shows a single blank, and says when there's none" {
   tab = open_tab("/")
   enter(tab, "Pages", "55")
-  expect figure(tab, "Added blanks") == "1" and detail(tab, "Added blanks") == "Page 54a"
+  expect figure(tab, "Added blanks") == "1" and blanks(tab) == "Page 54a"
   enter(tab, "Pages", "56")
-  expect figure(tab, "Added blanks") == "0" and detail(tab, "Added blanks") == "The sheets are full"
+  expect figure(tab, "Added blanks") == "0" and blanks(tab) == "The sheets are full"
 }
 
 test "the size, the paper and the press sheet change the signatures" {
@@ -141,79 +141,6 @@ test "corrected copies end the refusal, and their field follows an undo" {
   enter(tab, "Copies", "25")
   tab.click("Redo")
   expect tab.value("Copies") == "250" and not tab.is_visible(copies_range)
-}
-
-test "every choice outlasts a reload, and travels in a link" {
-  tab = open_tab("/")
-  enter(tab, "Job name", "Nuts & bolts #2, 100%")
-  enter(tab, "Pages", "70")
-  enter(tab, "Copies", "300")
-  enter(tab, "Color pages", "2-3, 9")
-  tab.type("Page size", "A5, 148 × 210 mm")
-  tab.type("Paper", "100 lb matte, 0.15 mm")
-  tab.type("Press sheet", "19 × 25 in")
-  tab.type("Cover", "12 pt board, 0.3 mm")
-  tab.click("Sewn")
-  tab.type("Leftover pages", "All on one sheet")
-  tab.type("Put them", "Midway")
-  enter(tab, "Blanks after page", "33")
-  before = tab.texts(css("main"))
-  tab.reload()
-  expect tab.texts(css("main")) == before and tab.value("Job name") == "Nuts & bolts #2, 100%"
-  expect tab.value("Leftover pages") == "one_sheet"
-  tab.click("Copy link")
-  expect (tab.copied() else "").ends_with(tab.address())
-}
-
-test "a job with no name and no color outlasts a reload too" {
-  tab = open_tab("/")
-  enter(tab, "Job name", "")
-  tab.click("Clear all color")
-  tab.reload()
-  expect figure(tab, "Color sides") == "0 of 8"
-}
-
-test "a damaged link says so" {
-  tab = open_tab("/?name=Seeds&pages=9000")
-  expect tab.is_visible("That link is damaged, so this is the sample job.")
-    and tab.value("Pages") == "54"
-}
-
-test "a link that has lost its start is damaged too, but one that never had a job isn't" {
-  warning = "That link is damaged, so this is the sample job."
-  expect open_tab("/?pages=70&copies=300").is_visible(warning)
-  expect not open_tab("/").is_visible(warning) and not open_tab("/?from=mail").is_visible(warning)
-}
-
-test "a link with any one choice damaged isn't taken for a job" {
-  tab = open_tab("/")
-  enter(tab, "Pages", "70")
-  link = tab.address()
-  for field in [
-    "pages", "copies", "color", "blanks_after", "size", "paper", "cover", "sheet", "binding",
-    "leftovers", "placement",
-  ] {
-    opened = open_tab(link.replace("&{field}=", "&{field}=x"))
-    expect opened.is_visible("That link is damaged, so this is the sample job.")
-    expect opened.value("Pages") == "54"
-    opened.close()
-  }
-}
-
-test "a link is reported if a part that every link has is missing, or any one part is all that's left" {
-  set_time_limit(120s)
-  tab = open_tab("/")
-  enter(tab, "Pages", "70")
-  link = tab.address()
-  parts = link[2..].split('&').list()
-  for part in parts {
-    for query in [parts.filter(other => other != part).join("&"), part] {
-      opened = open_tab("/?{query}")
-      is_old_link = part is "cover=basic" | "blanks_after=" and query != part
-      expect opened.is_visible("That link is damaged, so this is the sample job.") != is_old_link
-      opened.close()
-    }
-  }
 }
 
 test "changes can be undone and redone, and choosing the same thing again isn't one" {

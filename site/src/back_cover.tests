@@ -39,18 +39,6 @@ test "both covers share a color side, and a glued book keeps its blanks at the b
   expect tab.is_visible("Pages 55–56") and tab.texts(css(".tiles .ink-color")) == ["1", "54"]
 }
 
-test "an old link's color on a blank's former number is still past the last page" {
-  tab = open_tab(
-    "/?name=&pages=30&copies=2000&color=1,30-31&size=letter&paper=gloss_80&sheet=standard&binding=stapled&leftovers=fewest_blanks&placement=last"
-  )
-  tab.click("Job ticket")
-  expect estimate(tab) == "$1,249.25"
-  expect fact(tab, "Added blanks") == "Pages 29a–29b"
-  expect fact(tab, "Color ordered") == "Pages 1, 30"
-  expect fact(tab, "Color at no extra cost") == "Pages 4–5, 8, 25, 28–29"
-  expect tab.is_visible("Past the last page, and not counted: 31.")
-}
-
 test "seven blanks all go before the back cover, and none of them is free" {
   tab = open_tab("/")
   enter(tab, "Pages", "41")

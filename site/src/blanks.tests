@@ -1,6 +1,8 @@
 // The estimator chooses where the added blanks go.
 import test_tabs { BrowserTab, css, open_tab }
-import ./steps { detail, enter, estimate, fact, figure, figures, lines, open_pages }
+import ./steps {
+  blanks, blanks_after, enter, estimate, fact, figure, figures, lines, link_with, open_pages,
+}
 
 with test_tabs
 
@@ -8,19 +10,6 @@ const field = "Blanks after page"
 const range = "Enter a page from 1 to 640."
 const sides_change = "With an odd number of blanks, later pages change sides, left for right."
 const parted = "Color pages 28 and 29 no longer face each other."
-const damaged = "That link is damaged, so this is the sample job."
-
-// The sample, as it was written before the blanks could be moved.
-const old_link = "/?name=Kiln%20%26%20Clay&pages=54&copies=1000&color=1,4,11,28-29&size=square&paper=gloss_80&cover=basic&sheet=standard&binding=stapled&leftovers=fewest_blanks&placement=last"
-
-fn blanks_after(page: Str, pages: Str = "54") -> BrowserTab {
-  tab = open_tab("/")
-  enter(tab, "Pages", pages)
-  enter(tab, field, page)
-  tab
-}
-
-fn blanks(tab: BrowserTab) -> Text { detail(tab, "Added blanks") }
 
 fn note(tab: BrowserTab) -> Text { tab.texts(css("#blanks-note")).join("") }
 
@@ -155,32 +144,6 @@ test "the open page stays open when the blanks move, and a blank gives way to th
   expect open_pages(tab) == "20 21"
 }
 
-test "a link keeps the number, even one that moves nothing, and an old link has none" {
-  opened = open_tab(blanks_after("20").address())
-  expect opened.value(field) == "20" and blanks(opened) == "Pages 20a–20b"
-  expect open_tab(blanks_after("640", pages: "48").address()).value(field) == "640"
-  before = open_tab(old_link)
-  expect before.value(field) == "" and blanks(before) == "Pages 53a–53b"
-  expect not before.is_visible(damaged) and before.count(css(".warning")) == 0
-}
-
-test "a link is damaged just when the field would refuse its number" {
-  set_time_limit(120s)
-  entries: List<(Text, Bool)> = [
-    ("0", false), ("1", true), ("640", true), ("641", false), ("2.5", false), ("20a", false),
-    ("C2", false), ("-1", false), ("020", true), (" 20 ", true), ("", true), ("2,0", false),
-    ("2e1", false),
-  ]
-  for (typed, is_taken) in entries {
-    tab = blanks_after(typed)
-    opened = open_tab("{old_link}&blanks_after={typed.replace(" ", "%20")}")
-    expect tab.is_visible(range) != is_taken and opened.is_visible(damaged) != is_taken
-    expect blanks(opened) == blanks(tab)
-    tab.close()
-    opened.close()
-  }
-}
-
 test "the note says that pages change sides only when the field has made them" {
   tab = blanks_after("20")
   expect note(tab) == ""
@@ -286,9 +249,9 @@ test "a warning is given just when two color pages that faced each other no long
   set_time_limit(120s)
   after = Int(pick) % (pages + 1) + 1
   colored = List.filled_by(pages, i => i + 1).filter(page => is_black.get(page - 1) != true)
-  tab = open_tab(
-    "/?name=&pages={pages}&copies=1000&color=C2,C3,{colored.map(page => "{page}").join(",")}&blanks_after={after}&size=square&paper=gloss_80&cover={if has_cover { "card_65" } else { "basic" }}&sheet=standard&binding=stapled&leftovers=fewest_blanks&placement=last"
-  )
+  color = "C2,C3,{colored.map(page => "{page}").join(",")}"
+  cover = if has_cover { "card_65" } else { "basic" }
+  tab = open_tab(link_with("pages={pages}&color={color}&blanks_after={after}&cover={cover}"))
 
   count = (4 - pages % 4) % 4
   back = if has_cover { pages } else { pages - 1 }
@@ -326,12 +289,12 @@ test "on a phone, neither a note nor a refusal moves what's under the field" {
   }
 }
 
-// Fifteen blanks, with the widest names that there are.
-const long_link = "/?name=&pages=625&copies=1000&color=1&blanks_after=100&size=digest&paper=gloss_60&cover=board_12&sheet=large&binding=sewn&leftovers=one_sheet&placement=last"
-
 test "the longest names of blanks fit the map on a phone" {
   set_time_limit(120s)
-  tab = open_tab(long_link)
+
+  // This has fifteen blanks, with the widest names that there are.
+  large_signatures = "size=digest&paper=gloss_60&sheet=large&binding=sewn&leftovers=one_sheet"
+  tab = open_tab(link_with("pages=625&blanks_after=100&color=1&cover=board_12&{large_signatures}"))
   tab.resize(360, 740)
   expect blanks(tab) == "Pages 100a–100o" and tab.count(css(".tiles .ink-blank")) == 15
   expect not tab.overflows_horizontally(css(".page-map"))

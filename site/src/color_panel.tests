@@ -1,6 +1,6 @@
 import test_tabs { css, open_tab }
 import ./rules/job { Job }
-import ./steps { enter, estimate, figure }
+import ./steps { enter, estimate, figure, link_with }
 
 with test_tabs
 
@@ -125,7 +125,9 @@ test "the chosen binding still comes back after a tip is followed" {
 test "a tip that lets the chosen binding fit again says so, and is priced in it" {
   // With 14 blanks this is too thick to staple, and with 2 it isn't.
   tab = open_tab(
-    "/?name=&pages=82&copies=100000&color=&size=digest&paper=uncoated_50&sheet=large&binding=stapled&leftovers=one_sheet&placement=last"
+    link_with(
+      "pages=82&copies=100000&color=&size=digest&paper=uncoated_50&sheet=large&leftovers=one_sheet"
+    )
   )
   expect estimate(tab) == "$82,272.20"
   tab.click(
@@ -148,7 +150,7 @@ test "any job's best tip saves what its button says, and keeps the customer's ch
   pages: ShortBook,
 ) {
   set_time_limit(120s)
-  kept = [
+  kept: List<Text> = [
     "pages={pages}",
     "copies={drawn.copies}",
     "size={drawn.size.name}",
@@ -156,9 +158,12 @@ test "any job's best tip saves what its button says, and keeps the customer's ch
     "cover={drawn.cover.name}",
     "binding={drawn.binding.name}",
   ]
-  tab = open_tab(
-    "/?name=&color=3-4&sheet={drawn.sheet.name}&leftovers={drawn.leftovers.name}&placement={drawn.placement.name}&{kept.join("&")}"
-  )
+  may_change: List<Text> = [
+    "sheet={drawn.sheet.name}",
+    "leftovers={drawn.leftovers.name}",
+    "placement={drawn.placement.name}",
+  ]
+  tab = open_tab(link_with("color=3-4&{(kept + may_change).join("&")}"))
   button = css(".tip:nth-of-type(1) button")
   [label] = tab.texts(button) else return
   before = cents(estimate(tab))

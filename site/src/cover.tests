@@ -1,19 +1,11 @@
 // A separate cover, on heavier paper.
-import test_tabs { BrowserTab, css, open_tab }
-import ./steps { enter, estimate, fact, figure, figures, lines, open_pages }
+import test_tabs { css, open_tab }
+import ./steps { carded, enter, estimate, fact, figure, figures, lines, link_with, open_pages }
 
 with test_tabs
 
 const not_counted = "No separate cover, so not counted: C1–C4."
 const card = "65 lb card, 0.23 mm"
-
-// The sample, with a card cover and color on C1 too.
-pub fn carded() -> BrowserTab {
-  tab = open_tab("/")
-  tab.type("Cover", card)
-  enter(tab, "Color pages", "C1, 1, 4, 11, 28-29")
-  tab
-}
 
 test "a card cover counts in the spine, the color and the estimate, but isn't a signature" {
   tab = carded()
@@ -83,7 +75,9 @@ test "a cover can make a book too thick to staple" {
 test "three blanks can move a cover to a larger press sheet" {
   set_time_limit(120s)
   tab = open_tab(
-    "/?name=&pages=584&copies=200&color=C1&size=letter&paper=matte_100&cover=board_12&sheet=standard&binding=sewn&leftovers=fewest_blanks&placement=last"
+    link_with(
+      "pages=584&copies=200&color=C1&size=letter&paper=matte_100&cover=board_12&binding=sewn"
+    )
   )
   tab.click("Job ticket")
   expect fact(tab, "Cover paper") == "12 pt board, 13 × 19 in"
@@ -94,25 +88,6 @@ test "three blanks can move a cover to a larger press sheet" {
   expect fact(tab, "Cover paper") == "12 pt board, 19 × 25 in"
   expect fact(tab, "Cover size") == "476.5 × 279.4 mm, flat and trimmed"
   expect figure(tab, "Added blanks") == "3" and fact(tab, "Cover") == "$246.75"
-}
-
-test "a link and undo keep the cover" {
-  tab = carded()
-  link = tab.address()
-  expect estimate(open_tab(link)) == "$1,903.49"
-  tab.type("Cover", "Basic")
-  expect estimate(tab) == "$1,679.35"
-  tab.click("Undo")
-  expect tab.value("Cover") == "card_65" and tab.address() == link
-}
-
-test "an old link opens with the basic cover, and one with an unknown cover is damaged" {
-  warning = "That link is damaged, so this is the sample job."
-  link = "/?name=Old&pages=54&copies=1000&color=1,4,11,28-29&size=square&paper=gloss_80&sheet=standard&binding=stapled&leftovers=fewest_blanks&placement=last"
-  tab = open_tab(link)
-  expect tab.value("Job name") == "Old" and tab.value("Cover") == "basic"
-  expect estimate(tab) == "$1,679.35" and not tab.is_visible(warning)
-  for cover in ["vellum", ""] { expect open_tab("{link}&cover={cover}").is_visible(warning) }
 }
 
 test "with the basic cover, color on a cover page is kept, flagged and not counted" {

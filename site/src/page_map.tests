@@ -1,13 +1,11 @@
 // These need a real layout, so they run in Chromium.
 import test_tabs { BoundingBox, BrowserTab, css, open_tab, wait }
-import ./steps { enter }
+import ./steps { enter, link_with }
 
 with test_tabs
 
 fn long_book() -> BrowserTab {
-  tab = open_tab(
-    "/?name=&pages=130&copies=1000&color=1,4,11,28-29&size=digest&paper=uncoated_50&sheet=full&binding=glued&leftovers=fewest_blanks&placement=last"
-  )
+  tab = open_tab(link_with("pages=130&size=digest&paper=uncoated_50&sheet=full&binding=glued"))
   tab.resize(1400, 900)
   tab
 }

@@ -1,6 +1,6 @@
 // Pressing a page ends an entry that's being typed, which can move the pages before the release.
 import test_tabs { BoundingBox, BrowserTab, css, open_tab, wait }
-import ./steps { enter, estimate, figure }
+import ./steps { enter, estimate, figure, link_with }
 
 with test_tabs
 
@@ -127,9 +127,7 @@ table Entry        | field: Str          | text: Str {
 
 // Types the entry, and then presses the page that's drawn this far from the end.
 fn check_a_press(drawing: Drawing, entry: Entry, binding: Str, open_at: Str, from_end: Int) {
-  tab = open_tab(
-    "/?name=&pages=53&copies=1000&color=&size=square&paper=gloss_80&sheet=standard&binding={binding}&leftovers=fewest_blanks&placement=last"
-  )
+  tab = open_tab(link_with("pages=53&color=&binding={binding}"))
   tab.set_frame_rate(4)
   tab.resize(1400, 1400)
   enter(tab, "Open at page", open_at)

@@ -1,9 +1,25 @@
 // Steps and questions that the page tests share.
-import test_tabs { BrowserTab, css, wait }
+import test_tabs { BrowserTab, css, open_tab, wait }
 
 pub fn enter(tab: BrowserTab, field: Str, text: Str) {
   tab.type(field, text)
   tab.press_in(field, "enter")
+}
+
+// The sample, with its blanks moved.
+pub fn blanks_after(page: Str, pages: Str = "54") -> BrowserTab {
+  tab = open_tab("/")
+  enter(tab, "Pages", pages)
+  enter(tab, "Blanks after page", page)
+  tab
+}
+
+// The sample, with a card cover and color on C1 too.
+pub fn carded() -> BrowserTab {
+  tab = open_tab("/")
+  tab.type("Cover", "65 lb card, 0.23 mm")
+  enter(tab, "Color pages", "C1, 1, 4, 11, 28-29")
+  tab
 }
 
 // The text that's under a heading, such as a <dd> under its <dt>.
@@ -22,6 +38,8 @@ pub fn figure(tab: BrowserTab, name: Str) -> Text {
 pub fn detail(tab: BrowserTab, name: Str) -> Text {
   under(name, tab.texts(css(".summary dt")), tab.texts(css(".summary .detail")))
 }
+
+pub fn blanks(tab: BrowserTab) -> Text { detail(tab, "Added blanks") }
 
 pub fn estimate(tab: BrowserTab) -> Text { figure(tab, "Estimate") }
 
@@ -45,4 +63,28 @@ pub fn column(tab: BrowserTab, name: Str) -> List<Text> {
 pub fn open_pages(tab: BrowserTab) -> Text {
   wait(1s)
   tab.texts(css(".page .folio")).join(" ")
+}
+
+// The sample job, as the page writes it in a link.
+const sample_link = "/?name=Kiln%20%26%20Clay&pages=54&copies=1000&color=1,4,11,28-29&blanks_after=&size=square&paper=gloss_80&cover=basic&sheet=standard&binding=stapled&leftovers=fewest_blanks&placement=last"
+
+// The sample's link, with changes such as "pages=30&color=1", and without the parts that are named.
+pub fn link_with(changes: Str, without: [Str] = []) -> Text {
+  var parts = parts_of(sample_link[2..])
+  for name, choice in parts_of(changes) {
+    if not parts.has(name) { panic("a link has no “{name}”") }
+    parts[name] = choice
+  }
+
+  parts.retain((name, _) => not without.has(name))
+  "/?{parts.map((name, choice) => "{name}={choice}").join("&")}"
+}
+
+fn parts_of(query: Str) -> Map<Text, Text> {
+  var parts = Map<Text, Text>()
+  for part in query.split('&') {
+    if part.cut('=') is (name, some(choice)) { parts[name] = choice }
+  }
+
+  parts
 }
