@@ -20,7 +20,7 @@ The map marks a side by its sheet's front
 views/page_map.stet
 - needs_color(plan, signature, side)
 + needs_color(plan, signature, :front)
-test site/src/booklet.tests --only "the map marks"
+test site/src/page_map.tests --only "the map marks"
 
 A shared sheet's run is rounded down
 rules/price.stet
@@ -70,7 +70,7 @@ Following a tip makes the stand-in the chosen binding
 views/tips.stet
 - applied_to(desk.current)
 + applied_to(desk.planned?.job else desk.current)
-test site/src/color_panel.tests
+test site/src/tips.tests --only "still comes back"
 
 # No claim can judge the shop's figures, so a test has to.
 

@@ -52,13 +52,6 @@ test "seven blanks all go before the back cover, and none of them is free" {
   )
 }
 
-test "no tip moves a picture onto the back cover" {
-  tab = open_tab("/")
-  enter(tab, "Pages", "53")
-  enter(tab, "Color pages", "1, 49, 51-52")
-  expect not offers_to_move_color(tab)
-}
-
 test "the blanks go by the binding that stands in" {
   tab = open_tab("/")
   tab.click("Glued")

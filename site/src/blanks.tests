@@ -48,13 +48,6 @@ test "the sheets and the ticket go by where the pages fall" {
   ]
 }
 
-test "a tip leaves the blanks where they were put" {
-  tab = blanks_after("20")
-  tab.click("Save $176.40: Move the color on page 11 to page 8")
-  expect estimate(tab) == "$1,502.95"
-  expect tab.value(field) == "20" and blanks(tab) == "Pages 20a–20b"
-}
-
 test "moving a glued book's blanks can save a color side, and after its last page they're numbered" {
   tab = open_tab("/")
   tab.click("Glued")
@@ -287,16 +280,4 @@ test "on a phone, neither a note nor a refusal moves what's under the field" {
     expect tab.bounding_box(css(".job-form")).height == height
     expect not tab.overflows_horizontally(css("html"))
   }
-}
-
-test "the longest names of blanks fit the map on a phone" {
-  set_time_limit(120s)
-
-  // This has fifteen blanks, with the widest names that there are.
-  large_signatures = "size=digest&paper=gloss_60&sheet=large&binding=sewn&leftovers=one_sheet"
-  tab = open_tab(link_with("pages=625&blanks_after=100&color=1&cover=board_12&{large_signatures}"))
-  tab.resize(360, 740)
-  expect blanks(tab) == "Pages 100a–100o" and tab.count(css(".tiles .ink-blank")) == 15
-  expect not tab.overflows_horizontally(css(".page-map"))
-  expect not tab.overflows_horizontally("Page 100m: Added blank")
 }

@@ -72,19 +72,6 @@ test "color costs what its caption said" {
   expect estimate(tab) == "$1,679.35"
 }
 
-test "the map has every page once, and shows the blanks" {
-  tab = open_tab("/")
-  expect tab.texts(css(".tiles .tile")).sorted()
-    == (List.filled_by(54, i => "{i + 1}") + ["53a", "53b"]).sorted()
-  expect tab.texts(css(".signature:last-child .tile"))
-    == ["25", "28", "29", "32", "26", "27", "30", "31"]
-  expect tab.texts(css(".tiles .ink-blank")) == ["53a", "53b"]
-  tab.click("Page 53b: Added blank")
-  expect tab.is_visible("Page 53b is an added blank") and tab.is_disabled("Undo")
-  enter(tab, "Pages", "56")
-  expect tab.is_visible("Page 55: Black only")
-}
-
 test "staples show only at the center" {
   tab = open_tab("/")
   enter(tab, "Open at page", "49")
@@ -107,14 +94,4 @@ test "color is cheaper on a short signature, whose run is shorter" {
   tab = open_tab("/")
   enter(tab, "Open at page", "26")
   expect tab.is_visible("Color on page 26 adds $158.40")
-}
-
-test "the map marks the sides that are in color" {
-  expect open_tab("/").texts(css(".side-row.has-color > span")) == ["Front", "Back", "Front"]
-}
-
-test "the map gives each signature's size, and marks the open spread" {
-  tab = open_tab("/")
-  expect tab.texts(css(".signature h3 small"))[2..] == ["16-page signature", "8-page signature"]
-  expect tab.texts(css(".tile.open")) == ["4", "5"]
 }

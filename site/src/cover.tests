@@ -169,23 +169,6 @@ test "an open cover page gives way to the first or last page when the cover goes
   }
 }
 
-test "the map starts with the cover, whose sides have their own free pages" {
-  tab = carded()
-  expect tab.texts(css(".signature h3"))[..2] == ["Cover 65 lb card", "Sheet 1 16-page signature"]
-  expect tab.texts(css(".signature:first-child .side-row > span")) == ["Outside", "Inside"]
-  expect tab.texts(css(".signature:first-child .tile")) == ["C1", "C4", "C2", "C3"]
-  for tile in ["C1: Color", "C4: Free color", "C2: Black only", "54: Black only"] {
-    expect tab.is_visible("Page {tile}")
-  }
-
-  tab.click("Color 15 free pages")
-  expect tab.is_visible("Page C4: Color") and estimate(tab) == "$1,903.49"
-  tab.click("Clear all color")
-  expect tab.value("Color pages") == ""
-    and figure(tab, "Color sides") == "0 of 10"
-    and estimate(tab) == "$1,317.59"
-}
-
 test "color on a cover adds what was quoted, though it moves the cover to another sheet" {
   tab = open_tab("/")
   enter(tab, "Pages", "48")
