@@ -46,7 +46,7 @@ The summary hides a single blank
 views/summary.stet
 - if @blanks.is_empty()
 + if @blanks.size < 2
-test site/src/app.tests --only "a single blank"
+test site/src/summary.tests --only "a single blank"
 
 Left and right pages are swapped
 views/booklet.stet
@@ -266,7 +266,7 @@ The ticket goes on warning of copies that were put right
 views/number_field.stet
 - @entries[Int(field)] = from_the_job(field)
 + @entries[Int(field)] = Entry { ..from_the_job(field), is_refused: true }
-test site/src/ticket.tests --only "after any entry"
+test site/src/warnings.tests --only "after any entry"
 
 A refused number outlasts an undo of something else
 undo.stet

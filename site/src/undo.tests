@@ -1,9 +1,32 @@
 import test_tabs { BrowserTab, css, open_tab }
-import ./steps { enter, estimate, figures, warnings }
+import ./steps { enter, estimate, figure, figures, warnings }
 
 with test_tabs
 
 fn shown(tab: BrowserTab, field: Str) -> (Text, Text) { (tab.value(field), estimate(tab)) }
+
+test "changes can be undone and redone, and choosing the same thing again isn't one" {
+  tab = open_tab("/")
+  tab.click("Stapled")
+  expect tab.is_disabled("Undo")
+  tab.click("Clear all color")
+  tab.click("Undo")
+  expect figure(tab, "Color sides") == "3 of 8"
+  tab.click("Redo")
+  expect figure(tab, "Color sides") == "0 of 8"
+  tab.press("ctrl+z")
+  tab.reload()
+  expect figure(tab, "Color sides") == "3 of 8"
+}
+
+test "a change that's redone from the keyboard outlasts a reload" {
+  tab = open_tab("/")
+  tab.click("Page 6: Black only")
+  tab.press("ctrl+z")
+  tab.press("ctrl+shift+z")
+  tab.reload()
+  expect figure(tab, "Color sides") == "4 of 8"
+}
 
 test "Ctrl+Z undoes a color list that has just been entered, and Ctrl+Shift+Z redoes it" {
   tab = open_tab("/")
