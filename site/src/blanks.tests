@@ -11,7 +11,16 @@ const range = "Enter a page from 1 to 640."
 const sides_change = "With an odd number of blanks, later pages change sides, left for right."
 const parted = "Color pages 28 and 29 no longer face each other."
 
-fn note(tab: BrowserTab) -> Text { tab.texts(css("#blanks-note")).join("") }
+// What's said under the field. If the job has a ticket, that has to say the same.
+fn notes(tab: BrowserTab) -> List<Text> {
+  said = tab.texts(css("#blanks-note span"))
+  [screen] = tab.texts(css("[role=tab][aria-selected=true]")) else return said
+  tab.click("Job ticket")
+  expect tab.texts(css(".ticket .warning")).filter(it => said.has(it) or it.contains("face each"))
+    == said
+  tab.click(screen)
+  said
+}
 
 fn spread_at(tab: BrowserTab, page: Str) -> Text {
   enter(tab, "Open at page", page)
@@ -93,7 +102,7 @@ test "a side that the blanks fill isn't printed" {
 test "a book that needs no blanks keeps the number, which changes nothing" {
   tab = blanks_after("20", pages: "48")
   expect blanks(tab) == "The sheets are full" and estimate(tab) == "$1,484.11"
-  expect spread_at(tab, "20") == "20 21" and tab.value(field) == "20" and note(tab) == ""
+  expect spread_at(tab, "20") == "20 21" and tab.value(field) == "20" and notes(tab).is_empty()
   shown = tab.texts(css("main"))
   enter(tab, field, "")
   expect tab.texts(css("main")) == shown
@@ -139,7 +148,7 @@ test "the open page stays open when the blanks move, and a blank gives way to th
 
 test "the note says that pages change sides only when the field has made them" {
   tab = blanks_after("20")
-  expect note(tab) == ""
+  expect notes(tab).is_empty()
   enter(tab, "Pages", "55")
   expect notes(tab) == [sides_change, parted]
 
@@ -150,7 +159,7 @@ test "the note says that pages change sides only when the field has made them" {
   ] {
     tab.click(binding)
     enter(tab, field, typed)
-    expect (note(tab) == sides_change) == changes
+    expect (notes(tab) == [sides_change]) == changes
   }
 }
 
@@ -158,12 +167,12 @@ test "a number past the last page is kept and flagged, until the book grows" {
   warning = "Blanks can’t go after page 60, which is past the last page."
   tab = blanks_after("60")
   tab.click("Job ticket")
-  expect note(tab) == warning and tab.texts(css(".ticket .warning")) == [warning]
+  expect notes(tab) == [warning] and tab.texts(css(".ticket .warning")) == [warning]
   expect blanks(tab) == "Pages 53a–53b" and estimate(tab) == "$1,679.35"
   enter(tab, "Pages", "56")
-  expect note(tab) == warning
+  expect notes(tab) == [warning]
   enter(tab, "Pages", "62")
-  expect note(tab) == "" and tab.count(css(".warning")) == 0
+  expect notes(tab).is_empty() and tab.count(css(".warning")) == 0
   expect blanks(tab) == "Pages 60a–60b" and estimate(tab) == "$1,769.08"
 }
 
@@ -171,7 +180,7 @@ test "a number past the last page is flagged even when no binding holds the book
   tab = blanks_after("601", pages: "600")
   tab.type("Paper", "65 lb card, 0.23 mm")
   expect tab.is_visible("No binding can hold this book")
-  expect note(tab) == "Blanks can’t go after page 601, which is past the last page."
+  expect notes(tab) == ["Blanks can’t go after page 601, which is past the last page."]
 }
 
 test "blanks that were asked for after a back cover stay before it, and are flagged" {
@@ -179,27 +188,17 @@ test "blanks that were asked for after a back cover stay before it, and are flag
   tab = blanks_after("54")
   expect blanks(tab) == "Pages 53a–53b" and spread_at(tab, "54") == "54"
   tab.click("Job ticket")
-  expect note(tab) == warning and tab.texts(css(".ticket .warning")) == [warning]
+  expect notes(tab) == [warning] and tab.texts(css(".ticket .warning")) == [warning]
   tab.click("Glued")
   expect blanks(tab) == "Pages 55–56" and tab.count(css(".warning")) == 0
 
   // Staples stand in for glue here, and then there are no blanks to flag.
   enter(tab, "Pages", "38")
   enter(tab, field, "38")
-  expect note(tab) == "Page 38 is the back cover, so the blanks go just before it."
+  expect notes(tab) == ["Page 38 is the back cover, so the blanks go just before it."]
   enter(tab, "Pages", "40")
   enter(tab, field, "40")
-  expect note(tab) == ""
-}
-
-// What's said under the field, which has to be on the ticket too.
-fn notes(tab: BrowserTab) -> List<Text> {
-  said = tab.texts(css("#blanks-note span"))
-  tab.click("Job ticket")
-  expect tab.texts(css(".ticket .warning")).filter(it => said.has(it) or it.contains("face each"))
-    == said
-  tab.click("Booklet and spine")
-  said
+  expect notes(tab).is_empty()
 }
 
 test "blanks go inside a color spread if they're asked to, with a warning" {

@@ -1,7 +1,5 @@
 import ./folio { numbered }
-import ./plan
-
-fn planned(job: Job) -> Plan { plan.choose(job) else panic("no binding fits") }
+import ./plan { planned }
 
 test "the free pages depend on the binding" {
   job = Job { pages: 64, color_pages: numbered([1]) }

@@ -1,3 +1,4 @@
+// The other rules' tests use this too.
 pub fn planned(job: Job) -> Plan { choose(job) else panic("no binding fits") }
 
 test "a signature repeats to fill the sheet, even when it's the paper that keeps it short" {

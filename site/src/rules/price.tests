@@ -7,7 +7,7 @@ fn total(job: Job) -> Int? { estimate(try choose(job)).total() }
 test "an estimate that was worked out by hand" {
   // Three full signatures take 1,150 sheets each, and the eight-page one, two to a sheet, takes
   // 650. An ink costs $58.80 on a full one and $52.80 on the short one. A sheet is 0.519353 m².
-  plan = choose(Job { color_pages: numbered([1, 28]) }) else panic("no binding fits")
+  plan = planned(Job { color_pages: numbered([1, 28]) })
   expect press_sheets(plan) == 4100
   expect estimate(plan) == Estimate {
     paper: 48_975,
@@ -38,7 +38,7 @@ test "free pages cost nothing, and any other page costs one side" (
 }
 
 test "an odd number of copies rounds a shared sheet's run up" {
-  plan = choose(Job { copies: 101 }) else panic("no binding fits")
+  plan = planned(Job { copies: 101 })
   expect press_run(plan, :eight) == 51 + 150
 }
 

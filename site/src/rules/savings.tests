@@ -1,6 +1,5 @@
 import ./folio { numbered }
-
-fn planned(job: Job) -> Plan { choose(job) else panic("no binding fits") }
+import ./plan { planned }
 
 fn move(from: Int, to: Int) -> Change { :move_color(Folio { number: from }, Folio { number: to }) }
 
