@@ -253,6 +253,13 @@ pub data Run { sheets: Int, up: Int }
 // it.
 pub fn run_of(plan: Plan, sheet: Int) -> Run {
   require plan.has_sheet(sheet)
+  claim if sheet == cover_sheet {
+    flat_cover(plan) is some(flat)
+      and cover_run(plan) is some(run)
+      and result.up == flat.copies_on(run.sheet)
+  } else {
+    result.up == plan.copies_per_sheet(plan.book.signatures[sheet].format)
+  }
 
   // The good sheets give every copy, and one sheet fewer wouldn't.
   spec good_sheets = result.sheets - spoiled_sheets
