@@ -1,136 +1,139 @@
 # Booklet Binding Chooser
 
-A print shop's configurator for a catalog that has only a few pages in color. It shows how the pages fall on folded press sheets, how thick the spine is, and which other pages can have color at no extra cost. It runs in the browser, with no server. It's written in Stet, whose pages are experimental.
+This web page helps a print shop's estimator to price a catalog that has only a few pages in color. It shows how the pages fall on the sheets that the shop prints, how thick the book is, and which other pages can have color at no extra cost. It runs entirely in the browser, and is written in Stet.
 
-    stet run --watch    # serves the page, and needs Node 22.15 or later
-    stet test           # runs the tests, a few of which need Chromium
-    stet prove          # proves the claims
-    stet release        # writes the site to site/dist
+## The printer's words
 
-## Using it
+- A **press sheet** is the large sheet of paper that goes through the press, and a **run** is all the sheets that are printed alike. **Trim** is the margin that's cut off afterward.
+- A **signature** is a group of 4, 8, 16 or 32 pages that are printed together and folded into one section of the book. One that fits twice on the press sheet runs **2-up**. Pages that don't fill a full signature are **leftover pages**.
+- **Blanks** are empty pages that the shop adds to fill out the signatures.
+- A **plate** prints one ink on one whole side of a sheet. Black takes one, and color takes four. So one color page pays for its side, and the other pages there are **free pages**.
+- A **leaf** is a page and its back. A **spread** is two pages that face each other, and a **color spread** has both in color.
+- The **binding** holds the signatures together. Stapled ones are tucked inside each other, and glued or sewn ones are stacked. Glued ones have their folds ground off.
+- The **spine** is the bound edge, and its figure is the book's thickness. **Creep** is how far a page is pushed outward by the leaves that are folded around it.
+- With the **Basic cover**, a stapled book's outside pages are its cover, and any other book gets a plain one that has no pages. A **separate cover** is printed on heavier paper, and adds four pages, C1 to C4.
+- The **job ticket** is the printed order that goes to the press room.
 
-Choose the page count, size, paper, press sheet, cover and binding. Then click pages, or type ranges such as `C1, 1, 8-9`, to order them in color. A list that has a mistake in it orders nothing. It stays to be corrected, and the ticket warns of it. A number of copies that's refused changes nothing either, and stays with the range under it. "Blanks after page" moves the added blanks from the back to wherever the customer wants them.
+## Pricing a job
 
-- **Booklet and spine** opens the booklet to any spread, and draws it edge on, with its inner pages creeping outward.
-- **Sheets and folds** shows both sides of each *signature*, the large sheet that's folded into a section, and folds it up.
-- **Job ticket** lists each sheet side, the free color pages and the estimate, ready to print. It repeats whatever the form warns of, for as long as the form does: a refused entry in "Copies" or "Blanks after page", with what was typed, a binding that's standing in, and the notes about the blanks.
-- **The page map** beside the first two has every page, by sheet and side. When it's too long for its box, a sign at its foot says so.
-- **Ways to save** offers to move a lone color page, change the press sheet or rearrange the leftover pages. It tries one change at a time, so it may miss the cheapest job.
+You need Stet, and Node 22.15 or later. Run this in the project's folder, and open http://127.0.0.1:8080.
 
-The left and right arrows turn pages or sheets, and Ctrl+Z undoes. The job is kept in the address, so a bookmark or a link brings it back. Text that's still being typed, or that has a mistake, isn't kept there.
+    stet run --watch
 
-## The rules that it keeps
+The page opens on a sample job, which comes to $1,679.35. Here is how to price another.
 
-These are proved for every job, in site/src/rules.
+1. Enter `Spring catalog` in "Job name", `30` in "Pages" and `500` in "Copies". The book now has two signatures, with two blanks, 29a and 29b. It's too thin to glue or sew.
+2. Enter `1, 7, 30` in "Color pages". The estimate is $803.29. The page map, under that field, shows that page 7 is the only color on the back of sheet 1.
+3. "Ways to save" has one tip, "Move the color on page 7 to page 8". Press "Save $158.40", and the estimate falls to $644.89.
+4. Choose "Job ticket". It lists both sides of each sheet, and offers pages 4–5, 25 and 28–29 in color at no extra cost. Press "Print".
 
-**The book**
+You can also click a page to order it in color. "Booklet and spine" opens the book to any spread and draws it edge on, and "Sheets and folds" shows each signature and folds it up. The left and right arrows turn pages or sheets.
 
-- **Every page is on the sheets exactly once,** whether it's the customer's, a cover's or a blank, and nothing else is. The customer's pages keep their numbers and their order (`Plan.find`, `Plan.binds_each_page_once`).
-- **The pages read in order, the right way up,** once the sheets are folded, and then tucked inside each other for staples or stacked for glue or thread. A separate cover puts C1 and C2 before them, and C3 and C4 after. The layouts are proved against a model of folding that knows no page numbers (`folds_into_order`, `Plan.reads_in_order`, `Plan.reads_from_cover_to_cover`).
-- **With the Basic cover, a stapled book's two outside pages are the customer's first and last** (`Plan.keeps_its_covers`).
-- **Every added blank is accounted for.** The list of blanks is just the pages that aren't the customer's. They come together, directly after the page that was asked for. If none was, or it's the last page or past it, they come at the back. That's just before the last page in a stapled book with the Basic cover, and after the last inside page in any other. With "Fewest blanks" there are at most three (`Plan.blanks`, `ink`, `formats_for`).
-- **Moving the blanks never changes how many there are, the signatures, the spine, or which bindings are available and which is used.** In a book with no blanks, or with a number that's the last page or past it, no page moves (`moving_blanks_keeps_each_offer`, `moving_blanks_keeps_the_book`, `an_idle_number_moves_nothing`).
-- **Blanks that aren't after the page that was asked for are always flagged,** and so is any number past the last page. The note that pages change sides is given exactly when moving the blanks has turned one of the customer's left pages into a right one, or the reverse (`unmet_blanks`, `sides_change_just_when_noted`).
-- **The color spreads that moved blanks have parted are all found,** in reading order. They're just the pairs of color pages that face each other with the field empty, and don't now (`parted_spreads`). The warning that names and counts them is only tested.
-- **A book has the fewest signatures that hold its pages and its blanks.** Full ones are as large as the press sheet and the paper allow. A book with more blanks may have fewer signatures, or cost less (`full_format`, `has_fewest_signatures`, `Plan`).
-- **Leftover pages, which don't fill a full signature, go where they were asked to.** "Midway" puts a full signature before them if there is one. "All on one sheet" gives them one signature, the smallest that will do (`formats_for`, `Plan`).
-- **A binding is unavailable exactly when the book is too thick or too thin for it,** counting its blanks and a stapled cover. That same thickness is given as the spine. The chosen binding is used whenever it's available, and otherwise the first available one stands in (`offer`, `Plan.thickness`, `choose`).
-- **A page creeps by the leaves that are folded around it,** a stapled cover's too, and the book's creep is the most that any page's is (`Plan.creep`, `Plan.worst_creep`).
+## Publishing it
 
-**A separate cover**
+`stet release` writes the site to site/dist. Put that folder on any static web host. The page won't open from a file, so double-clicking index.html doesn't work.
 
-- **It has just the size that wraps its book:** one page high and two wide. A glued or sewn one also has a spine panel, whose width is the thickness of all the bound leaves and its own two (`flat_cover`).
-- **It runs on the cheapest press sheet that holds it,** the smaller in a tie, and there's always one that does. It's printed as many times as fit, with room for its trim and for the edge that the press grips, on just enough sheets (`cover_run`, `cheapest_run`, `FlatCover.copies_on`).
+## What is proved, and what is only tested
 
-**The ticket**
+`stet prove` proves the *claims*, which are statements about the code that hold for every job. They cover the layout, the choice of binding, the ticket's lists, the parts of the estimate, and that each tip is true. **In each rule below, the text up to the names in parentheses is proved by those claims. Whatever follows them, and any rule that has none, is only tested.**
 
-- **It has a line for both sides of every sheet,** the cover's too, with just that side's pages, color, free pages, blanks and plates (`press_sides`, `press_side`).
-- **Its lists of color and free pages are exact.** A page is free just when it's the customer's, isn't ordered in color, and shares a side with one that is (`pages_with`, `ink`, `needs_color`).
-- **Each press run gives enough copies** after the sheets that are spoiled in setting up, and one sheet fewer wouldn't. A signature fits on the sheet as many times as its line says, with room for its trim and the gripped edge, and no other rows and columns would fit more (`press_run`, `PressSheet.copies_of`).
+The proofs have limits.
 
-**The price**
+- They end at the figures and lists that the code returns. All that the page draws or says, and what each control does, is only tested.
+- They say nothing of a call that stops with an error. Planning a job, and finding its creep, sheet sides, color and free pages and the parts of its estimate, are also proved never to do that. The rest, such as finding tips, isn't.
+- They can't tell that one of the shop's figures is wrong, and their price formulas are the code's written a second time. So the shop's tables are tested against a second copy, and the other rates, the formulas and the total against estimates that were worked out by hand.
+- Folding is proved in one model and tested in another. No real sheet has been folded.
 
-- **Free color is free.** Ordering any or all of the free pages changes no plate and no part of the estimate (`free_color_needs_no_plate`, `free_color_costs_nothing`).
-- **Color on a black page adds just the price that's quoted for it,** which is more than nothing, even if it moves the cover to another sheet. No color changes the binding or moves a page (`other_color_costs_one_side`, `color_quote`, `color_leaves_the_book_alone`).
-- **"Color adds" is just what clearing all color saves** (`clearing_color_saves_what_it_adds`).
-- **The estimate charges once** for each sheet, printed side and color side, and for a separate cover or the basic one, never both (`estimate`).
-- **A tip saves what it says,** and keeps the page count, copies, size, paper, cover, chosen binding and the page that the blanks were asked to follow. It never makes that binding stop fitting. It may change the number of blanks, or a binding that's standing in (`tips`, `Change.applied_to`).
-- **No tip drops any color.** At most it moves one page's color to a free page, and never from or to a cover page, page 1 or the last bound inside page. If that last page is a blank, the color on the customer's last page may move (`tips`, `Change.applied_to`).
-- **No tip parts a color spread.** Two color pages that face each other still do after any tip, and are still in color. C2 and page 1 count as a pair, and so do the last inside page and C3 (`tips`, `parted`).
+`stet test` runs the tests, some of which need Chromium. No other browser has been tried. slow/plant_slips.py plants each mistake of slow/slips.txt in a copy of the project, and fails unless a test or a claim catches it. Run it by hand, since it's slow.
 
-### Where the proofs stop
+## The rules
 
-- They end at the figures and lists that the rules return. No claim says what the page draws, or which page a click lands on.
-- A claim is about calls that return. Planning a job, and working out its creep, ticket lines, color and free pages and the parts of its estimate, are also proved never to stop with an error. The rest, such as finding tips, isn't.
-- The claims share the shop's tables and rates with the code, so they can't tell that one is wrong. The price of a plate, of paper and of a cover is the same formula written twice.
-- The copies of a signature or a cover all lie the same way around on their sheet. Turning only some of them might fit more.
-- No real sheet has been folded.
+### Pages and signatures
 
-### What's only tested
+- Every page is on the sheets exactly once, and nothing else is. The customer's pages keep their numbers and their order (`Plan.find`, `Plan.binds_each_page_once`).
+- Once the sheets are folded and put together, the pages read in order, the right way up. A separate cover puts C1 and C2 before them, and C3 and C4 after (`folds_into_order`, `Plan.reads_in_order`, `Plan.reads_from_cover_to_cover`).
+- A book has the fewest signatures that hold its pages and blanks. Full ones are as large as the press sheet and the paper allow (`full_format`, `has_fewest_signatures`).
+- Leftover pages go where they're asked to. "Midway" is after half of the full signatures, rounded down, or after the only one. "All on one sheet" gives them the smallest signature that will do, and "Fewest blanks" adds at most three blanks (`formats_for`).
 
-- All that the page draws, including that it shows the blanks, their flags and their note, and disables a binding, and that each control makes the change that it names. Page tests compare its figures, lists and drawings with answers that were worked out by hand.
-- That a click colors no page but the one that was pressed. It's tried in Chromium, in each drawing, while entries that move the pages are being typed.
-- That the ticket says all that the form warns of, and no longer than it does, after drawn series of entries.
-- That the undo keys work from each field, leave every field showing the job, and reach no further than the typing while that's going on.
-- The price formulas and the adding up of the total, against an estimate and covers that were worked out by hand. Each binding's limits are tested at both ends.
-- Every figure of each paper, cover, page size, press sheet and binding, against a second copy in rules/shop.tests. To change a figure, change it in both.
-- Which tips are offered, including that color moves by at most four pages, and that the next best takes the place of one that would part a spread. They're compared with a slow search for the three largest savings, and no two may lead to the same ticket.
-- Reading and writing page ranges such as `4–5` and names such as `53a` and `C1`, flagging color that isn't counted, putting those names on the ticket's lines, the wording of money and lengths, links and undo.
-- That the layouts also fold correctly in a second model, which moves piles of paper.
+### Binding
 
-The page count, the copies and the page that the blanks follow are checked against their ranges at run time, as they're typed or read from a link.
+- The spine is the thickness of all the leaves, blanks included. Only a stapled book also counts a separate cover's two. A binding is unavailable exactly when that's too thick or too thin for it (`Plan.thickness`, `offer`).
+- The chosen binding is used whenever it's available, and otherwise the first available one *stands in* (`choose`). The other rules go by the binding that's used. If there's none, there's no estimate.
+- A page creeps by the thickness of each leaf that's folded around it, a stapled cover's too, and a cover never creeps. The book's creep is the most that any page's is (`Plan.creep`, `Plan.worst_creep`).
 
-slow/plant_slips.py checks the checks. It plants each mistake of slow/slips.txt in a copy of the project, and fails unless the test or the claim that's named there catches it. It takes a few minutes, so the gate doesn't run it.
+### Blanks
 
-## What was decided
-
-- The papers, binding limits and prices stay samples, and aren't a real shop's. They're in rules/shop.stet and rules/price.stet.
-- A job has 8 to 640 pages and 50 to 100,000 copies.
-- In a stapled book with the Basic cover, the customer's last page is the back cover, and the blanks go just before it unless they're moved. Every other book has them after its last inside page. This goes by the binding that's used, even a stand-in.
-- A click goes to the page that was pressed, as it looked then, even if the press ends an entry that moves the pages or changes their color. If the entry takes the page out of the book, nothing is ordered, and that can also happen if it moves the page away. A page can't be pressed while a turning leaf hides it.
-- The customer's pages keep their numbers everywhere. A range such as 52–54 means only the numbered pages, so lettered blanks are listed apart and in their place, as in "49–53, 53a–53b, 54". A blank can't have color.
-- "Open at page" also takes a blank's name, and the "of 54" beside it is the last inside page's number. The same page stays open when the binding changes or the blanks move.
-- "Midway" puts the leftover pages after half of the full signatures, rounded down. With just one, they go after it, since nobody who picks Midway wants them as the cover.
-- With the Basic cover, a stapled book is its own cover. Glued and sewn books get a plain one, which is in the binding's price, but not in the page count or the spine.
-- The spine is the number of leaves times the paper's thickness. A page creeps by one leaf's thickness for each leaf that's folded around it.
-- The shop runs a signature as many times as it fits on the sheet, whatever the grain. Each side is printed from its own plates, so work-and-turn isn't considered.
-- If the chosen binding stops fitting, the first one that fits stands in, and the form and the ticket say so. If none fits, there's no estimate. The choice is kept, even when a tip is followed, and comes back when it fits again. If a tip would change the binding that stands in, it says so, and counts that in its saving.
-- Color that's ordered past the last page isn't counted, and comes back if the book grows. It's flagged under its field and on the ticket.
-- In a field, Ctrl+Z and Ctrl+Shift+Z do what Undo and Redo do, unless something has been typed since the last entry. Then they take back all of that typing, or bring it back, and go no further until Enter is pressed or the field is left. "Open at page" works in the same way.
-- After an undo or a redo, every field shows the job that's priced, so a refused entry goes. A mistyped color list is kept in a toast. With nothing to undo or redo, a refused entry stays.
-- A link holds only the choices, so an old one is priced by today's rules. A damaged link opens the sample job, and says so.
-
-### Where the blanks go
-
-- "Blanks after page" starts empty, which leaves the blanks at the back. Given a page, they all go together, directly after it.
-- Blanks are named after the page that they follow, as 20a and 20b are, with the whole alphabet. With none of the customer's inside pages after them, they're numbered on, as 55 and 56 are.
-- **Nothing goes after a back cover.** If a stapled book with the Basic cover is given its last page, the blanks stay just before that page, since its two outside pages are always the customer's. The number is kept, and flagged under the field and on the ticket.
-- A number past the last page is kept and flagged in both places too, even if there are no blanks. They stay at the back until the book grows. In a book that needs no blanks, any number is kept and changes nothing.
-- Color stays with its page, and sheets, free pages, prices and tips go by where the pages then fall. So two pages are a spread only if they really face each other. A tip still moves color by at most four of the customer's page numbers, whatever blanks lie between.
-- An odd number of blanks makes the later pages change sides. A note under the field and on the ticket says so, if any page is on another side than it would be with the field empty.
-- Blanks go where they're asked to even if that parts a color spread. If two color pages face each other with the field empty, and don't now, there's a warning under the field and on the ticket, beside any other note. It names the first such pair, and counts the rest.
-- The field takes a whole number from 1 to 640. Anything else changes nothing, and stays with the range under it.
-- Links and undo keep the number, and no tip changes it. A link that has none opens with the field empty, and one whose number the field would refuse is damaged.
+- The blanks are just the pages that aren't the customer's. They go together, directly after the page in "Blanks after page". If that's empty, or is the last page or past it, they go after the last inside page. But in a stapled book with the Basic cover they then go just before the last page, so that the two outside pages are always the customer's (`Plan.blanks`, `Plan.keeps_its_covers`).
+- Blanks are named after the page that they follow, as 20a and 20b are, with no letter skipped. After the customer's last inside page they're numbered on, as 55 and 56 are (`Plan.blanks`). Lists give lettered blanks apart from ranges, as in "49–53, 53a–53b, 54".
+- Moving the blanks never changes their number, the signatures, the spine, or which bindings are available and used. If there are none, or the field has the last page or a later one, no page moves (`moving_blanks_keeps_each_offer`, `moving_blanks_keeps_the_book`, `an_idle_number_moves_nothing`).
+- Blanks that aren't after the page that was asked for are always flagged, and so is any number past the last page, even with no blanks (`unmet_blanks`). The number is kept.
+- A note is given exactly when moving the blanks has turned one of the customer's left pages into a right one, or the reverse (`sides_change_just_when_noted`).
+- Every color spread that the book would have with the field empty, and now doesn't, is found (`parted_spreads`). The blanks still go there, and a warning names the first such spread and counts the rest.
 
 ### A separate cover
 
-- It adds four printed pages beyond "Pages". The book reads C1, C2, the inside pages, C3, C4. C1 and C4 share the outside of the cover, and C2 and C3 the inside.
-- A stapled book's spine counts the cover's two leaves, also for its limit, and each inside page creeps by one cover thickness more. A glued or sewn spine doesn't count it, and the cover itself never creeps.
-- The flat cover is one page high and two wide. A glued or sewn one adds a spine panel, which is the spine plus two cover thicknesses.
-- It's run and charged like one signature, with ⅛ in of trim all around and nothing ground off. It runs on the press sheet that makes it cheapest, the smaller in a tie, whichever sheet was chosen for the inside. So color can move it to another sheet, and the quote for that color allows for it.
-- Glued and sewn binding then costs $200, and 10 cents a copy, less.
-- Color lists take C1 to C4 in either case. A range such as C1–C4 means only the cover's pages, and one that mixes them with numbers is a mistake. Lists keep reading order, as in "C1–C2, 1, 4, C3–C4".
-- With Basic, color on the cover is kept, flagged and not counted.
-- "Color sides" and "Color adds" count the cover, and "Signatures" doesn't. "Color adds" is what clearing all color would save. On the ticket the cover's whole cost is one line, so the lines for paper, black, color and folding are the inside's alone.
-- No tip changes the cover, or moves color from or to a cover page, page 1 or the last bound inside page.
-- "Open at page" takes C1 to C4. With Basic, those open the first or the last page.
-- "Sheets and folds" shows the cover before sheet 1, and doesn't number it. The flat cover has its spine panel, but the one that folds up has a single fold.
-- A link that names no cover opens as Basic, and one that names an unknown cover is damaged.
+- It's one page high and two wide. A glued or sewn one also has a spine panel, as wide as the spine plus two cover thicknesses (`flat_cover`). C1 and C4 share its outside, and C2 and C3 its inside.
+- It's run and charged like one signature, with ⅛ in of trim all around and nothing ground off. It runs on the cheapest press sheet that holds it, or the smaller in a tie, and one always does (`cover_run`, `cheapest_run`, `FlatCover.copies_on`). That needn't be the inside's sheet, and color can change it.
+- It takes $200, and 10 cents a copy, off gluing or sewing, which otherwise includes the Basic cover (`estimate`).
+- "Color sides" and "Color adds" count it, but "Pages" and "Signatures" don't. Its whole cost is one line of the ticket.
+- "Sheets and folds" shows it before sheet 1, with no number. It has its spine panel when it's flat, but folds up with a single fold.
 
-## The code
+### Color and price
 
-site/src/rules has the rules, with no vars or views. site/src/desk.stet has the job that's being worked on, and site/src/views draws it. site/src/typing.stet undoes what's been typed but not yet entered.
+- Color stays with its page wherever that's bound, and a blank has none. A page is free just when it's the customer's, isn't in color, and shares a side with one that is (`is_ordered`, `ink`, `pages_with`).
+- Ordering color on any or all of the free pages changes no plate and no part of the estimate (`free_color_needs_no_plate`, `free_color_costs_nothing`).
+- Color on any other page adds just the price that's quoted for it, which is more than nothing. No color changes the binding or moves a page (`other_color_costs_one_side`, `color_leaves_the_book_alone`).
+- "Color adds" is just what clearing all color saves (`clearing_color_saves_what_it_adds`).
+- Color that's past the last page, or on C1 to C4 with the Basic cover, is kept and flagged. It isn't counted until the book has that page.
+- A signature or a cover is printed as many times as it fits in rows and columns, with room for trimming and for the edge that the press grips. Each run gives enough copies after the sheets that are spoiled in setting up, and one sheet fewer wouldn't (`PressSheet.copies_of`, `FlatCover.copies_on`, `run_of`).
+- The estimate charges once for each sheet, printed side and color side (`estimate`).
 
-A page's *position* counts every bound page from 1, and its *folio* is what it's called. A separate cover is sheet −1, with C1 and C2 at positions −1 and 0, and C3 and C4 after the last. Sheets and drawings go by position, and all that a person reads or types goes by folio. A `Plan` turns one into the other.
+### Tips
 
-It uses Stet's look, tabs, data table, toasts, notices, tooltips, shortcuts, icons and undo. Three parts that might fit were left out. MultiSelect would need a chip for each color page, where estimators write ranges. Zoomable isn't needed, since the artwork is only a stand-in and each drawing fits its frame. No dialog asks before a change, since each can be undone.
+- A tip saves what it says, and is right about the blanks and the binding that the book would then have. It keeps the page count, copies, size, paper, cover, chosen binding and "Blanks after page". The only binding that it can replace is a stand-in (`tips`, `Change.applied_to`). It says so if it changes that, or the number of blanks.
+- No tip drops any color. At most it moves one page's color to a free page, and never from or to a cover page, page 1 or the last bound inside page, which may be a blank (`tips`, `Change.applied_to`). It moves by at most four of the customer's page numbers.
+- No tip parts a color spread, even C2 and page 1, or the last inside page and C3 (`tips`).
+- The tips are the three largest savings from moving a page that's the only color on its side, changing the press sheet, or rearranging the leftover pages. No two lead to the same ticket.
+
+### The ticket
+
+- It has a line for both sides of every sheet, the cover's too, with just that side's pages, color, free pages, blanks and plates (`press_sides`).
+- It repeats each of the form's warnings for as long as that applies. Those are a refused entry, with what was typed, color that isn't counted, a binding that's standing in, and the notes about the blanks.
+
+### Entries, undo and links
+
+- A job has 8 to 640 pages and 50 to 100,000 copies, and "Blanks after page" takes a whole number from 1 to 640. These ranges are checked at every entry and in every link.
+- "Color pages" takes numbers, C1 to C4 in either case, and ranges of one or the other. It lists them in reading order, as in "C1–C2, 1, 4, C3–C4".
+- A refused entry changes nothing. In "Copies", "Blanks after page" and "Color pages" it stays to be corrected, with a message under it. "Pages" shows the job's number again once it's left, so it gets no warning.
+- A click goes to the page that was pressed, as it looked then, even if the press ends an entry that moves the pages or changes their color. Nothing is ordered if the entry takes that page out of the book, and maybe not if it moves the page away. A page can't be pressed while a turning leaf hides it.
+- "Open at page" takes a number, a blank's name, or C1 to C4, which open the first or last page with the Basic cover. The "of 54" beside it is the last inside page. The same page stays open when the binding changes or the blanks move.
+- When the page map is too long for its box, a sign at its foot says so.
+- Ctrl+Z and Ctrl+Shift+Z do what Undo and Redo do, unless something has been typed in a field since its last entry. Then they take back all of that typing, or bring it back, and go no further until Enter is pressed or the field is left.
+- After an undo or a redo, every field shows the job that's priced, and a pop-up message keeps a mistyped color list. With nothing to undo or redo, a refused entry stays.
+- The address holds the job's choices, but no text that's refused or still being typed. So a bookmark or a link brings the job back, at today's prices.
+- A link that doesn't mention the cover has Basic, and one that doesn't mention the blanks has that field empty. If any other choice is missing, or any is unknown or out of range, the link is damaged. The page then opens the sample job, and says so.
+
+## Known limits
+
+- The papers, binding limits and prices are samples, and not a real shop's.
+- The copies on a press sheet all lie the same way around, whichever way the paper's fibers run, though turning some might fit more. Each side has its own plates.
+- Tips try one change at a time, so they may miss the cheapest job. A book with more blanks may cost less.
+- A color list with a no-break space is refused, as one that's pasted from an email may be.
+- After a damaged link, "Copy link" copies that link until something is changed, and the ticket doesn't say that it's the sample job.
+
+## Finding your way in the code
+
+All of it is in site/src, with the tests in the .tests files. steps.tests has the helpers that the page's tests share.
+
+| To see | Read |
+|-|-|
+| The shop's papers, limits and rates | rules/shop.stet. Change a figure in rules/shop.tests too. |
+| How a job becomes a book | rules/plan.stet, and its parts in rules/plan/ |
+| How it's priced | rules/price.stet. The claims' formulas are in rules/price_list.stet. |
+| The job that's being worked on, and the open page | desk.stet and viewer.stet |
+| What Undo and Ctrl+Z do | undo.stet |
+| What's drawn, and what the ticket warns of | views/, and views/warnings.stet |
+
+In the code, a page's *position* counts every bound page from 1, and its *folio* is what it's called. Sheets and drawings go by position, and all that a person reads or types goes by folio. A separate cover is sheet −1, with C1 and C2 at positions −1 and 0.
+
+The page uses Stet's look, tabs, data table, toasts, notices, tooltips, shortcuts, icons and undo. Three parts that might fit were left out. MultiSelect would need a chip for each color page, where estimators write ranges. Zoomable isn't needed, since each drawing fits its frame. No dialog asks before a change, since each can be undone.
