@@ -273,3 +273,21 @@ undo.stet
 - number_field.show_the_job()
 + if number_field.refused(:copies) is none { number_field.show_the_job() }
 test site/src/undo.tests --only "from any field"
+
+A refusal's message outlasts Ctrl+Z
+undo.stet
+- if has_changed { @steps_taken += 1 }
++ if has_changed { number_field.show_the_job(); color_field.show_the_job() }
+test site/src/undo.tests --only "message away"
+
+The note about sides is highlighted like a warning
+views/warnings.stet
+- is_highlighted: false
++ is_highlighted: true
+test site/src/blanks.tests --only "three blanks make"
+
+The halves of color spreads crowd out a tip
+rules/savings.stet
+- and color.ink(plan, spreads.facing(position)) != :color
++ and position > 0
+test site/src/rules/savings.tests --only "three largest savings"

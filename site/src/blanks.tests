@@ -80,6 +80,7 @@ test "three blanks make page 11 a left page, and part a color spread" {
   enter(tab, field, "10")
   expect blanks(tab) == "Pages 10a–10c" and estimate(tab) == "$1,987.19"
   expect notes(tab) == [sides_change, parted]
+    and tab.texts(css("#blanks-note .warning")) == [parted]
   expect spread_at(tab, "11") == "11 12" and tab.texts(css(".page.left .folio")) == ["11"]
   expect spread_at(tab, "53") == "53 C3"
   tab.click("Job ticket")

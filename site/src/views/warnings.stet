@@ -41,7 +41,7 @@ fn not_counted(job: Job) -> List<Text> {
   warnings
 }
 
-// The field itself still shows what was typed, so it only says what it takes.
+// Only the ticket says this. The field still shows what was typed, and has its range under it.
 fn refusal(field: Field) -> Text? {
   typed = try number_field.refused(field)
   entry = if typed.is_blank() { "An empty entry" } else { "“{typed}”" }
