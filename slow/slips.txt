@@ -264,8 +264,8 @@ prove color_spreads
 
 The ticket goes on warning of copies that were put right
 views/number_field.stet
-- @entries[Int(field)] = from_the_job(field)
-+ @entries[Int(field)] = Entry { ..from_the_job(field), is_refused: true }
+- @entries[Int(field)].is_refused = false
++ if @entries[Int(field)].text == "" { @entries[Int(field)].is_refused = false }
 test site/src/warnings.tests --only "after any entry"
 
 A refused number outlasts an undo of something else
@@ -291,3 +291,9 @@ rules/savings.stet
 - and color.ink(plan, spreads.facing(position)) != :color
 + and position > 0
 test site/src/rules/savings.tests --only "three largest savings"
+
+The ticket warns of good copies that were entered by leaving the field
+views/number_field.stet
+- @entries[Int(field)] = from_the_job(field)
++ @entries[Int(field)] = Entry { ..from_the_job(field), is_refused: true }
+test site/src/job_form.tests --only "whatever is typed for copies"

@@ -1,6 +1,6 @@
 // The choices in the form, and the entries that it refuses.
 import test_tabs { css, open_tab }
-import ./steps { enter, estimate, fact, figure, figures }
+import ./steps { enter, estimate, fact, figure, figures, warnings }
 
 with test_tabs
 
@@ -108,6 +108,7 @@ test "whatever is typed for copies is either ordered, or refused with the range"
     tab.click("Job ticket")
     expect fact(tab, "Copies") == (ordered else 1000).with_commas()
     expect tab.is_visible(copies_range) == (ordered is none)
+    expect warnings(tab).size == if ordered is none { 1 } else { 0 }
     expect tab.is_disabled("Undo") == (ordered is none)
     tab.close()
   }
